@@ -1,0 +1,18 @@
+# Notes
+
+## Open questions about the spec
+- **Does a frame with no supports wobble?** It can always slide and turn as a whole. We take it
+  that the designer is asking about its shape, and call it rigid if that can't change. A frame with
+  any support is rigid only if it can't move at all.
+- **What if no bar can remove a motion?** That happens when the supports let the whole frame move,
+  and when all the joints are on one line. We suggest no bar for such a motion, and say why.
+- **Do the supports count toward a rigid cluster?** We take it that they do: a cluster is a set of
+  joints that moves as one body in every motion that the bars and supports allow.
+
+## Rules that must always hold
+1. A motion that I'm shown stretches no bar, to first order, and respects every support.
+2. No motion is missed, so a frame that's called rigid really is.
+3. Joints that are exactly in line are never confused with joints that are nearly in line.
+4. Each suggested bar removes one independent motion.
+5. A bar is listed as critical if losing it would loosen the frame, and as redundant if not.
+6. The joints of a rigid cluster move as one body, and no other joint moves with them.
