@@ -1,0 +1,24 @@
+// A flat frame of bars that are pinned together at joints. All of its numbers are exact.
+import big { Integer }
+
+// A position, or the step from one position to another. The y axis points up.
+pub data Point { x: Integer, y: Integer }
+
+pub fn Point.of(x: Int, y: Int) -> Point {
+  Point { x: Integer.from_int(x), y: Integer.from_int(y) }
+}
+
+pub fn Point.is_zero(self) -> Bool { @x.is_zero() and @y.is_zero() }
+
+// A pin holds its joint still, and a roller lets it slide along a track.
+pub type Support = pin | roller(track: Point)
+
+pub data Joint { name: Text, at: Point, support: Support? = none }
+
+// The ends are indexes into the frame's joints.
+pub data Bar { from: Size, to: Size }
+
+pub data Frame { joints: List<Joint>, bars: List<Bar> }
+  where joints.size > 0, every bar in bars { bar.from < joints.size and bar.to < joints.size }
+
+pub fn Frame.support_count(self) -> Int { @joints.count(joint => joint.support is not none) }

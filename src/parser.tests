@@ -1,0 +1,46 @@
+fn refusal(text: Str) -> Text {
+  _ = parse(text) catch e { return e.message() }
+  "accepted"
+}
+
+test "reads joints, bars and supports in any order, with comments" {
+  text = "\u{feff}bar A B # deck\r\n\n  roller B 1 -2\njoint A 0 -3\njoint\tB +4 5\npin A"
+  expect parse(text) == Frame {
+    joints: [
+      Joint { name: "A", at: Point.of(0, -3), support: :pin },
+      Joint { name: "B", at: Point.of(4, 5), support: :roller(Point.of(1, -2)) },
+    ],
+    bars: [Bar { from: 0, to: 1 }],
+  }
+}
+
+test "a coordinate can have any number of digits" {
+  digits = "9".repeat(6000)
+  expect parse("joint A -{digits} 0").joints[0].at.x.decimal() == "-{digits}"
+}
+
+test "a mistake is reported with its line" {
+  two = "joint A 0 0\njoint B 1 0\n"
+  expect refusal("# nothing\n") == "the frame has no joints"
+  expect refusal(two + "beam A B") == "line 3: expected joint, bar, pin or roller, but found 'beam'"
+  expect refusal("joint A 0") == "line 1: expected 'joint NAME X Y'"
+  expect refusal(two + "bar A") == "line 3: expected 'bar JOINT JOINT'"
+  expect refusal(two + "pin A B") == "line 3: expected 'pin JOINT'"
+  expect refusal(two + "roller A") == "line 3: expected 'roller JOINT DX DY'"
+  expect refusal("joint A 0 1.5") == "line 1: '1.5' isn't a whole number"
+  expect refusal("joint A-1 0 0")
+    == "line 1: the name 'A-1' has a hyphen, a comma or a control character"
+  expect refusal(two + "joint A 2 2") == "line 3: there's already a joint named A"
+  expect refusal(two + "bar A C") == "line 3: there's no joint named C"
+  expect refusal(two + "bar A A") == "line 3: the bar's ends are at the same place"
+  expect refusal(two + "joint C 0 0\nbar A C") == "line 4: the bar's ends are at the same place"
+  expect refusal(two + "roller A 0 -0") == "line 3: a roller's direction can't be 0 0"
+  expect refusal(two + "pin A\nroller A 1 0") == "line 4: joint A already has a support"
+}
+
+test "damaged input is read or refused, and never panics" (position: u8, new_byte: u8?) {
+  var input = copy "joint A 0 0\njoint B 1 -2 # c\nbar A B\npin A\nroller B 1 0\n".bytes
+  index = Int(position) % input.size
+  if new_byte is some(byte) { input[index] = byte } else { input.truncate(index) }
+  _ = refusal(input.utf8_lossy())
+}
