@@ -10,6 +10,10 @@ pub fn Point.of(x: Int, y: Int) -> Point {
 
 pub fn Point.is_zero(self) -> Bool { @x.is_zero() and @y.is_zero() }
 
+pub fn Point.minus(self, other: Point) -> Point { Point { x: @x.sub(other.x), y: @y.sub(other.y) } }
+
+pub fn Point.turned_left(self) -> Point { Point { x: @y.neg(), y: @x } }
+
 // A pin holds its joint still, and a roller lets it slide along a track.
 pub type Support = pin | roller(track: Point)
 
@@ -22,3 +26,6 @@ pub data Frame { joints: List<Joint>, bars: List<Bar> }
   where joints.size > 0, every bar in bars { bar.from < joints.size and bar.to < joints.size }
 
 pub fn Frame.support_count(self) -> Int { @joints.count(joint => joint.support is not none) }
+
+// Returns the step from one joint to another.
+pub fn Frame.step(self, from: Size, to: Size) -> Point { @joints[to].at.minus(@joints[from].at) }

@@ -2,8 +2,10 @@
 import cli
 import io
 import system
+import ./analysis
 import ./frame { Frame }
 import ./parser
+import ./report
 
 // Decides whether a flat frame of pinned bars resists small movements.
 data Options {
@@ -29,8 +31,9 @@ fn print(text: Str) {
 
 fn run(options: Options) -> u8 {
   frame = read_frame(options.file?.path())
-  print("{frame.joints.size} joints, {frame.bars.size} bars, {frame.support_count()} supports\n")
-  0
+  findings = analysis.analyze(frame)
+  print(report.text(frame, findings))
+  if findings.is_rigid() { 0 } else { 1 }
 }
 
 fn report_error(exit_code: u8, message: Str) -> u8 {

@@ -22,10 +22,17 @@ fn refused(message: Str) -> CommandResult {
 
 test "reads a file or standard input" with scenarios {
   with_tool(() => {
-    expected = CommandResult { stdout: "3 joints, 3 bars, 2 supports\n" }
-    expect run_command("triangle") == expected
+    expected = run_command("triangle")
+    expect expected.exit_code == 0 and expected.stdout.starts_with("Rigid")
     expect run_command("", input: triangle) == expected
     expect run_command("-", input: triangle) == expected
+  })
+}
+
+test "a frame that wobbles exits with 1" with scenarios {
+  with_tool(() => {
+    outcome = run_command("", input: triangle.replace("C 2 3", "C 2 0"))
+    expect outcome.exit_code == 1 and outcome.stdout.starts_with("Wobbles")
   })
 }
 

@@ -1,6 +1,37 @@
 // Slow, plain answers for the tests to compare with. Nothing here calls the program's own code.
 import big { Integer }
 
+// A frame in small numbers. A support is a joint, and a direction that it can't move in.
+pub data Sketch { joints: List<(Int, Int)>, bars: List<(Int, Int)>, blocked: List<(Int, Int, Int)> }
+
+// The rigidity matrix, which has two columns for each joint.
+pub fn Sketch.rows(self) -> List<List<Int>> {
+  var rows = List<List<Int>>()
+  for (a, b) in @bars {
+    var row = List.filled(2 * @joints.size, 0)
+    row[2 * a] = @joints[a].0 - @joints[b].0
+    row[2 * a + 1] = @joints[a].1 - @joints[b].1
+    row[2 * b] = @joints[b].0 - @joints[a].0
+    row[2 * b + 1] = @joints[b].1 - @joints[a].1
+    rows.push(row)
+  }
+
+  for (joint, x, y) in @blocked {
+    var row = List.filled(2 * @joints.size, 0)
+    row[2 * joint] = x
+    row[2 * joint + 1] = y
+    rows.push(row)
+  }
+
+  rows
+}
+
+pub fn Sketch.motion_count(self) -> Int { 2 * @joints.size - rank(@rows()) }
+
+pub fn Sketch.allows(self, velocities: [Int]) -> Bool {
+  @rows().all(row => List.filled_by(row.size, i => row[i] * velocities[i]).sum() == 0)
+}
+
 // Returns the rank of a matrix, by textbook elimination.
 pub fn rank(matrix: [List<Int>]) -> Int {
   var rows = matrix.map(row => row.map(cell => Integer.from_int(cell)))

@@ -20,7 +20,7 @@ expect_text() {
 
 printf 'joint A 0 0\njoint B 4 0\nbar A B\npin A\nroller B 1 0\n' > beam
 expect_exit 0 "$PROGRAM" beam
-expect_text out '2 joints'
+expect_text out Rigid
 
 expect_exit 2 "$PROGRAM" missing
 expect_text err 'no such file or folder'

@@ -1,0 +1,31 @@
+import ./model
+import ./parser
+import ./samples { Sample }
+
+fn findings_of(text: Str) -> Findings { analyze(parser.parse(text)) }
+
+test "the motions are possible and independent, and none is missed" (sample: Sample) {
+  (frame, sketch) = sample.build()
+  motions = analyze(frame).motions.map(each => samples.velocities(each, frame.joints.size))
+  expect motions.all(velocities => sketch.allows(velocities))
+  expect model.rank(motions) == motions.size
+  expect motions.size == sketch.motion_count()
+}
+
+test "a joint that's off the line by one part in 10^60 is told from one that's on it" {
+  zeros = "0".repeat(59)
+  ends = "joint A 0 0\njoint C 6{zeros}0 14{zeros}0\nbar A B\nbar B C\npin A\npin C\n"
+  expect not findings_of(ends + "joint B 3{zeros}0 7{zeros}0").is_rigid()
+  expect findings_of(ends + "joint B 3{zeros}0 7{zeros}1").is_rigid()
+}
+
+// Bolker and Roth showed that this frame is rigid unless its six joints are on a conic.
+test "a hexagon with three long diagonals wobbles only when its joints are on a conic" {
+  hexagon = """
+    joint A 5 0\njoint B 3 4\njoint C -4 3\njoint D -5 0\njoint E -3 -4
+    bar A B\nbar B C\nbar C D\nbar D E\nbar E F\nbar F A\nbar A D\nbar B E\nbar C F
+    pin A\nroller D 1 0\n
+    """
+  expect findings_of(hexagon + "joint F 0 -5").motions.size == 1
+  expect findings_of(hexagon + "joint F 0 -6").is_rigid()
+}

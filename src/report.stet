@@ -1,0 +1,59 @@
+// Words the findings for a terminal.
+import big { Integer }
+import unicode
+import ./analysis { Findings }
+import ./frame { Frame, Point }
+import ./motion { Motion }
+import ./vector
+
+// Sections are set apart by a blank line.
+pub fn text(frame: Frame, findings: Findings) -> Text {
+  var sections: List<Text> = ["{verdict(findings)}\n{inventory(frame)}\n"]
+  for index, motion in findings.motions {
+    sections.push("Motion {index + 1}:\n{velocity_table(frame, motion)}")
+  }
+
+  sections.join("\n")
+}
+
+fn verdict(findings: Findings) -> Text {
+  if findings.is_rigid() { return "Rigid: no joint can move." }
+
+  count = findings.motions.size.with_noun("independent motion", "independent motions")
+  "Wobbles: it has {count}."
+}
+
+fn inventory(frame: Frame) -> Text {
+  joints = frame.joints.size.with_noun("joint", "joints")
+  bars = frame.bars.size.with_noun("bar", "bars")
+  "{joints}, {bars}, {frame.support_count().with_noun("support", "supports")}"
+}
+
+// Lists the joints that move, with their velocities scaled so that the largest part is 1.
+fn velocity_table(frame: Frame, motion: Motion) -> Text {
+  joints = motion.moving_joints()
+  name_width = joints.map(joint => unicode.display_width(frame.joints[joint].name)).max() else 0
+  unit = motion.largest_part()
+
+  var lines = ""
+  for joint in joints {
+    name = frame.joints[joint].name
+    padding = " ".repeat(name_width - unicode.display_width(name))
+    velocity = motion.velocity(joint)
+    exact = "({fraction(velocity.x, unit)}, {fraction(velocity.y, unit)})"
+    lines.add("  {name}{padding} {arrow(velocity)} {exact}\n")
+  }
+
+  lines
+}
+
+fn fraction(numerator: Integer, denominator: Integer) -> Text {
+  (top, bottom) = vector.lowest_terms(numerator, denominator)
+  if bottom.to_int() == 1 { "{top}" } else { "{top}/{bottom}" }
+}
+
+// An arrow is level or upright only if the velocity is exactly so.
+fn arrow(velocity: Point) -> Str {
+  rows = [["↙", "↓", "↘"], ["←", "·", "→"], ["↖", "↑", "↗"]]
+  rows[velocity.y.sign() + 1][velocity.x.sign() + 1]
+}

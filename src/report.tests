@@ -1,0 +1,22 @@
+import ./analysis
+import ./parser
+
+fn report_on(input: Str) -> Text {
+  frame = parser.parse(input)
+  text(frame, analysis.analyze(frame))
+}
+
+test "a motion is shown as arrows and exact fractions" {
+  linkage = """
+    joint A 0 0\njoint B 6 0\njoint top 4 3\njoint D 0 3
+    bar A D\nbar D top\nbar top B\npin A\npin B
+    """
+  expect report_on(linkage) == """
+    Wobbles: it has 1 independent motion.
+    4 joints, 3 bars, 2 supports
+
+    Motion 1:
+      top ↗ (1, 2/3)
+      D   → (1, 0)\n
+    """
+}
