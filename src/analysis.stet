@@ -1,4 +1,5 @@
 // Works out all that the program has to say about a frame.
+import ./clusters { Cluster }
 import ./frame { Frame }
 import ./motion { Motion }
 import ./solver
@@ -6,6 +7,7 @@ import ./solver
 pub data Findings {
   // Independent motions. Every motion that the frame allows is a sum of multiples of these.
   motions: List<Motion>,
+  clusters: List<Cluster>,
 }
 
 pub fn Findings.is_rigid(self) -> Bool { @motions.is_empty() }
@@ -14,5 +16,6 @@ pub fn analyze(frame: Frame) -> Findings {
   var allowed = solver.solve(motion.unknown_count(frame), motion.support_equations(frame))
   for bar in frame.bars { _ = allowed.impose(motion.bar_equation(frame, bar)) }
 
-  Findings { motions: allowed.basis.map(solution => Motion { vector: solution.vector }) }
+  motions = allowed.basis.map(solution => Motion { vector: solution.vector })
+  Findings { motions, clusters: clusters.find(frame, motions) }
 }

@@ -29,3 +29,30 @@ test "a hexagon with three long diagonals wobbles only when its joints are on a 
   expect findings_of(hexagon + "joint F 0 -5").motions.size == 1
   expect findings_of(hexagon + "joint F 0 -6").is_rigid()
 }
+
+test "each bar's cluster is all the joints that move with it" (sample: Sample) {
+  (frame, sketch) = sample.build()
+  findings = analyze(frame)
+  motions = findings.motions.map(each => samples.velocities(each, frame.joints.size))
+  joints = List.filled_by(frame.joints.size, joint => Size(joint))
+  for index, (a, b) in sketch.bars {
+    body = joints.filter(joint => motions.all(motion => sketch.is_carried(motion, a, b, joint)))
+    homes = findings.clusters.filter(cluster => cluster.bars.has(index))
+    expect homes.map(cluster => cluster.joints) == [body]
+  }
+
+  still = joints.filter(j => motions.all(motion => motion[2 * j] == 0 and motion[2 * j + 1] == 0))
+  expect findings.clusters.filter(cluster => cluster.is_still).flat_map(it => it.joints) == still
+  expect findings.clusters.all(cluster => cluster.is_still or not cluster.bars.is_empty())
+}
+
+test "two triangles that hinge on a joint are two clusters that share it" {
+  bow_tie = """
+    joint A 0 0\njoint B 0 2\njoint C 2 1\njoint D 4 0\njoint E 4 2
+    bar C D\nbar D E\nbar E C\nbar A B\nbar B C\nbar C A\npin A\npin B
+    """
+  expect findings_of(bow_tie).clusters == [
+    Cluster { joints: [0, 1, 2], bars: [3, 4, 5], is_still: true },
+    Cluster { joints: [2, 3, 4], bars: [0, 1, 2], is_still: false },
+  ]
+}

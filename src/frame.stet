@@ -27,5 +27,7 @@ pub data Frame { joints: List<Joint>, bars: List<Bar> }
 
 pub fn Frame.support_count(self) -> Int { @joints.count(joint => joint.support is not none) }
 
+pub fn Frame.bar_name(self, bar: Bar) -> Text { "{@joints[bar.from].name}-{@joints[bar.to].name}" }
+
 // Returns the step from one joint to another.
 pub fn Frame.step(self, from: Size, to: Size) -> Point { @joints[to].at.minus(@joints[from].at) }

@@ -32,6 +32,19 @@ pub fn Sketch.allows(self, velocities: [Int]) -> Bool {
   @rows().all(row => List.filled_by(row.size, i => row[i] * velocities[i]).sum() == 0)
 }
 
+// Whether a joint has the velocity that it would have if it were welded to the bar from a to b.
+pub fn Sketch.is_carried(self, velocities: [Int], a: Int, b: Int, joint: Int) -> Bool {
+  (bar_x, bar_y) = (@joints[b].0 - @joints[a].0, @joints[b].1 - @joints[a].1)
+  (arm_x, arm_y) = (@joints[joint].0 - @joints[a].0, @joints[joint].1 - @joints[a].1)
+
+  // The bar turns at the rate spin / square.
+  square = bar_x * bar_x + bar_y * bar_y
+  spin = bar_x * (velocities[2 * b + 1] - velocities[2 * a + 1])
+    - bar_y * (velocities[2 * b] - velocities[2 * a])
+  (velocities[2 * joint] - velocities[2 * a]) * square == -spin * arm_y
+    and (velocities[2 * joint + 1] - velocities[2 * a + 1]) * square == spin * arm_x
+}
+
 // Returns the rank of a matrix, by textbook elimination.
 pub fn rank(matrix: [List<Int>]) -> Int {
   var rows = matrix.map(row => row.map(cell => Integer.from_int(cell)))

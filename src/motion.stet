@@ -71,3 +71,21 @@ pub fn support_equations(frame: Frame) -> List<Equation> {
 
   equations
 }
+
+// Says that a joint moves as if it were welded to a bar, given that the bar keeps its length.
+//
+// Read points as complex numbers. The three joints' triangle then keeps its shape if each velocity
+// times the opposite side adds up to 0. The two equations are that sum's real and imaginary parts.
+pub fn carried_equations(frame: Frame, bar: Bar, joint: Size) -> List<Equation> {
+  var real = List<Term>(), imaginary = List<Term>()
+  for (corner, side) in [
+    (joint, frame.step(bar.from, bar.to)),
+    (bar.from, frame.step(bar.to, joint)),
+    (bar.to, frame.step(joint, bar.from)),
+  ] {
+    real.append(along(corner, Point { x: side.x, y: side.y.neg() }))
+    imaginary.append(along(corner, Point { x: side.y, y: side.x }))
+  }
+
+  [Equation { terms: real }, Equation { terms: imaginary }]
+}

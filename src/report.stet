@@ -1,10 +1,14 @@
 // Words the findings for a terminal.
 import big { Integer }
 import unicode
+import unicode/wrapping
 import ./analysis { Findings }
+import ./clusters { Cluster }
 import ./frame { Frame, Point }
 import ./motion { Motion }
 import ./vector
+
+const list_width = 76.0
 
 // Sections are set apart by a blank line.
 pub fn text(frame: Frame, findings: Findings) -> Text {
@@ -13,6 +17,7 @@ pub fn text(frame: Frame, findings: Findings) -> Text {
     sections.push("Motion {index + 1}:\n{velocity_table(frame, motion)}")
   }
 
+  sections.push(cluster_section(frame, findings.clusters))
   sections.join("\n")
 }
 
@@ -56,4 +61,31 @@ fn fraction(numerator: Integer, denominator: Integer) -> Text {
 fn arrow(velocity: Point) -> Str {
   rows = [["↙", "↓", "↘"], ["←", "·", "→"], ["↖", "↑", "↗"]]
   rows[velocity.y.sign() + 1][velocity.x.sign() + 1]
+}
+
+fn cluster_section(frame: Frame, clusters: [Cluster]) -> Text {
+  if clusters.is_empty() { return "Rigid clusters: none\n" }
+
+  var section = "Rigid clusters:\n", lone_bars = List<Text>()
+  for cluster in clusters {
+    if cluster.is_lone_bar() {
+      lone_bars.push(frame.bar_name(frame.bars[cluster.bars[0]]))
+    } else {
+      label = if cluster.is_still { "held still: " } else { "moving as one: " }
+      section.add(list_lines(label, cluster.joints.map(joint => frame.joints[joint].name)))
+    }
+  }
+
+  if not lone_bars.is_empty() { section.add(list_lines("bars on their own: ", lone_bars)) }
+  section
+}
+
+// Returns an indented list, wrapped to fit a terminal.
+fn list_lines(label: Str, items: [Text]) -> Text {
+  lines = wrapping.at_spaces(
+    label + items.join(", "),
+    list_width,
+    line => F64(unicode.display_width(line)),
+  )
+  "  {lines.join(if label.is_empty() { "\n  " } else { "\n    " })}\n"
 }

@@ -17,6 +17,18 @@ test "a motion is shown as arrows and exact fractions" {
 
     Motion 1:
       top ↗ (1, 2/3)
-      D   → (1, 0)\n
+      D   → (1, 0)
+
+    Rigid clusters:
+      held still: A, B
+      bars on their own: A-D, D-top, top-B\n
     """
+}
+
+test "a long list is wrapped" {
+  names = List.filled_by(12, index => "joint{index}")
+  expect list_lines("held still: ", names).lines() == [
+    "  held still: joint0, joint1, joint2, joint3, joint4, joint5, joint6, joint7,",
+    "    joint8, joint9, joint10, joint11",
+  ]
 }

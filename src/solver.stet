@@ -23,6 +23,8 @@ fn Equation.residual(self, vector: Vector) -> Integer {
   total
 }
 
+pub fn Equation.holds_for(self, vector: Vector) -> Bool { @residual(vector).is_zero() }
+
 // A member of a basis. It isn't 0 at its free unknown, where all the other members are.
 pub data Solution { free_unknown: Size, vector: Vector }
 
@@ -76,7 +78,7 @@ fn find_pivot(basis: [Solution], equation: Equation) -> Size? {
       continue
     }
 
-    if not equation.residual(solution.vector).is_zero() { best = position }
+    if not equation.holds_for(solution.vector) { best = position }
   }
 
   best
