@@ -2,20 +2,61 @@
 import ./clusters { Cluster }
 import ./frame { Frame }
 import ./motion { Motion }
-import ./solver
+import ./solver { Space }
 
+// Every motion that the frame allows is a sum of multiples of the flexes and the drifts, which are
+// all independent.
 pub data Findings {
-  // Independent motions. Every motion that the frame allows is a sum of multiples of these.
-  motions: List<Motion>,
+  flexes: List<Motion>,  // These change the frame's shape.
+  drifts: List<Motion>,  // These slide or turn it as a whole.
+  is_supported: Bool,
   clusters: List<Cluster>,
 }
 
-pub fn Findings.is_rigid(self) -> Bool { @motions.is_empty() }
+// The drifts that count as wobbling. A frame with no supports isn't meant to stay put.
+pub fn Findings.unwanted_drifts(self) -> [Motion] {
+  if @is_supported { @drifts } else { [] }
+}
+
+pub fn Findings.wobble_count(self) -> Int { @flexes.size + @unwanted_drifts().size }
+
+pub fn Findings.is_rigid(self) -> Bool { @wobble_count() == 0 }
 
 pub fn analyze(frame: Frame) -> Findings {
   var allowed = solver.solve(motion.unknown_count(frame), motion.support_equations(frame))
   for bar in frame.bars { _ = allowed.impose(motion.bar_equation(frame, bar)) }
 
-  motions = allowed.basis.map(solution => Motion { vector: solution.vector })
-  Findings { motions, clusters: clusters.find(frame, motions) }
+  found_clusters = clusters.find(frame, motions_of(allowed))
+  drifts = drifts_of(frame, allowed)
+  flexes = flexes_of(allowed, drifts, holding_order(frame, found_clusters))
+  Findings {
+    flexes: motions_of(flexes),
+    drifts: motions_of(drifts),
+    is_supported: frame.support_count() > 0,
+    clusters: found_clusters,
+  }
+}
+
+fn motions_of(space: Space) -> List<Motion> {
+  space.basis.map(solution => Motion { vector: solution.vector })
+}
+
+fn drifts_of(frame: Frame, take allowed: Space) -> Space {
+  for equation in motion.one_body_equations(frame) { _ = allowed.impose(equation) }
+  allowed
+}
+
+// Takes the drifts out of the allowed motions, by holding just enough of `joints` to stop them.
+fn flexes_of(take allowed: Space, take drifts: Space, joints: [Size]) -> Space {
+  for equation in joints.flat_map(joint => motion.pin_equations(joint)) {
+    if drifts.impose(equation) { _ = allowed.impose(equation) }
+  }
+
+  allowed
+}
+
+// A flex is easiest to read if the largest cluster stays where it is.
+fn holding_order(frame: Frame, found_clusters: [Cluster]) -> List<Size> {
+  found_clusters.flat_map(cluster => cluster.joints)
+    + List.filled_by(frame.joints.size, joint => Size(joint))
 }

@@ -4,9 +4,13 @@ import ./samples { Sample }
 
 fn findings_of(text: Str) -> Findings { analyze(parser.parse(text)) }
 
+fn all_motions(frame: Frame, findings: Findings) -> List<List<Int>> {
+  (findings.flexes + findings.drifts).map(each => samples.velocities(each, frame.joints.size))
+}
+
 test "the motions are possible and independent, and none is missed" (sample: Sample) {
   (frame, sketch) = sample.build()
-  motions = analyze(frame).motions.map(each => samples.velocities(each, frame.joints.size))
+  motions = all_motions(frame, analyze(frame))
   expect motions.all(velocities => sketch.allows(velocities))
   expect model.rank(motions) == motions.size
   expect motions.size == sketch.motion_count()
@@ -26,14 +30,14 @@ test "a hexagon with three long diagonals wobbles only when its joints are on a 
     bar A B\nbar B C\nbar C D\nbar D E\nbar E F\nbar F A\nbar A D\nbar B E\nbar C F
     pin A\nroller D 1 0\n
     """
-  expect findings_of(hexagon + "joint F 0 -5").motions.size == 1
+  expect findings_of(hexagon + "joint F 0 -5").flexes.size == 1
   expect findings_of(hexagon + "joint F 0 -6").is_rigid()
 }
 
 test "each bar's cluster is all the joints that move with it" (sample: Sample) {
   (frame, sketch) = sample.build()
   findings = analyze(frame)
-  motions = findings.motions.map(each => samples.velocities(each, frame.joints.size))
+  motions = all_motions(frame, findings)
   joints = List.filled_by(frame.joints.size, joint => Size(joint))
   for index, (a, b) in sketch.bars {
     body = joints.filter(joint => motions.all(motion => sketch.is_carried(motion, a, b, joint)))
@@ -55,4 +59,24 @@ test "two triangles that hinge on a joint are two clusters that share it" {
     Cluster { joints: [0, 1, 2], bars: [3, 4, 5], is_still: true },
     Cluster { joints: [2, 3, 4], bars: [0, 1, 2], is_still: false },
   ]
+}
+
+test "the drifts are the slides and turns that the supports allow" (sample: Sample) {
+  (frame, sketch) = sample.build()
+  findings = analyze(frame)
+  drifts = findings.drifts.map(each => samples.velocities(each, frame.joints.size))
+  expect model.rank(sketch.body_motions() + drifts) == model.rank(sketch.body_motions())
+  expect drifts.size == sketch.drift_count()
+
+  harmless = if sketch.blocked.is_empty() { sketch.drift_count() } else { 0 }
+  expect findings.is_rigid() == (sketch.motion_count() == harmless)
+}
+
+test "three rollers whose normals meet at a point let the frame turn" {
+  triangle = """
+    joint A 0 0\njoint B 4 0\njoint C 2 3\nbar A B\nbar B C\nbar C A
+    roller A 1 -2\nroller B 1 2\n
+    """
+  expect findings_of(triangle + "roller C 1 0").drifts.size == 1
+  expect findings_of(triangle + "roller C 1000 1").is_rigid()
 }

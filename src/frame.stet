@@ -12,6 +12,8 @@ pub fn Point.is_zero(self) -> Bool { @x.is_zero() and @y.is_zero() }
 
 pub fn Point.minus(self, other: Point) -> Point { Point { x: @x.sub(other.x), y: @y.sub(other.y) } }
 
+pub fn Point.reversed(self) -> Point { Point { x: @x.neg(), y: @y.neg() } }
+
 pub fn Point.turned_left(self) -> Point { Point { x: @y.neg(), y: @x } }
 
 // A pin holds its joint still, and a roller lets it slide along a track.

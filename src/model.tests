@@ -32,6 +32,23 @@ pub fn Sketch.allows(self, velocities: [Int]) -> Bool {
   @rows().all(row => List.filled_by(row.size, i => row[i] * velocities[i]).sum() == 0)
 }
 
+// A slide along x, a slide along y, and a turn about the origin.
+pub fn Sketch.body_motions(self) -> List<List<Int>> {
+  [
+    @joints.flat_map(_ => [1, 0]),
+    @joints.flat_map(_ => [0, 1]),
+    @joints.flat_map(((x, y)) => [-y, x]),
+  ]
+}
+
+pub fn Sketch.drift_count(self) -> Int {
+  bodies = @body_motions()
+  stopped = @blocked.map(
+    ((joint, x, y)) => bodies.map(body => x * body[2 * joint] + y * body[2 * joint + 1])
+  )
+  rank(bodies) - rank(stopped)
+}
+
 // Whether a joint has the velocity that it would have if it were welded to the bar from a to b.
 pub fn Sketch.is_carried(self, velocities: [Int], a: Int, b: Int, joint: Int) -> Bool {
   (bar_x, bar_y) = (@joints[b].0 - @joints[a].0, @joints[b].1 - @joints[a].1)

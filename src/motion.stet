@@ -1,6 +1,6 @@
 // A motion gives each joint a velocity. This module says which ones a frame allows, as equations
 // whose unknowns are those velocities: 2j is joint j's along x, and 2j + 1 is its along y.
-import big { Integer }
+import big { Integer, Nat }
 import ./frame { Bar, Frame, Point }
 import ./solver { Equation, Term }
 import ./vector { Vector }
@@ -19,14 +19,16 @@ pub fn Motion.moving_joints(self) -> List<Size> {
   joints
 }
 
-// Returns the largest x or y of any velocity, without its sign.
-pub fn Motion.largest_part(self) -> Integer {
-  var largest = Integer.from_int(0)
+// A motion can be scaled or reversed at will. Dividing by this number puts it in a standard form,
+// in which the largest x or y has size 1, and the first that isn't 0 is positive.
+pub fn Motion.unit(self) -> Integer {
+  first = @vector.entries.keys().min() else panic("a motion moves some joint")
+  var largest = Nat.zero()
   for _, part in @vector.entries {
-    if part.magnitude.compare(largest.magnitude) > 0 { largest = part.abs() }
+    if part.magnitude.compare(largest) > 0 { largest = part.magnitude }
   }
 
-  largest
+  Integer.from_sign_and_magnitude(@vector.at(first).negative, largest)
 }
 
 pub fn unknown_count(frame: Frame) -> Size { 2 * frame.joints.size }
@@ -88,4 +90,23 @@ pub fn carried_equations(frame: Frame, bar: Bar, joint: Size) -> List<Equation> 
   }
 
   [Equation { terms: real }, Equation { terms: imaginary }]
+}
+
+// Says that the whole frame moves as one rigid body.
+pub fn one_body_equations(frame: Frame) -> List<Equation> {
+  var equations = List<Equation>()
+  if frame.joints.find_where(joint => joint.at != frame.joints[0].at) is some(other) {
+    spine = Bar { from: 0, to: other }
+    equations.push(bar_equation(frame, spine))
+    for joint in 0..frame.joints.size { equations.append(carried_equations(frame, spine, joint)) }
+  } else {
+    // The joints are all at one place, so they just have to stay together.
+    for joint in 1..frame.joints.size {
+      for axis in [Point.of(1, 0), Point.of(0, 1)] {
+        equations.push(Equation { terms: along(joint, axis) + along(0, axis.reversed()) })
+      }
+    }
+  }
+
+  equations
 }

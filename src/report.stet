@@ -13,8 +13,8 @@ const list_width = 76.0
 // Sections are set apart by a blank line.
 pub fn text(frame: Frame, findings: Findings) -> Text {
   var sections: List<Text> = ["{verdict(findings)}\n{inventory(frame)}\n"]
-  for index, motion in findings.motions {
-    sections.push("Motion {index + 1}:\n{velocity_table(frame, motion)}")
+  for wobble in wobbles(findings) {
+    sections.push("{wobble.title}:\n{velocity_table(frame, wobble.motion)}")
   }
 
   sections.push(cluster_section(frame, findings.clusters))
@@ -22,10 +22,30 @@ pub fn text(frame: Frame, findings: Findings) -> Text {
 }
 
 fn verdict(findings: Findings) -> Text {
-  if findings.is_rigid() { return "Rigid: no joint can move." }
+  if not findings.is_rigid() {
+    count = findings.wobble_count().with_noun("independent motion", "independent motions")
+    "Wobbles: it has {count}."
+  } else if findings.is_supported {
+    "Rigid: no joint can move."
+  } else {
+    "Rigid: it keeps its shape, though it has no supports to keep it in place."
+  }
+}
 
-  count = findings.motions.size.with_noun("independent motion", "independent motions")
-  "Wobbles: it has {count}."
+data Wobble { title: Text, motion: read Motion }
+
+// Numbers the motions that count against the frame.
+fn wobbles(findings: Findings) -> List<Wobble> {
+  var all = List<Wobble>()
+  for motion in findings.flexes {
+    all.push(Wobble { title: "Motion {all.size + 1} changes its shape", motion })
+  }
+
+  for motion in findings.unwanted_drifts() {
+    all.push(Wobble { title: "Motion {all.size + 1} moves the whole frame", motion })
+  }
+
+  all
 }
 
 fn inventory(frame: Frame) -> Text {
@@ -34,11 +54,11 @@ fn inventory(frame: Frame) -> Text {
   "{joints}, {bars}, {frame.support_count().with_noun("support", "supports")}"
 }
 
-// Lists the joints that move, with their velocities scaled so that the largest part is 1.
+// Lists the joints that move, with their velocities.
 fn velocity_table(frame: Frame, motion: Motion) -> Text {
   joints = motion.moving_joints()
   name_width = joints.map(joint => unicode.display_width(frame.joints[joint].name)).max() else 0
-  unit = motion.largest_part()
+  unit = motion.unit()
 
   var lines = ""
   for joint in joints {
@@ -46,7 +66,7 @@ fn velocity_table(frame: Frame, motion: Motion) -> Text {
     padding = " ".repeat(name_width - unicode.display_width(name))
     velocity = motion.velocity(joint)
     exact = "({fraction(velocity.x, unit)}, {fraction(velocity.y, unit)})"
-    lines.add("  {name}{padding} {arrow(velocity)} {exact}\n")
+    lines.add("  {name}{padding} {arrow(velocity, unit)} {exact}\n")
   }
 
   lines
@@ -58,9 +78,9 @@ fn fraction(numerator: Integer, denominator: Integer) -> Text {
 }
 
 // An arrow is level or upright only if the velocity is exactly so.
-fn arrow(velocity: Point) -> Str {
+fn arrow(velocity: Point, unit: Integer) -> Str {
   rows = [["↙", "↓", "↘"], ["←", "·", "→"], ["↖", "↑", "↗"]]
-  rows[velocity.y.sign() + 1][velocity.x.sign() + 1]
+  rows[velocity.y.sign() * unit.sign() + 1][velocity.x.sign() * unit.sign() + 1]
 }
 
 fn cluster_section(frame: Frame, clusters: [Cluster]) -> Text {

@@ -15,7 +15,7 @@ test "a motion is shown as arrows and exact fractions" {
     Wobbles: it has 1 independent motion.
     4 joints, 3 bars, 2 supports
 
-    Motion 1:
+    Motion 1 changes its shape:
       top ↗ (1, 2/3)
       D   → (1, 0)
 
@@ -31,4 +31,23 @@ test "a long list is wrapped" {
     "  held still: joint0, joint1, joint2, joint3, joint4, joint5, joint6, joint7,",
     "    joint8, joint9, joint10, joint11",
   ]
+}
+
+const triangle = "joint A 0 0\njoint B 4 0\njoint C 2 3\nbar A B\nbar B C\nbar C A\n"
+
+test "a frame with no supports is judged by its shape" {
+  expect report_on(triangle).starts_with("Rigid: it keeps its shape, though it has no supports")
+}
+
+test "a frame on one pin turns as a whole" {
+  expect report_on(triangle + "pin A").contains("""
+    Motion 1 moves the whole frame:
+      B ↑ (0, 1)
+      C ↖ (-3/4, 1/2)
+    """)
+}
+
+test "a flex leaves the largest cluster where it is" {
+  expect report_on("joint tip 7 3\nbar C tip\n" + triangle)
+    .contains("Motion 1 changes its shape:\n  tip ↑ (0, 1)\n\n")
 }
