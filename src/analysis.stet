@@ -2,7 +2,13 @@
 import ./clusters { Cluster }
 import ./frame { Frame }
 import ./motion { Motion }
+import ./redundancy
 import ./solver { Space }
+
+pub type Role =
+  | critical   // Losing this bar would give the frame another motion.
+  | redundant  // Losing this bar alone would change nothing.
+  | spare      // It's redundant, and all the spare bars could be lost together.
 
 // Every motion that the frame allows is a sum of multiples of the flexes and the drifts, which are
 // all independent.
@@ -11,6 +17,7 @@ pub data Findings {
   drifts: List<Motion>,  // These slide or turn it as a whole.
   is_supported: Bool,
   clusters: List<Cluster>,
+  roles: List<Role>,  // There's one for each bar.
 }
 
 // The drifts that count as wobbling. A frame with no supports isn't meant to stay put.
@@ -23,8 +30,15 @@ pub fn Findings.wobble_count(self) -> Int { @flexes.size + @unwanted_drifts().si
 pub fn Findings.is_rigid(self) -> Bool { @wobble_count() == 0 }
 
 pub fn analyze(frame: Frame) -> Findings {
-  var allowed = solver.solve(motion.unknown_count(frame), motion.support_equations(frame))
-  for bar in frame.bars { _ = allowed.impose(motion.bar_equation(frame, bar)) }
+  supports = motion.support_equations(frame)
+  bars = frame.bars.map(bar => motion.bar_equation(frame, bar))
+  var allowed = solver.solve(motion.unknown_count(frame), supports)
+  var roles = redundancy.redundant_equations(motion.unknown_count(frame), bars + supports)
+    .first_items(bars.size)
+    .map(is_redundant => if is_redundant { Role.redundant } else { Role.critical })
+  for index, equation in bars {
+    if not allowed.impose(equation) { roles[index] = :spare }
+  }
 
   found_clusters = clusters.find(frame, motions_of(allowed))
   drifts = drifts_of(frame, allowed)
@@ -34,6 +48,7 @@ pub fn analyze(frame: Frame) -> Findings {
     drifts: motions_of(drifts),
     is_supported: frame.support_count() > 0,
     clusters: found_clusters,
+    roles,
   }
 }
 

@@ -80,3 +80,21 @@ test "three rollers whose normals meet at a point let the frame turn" {
   expect findings_of(triangle + "roller C 1 0").drifts.size == 1
   expect findings_of(triangle + "roller C 1000 1").is_rigid()
 }
+
+test "a bar is critical just when losing it adds a motion" (sample: Sample) {
+  (frame, sketch) = sample.build()
+  roles = analyze(frame).roles
+  expect roles.size == sketch.bars.size
+  count = sketch.motion_count()
+  for lost, role in roles {
+    expect (role is :critical) == (sketch.keeping(bar => bar != lost).motion_count() > count)
+  }
+}
+
+test "the spare bars can all go together, and then no more can" (sample: Sample) {
+  (frame, sketch) = sample.build()
+  roles = analyze(frame).roles
+  lean = sketch.keeping(bar => roles[bar] is not :spare)
+  expect lean.motion_count() == sketch.motion_count()
+  expect model.rank(lean.rows()) == lean.rows().size
+}

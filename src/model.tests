@@ -28,6 +28,15 @@ pub fn Sketch.rows(self) -> List<List<Int>> {
 
 pub fn Sketch.motion_count(self) -> Int { 2 * @joints.size - rank(@rows()) }
 
+pub fn Sketch.keeping(self, keeps_bar: fn(Int) -> Bool) -> Sketch {
+  var bars = List<(Int, Int)>()
+  for index, bar in @bars {
+    if keeps_bar(index) { bars.push(bar) }
+  }
+
+  Sketch { ..self, bars }
+}
+
 pub fn Sketch.allows(self, velocities: [Int]) -> Bool {
   @rows().all(row => List.filled_by(row.size, i => row[i] * velocities[i]).sum() == 0)
 }

@@ -2,7 +2,7 @@
 import big { Integer }
 import unicode
 import unicode/wrapping
-import ./analysis { Findings }
+import ./analysis { Findings, Role }
 import ./clusters { Cluster }
 import ./frame { Frame, Point }
 import ./motion { Motion }
@@ -18,6 +18,8 @@ pub fn text(frame: Frame, findings: Findings) -> Text {
   }
 
   sections.push(cluster_section(frame, findings.clusters))
+  sections.push(critical_section(frame, findings.roles))
+  sections.push(redundant_section(frame, findings.roles))
   sections.join("\n")
 }
 
@@ -98,6 +100,33 @@ fn cluster_section(frame: Frame, clusters: [Cluster]) -> Text {
 
   if not lone_bars.is_empty() { section.add(list_lines("bars on their own: ", lone_bars)) }
   section
+}
+
+fn critical_section(frame: Frame, roles: [Role]) -> Text {
+  critical = bar_names(frame, roles, role => role is :critical)
+  if critical.is_empty() { return "Critical bars: none\n" }
+
+  "Critical bars (losing any one would loosen the frame):\n{list_lines("", critical)}"
+}
+
+fn redundant_section(frame: Frame, roles: [Role]) -> Text {
+  redundant = bar_names(frame, roles, role => role is not :critical)
+  if redundant.is_empty() { return "Redundant bars: none\n" }
+
+  spare = bar_names(frame, roles, role => role is :spare)
+  section = "Redundant bars (losing any one would not):\n{list_lines("", redundant)}"
+  if spare.size == 1 { return section + "Only one of them can go.\n" }
+
+  section + "At most {spare.size} can go together, such as:\n{list_lines("", spare)}"
+}
+
+fn bar_names(frame: Frame, roles: [Role], is_wanted: fn(Role) -> Bool) -> List<Text> {
+  var names = List<Text>()
+  for index, bar in frame.bars {
+    if is_wanted(roles[index]) { names.push(frame.bar_name(bar)) }
+  }
+
+  names
 }
 
 // Returns an indented list, wrapped to fit a terminal.

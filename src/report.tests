@@ -21,7 +21,12 @@ test "a motion is shown as arrows and exact fractions" {
 
     Rigid clusters:
       held still: A, B
-      bars on their own: A-D, D-top, top-B\n
+      bars on their own: A-D, D-top, top-B
+
+    Critical bars (losing any one would loosen the frame):
+      A-D, D-top, top-B
+
+    Redundant bars: none\n
     """
 }
 
@@ -50,4 +55,23 @@ test "a frame on one pin turns as a whole" {
 test "a flex leaves the largest cluster where it is" {
   expect report_on("joint tip 7 3\nbar C tip\n" + triangle)
     .contains("Motion 1 changes its shape:\n  tip ↑ (0, 1)\n\n")
+}
+
+test "redundant bars are listed, with how many can go" {
+  expect report_on(triangle + "pin A\npin B").ends_with("""
+    Critical bars (losing any one would loosen the frame):
+      B-C, C-A
+
+    Redundant bars (losing any one would not):
+      A-B
+    Only one of them can go.\n
+    """)
+  expect report_on(triangle + "pin A\npin B\npin C").ends_with("""
+    Critical bars: none
+
+    Redundant bars (losing any one would not):
+      A-B, B-C, C-A
+    At most 3 can go together, such as:
+      A-B, B-C, C-A\n
+    """)
 }
