@@ -1,6 +1,7 @@
 // Works out all that the program has to say about a frame.
+import ./bracing
 import ./clusters { Cluster }
-import ./frame { Frame }
+import ./frame { Bar, Frame }
 import ./motion { Motion }
 import ./redundancy
 import ./solver { Space }
@@ -17,7 +18,8 @@ pub data Findings {
   drifts: List<Motion>,  // These slide or turn it as a whole.
   is_supported: Bool,
   clusters: List<Cluster>,
-  roles: List<Role>,  // There's one for each bar.
+  roles: List<Role>,       // There's one for each bar.
+  suggestions: List<Bar>,  // Each of these removes one more flex.
 }
 
 // The drifts that count as wobbling. A frame with no supports isn't meant to stay put.
@@ -49,6 +51,7 @@ pub fn analyze(frame: Frame) -> Findings {
     is_supported: frame.support_count() > 0,
     clusters: found_clusters,
     roles,
+    suggestions: bracing.brace(frame, edit allowed, drifts.dimension()),
   }
 }
 
@@ -72,6 +75,5 @@ fn flexes_of(take allowed: Space, take drifts: Space, joints: [Size]) -> Space {
 
 // A flex is easiest to read if the largest cluster stays where it is.
 fn holding_order(frame: Frame, found_clusters: [Cluster]) -> List<Size> {
-  found_clusters.flat_map(cluster => cluster.joints)
-    + List.filled_by(frame.joints.size, joint => Size(joint))
+  found_clusters.flat_map(cluster => cluster.joints) + frame.joint_indexes()
 }

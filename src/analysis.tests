@@ -98,3 +98,20 @@ test "the spare bars can all go together, and then no more can" (sample: Sample)
   expect lean.motion_count() == sketch.motion_count()
   expect model.rank(lean.rows()) == lean.rows().size
 }
+
+test "each suggestion is a shortest bar that removes a motion, until none can" (sample: Sample) {
+  (frame, sketch) = sample.build()
+  findings = analyze(frame)
+  var braced = copy sketch
+  for bar in findings.suggestions {
+    helpful = braced.helpful_bars()
+    expect helpful.min_by(pair => braced.squared_length(pair)) == (bar.from, bar.to)
+
+    before = braced.motion_count()
+    braced.bars.push((bar.from, bar.to))
+    expect braced.motion_count() == before - 1
+  }
+
+  expect braced.helpful_bars().is_empty()
+  expect findings.suggestions.size == findings.flexes.size or sketch.is_on_one_line()
+}

@@ -12,6 +12,8 @@ pub fn Point.is_zero(self) -> Bool { @x.is_zero() and @y.is_zero() }
 
 pub fn Point.minus(self, other: Point) -> Point { Point { x: @x.sub(other.x), y: @y.sub(other.y) } }
 
+pub fn Point.squared_length(self) -> Integer { @x.mul(@x).add(@y.mul(@y)) }
+
 pub fn Point.reversed(self) -> Point { Point { x: @x.neg(), y: @y.neg() } }
 
 pub fn Point.turned_left(self) -> Point { Point { x: @y.neg(), y: @x } }
@@ -26,6 +28,10 @@ pub data Bar { from: Size, to: Size }
 
 pub data Frame { joints: List<Joint>, bars: List<Bar> }
   where joints.size > 0, every bar in bars { bar.from < joints.size and bar.to < joints.size }
+
+pub fn Frame.joint_indexes(self) -> List<Size> {
+  List.filled_by(@joints.size, joint => Size(joint))
+}
 
 pub fn Frame.support_count(self) -> Int { @joints.count(joint => joint.support is not none) }
 

@@ -37,6 +37,26 @@ pub fn Sketch.keeping(self, keeps_bar: fn(Int) -> Bool) -> Sketch {
   Sketch { ..self, bars }
 }
 
+// The pairs of joints whose bar would remove a motion.
+pub fn Sketch.helpful_bars(self) -> List<(Int, Int)> {
+  count = @motion_count()
+  var pairs = List<(Int, Int)>()
+  for a in 0..@joints.size {
+    for b in a + 1..@joints.size {
+      if Sketch { ..self, bars: @bars + [(a, b)] }.motion_count() < count { pairs.push((a, b)) }
+    }
+  }
+
+  pairs
+}
+
+pub fn Sketch.squared_length(self, bar: (Int, Int)) -> Int {
+  (a, b) = (@joints[bar.0], @joints[bar.1])
+  (a.0 - b.0).pow(2) + (a.1 - b.1).pow(2)
+}
+
+pub fn Sketch.is_on_one_line(self) -> Bool { rank(@joints.map(((x, y)) => [x, y, 1])) < 3 }
+
 pub fn Sketch.allows(self, velocities: [Int]) -> Bool {
   @rows().all(row => List.filled_by(row.size, i => row[i] * velocities[i]).sum() == 0)
 }

@@ -17,6 +17,7 @@ pub fn text(frame: Frame, findings: Findings) -> Text {
     sections.push("{wobble.title}:\n{velocity_table(frame, wobble.motion)}")
   }
 
+  if not findings.is_rigid() { sections.push(remedy_section(frame, findings)) }
   sections.push(cluster_section(frame, findings.clusters))
   sections.push(critical_section(frame, findings.roles))
   sections.push(redundant_section(frame, findings.roles))
@@ -84,6 +85,31 @@ fn arrow(velocity: Point, unit: Integer) -> Str {
   rows = [["↙", "↓", "↘"], ["←", "·", "→"], ["↖", "↑", "↗"]]
   rows[velocity.y.sign() * unit.sign() + 1][velocity.x.sign() * unit.sign() + 1]
 }
+
+// The bars are written as the input has them, so that they can be pasted into it.
+fn remedy_section(frame: Frame, findings: Findings) -> Text {
+  var section = ""
+  if not findings.suggestions.is_empty() {
+    section.add("Suggested bars (each removes one motion):\n")
+    for bar in findings.suggestions {
+      section.add("  bar {frame.joints[bar.from].name} {frame.joints[bar.to].name}\n")
+    }
+  }
+
+  unbraced = findings.flexes.size - findings.suggestions.size
+  if unbraced > 0 {
+    section.add("No bar can remove {motion_count(unbraced)}, as all the joints are on one line.\n")
+  }
+
+  drifts = findings.unwanted_drifts().size
+  if drifts > 0 {
+    section.add("Only more support can remove {motion_count(drifts)} of the whole frame.\n")
+  }
+
+  section
+}
+
+fn motion_count(count: Int) -> Text { count.with_noun("motion", "motions") }
 
 fn cluster_section(frame: Frame, clusters: [Cluster]) -> Text {
   if clusters.is_empty() { return "Rigid clusters: none\n" }

@@ -19,6 +19,9 @@ test "a motion is shown as arrows and exact fractions" {
       top ↗ (1, 2/3)
       D   → (1, 0)
 
+    Suggested bars (each removes one motion):
+      bar A top
+
     Rigid clusters:
       held still: A, B
       bars on their own: A-D, D-top, top-B
@@ -74,4 +77,12 @@ test "redundant bars are listed, with how many can go" {
     At most 3 can go together, such as:
       A-B, B-C, C-A\n
     """)
+}
+
+test "it says why when no bar would help" {
+  flat = triangle.replace("C 2 3", "C 2 0")
+  expect report_on(flat)
+    .contains("\n\nNo bar can remove 1 motion, as all the joints are on one line.\n\n")
+  expect report_on(triangle + "roller A 1 0")
+    .contains("\n\nOnly more support can remove 2 motions of the whole frame.\n\n")
 }

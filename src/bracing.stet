@@ -1,0 +1,63 @@
+// Proposes extra bars. It tries pairs of joints from the closest up, and keeps each pair whose bar
+// would remove a motion.
+import big { Integer }
+import ./frame { Bar, Frame }
+import ./motion
+import ./solver { Space }
+
+// Adds bars until `allowed` has only its drifts left, which no bar can remove, or until every pair
+// has been tried. Returns the bars.
+pub fn brace(frame: Frame, edit allowed: Space, drift_count: Int) -> List<Bar> {
+  var added = List<Bar>(), pairs = Pairs.of(frame)
+  while allowed.dimension() > drift_count and pairs.next_batch(frame) is some(batch) {
+    for bar in batch {
+      if allowed.impose(motion.bar_equation(frame, bar)) { added.push(bar) }
+    }
+  }
+
+  added
+}
+
+// Gives out the pairs of joints in batches, each of which reaches twice as far as the last. Most
+// frames are braced by short bars, so the many distant pairs never have to be listed.
+type Pairs {
+  left_to_right: List<Size>,
+  done_square: Integer,  // The pairs whose squared distance is at most this have been given out.
+  has_more: Bool,
+}
+
+fn Pairs.of(frame: Frame) -> Pairs {
+  var left_to_right = frame.joint_indexes()
+  left_to_right.sort_with((a, b) => frame.joints[a].at.x.compare(frame.joints[b].at.x) < 0)
+
+  // Starting from 0 leaves out joints that are at the same place, since no bar can join them.
+  Pairs { left_to_right, done_square: Integer.from_int(0), has_more: true }
+}
+
+// Returns the next pairs, shortest first. Ties are in the order of the frame's joints.
+fn Pairs.next_batch(edit self, frame: Frame) -> List<Bar>? {
+  if not @has_more { return none }
+
+  limit = @done_square.mul_int(4).add_int(1)
+  var batch = List<(Integer, Bar)>()
+  @has_more = false
+  for position, left in @left_to_right {
+    for right in @left_to_right[position + 1..] {
+      step = frame.step(left, right)
+      square = step.squared_length()
+      if square.compare(limit) > 0 {
+        @has_more = true
+        if step.x.mul(step.x).compare(limit) > 0 { break }
+      } else if square.compare(@done_square) > 0 {
+        batch.push((square, Bar { from: min(left, right), to: max(left, right) }))
+      }
+    }
+  }
+
+  @done_square = limit
+  batch.sort_with(((a_square, a), (b_square, b)) => {
+    (a_square.compare(b_square), a.from, a.to) < (0, b.from, b.to)
+  })
+
+  batch.map(((_, bar)) => bar)
+}
