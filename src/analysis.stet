@@ -3,6 +3,7 @@ import ./bracing
 import ./clusters { Cluster }
 import ./frame { Bar, Frame }
 import ./motion { Motion }
+import ./ordering
 import ./redundancy
 import ./solver { Space }
 
@@ -32,14 +33,12 @@ pub fn Findings.wobble_count(self) -> Int { @flexes.size + @unwanted_drifts().si
 pub fn Findings.is_rigid(self) -> Bool { @wobble_count() == 0 }
 
 pub fn analyze(frame: Frame) -> Findings {
-  supports = motion.support_equations(frame)
-  bars = frame.bars.map(bar => motion.bar_equation(frame, bar))
-  var allowed = solver.solve(motion.unknown_count(frame), supports)
-  var roles = redundancy.redundant_equations(motion.unknown_count(frame), bars + supports)
-    .first_items(bars.size)
+  joint_order = ordering.joint_order(frame)
+  var roles = redundancy.redundant_bars(frame, joint_order)
     .map(is_redundant => if is_redundant { Role.redundant } else { Role.critical })
-  for index, equation in bars {
-    if not allowed.impose(equation) { roles[index] = :spare }
+  var allowed = solver.solve(motion.unknown_count(frame), motion.support_equations(frame))
+  for index in ordering.bar_order(frame, joint_order) {
+    if not allowed.impose(motion.bar_equation(frame, frame.bars[index])) { roles[index] = :spare }
   }
 
   found_clusters = clusters.find(frame, motions_of(allowed))

@@ -1,0 +1,46 @@
+#!/bin/sh
+# Runs the built program, $PROGRAM, on large frames whose answers are known.
+set -eu
+
+# Prints a lattice of $1 by $2 joints, with $3 diagonals in each panel, on a pin and a roller. Each
+# joint is up to $4 off its place, which makes the exact numbers very long.
+lattice() {
+  awk -v width="$1" -v height="$2" -v diagonals="$3" -v play="$4" '
+    function offset() { seed = (seed * 75 + 74) % 65537; return seed % (play + 1) }
+    function bar(a, b, c, d) { print "bar n" a "_" b " n" c "_" d }
+    BEGIN {
+      for (i = 0; i < width; i++) for (j = 0; j < height; j++) {
+        print "joint n" i "_" j, i * 4000 + offset(), j * 3000 + offset()
+        if (i > 0) bar(i - 1, j, i, j)
+        if (j > 0) bar(i, j - 1, i, j)
+        if (i > 0 && j > 0 && diagonals > 0) bar(i - 1, j - 1, i, j)
+        if (i > 0 && j > 0 && diagonals > 1) bar(i, j - 1, i - 1, j)
+      }
+      print "pin n0_0"
+      print "roller n" (width - 1) "_0 1 0"
+    }'
+}
+
+expect_line() {
+  grep -qxF -- "$1" out || { echo "expected '$1', but got: $(head -3 out)"; exit 1; }
+}
+
+lattice 1000 2 1 600 | "$PROGRAM" > out
+expect_line 'Redundant bars: none'
+
+lattice 500 2 2 600 | "$PROGRAM" > out
+expect_line 'Critical bars: none'
+expect_line 'At most 499 can go together, such as:'
+
+lattice 20 20 1 600 | "$PROGRAM" > out
+expect_line 'At most 324 can go together, such as:'
+
+# A square grid needs one brace fewer than it has rows and columns of panels.
+lattice 30 30 0 0 > grid
+code=0
+"$PROGRAM" grid > out || code=$?
+[ "$code" = 1 ]
+expect_line 'Wobbles: it has 57 independent motions.'
+grep '^  bar ' out >> grid
+"$PROGRAM" grid > out
+expect_line 'Redundant bars: none'
