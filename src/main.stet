@@ -3,6 +3,7 @@ import cli
 import io
 import system
 import ./analysis
+import ./drawing
 import ./frame { Frame }
 import ./parser
 import ./report
@@ -10,6 +11,7 @@ import ./report
 // Decides whether a flat frame of pinned bars resists small movements.
 data Options {
   file: cli.FileOrDash?,  // the frame, which is read from standard input by default
+  svg: cli.File?,         // also draw the frame and its motions in this file
 }
 
 Options is cli.Cli { file as "FILE" }
@@ -23,6 +25,15 @@ fn read_frame(path: Path?) -> Frame {
   parser.parse(text) catch e { fail Failure.bad_input(e.message()) }
 }
 
+fn refuse_to_overwrite(input: Path, output: Path) {
+  is_same = io.is_same_file(input, output) catch e { fail Failure.bad_input("{e}") }
+  if is_same { fail Failure.bad_input("--svg would overwrite the frame") }
+}
+
+fn save_picture(path: Path, picture: Str) {
+  io.save_or_print(path, add => add(picture)) catch e { fail Failure.write_failed("{e}") }
+}
+
 fn print(text: Str) {
   io.with_stdout(add => add(text)) catch e {
     fail Failure.write_failed("the report is incomplete: {e}")
@@ -31,7 +42,12 @@ fn print(text: Str) {
 
 fn run(options: Options) -> u8 {
   frame = read_frame(options.file?.path())
+  if options.file?.path() is some(input) and options.svg is some(output) {
+    refuse_to_overwrite(input, output.path())
+  }
+
   findings = analysis.analyze(frame)
+  if options.svg is some(output) { save_picture(output.path(), drawing.svg(frame, findings)) }
   print(report.text(frame, findings))
   if findings.is_rigid() { 0 } else { 1 }
 }

@@ -1,5 +1,5 @@
 // These tests run the real main on a simulated machine.
-import server/scenarios { CommandResult, run_command, start_command, write_file }
+import server/scenarios { CommandResult, read_file, run_command, start_command, write_file }
 
 const triangle = """
   joint A 0 0
@@ -42,6 +42,21 @@ test "bad input exits with 2" with scenarios {
     expect run_command("", input: "pin A") == refused("line 1: there's no joint named A")
     write_file("binary", [0xff])
     expect run_command("binary") == refused("the input isn't UTF-8")
+  })
+}
+
+test "--svg saves a picture, and leaves the report as it is" with scenarios {
+  with_tool(() => {
+    expect run_command("triangle --svg out.svg") == run_command("triangle")
+    expect read_file("out.svg") is some(picture) and picture.starts_with("<svg ")
+    expect run_command("triangle --svg nowhere/out.svg").exit_code == 3
+  })
+}
+
+test "the picture never replaces the frame" with scenarios {
+  with_tool(() => {
+    expect run_command("triangle --svg ./triangle") == refused("--svg would overwrite the frame")
+    expect read_file("triangle") == triangle
   })
 }
 

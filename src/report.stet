@@ -24,7 +24,7 @@ pub fn text(frame: Frame, findings: Findings) -> Text {
   sections.join("\n")
 }
 
-fn verdict(findings: Findings) -> Text {
+pub fn verdict(findings: Findings) -> Text {
   if not findings.is_rigid() {
     count = findings.wobble_count().with_noun("independent motion", "independent motions")
     "Wobbles: it has {count}."
@@ -35,10 +35,10 @@ fn verdict(findings: Findings) -> Text {
   }
 }
 
-data Wobble { title: Text, motion: read Motion }
+pub data Wobble { title: Text, motion: read Motion }
 
 // Numbers the motions that count against the frame.
-fn wobbles(findings: Findings) -> List<Wobble> {
+pub fn wobbles(findings: Findings) -> List<Wobble> {
   var all = List<Wobble>()
   for motion in findings.flexes {
     all.push(Wobble { title: "Motion {all.size + 1} changes its shape", motion })

@@ -1,0 +1,206 @@
+// Draws the findings as an SVG picture, with one panel for the bars, one for the rigid clusters and
+// one for each motion.
+import markup
+import ./analysis { Findings, Role }
+import ./frame { Bar, Frame, Support }
+import ./layout { Layout, Pixel, width }
+import ./motion { Motion }
+import ./report
+
+const header_height = 64.0
+const title_height = 24.0
+const min_bar_for_names = 30.0
+const ink = "#22303c"
+const faint = "#aab4bd"
+const arrow_color = "#d6341c"
+const cluster_colors = ["#0072b2", "#e69f00", "#009e73", "#cc79a7", "#56b4e9", "#d55e00"]
+
+table Stroke | label: Str  | color: Str | weight: F64 | dashes: Str {
+  critical   | "critical"  | "#b8322a"  | 1.3         | "none"
+  redundant  | "redundant" | "#3f7fb5"  | 0.8         | "none"
+  suggested  | "suggested" | "#13934f"  | 1.1         | "8 5"
+}
+
+table stroke_for(role: Role) -> Stroke {
+  :critical            => :critical
+  :redundant or :spare => :redundant
+}
+
+type Canvas { frame: read Frame, layout: Layout }
+data Panel { title: Text, content: Html }
+
+pub fn svg(frame: Frame, findings: Findings) -> Text {
+  canvas = Canvas { frame, layout: Layout.of(frame) }
+  var panels: List<Panel> = [
+    Panel { title: "Bars", content: canvas.bars_by_role(findings) },
+    Panel { title: "Rigid clusters (black is held still)", content: canvas.clusters(findings) },
+  ]
+  for wobble in report.wobbles(findings) {
+    panels.push(Panel { title: wobble.title, content: canvas.arrows(wobble.motion) })
+  }
+
+  canvas.page(report.verdict(findings), panels).xml()
+}
+
+// The faint bars and the joints are defined once, since there may be a great many panels.
+fn Canvas.page(self, verdict: Str, panels: [Panel]) -> Html {
+  var stacked = List<Html>(), top = header_height
+  for panel in panels {
+    stacked.push("""
+      <g transform="translate(0 {px(top)})">
+      <line x1="24" y1="0" x2="{px(width - 24.0)}" y2="0" stroke="#dde2e6"/>
+      <text x="24" y="{px(title_height)}" font-size="15" font-weight="bold">{panel.title}</text>
+      <g transform="translate(0 {px(title_height)})">{panel.content}<use href="#joints"/></g></g>\n
+      """)
+    top += title_height + @layout.height
+  }
+
+  faint_bars: List<Html> = @frame.bars.map(bar => @bar(bar, faint, 0.8))
+  """
+    <svg xmlns="http://www.w3.org/2000/svg" width="{px(width)}" height="{px(top)}" viewBox="0 0 {px(width)} {px(top)}" font-family="sans-serif" fill="{ink}">
+    <defs><g id="bars">{faint_bars}</g><g id="joints">{@joints()}</g></defs>
+    <rect width="{px(width)}" height="{px(top)}" fill="white"/>
+    <text x="24" y="40" font-size="18" font-weight="bold">{verdict}</text>
+    {stacked}</svg>\n
+    """
+}
+
+fn Canvas.bars_by_role(self, findings: Findings) -> Html {
+  var marks = List<Html>()
+  for index, bar in @frame.bars {
+    marks.push(@styled_bar(bar, stroke_for(findings.roles[index])))
+  }
+
+  for bar in findings.suggestions { marks.push(@styled_bar(bar, :suggested)) }
+
+  for index, stroke in Stroke.all {
+    start = Pixel { x: width - 400.0 + 130.0 * F64(index), y: -5.0 }
+    end = Pixel { x: start.x + 34.0, y: start.y }
+    marks.push(line(start, end, stroke.color, 3.0 * stroke.weight, stroke.dashes))
+    marks.push("<text x='{px(end.x + 8.0)}' y='0' font-size='13'>{stroke.label}</text>")
+  }
+
+  "{marks}"
+}
+
+fn Canvas.clusters(self, findings: Findings) -> Html {
+  var marks = List<Html>()
+  for index, cluster in findings.clusters {
+    color = if cluster.is_still { ink } else { cluster_colors[index % cluster_colors.size] }
+    weight = if cluster.is_lone_bar() { 0.6 } else { 1.6 }
+    for bar in cluster.bars { marks.push(@bar(@frame.bars[bar], color, weight)) }
+  }
+
+  "{marks}"
+}
+
+fn Canvas.arrows(self, motion: Motion) -> Html {
+  unit = motion.unit()
+  reach = (0.4 * @layout.typical_bar).clamp(12.0, 56.0)
+  var marks = List<Html>()
+  for joint in motion.moving_joints() {
+    velocity = motion.velocity(joint)
+    forward = layout.heading(if unit.negative { velocity.reversed() } else { velocity })
+    length = reach * layout.scaled(velocity, unit).length()
+    marks.push(@arrow(@layout.joints[joint], forward, length))
+  }
+
+  "<use href='#bars'/>{marks}"
+}
+
+// It starts at the joint's rim, so that even the slowest joint shows which way it goes.
+fn Canvas.arrow(self, joint: Pixel, forward: Pixel, length: F64) -> Html {
+  head = 3.2 * @pen()
+  tip = joint.plus(forward, @joint_radius() + max(length, head))
+  neck = tip.plus(forward, -head)
+  barbs = [neck.plus(forward.turned(), 0.45 * head), neck.plus(forward.turned(), -0.45 * head)]
+  "{line(joint, neck, arrow_color, 0.8 * @pen())}<polygon points='{points([tip] + barbs)}' fill='{arrow_color}'/>\n"
+}
+
+fn Canvas.joints(self) -> List<Html> {
+  var marks = List<Html>()
+  for index, joint in @frame.joints {
+    at = @layout.joints[index]
+    if joint.support is some(support) { marks.push(support_mark(at, support)) }
+    marks.push(circle(at, @joint_radius(), 0.5 * @pen()))
+  }
+
+  if @layout.typical_bar >= min_bar_for_names { marks.append(@names()) }
+  marks
+}
+
+// Each name goes on the side of its joint that's clearest of bars and supports.
+fn Canvas.names(self) -> List<Html> {
+  var crowded = List.filled(@frame.joints.size, List<Pixel>())
+  for bar in @frame.bars {
+    crowded[bar.from].push(layout.heading(@frame.step(bar.from, bar.to)))
+    crowded[bar.to].push(layout.heading(@frame.step(bar.to, bar.from)))
+  }
+
+  var marks = List<Html>()
+  for index, joint in @frame.joints {
+    if joint.support is some(support) { crowded[index].push(ground_line(support).turned()) }
+    side = layout.clearest_heading(crowded[index])
+    at = @layout.joints[index].plus(side, 15.0)
+    anchor = if side.x < -0.3 { "end" } else if side.x > 0.3 { "start" } else { "middle" }
+    marks.push("""
+      <text x="{px(at.x)}" y="{px(at.y + 4.5)}" font-size="13" text-anchor="{anchor}">{joint.name}</text>\n
+      """)
+  }
+
+  marks
+}
+
+// Returns the direction of the ground that a support stands on, from left to right.
+fn ground_line(support: Support) -> Pixel {
+  match support {
+    :pin => Pixel { x: 1.0, y: 0.0 }
+    :roller(track) => layout.heading(if track.x.negative { track.reversed() } else { track })
+  }
+}
+
+// A triangle stands on the ground for a pin, and on two wheels for a roller.
+fn support_mark(joint: Pixel, support: Support) -> Html {
+  along = ground_line(support)
+  down = along.turned()
+  base = joint.plus(down, 17.0)
+  corners = [joint, base.plus(along, -10.0), base.plus(along, 10.0)]
+  var marks: List<Html> = [
+    "<polygon points='{points(corners)}' fill='#dde2e6' stroke='{ink}' stroke-width='1.2'/>",
+  ]
+  var ground = base
+  if support is :roller(_) {
+    for side in [-6.0, 6.0] {
+      marks.push(circle(base.plus(down, 3.5).plus(along, side), 3.0, 1.2))
+    }
+
+    ground = base.plus(down, 7.5)
+  }
+
+  "{marks}{line(ground.plus(along, -16.0), ground.plus(along, 16.0), ink, 2.0)}"
+}
+
+// The usual width of a line, which is finer in a crowded picture.
+fn Canvas.pen(self) -> F64 { (@layout.typical_bar / 20.0).clamp(0.6, 3.0) }
+
+fn Canvas.joint_radius(self) -> F64 { 1.5 * @pen() }
+
+fn Canvas.styled_bar(self, bar: Bar, stroke: Stroke) -> Html {
+  @bar(bar, stroke.color, stroke.weight, stroke.dashes)
+}
+
+fn Canvas.bar(self, bar: Bar, color: Str, weight: F64, dashes: Str = "none") -> Html {
+  line(@layout.joints[bar.from], @layout.joints[bar.to], color, weight * @pen(), dashes)
+}
+
+fn line(from: Pixel, to: Pixel, color: Str, thickness: F64, dashes: Str = "none") -> Html {
+  "<line x1='{px(from.x)}' y1='{px(from.y)}' x2='{px(to.x)}' y2='{px(to.y)}' stroke='{color}' stroke-width='{px(thickness)}' stroke-dasharray='{dashes}'/>\n"
+}
+
+fn circle(center: Pixel, radius: F64, thickness: F64) -> Html {
+  "<circle cx='{px(center.x)}' cy='{px(center.y)}' r='{px(radius)}' fill='white' stroke='{ink}' stroke-width='{px(thickness)}'/>\n"
+}
+
+fn points(corners: [Pixel]) -> Text { corners.map(at => "{px(at.x)},{px(at.y)}").join(" ") }
+
+fn px(length: F64) -> Text { length.to_fixed(1) }

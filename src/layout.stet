@@ -1,0 +1,93 @@
+// Fits a frame onto a picture. This and the drawing are the only code that rounds anything.
+import big { Integer }
+import ./frame { Frame, Point }
+
+pub const width = 900.0
+const margin = 70.0
+const max_frame_height = 420.0
+
+// A position or a step in the picture, in pixels. Its y axis points down.
+pub data Pixel { x: F64, y: F64 }
+
+pub fn Pixel.length(self) -> F64 { (@x * @x + @y * @y).sqrt() }
+
+pub fn Pixel.plus(self, step: Pixel, times: F64) -> Pixel {
+  Pixel { x: @x + step.x * times, y: @y + step.y * times }
+}
+
+pub fn Pixel.turned(self) -> Pixel { Pixel { x: -@y, y: @x } }
+
+// Returns `step` divided by `unit`, which mustn't be 0 or much smaller than the step. The division
+// is done first, since exact numbers may be too large for a float.
+pub fn scaled(step: Point, unit: Integer) -> Pixel {
+  Pixel {
+    x: step.x.divide_to_float(unit) else panic("the quotient is small"),
+    y: -(step.y.divide_to_float(unit) else panic("the quotient is small")),
+  }
+}
+
+// Returns a step of one pixel in the direction of `step`, which mustn't be 0.
+pub fn heading(step: Point) -> Pixel {
+  rough = scaled(step, step.x.abs().add(step.y.abs()))
+  Pixel { x: rough.x / rough.length(), y: rough.y / rough.length() }
+}
+
+// Returns the one of the eight compass directions that's farthest from all of `taken`.
+pub fn clearest_heading(taken: [Pixel]) -> Pixel {
+  compass = [(-1, 1), (1, 1), (-1, -1), (1, -1), (0, 1), (0, -1), (-1, 0), (1, 0)].map(
+    ((x, y)) => heading(Point.of(x, y))
+  )
+  compass.min_by(way => {
+    var closeness = -1.0
+    for other in taken {
+      closeness = max(closeness, way.x * other.x + way.y * other.y)
+    }
+
+    closeness
+  }) else panic("the compass isn't empty")
+}
+
+pub data Layout {
+  height: F64,
+  joints: List<Pixel>,
+  typical_bar: F64,  // The median length, which sets how large the marks are.
+}
+
+pub fn Layout.of(frame: Frame) -> Layout {
+  (left, right) = extremes(frame.joints.map(joint => joint.at.x))
+  (bottom, top) = extremes(frame.joints.map(joint => joint.at.y))
+  corner = Point { x: left, y: top }
+  diagonal = Point { x: right, y: bottom }.minus(corner)
+  if diagonal.is_zero() {
+    middle = Pixel { x: width / 2.0, y: margin }
+    return Layout {
+      height: 2.0 * margin,
+      joints: frame.joints.map(_ => middle),
+      typical_bar: width,
+    }
+  }
+
+  unit = diagonal.x.sub(diagonal.y)
+  extent = scaled(diagonal, unit)
+  zoom = 1.0 / max(extent.x / (width - 2.0 * margin), extent.y / max_frame_height)
+  origin = Pixel { x: (width - extent.x * zoom) / 2.0, y: margin }
+  joints = frame.joints.map(joint => origin.plus(scaled(joint.at.minus(corner), unit), zoom))
+  lengths = frame.bars.map(bar => joints[bar.to].plus(joints[bar.from], -1.0).length())
+  typical_bar = if lengths.is_empty() {
+    width
+  } else {
+    lengths.sorted_by(it => it)[lengths.size / 2]
+  }
+
+  Layout { height: extent.y * zoom + 2.0 * margin, joints, typical_bar }
+}
+
+fn extremes(numbers: [Integer]) -> (Integer, Integer) {
+  var lowest = numbers[0], highest = numbers[0]
+  for number in numbers {
+    if number.compare(lowest) < 0 { lowest = number }
+    if number.compare(highest) > 0 { highest = number }
+  }
+
+  (lowest, highest)
+}
