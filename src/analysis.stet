@@ -2,10 +2,11 @@
 import ./bracing
 import ./clusters { Cluster }
 import ./frame { Bar, Frame }
-import ./motion { Motion }
+import ./motion { Motion, is_allowed }
 import ./ordering
 import ./redundancy
-import ./solver { Space }
+import ./solver { Space, satisfies }
+import ./vector { Values }
 
 pub type Role =
   | critical   // Losing this bar would give the frame another motion.
@@ -33,14 +34,14 @@ pub fn Findings.wobble_count(self) -> Int { @flexes.size + @unwanted_drifts().si
 pub fn Findings.is_rigid(self) -> Bool { @wobble_count() == 0 }
 
 pub fn analyze(frame: Frame) -> Findings {
+  // No reported motion stretches a bar or goes against a support.
+  claim every flex in result.flexes { is_allowed(frame, flex.vector.values()) }
+  claim every drift in result.drifts { is_allowed(frame, drift.vector.values()) }
+
   joint_order = ordering.joint_order(frame)
   var roles = redundancy.redundant_bars(frame, joint_order)
     .map(is_redundant => if is_redundant { Role.redundant } else { Role.critical })
-  var allowed = solver.solve(motion.unknown_count(frame), motion.support_equations(frame))
-  for index in ordering.bar_order(frame, joint_order) {
-    if not allowed.impose(motion.bar_equation(frame, frame.bars[index])) { roles[index] = :spare }
-  }
-
+  var allowed = allowed_motions(frame, joint_order, edit roles)
   found_clusters = clusters.find(frame, motions_of(allowed))
   drifts = drifts_of(frame, allowed)
   flexes = flexes_of(allowed, drifts, holding_order(frame, found_clusters))
@@ -54,17 +55,43 @@ pub fn analyze(frame: Frame) -> Findings {
   }
 }
 
+// Solves the frame's equations, and marks each bar that turns out to add nothing as spare.
+fn allowed_motions(frame: Frame, joint_order: [Size], edit roles: [Role]) -> Space {
+  claim every velocities: Values {
+    satisfies(velocities, result.equations) == is_allowed(frame, velocities)
+  }
+
+  var allowed = solver.solve(motion.unknown_count(frame), motion.support_equations(frame))
+  order = ordering.bar_order(frame, joint_order)
+  for turn, index in order {
+    invariant every velocities: Values {
+      satisfies(velocities, allowed.equations)
+        == (motion.respects_supports(frame, velocities) and every done in 0..turn {
+          motion.stretch(frame, frame.bars[order[done]], velocities) == 0
+        })
+    }
+
+    if not allowed.impose(motion.bar_equation(frame, frame.bars[index])) { roles[index] = :spare }
+  }
+
+  allowed
+}
+
 fn motions_of(space: Space) -> List<Motion> {
   space.basis.map(solution => Motion { vector: solution.vector })
 }
 
 fn drifts_of(frame: Frame, take allowed: Space) -> Space {
+  claim result.is_within(old allowed)
+
   for equation in motion.one_body_equations(frame) { _ = allowed.impose(equation) }
   allowed
 }
 
 // Takes the drifts out of the allowed motions, by holding just enough of `joints` to stop them.
 fn flexes_of(take allowed: Space, take drifts: Space, joints: [Size]) -> Space {
+  claim result.is_within(old allowed)
+
   for equation in joints.flat_map(joint => motion.pin_equations(joint)) {
     if drifts.impose(equation) { _ = allowed.impose(equation) }
   }

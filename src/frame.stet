@@ -29,6 +29,8 @@ pub data Bar { from: Size, to: Size }
 pub data Frame { joints: List<Joint>, bars: List<Bar> }
   where joints.size > 0, every bar in bars { bar.from < joints.size and bar.to < joints.size }
 
+pub fn Frame.has_ends(self, bar: Bar) -> Bool { bar.from < @joints.size and bar.to < @joints.size }
+
 pub fn Frame.joint_indexes(self) -> List<Size> {
   List.filled_by(@joints.size, joint => Size(joint))
 }

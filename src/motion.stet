@@ -1,9 +1,9 @@
 // A motion gives each joint a velocity. This module says which ones a frame allows, as equations
 // whose unknowns are those velocities: 2j is joint j's along x, and 2j + 1 is its along y.
 import big { Integer, Nat }
-import ./frame { Bar, Frame, Point }
-import ./solver { Equation, Term }
-import ./vector { Vector }
+import ./frame { Bar, Frame, Point, Support }
+import ./solver { Equation, Term, satisfies }
+import ./vector { Values, Vector }
 
 pub data Motion { vector: Vector }
 
@@ -31,6 +31,39 @@ pub fn Motion.unit(self) -> Integer {
   Integer.from_sign_and_magnitude(@vector.at(first).negative, largest)
 }
 
+// What it means for a frame to allow some velocities. The equations below are proved to agree.
+pub spec fn is_allowed(frame: Frame, velocities: Values) -> Bool {
+  respects_supports(frame, velocities) and keeps_lengths(frame, frame.bars, velocities)
+}
+
+pub spec fn keeps_lengths(frame: Frame, bars: [Bar], velocities: Values) -> Bool {
+  every bar in bars { frame.has_ends(bar) and stretch(frame, bar, velocities) == 0 }
+}
+
+// Half of the rate at which a bar's squared length changes.
+pub spec fn stretch(frame: Frame, bar: Bar, velocities: Values) -> Int {
+  require frame.has_ends(bar)
+
+  (from, to) = (frame.joints[bar.from].at, frame.joints[bar.to].at)
+  (to.x.value() - from.x.value()) * (velocities.at(2 * bar.to) - velocities.at(2 * bar.from))
+    + (to.y.value() - from.y.value()) * (
+      velocities.at(2 * bar.to + 1) - velocities.at(2 * bar.from + 1)
+    )
+}
+
+pub spec fn respects_supports(frame: Frame, velocities: Values) -> Bool {
+  every joint in 0..frame.joints.size { respects(frame.joints[joint].support, joint, velocities) }
+}
+
+spec fn respects(support: Support?, joint: Int, velocities: Values) -> Bool {
+  (x, y) = (velocities.at(2 * joint), velocities.at(2 * joint + 1))
+  match support {
+    some(:pin) => x == 0 and y == 0
+    some(:roller(track)) => x * track.y.value() == y * track.x.value()
+    none => true
+  }
+}
+
 pub fn unknown_count(frame: Frame) -> Size { 2 * frame.joints.size }
 
 // Returns the terms of the dot product of a joint's velocity and `direction`.
@@ -43,6 +76,9 @@ fn along(joint: Size, direction: Point) -> List<Term> {
 
 // A bar keeps its length, to first order, if its ends don't move apart along it.
 pub fn bar_equation(frame: Frame, bar: Bar) -> Equation {
+  require frame.has_ends(bar)
+  claim every velocities: Values { result.total(velocities) == stretch(frame, bar, velocities) }
+
   Equation {
     terms: along(bar.to, frame.step(bar.from, bar.to))
       + along(bar.from, frame.step(bar.to, bar.from)),
@@ -50,6 +86,10 @@ pub fn bar_equation(frame: Frame, bar: Bar) -> Equation {
 }
 
 pub fn pin_equations(joint: Size) -> List<Equation> {
+  claim every velocities: Values {
+    satisfies(velocities, result) == respects(:pin, joint, velocities)
+  }
+
   [
     Equation { terms: along(joint, Point.of(1, 0)) },
     Equation { terms: along(joint, Point.of(0, 1)) },
@@ -58,12 +98,25 @@ pub fn pin_equations(joint: Size) -> List<Equation> {
 
 // A roller can't move at right angles to its track.
 fn roller_equation(joint: Size, track: Point) -> Equation {
+  claim every velocities: Values {
+    (result.total(velocities) == 0) == respects(:roller(track), joint, velocities)
+  }
+
   Equation { terms: along(joint, track.turned_left()) }
 }
 
 pub fn support_equations(frame: Frame) -> List<Equation> {
+  claim every velocities: Values {
+    satisfies(velocities, result) == respects_supports(frame, velocities)
+  }
+
   var equations = List<Equation>()
   for index, joint in frame.joints {
+    invariant every velocities: Values {
+      satisfies(velocities, equations)
+        == every done in 0..index { respects(frame.joints[done].support, done, velocities) }
+    }
+
     match joint.support {
       some(:pin) => equations.append(pin_equations(index))
       some(:roller(track)) => equations.push(roller_equation(index, track))

@@ -19,6 +19,9 @@ pub fn joint_order(frame: Frame) -> List<Size> {
 
 // Returns the indexes of all the bars. Each is taken when the later of its ends is.
 pub fn bar_order(frame: Frame, joints: [Size]) -> List<Size> {
+  claim every index in result { index < frame.bars.size }
+  claim every index in 0..frame.bars.size { result.has(index) }
+
   var turns = List.filled(frame.joints.size, 0)
   for turn, joint in joints { turns[joint] = turn }
 

@@ -4,17 +4,35 @@
 // equation rules out some of the solutions, one of those is used to correct the others, and is then
 // dropped. So after each equation, what's left is a basis of all the solutions so far.
 import big { Integer }
-import ./vector { Vector, lowest_terms }
+import ./vector { Values, Vector, lowest_terms }
+
+part proofs/solver
 
 pub data Term { unknown: Size, coefficient: Integer }
 
 // Says that its terms add up to 0.
 pub data Equation { terms: List<Term> }
 
+// What the terms add up to, if each unknown has the given value.
+pub spec fn Equation.total(self, values: Values) -> Int {
+  @terms.sum(term => term.coefficient.value() * values.at(term.unknown))
+}
+
+pub spec fn Equation.total_for(self, vector: Vector) -> Int { @total(vector.values()) }
+
+pub spec fn satisfies(values: Values, equations: [Equation]) -> Bool {
+  every equation in equations { equation.total(values) == 0 }
+}
+
 // Returns what the terms add up to, which is 0 if `vector` satisfies the equation.
 fn Equation.residual(self, vector: Vector) -> Integer {
+  claim result.value() == @total_for(vector)
+
   var total = Integer.from_int(0)
-  for term in @terms {
+  for at, term in @terms {
+    invariant total.value()
+      == @terms[..at].sum(done => done.coefficient.value() * vector.values().at(done.unknown))
+
     if vector.entries.get(term.unknown) is some(entry) {
       total = total.add(term.coefficient.mul(entry))
     }
@@ -23,27 +41,72 @@ fn Equation.residual(self, vector: Vector) -> Integer {
   total
 }
 
-pub fn Equation.holds_for(self, vector: Vector) -> Bool { @residual(vector).is_zero() }
+pub fn Equation.holds_for(self, vector: Vector) -> Bool {
+  claim result == (@total_for(vector) == 0)
+
+  @residual(vector).is_zero()
+}
 
 // A member of a basis. It isn't 0 at its free unknown, where all the other members are.
 pub data Solution { free_unknown: Size, vector: Vector }
 
 // Adds a multiple of `pivot` to a multiple of this solution, so that it satisfies the equation.
 fn Solution.correct(edit self, equation: Equation, pivot: Vector, pivot_residual: Integer) {
+  proved require pivot_residual.value() == equation.total_for(pivot), pivot_residual.value() != 0
+  claim @free_unknown == old @free_unknown
+  claim equation.total_for(@vector) == 0
+  claim every other: Equation {
+    if other.total_for(old @vector) == 0 and other.total_for(pivot) == 0 {
+      other.total_for(@vector) == 0
+    }
+  }
+
+  claim every unknown: Size {
+    if pivot.value(unknown) == 0 {
+      (@vector.value(unknown) == 0) == ((old @vector).value(unknown) == 0)
+    }
+  }
+
   residual = equation.residual(@vector)
   if residual.is_zero() { return }
 
+  spec before = @vector
   (numerator, denominator) = lowest_terms(residual, pivot_residual)
   @vector.scale(denominator)
   @vector.subtract_multiple(numerator, pivot)
-  @vector.reduce()
+  divisor = @vector.reduce()
+  proof totals_combine(
+    divisor.value(),
+    @vector.values(),
+    denominator.value(),
+    before.values(),
+    numerator.value(),
+    pivot.values(),
+  )
 }
 
 // All the solutions of some equations: they're the sums of multiples of the basis.
-pub type Space { pub readonly basis: List<Solution> }
+pub type Space {
+  pub readonly basis: List<Solution>,
+  pub readonly equations: ProofOnly<List<Equation>>,
+}
+  claim every solution in @basis { satisfies(solution.vector.values(), @equations) }
+  claim are_independent(@basis)
+
+// Each has an unknown that it alone sets, so none is a sum of multiples of the others.
+pub spec fn are_independent(basis: [Solution]) -> Bool {
+  every i in 0..basis.size {
+    every j in 0..basis.size {
+      (basis[i].vector.value(basis[j].free_unknown) != 0) == (i == j)
+    }
+  }
+}
 
 pub fn Space.unconstrained(unknown_count: Size) -> Space {
+  claim result.equations == []
+
   Space {
+    equations: proof_only([]),
     basis: List.filled_by(unknown_count, unknown => Solution {
       free_unknown: unknown,
       vector: Vector.unit(unknown),
@@ -52,9 +115,22 @@ pub fn Space.unconstrained(unknown_count: Size) -> Space {
 }
 
 pub fn solve(unknown_count: Size, equations: [Equation]) -> Space {
+  claim result.equations == equations
+
   var space = Space.unconstrained(unknown_count)
-  for equation in equations { _ = space.impose(equation) }
+  for at, equation in equations {
+    invariant space.equations == equations[..at]
+
+    _ = space.impose(equation)
+  }
+
   space
+}
+
+pub spec fn Space.is_within(self, other: Space) -> Bool {
+  every values: Values {
+    if satisfies(values, @equations) { satisfies(values, other.equations) }
+  }
 }
 
 // The number of independent solutions.
@@ -62,6 +138,10 @@ pub fn Space.dimension(self) -> Int { @basis.size }
 
 // Keeps only the solutions that satisfy `equation`. Returns false if they all did already.
 pub fn Space.impose(edit self, equation: Equation) -> Bool {
+  claim @equations == old @equations + [equation]
+  claim @dimension() == (old self).dimension() - if result { 1 } else { 0 }
+
+  @equations = proof_only(@equations + [equation])
   position = find_pivot(@basis, equation) else return false
   pivot = @basis.swap_remove(position).vector
   pivot_residual = equation.residual(pivot)
@@ -72,6 +152,11 @@ pub fn Space.impose(edit self, equation: Equation) -> Bool {
 // Finds a solution that breaks the equation. The one with the fewest entries is best, since its
 // entries are about to spread to the others.
 fn find_pivot(basis: [Solution], equation: Equation) -> Size? {
+  claim match result {
+    some(position) => position < basis.size and equation.total_for(basis[position].vector) != 0
+    none => every solution in basis { equation.total_for(solution.vector) == 0 }
+  }
+
   var best: Size? = none
   for position, solution in basis {
     if best is some(other) and basis[other].vector.entries.size <= solution.vector.entries.size {
