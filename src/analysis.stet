@@ -38,6 +38,19 @@ pub fn analyze(frame: Frame) -> Findings {
   claim every flex in result.flexes { is_allowed(frame, flex.vector.values()) }
   claim every drift in result.drifts { is_allowed(frame, drift.vector.values()) }
 
+  // Each one really moves something.
+  claim every flex in result.flexes { not flex.vector.values().is_zero() }
+  claim every drift in result.drifts { not drift.vector.values().is_zero() }
+
+  // A supported frame that's called rigid can't move at all.
+  claim if frame.joints.any(joint => joint.support is not none) and result.is_rigid() {
+    every velocities: Values {
+      if velocities.numbers.size == 2 * frame.joints.size and is_allowed(frame, velocities) {
+        velocities.is_zero()
+      }
+    }
+  }
+
   joint_order = ordering.joint_order(frame)
   var roles = redundancy.redundant_bars(frame, joint_order)
     .map(is_redundant => if is_redundant { Role.redundant } else { Role.critical })
@@ -57,6 +70,7 @@ pub fn analyze(frame: Frame) -> Findings {
 
 // Solves the frame's equations, and marks each bar that turns out to add nothing as spare.
 fn allowed_motions(frame: Frame, joint_order: [Size], edit roles: [Role]) -> Space {
+  claim result.unknown_count == 2 * frame.joints.size
   claim every velocities: Values {
     satisfies(velocities, result.equations) == is_allowed(frame, velocities)
   }
@@ -90,6 +104,7 @@ fn drifts_of(frame: Frame, take allowed: Space) -> Space {
 
 // Takes the drifts out of the allowed motions, by holding just enough of `joints` to stop them.
 fn flexes_of(take allowed: Space, take drifts: Space, joints: [Size]) -> Space {
+  claim result.dimension() + (old drifts).dimension() >= (old allowed).dimension()
   claim result.is_within(old allowed)
 
   for equation in joints.flat_map(joint => motion.pin_equations(joint)) {

@@ -87,11 +87,33 @@ fn Solution.correct(edit self, equation: Equation, pivot: Vector, pivot_residual
 
 // All the solutions of some equations: they're the sums of multiples of the basis.
 pub type Space {
+  pub readonly unknown_count: Size,
   pub readonly basis: List<Solution>,
   pub readonly equations: ProofOnly<List<Equation>>,
 }
   claim every solution in @basis { satisfies(solution.vector.values(), @equations) }
+  claim every solution in @basis { solution.vector.values().is_zero_from(@unknown_count) }
   claim are_independent(@basis)
+  claim is_complete(@basis, @equations, @unknown_count)
+
+// The only solution that's 0 at all the free unknowns is 0 throughout. Any solution can be brought
+// to that by subtracting multiples of the basis, so the basis misses none.
+pub spec fn is_complete(basis: [Solution], equations: [Equation], unknown_count: Size) -> Bool {
+  every values: Values {
+    if is_missed(values, basis, equations, unknown_count) { values.is_zero() }
+  }
+}
+
+spec fn is_missed(
+  values: Values,
+  basis: [Solution],
+  equations: [Equation],
+  unknown_count: Size,
+) -> Bool {
+  values.is_zero_from(unknown_count)
+    and satisfies(values, equations)
+    and every solution in basis { values.at(solution.free_unknown) == 0 }
+}
 
 // Each has an unknown that it alone sets, so none is a sum of multiples of the others.
 pub spec fn are_independent(basis: [Solution]) -> Bool {
@@ -103,9 +125,10 @@ pub spec fn are_independent(basis: [Solution]) -> Bool {
 }
 
 pub fn Space.unconstrained(unknown_count: Size) -> Space {
-  claim result.equations == []
+  claim result.equations == [] and result.unknown_count == unknown_count
 
   Space {
+    unknown_count,
     equations: proof_only([]),
     basis: List.filled_by(unknown_count, unknown => Solution {
       free_unknown: unknown,
@@ -115,7 +138,7 @@ pub fn Space.unconstrained(unknown_count: Size) -> Space {
 }
 
 pub fn solve(unknown_count: Size, equations: [Equation]) -> Space {
-  claim result.equations == equations
+  claim result.equations == equations and result.unknown_count == unknown_count
 
   var space = Space.unconstrained(unknown_count)
   for at, equation in equations {
@@ -138,11 +161,12 @@ pub fn Space.dimension(self) -> Int { @basis.size }
 
 // Keeps only the solutions that satisfy `equation`. Returns false if they all did already.
 pub fn Space.impose(edit self, equation: Equation) -> Bool {
-  claim @equations == old @equations + [equation]
+  claim @equations == old @equations + [equation] and @unknown_count == old @unknown_count
   claim @dimension() == (old self).dimension() - if result { 1 } else { 0 }
 
   @equations = proof_only(@equations + [equation])
   position = find_pivot(@basis, equation) else return false
+  proof stays_complete(@basis, old @equations, @unknown_count, equation, position)
   pivot = @basis.swap_remove(position).vector
   pivot_residual = equation.residual(pivot)
   for edit solution in @basis { solution.correct(equation, pivot, pivot_residual) }

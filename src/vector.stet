@@ -18,6 +18,14 @@ pub spec fn Values.at(self, index: Int) -> Int {
   if 0 <= index < @numbers.size { @numbers[index] } else { 0 }
 }
 
+pub spec fn Values.is_zero_from(self, start: Int) -> Bool {
+  every index: Size {
+    if index >= start { @at(index) == 0 }
+  }
+}
+
+pub spec fn Values.is_zero(self) -> Bool { @is_zero_from(0) }
+
 pub spec fn Vector.values(self) -> Values {
   opaque
 
