@@ -42,6 +42,8 @@ pub fn analyze(frame: Frame) -> Findings {
   claim every flex in result.flexes { not flex.vector.values().is_zero() }
   claim every drift in result.drifts { not drift.vector.values().is_zero() }
 
+  claim bracing.each_removes_a_motion(frame, result.suggestions)
+
   // A supported frame that's called rigid can't move at all.
   claim if frame.joints.any(joint => joint.support is not none) and result.is_rigid() {
     every velocities: Values {

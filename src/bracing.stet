@@ -2,20 +2,53 @@
 // would remove a motion.
 import big { Integer }
 import ./frame { Bar, Frame }
-import ./motion
-import ./solver { Space }
+import ./motion { is_allowed, keeps_lengths, stretch }
+import ./solver { Space, satisfies }
+import ./vector { Values }
+
+// The frame, with the `earlier` bars added, has a motion that `bar` would stop. A bar is just one
+// equation, so it can't remove more than one independent motion.
+pub spec fn removes_a_motion(frame: Frame, earlier: [Bar], bar: Bar) -> Bool {
+  frame.has_ends(bar) and any velocities: Values {
+    is_allowed(frame, velocities)
+      and keeps_lengths(frame, earlier, velocities)
+      and stretch(frame, bar, velocities) != 0
+  }
+}
+
+pub spec fn each_removes_a_motion(frame: Frame, bars: [Bar]) -> Bool {
+  every count in 0..bars.size { removes_a_motion(frame, bars[..count], bars[count]) }
+}
+
+spec fn is_braced(allowed: Space, frame: Frame, added: [Bar]) -> Bool {
+  every velocities: Values {
+    if satisfies(velocities, allowed.equations) {
+      is_allowed(frame, velocities) and keeps_lengths(frame, added, velocities)
+    }
+  }
+}
 
 // Adds bars until `allowed` has only its drifts left, which no bar can remove, or until every pair
 // has been tried. Returns the bars.
 pub fn brace(frame: Frame, edit allowed: Space, drift_count: Int) -> List<Bar> {
+  proved require is_braced(allowed, frame, [])
+  claim each_removes_a_motion(frame, result)
+  claim allowed.dimension() == (old allowed).dimension() - result.size
+
   var added = List<Bar>(), pairs = Pairs.of(frame)
   while allowed.dimension() > drift_count and pairs.next_batch(frame) is some(batch) {
-    for bar in batch {
-      if allowed.impose(motion.bar_equation(frame, bar)) { added.push(bar) }
-    }
+    for bar in batch { add_if_useful(frame, edit allowed, edit added, bar) }
   }
 
   added
+}
+
+fn add_if_useful(frame: Frame, edit allowed: Space, edit added: List<Bar>, bar: Bar) {
+  proved require is_braced(allowed, frame, added), each_removes_a_motion(frame, added)
+  claim is_braced(allowed, frame, added) and each_removes_a_motion(frame, added)
+  claim allowed.dimension() + added.size == (old allowed).dimension() + (old added).size
+
+  if allowed.impose(motion.bar_equation(frame, bar)) { added.push(bar) }
 }
 
 // Gives out the pairs of joints in batches, each of which reaches twice as far as the last. Most

@@ -163,6 +163,7 @@ pub fn Space.dimension(self) -> Int { @basis.size }
 pub fn Space.impose(edit self, equation: Equation) -> Bool {
   claim @equations == old @equations + [equation] and @unknown_count == old @unknown_count
   claim @dimension() == (old self).dimension() - if result { 1 } else { 0 }
+  claim result == any solution in old @basis { equation.total_for(solution.vector) != 0 }
 
   @equations = proof_only(@equations + [equation])
   position = find_pivot(@basis, equation) else return false
