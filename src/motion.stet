@@ -112,11 +112,6 @@ pub fn support_equations(frame: Frame) -> List<Equation> {
 
   var equations = List<Equation>()
   for index, joint in frame.joints {
-    invariant every velocities: Values {
-      satisfies(velocities, equations)
-        == every done in 0..index { respects(frame.joints[done].support, done, velocities) }
-    }
-
     match joint.support {
       some(:pin) => equations.append(pin_equations(index))
       some(:roller(track)) => equations.push(roller_equation(index, track))

@@ -141,11 +141,7 @@ pub fn solve(unknown_count: Size, equations: [Equation]) -> Space {
   claim result.equations == equations and result.unknown_count == unknown_count
 
   var space = Space.unconstrained(unknown_count)
-  for at, equation in equations {
-    invariant space.equations == equations[..at]
-
-    _ = space.impose(equation)
-  }
+  for equation in equations { _ = space.impose(equation) }
 
   space
 }

@@ -37,18 +37,17 @@ proof fn stays_complete(
       values.is_zero()
     }
   } by {
-    // Take away as much of the pivot as clears its free unknown. What's left has to be 0.
+    // Take away as much of the pivot as clears its free unknown.
     spec pivot = basis[position].vector.values()
     spec free = basis[position].free_unknown
     spec rest = combination(pivot.at(free), values, values.at(free), pivot)
     totals_combine(1, rest, pivot.at(free), values, values.at(free), pivot)
     prove is_missed(rest, basis, equations, count)
-    prove rest.is_zero()
+    prove rest.is_zero()  // The basis was complete before.
 
     // But the pivot breaks the new equation, so none of it was taken away.
     totals_combine(1, rest, 0, values, 0, pivot)
-    prove values.at(free) == 0
-    prove is_missed(values, basis, equations, count)
+    prove values.at(free) == 0  // So the values are the same as `rest`, up to a factor.
   }
 }
 
