@@ -16,3 +16,18 @@
 4. Each suggested bar removes one independent motion.
 5. A bar is listed as critical if losing it would loosen the frame, and as redundant if not.
 6. The joints of a rigid cluster move as one body, and no other joint moves with them.
+
+## Other rules
+- A joint's name is one word, with no hyphen, comma, `#` or control character. Case matters.
+- Two joints may be at the same place, but no bar may join them. A joint has at most one support.
+- A bar may be given twice, and both are then redundant. Bars that cross, or pass over a joint,
+  aren't joined there, and a suggested bar may do either.
+- A motion is scaled so that its largest x or y has size 1, and the first that isn't 0 is positive.
+- A text arrow is level or upright only if the velocity is exactly so.
+- Where the whole frame can move too, a change of shape is shown with the largest cluster held as
+  still as the supports allow.
+- Each suggestion is the shortest bar that would remove a motion. Ties go by the joints' order.
+- Apart from the joints that are held still, a cluster is listed only if it has a bar.
+- In the picture, arrows are to scale, except that none is shorter than its head. Names are left
+  out when the bars are too short to leave room for them.
+- `--svg` replaces its file, but refuses to replace the FILE that's being read.

@@ -36,6 +36,19 @@ test "a frame that wobbles exits with 1" with scenarios {
   })
 }
 
+const bridge: [u8] = embed "../examples/bridge.frame"
+const aligned: [u8] = embed "../examples/aligned.frame"
+const readme: [u8] = embed "../README.md"
+
+test "the examples do what they and README.md say" with scenarios {
+  with_tool(() => {
+    expect readme.contains("```text\n{run_command("", input: bridge).stdout}```\n")
+    expect run_command("", input: concat([bridge, "bar C H"])).exit_code == 0
+    expect run_command("", input: aligned).exit_code == 1
+    expect run_command("", input: aligned.replace("F 0 12", "F 1 12")).exit_code == 0
+  })
+}
+
 test "bad input exits with 2" with scenarios {
   with_tool(() => {
     expect run_command("x") == refused("\"x\": no such file or folder")

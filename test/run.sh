@@ -22,6 +22,11 @@ printf 'joint A 0 0\njoint B 4 0\nbar A B\npin A\nroller B 1 0\n' > beam
 expect_exit 0 "$PROGRAM" beam
 expect_text out Rigid
 
+printf 'joint C 2 0\nbar A C\nbar C B\n' >> beam
+expect_exit 1 "$PROGRAM" beam --svg beam.svg
+expect_text out 'C ↑ (0, 1)'
+expect_text beam.svg 'Motion 1 changes its shape'
+
 expect_exit 2 "$PROGRAM" missing
 expect_text err 'no such file or folder'
 
