@@ -21,7 +21,7 @@
 - A joint's name is one word, with no hyphen, comma, `#` or control character. Case matters.
 - Two joints may be at the same place, but no bar may join them. A joint has at most one support.
 - A bar may be given twice, and both are then redundant. Bars that cross, or pass over a joint,
-  aren't joined there, and a suggested bar may do either.
+  aren't joined there, and a suggested bar may cross others.
 - A motion is scaled so that its largest x or y has size 1, and the first that isn't 0 is positive.
 - A text arrow is level or upright only if the velocity is exactly so.
 - Where the whole frame can move too, a change of shape is shown with the largest cluster held as
