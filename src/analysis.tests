@@ -1,15 +1,15 @@
-import ./model
+import ./model { Row }
 import ./parser
-import ./samples { Sample }
+import ./samples { Placement, Sample }
 
 fn findings_of(text: Str) -> Findings { analyze(parser.parse(text)) }
 
-fn all_motions(frame: Frame, findings: Findings) -> List<List<Int>> {
+fn all_motions(frame: Frame, findings: Findings) -> List<Row> {
   (findings.flexes + findings.drifts).map(each => samples.velocities(each, frame.joints.size))
 }
 
 test "the motions are possible and independent, and none is missed" (sample: Sample) {
-  (frame, sketch) = sample.build()
+  (frame, sketch) = sample.build(each(Placement.all))
   motions = all_motions(frame, analyze(frame))
   expect motions.all(velocities => sketch.allows(velocities))
   expect model.rank(motions) == motions.size
@@ -35,7 +35,7 @@ test "a hexagon with three long diagonals wobbles only when its joints are on a 
 }
 
 test "each bar's cluster is all the joints that move with it" (sample: Sample) {
-  (frame, sketch) = sample.build()
+  (frame, sketch) = sample.build(each(Placement.all))
   findings = analyze(frame)
   motions = all_motions(frame, findings)
   joints = List.filled_by(frame.joints.size, joint => Size(joint))
@@ -45,7 +45,7 @@ test "each bar's cluster is all the joints that move with it" (sample: Sample) {
     expect homes.map(cluster => cluster.joints) == [body]
   }
 
-  still = joints.filter(j => motions.all(motion => motion[2 * j] == 0 and motion[2 * j + 1] == 0))
+  still = joints.filter(j => motions.all(motion => model.velocity(motion, j) == model.pair(0, 0)))
   expect findings.clusters.filter(cluster => cluster.is_still).flat_map(it => it.joints) == still
   expect findings.clusters.all(cluster => cluster.is_still or not cluster.bars.is_empty())
 }
@@ -62,7 +62,7 @@ test "two triangles that hinge on a joint are two clusters that share it" {
 }
 
 test "the drifts are the slides and turns that the supports allow" (sample: Sample) {
-  (frame, sketch) = sample.build()
+  (frame, sketch) = sample.build(each(Placement.all))
   findings = analyze(frame)
   drifts = findings.drifts.map(each => samples.velocities(each, frame.joints.size))
   expect model.rank(sketch.body_motions() + drifts) == model.rank(sketch.body_motions())
@@ -82,7 +82,7 @@ test "three rollers whose normals meet at a point let the frame turn" {
 }
 
 test "a bar is critical just when losing it adds a motion" (sample: Sample) {
-  (frame, sketch) = sample.build()
+  (frame, sketch) = sample.build(each(Placement.all))
   roles = analyze(frame).roles
   expect roles.size == sketch.bars.size
   count = sketch.motion_count()
@@ -92,7 +92,7 @@ test "a bar is critical just when losing it adds a motion" (sample: Sample) {
 }
 
 test "the spare bars can all go together, and then no more can" (sample: Sample) {
-  (frame, sketch) = sample.build()
+  (frame, sketch) = sample.build(each(Placement.all))
   roles = analyze(frame).roles
   lean = sketch.keeping(bar => roles[bar] is not :spare)
   expect lean.motion_count() == sketch.motion_count()
@@ -100,12 +100,11 @@ test "the spare bars can all go together, and then no more can" (sample: Sample)
 }
 
 test "each suggestion is a shortest bar that removes a motion, until none can" (sample: Sample) {
-  (frame, sketch) = sample.build()
+  (frame, sketch) = sample.build(each(Placement.all))
   findings = analyze(frame)
   var braced = copy sketch
   for bar in findings.suggestions {
-    helpful = braced.helpful_bars()
-    expect helpful.min_by(pair => braced.squared_length(pair)) == (bar.from, bar.to)
+    expect braced.shortest(braced.helpful_bars()) == (bar.from, bar.to)
 
     before = braced.motion_count()
     braced.bars.push((bar.from, bar.to))

@@ -1,6 +1,6 @@
 import ./analysis
 import ./parser
-import ./samples { Sample }
+import ./samples { Placement, Sample }
 
 fn picture_of(text: Str) -> Text {
   frame = parser.parse(text)
@@ -8,7 +8,7 @@ fn picture_of(text: Str) -> Text {
 }
 
 test "any frame can be drawn, with an arrow for each joint that moves" (sample: Sample) {
-  (frame, _) = sample.build()
+  (frame, _) = sample.build(each(Placement.all))
   findings = analysis.analyze(frame)
   picture = svg(frame, findings)
   arrow_count = report.wobbles(findings).sum(wobble => wobble.motion.moving_joints().size)

@@ -1,8 +1,8 @@
 import ./parser
-import ./samples { Sample }
+import ./samples { Placement, Sample }
 
 test "every joint is inside the margins" (sample: Sample) {
-  layout = Layout.of(sample.build().0)
+  layout = Layout.of(sample.build(each(Placement.all)).0)
   for at in layout.joints {
     expect margin <= at.x.round() <= width - margin
     expect margin <= at.y.round() <= (layout.height - margin).round()

@@ -1,29 +1,51 @@
 // Slow, plain answers for the tests to compare with. Nothing here calls the program's own code.
 import big { Integer }
 
-// A frame in small numbers. A support is a joint, and a direction that it can't move in.
-pub data Sketch { joints: List<(Int, Int)>, bars: List<(Int, Int)>, blocked: List<(Int, Int, Int)> }
+pub data Pair { x: Integer, y: Integer }
+
+pub fn pair(x: Int, y: Int) -> Pair { Pair { x: Integer.from_int(x), y: Integer.from_int(y) } }
+
+pub fn Pair.plus(self, other: Pair) -> Pair { Pair { x: @x.add(other.x), y: @y.add(other.y) } }
+
+pub fn Pair.minus(self, other: Pair) -> Pair { Pair { x: @x.sub(other.x), y: @y.sub(other.y) } }
+
+pub fn Pair.times(self, factor: Integer) -> Pair { Pair { x: @x.mul(factor), y: @y.mul(factor) } }
+
+pub fn Pair.dot(self, other: Pair) -> Integer { @x.mul(other.x).add(@y.mul(other.y)) }
+
+pub fn Pair.turned(self) -> Pair { Pair { x: @y.neg(), y: @x } }
+
+// A row of a matrix. A motion is one too, with an x and then a y for each joint.
+pub type Row = List<Integer>
+
+pub fn row_of(pairs: [Pair]) -> Row { pairs.flat_map(each => [each.x, each.y]) }
+
+pub fn velocity(motion: [Integer], joint: Int) -> Pair {
+  Pair { x: motion[2 * joint], y: motion[2 * joint + 1] }
+}
+
+pub fn dot(first: [Integer], second: [Integer]) -> Integer {
+  var total = Integer.from_int(0)
+  for index, cell in first { total = total.add(cell.mul(second[index])) }
+  total
+}
+
+// A support is a joint, and a direction that it can't move in.
+pub data Sketch { joints: List<Pair>, bars: List<(Int, Int)>, blocked: List<(Int, Pair)> }
 
 // The rigidity matrix, which has two columns for each joint.
-pub fn Sketch.rows(self) -> List<List<Int>> {
-  var rows = List<List<Int>>()
-  for (a, b) in @bars {
-    var row = List.filled(2 * @joints.size, 0)
-    row[2 * a] = @joints[a].0 - @joints[b].0
-    row[2 * a + 1] = @joints[a].1 - @joints[b].1
-    row[2 * b] = @joints[b].0 - @joints[a].0
-    row[2 * b + 1] = @joints[b].1 - @joints[a].1
-    rows.push(row)
-  }
+pub fn Sketch.rows(self) -> List<Row> { @bars.map(((a, b)) => @bar_row(a, b)) + @support_rows() }
 
-  for (joint, x, y) in @blocked {
-    var row = List.filled(2 * @joints.size, 0)
-    row[2 * joint] = x
-    row[2 * joint + 1] = y
-    rows.push(row)
-  }
+fn Sketch.bar_row(self, a: Int, b: Int) -> Row {
+  @sparse_row([(a, @joints[a].minus(@joints[b])), (b, @joints[b].minus(@joints[a]))])
+}
 
-  rows
+fn Sketch.support_rows(self) -> List<Row> { @blocked.map(support => @sparse_row([support])) }
+
+fn Sketch.sparse_row(self, cells: [(Int, Pair)]) -> Row {
+  var pairs = List.filled(@joints.size, pair(0, 0))
+  for (joint, cell) in cells { pairs[joint] = cell }
+  row_of(pairs)
 }
 
 pub fn Sketch.motion_count(self) -> Int { 2 * @joints.size - rank(@rows()) }
@@ -39,80 +61,96 @@ pub fn Sketch.keeping(self, keeps_bar: fn(Int) -> Bool) -> Sketch {
 
 // The pairs of joints whose bar would remove a motion.
 pub fn Sketch.helpful_bars(self) -> List<(Int, Int)> {
-  count = @motion_count()
+  pivots = eliminate(@rows())
   var pairs = List<(Int, Int)>()
   for a in 0..@joints.size {
     for b in a + 1..@joints.size {
-      if Sketch { ..self, bars: @bars + [(a, b)] }.motion_count() < count { pairs.push((a, b)) }
+      if new_pivot(pivots, @bar_row(a, b)) is not none { pairs.push((a, b)) }
     }
   }
 
   pairs
 }
 
-pub fn Sketch.squared_length(self, bar: (Int, Int)) -> Int {
-  (a, b) = (@joints[bar.0], @joints[bar.1])
-  (a.0 - b.0).pow(2) + (a.1 - b.1).pow(2)
+// Returns the first of the shortest.
+pub fn Sketch.shortest(self, bars: [(Int, Int)]) -> (Int, Int)? {
+  var sorted = copy bars
+  sorted.sort_with((a, b) => @squared_length(a).compare(@squared_length(b)) < 0)
+  sorted.first()
 }
 
-pub fn Sketch.is_on_one_line(self) -> Bool { rank(@joints.map(((x, y)) => [x, y, 1])) < 3 }
+fn Sketch.squared_length(self, bar: (Int, Int)) -> Integer {
+  step = @joints[bar.0].minus(@joints[bar.1])
+  step.dot(step)
+}
 
-pub fn Sketch.allows(self, velocities: [Int]) -> Bool {
-  @rows().all(row => List.filled_by(row.size, i => row[i] * velocities[i]).sum() == 0)
+pub fn Sketch.is_on_one_line(self) -> Bool {
+  rank(@joints.map(at => [at.x, at.y, Integer.from_int(1)])) < 3
+}
+
+pub fn Sketch.allows(self, motion: [Integer]) -> Bool {
+  @rows().all(row => dot(row, motion).is_zero())
 }
 
 // A slide along x, a slide along y, and a turn about the origin.
-pub fn Sketch.body_motions(self) -> List<List<Int>> {
+pub fn Sketch.body_motions(self) -> List<Row> {
   [
-    @joints.flat_map(_ => [1, 0]),
-    @joints.flat_map(_ => [0, 1]),
-    @joints.flat_map(((x, y)) => [-y, x]),
+    row_of(@joints.map(_ => pair(1, 0))),
+    row_of(@joints.map(_ => pair(0, 1))),
+    row_of(@joints.map(at => at.turned())),
   ]
 }
 
 pub fn Sketch.drift_count(self) -> Int {
   bodies = @body_motions()
-  stopped = @blocked.map(
-    ((joint, x, y)) => bodies.map(body => x * body[2 * joint] + y * body[2 * joint + 1])
-  )
-  rank(bodies) - rank(stopped)
+  rank(bodies) - rank(@support_rows().map(row => bodies.map(body => dot(row, body))))
 }
 
 // Whether a joint has the velocity that it would have if it were welded to the bar from a to b.
-pub fn Sketch.is_carried(self, velocities: [Int], a: Int, b: Int, joint: Int) -> Bool {
-  (bar_x, bar_y) = (@joints[b].0 - @joints[a].0, @joints[b].1 - @joints[a].1)
-  (arm_x, arm_y) = (@joints[joint].0 - @joints[a].0, @joints[joint].1 - @joints[a].1)
+pub fn Sketch.is_carried(self, motion: [Integer], a: Int, b: Int, joint: Int) -> Bool {
+  (bar, arm) = (@joints[b].minus(@joints[a]), @joints[joint].minus(@joints[a]))
 
   // The bar turns at the rate spin / square.
-  square = bar_x * bar_x + bar_y * bar_y
-  spin = bar_x * (velocities[2 * b + 1] - velocities[2 * a + 1])
-    - bar_y * (velocities[2 * b] - velocities[2 * a])
-  (velocities[2 * joint] - velocities[2 * a]) * square == -spin * arm_y
-    and (velocities[2 * joint + 1] - velocities[2 * a + 1]) * square == spin * arm_x
+  square = bar.dot(bar)
+  spin = bar.turned().dot(velocity(motion, b).minus(velocity(motion, a)))
+  velocity(motion, joint).minus(velocity(motion, a)).times(square) == arm.turned().times(spin)
 }
 
-// Returns the rank of a matrix, by textbook elimination.
-pub fn rank(matrix: [List<Int>]) -> Int {
-  var rows = matrix.map(row => row.map(cell => Integer.from_int(cell)))
-  var found = 0, last_pivot = Integer.from_int(1)
-  while rows.pop() is some(top) {
-    column = top.find_where(cell => not cell.is_zero()) else continue
-    for edit row in rows {
-      factor = copy row[column]
-      for index, edit cell in row {
-        // Dividing by the last pivot is Bareiss's rule, and leaves no remainder.
-        minor = cell.mul(top[column]).sub(factor.mul(top[index]))
-        cell = (minor.div_rem_truncated(last_pivot) else panic("a pivot isn't 0")).quotient
-      }
-    }
+pub fn rank(matrix: [Row]) -> Int { eliminate(matrix).size }
 
-    last_pivot = top[column]
-    found += 1
+data Pivot { row: Row, column: Size }
+
+// This is textbook elimination, a row at a time.
+fn eliminate(matrix: [Row]) -> List<Pivot> {
+  var pivots = List<Pivot>()
+  for row in matrix {
+    if new_pivot(pivots, row) is some(pivot) { pivots.push(pivot) }
   }
 
-  found
+  pivots
+}
+
+// Clears the pivots' columns from a row. Returns none if that leaves nothing.
+fn new_pivot(pivots: [Pivot], take row: Row) -> Pivot? {
+  var last_pivot = Integer.from_int(1)
+  for pivot in pivots {
+    factor = copy row[pivot.column]
+    for index, edit cell in row {
+      // Dividing by the last pivot is Bareiss's rule, and leaves no remainder.
+      minor = cell.mul(pivot.row[pivot.column]).sub(factor.mul(pivot.row[index]))
+      cell = (minor.div_rem_truncated(last_pivot) else panic("a pivot isn't 0")).quotient
+    }
+
+    last_pivot = pivot.row[pivot.column]
+  }
+
+  Pivot { column: try row.find_where(cell => not cell.is_zero()), row }
+}
+
+pub fn matrix_of(rows: [List<Int>]) -> List<Row> {
+  rows.map(row => row.map(cell => Integer.from_int(cell)))
 }
 
 expect rank([]) == 0
-expect rank([[1, 2, 3], [4, 5, 6], [7, 8, 9]]) == 2
-expect rank([[0, 2, 3], [4, 0, 6], [7, 8, 0], [1, 1, 1]]) == 3
+expect rank(matrix_of([[1, 2, 3], [4, 5, 6], [7, 8, 9]])) == 2
+expect rank(matrix_of([[0, 2, 3], [4, 0, 6], [7, 8, 0], [1, 1, 1]])) == 3

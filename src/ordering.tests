@@ -1,8 +1,8 @@
 import ./parser
-import ./samples { Sample }
+import ./samples { Placement, Sample }
 
 test "every joint is taken just once" (sample: Sample) {
-  (frame, _) = sample.build()
+  (frame, _) = sample.build(each(Placement.all))
   expect joint_order(frame).sorted() == frame.joint_indexes()
 }
 

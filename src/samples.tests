@@ -1,28 +1,64 @@
-// Generated frames. Their joints are on a tiny grid, so they often line up or coincide.
+// Generated frames. Each is laid out on a tiny grid, so that its joints often line up or coincide,
+// and the grid is then placed in one of several ways.
+import big { Integer }
 import ./frame { Frame }
-import ./model { Sketch }
+import ./model { Pair, Row, Sketch, pair }
 import ./motion { Motion }
 import ./parser
 
 pub type Coordinate = Int where 0 <= it <= 3
+pub type Nudge = Int where -1 <= it <= 1
 pub type Slope = Int where -2 <= it <= 2
 pub type JointCount = Int where 1 <= it <= 8
 pub type Footing = pin | level_roller | sloped_roller(Slope)
+pub data Spot { x: Coordinate, y: Coordinate, nudge: (Nudge, Nudge) }
 
 // A joint's number is taken modulo the count.
 pub data Sample {
   joint_count: JointCount,
-  positions: [(Coordinate, Coordinate); 8],
+  spots: [Spot; 8],
   bars: List<(u8, u8)>,
   supports: [(u8, Footing)?; 3],
 }
 
+pub type Placement =
+  | tiny      // Coordinates are from 0 to 3.
+  | negative  // They're small, and mostly below 0.
+  | huge      // They have either sign, and don't fit in 64 bits. What was in line still is.
+  | nudged    // It's the same, but each joint may be 1 off, so what was in line only nearly is.
+  | flat      // All the joints are within 1 of the same long, sloping line.
+
+// Returns where a step on the grid goes.
+fn Placement.step(self, x: Int, y: Int) -> Pair {
+  long = Pair { x: Integer.from_int(7).pow(23), y: Integer.from_int(-3).pow(41) }
+  (across, up) = match self {
+    :tiny => (pair(1, 0), pair(0, 1))
+    :negative => (pair(-3, 0), pair(1, -2))
+    :huge | :nudged => (long, long.turned())
+    :flat => (long, long.times(Integer.from_int(4)))
+  }
+
+  across.times(Integer.from_int(x)).plus(up.times(Integer.from_int(y)))
+}
+
+fn Placement.position(self, spot: Spot) -> Pair {
+  if self is :tiny { return @step(spot.x, spot.y) }
+
+  at = @step(spot.x - 1, spot.y - 1)
+  if self is :nudged | :flat { at.plus(pair(spot.nudge.0, spot.nudge.1)) } else { at }
+}
+
+fn Placement.track(self, run: Int, rise: Int) -> Pair {
+  @step(run, rise).plus(if self is :flat { pair(0, rise) } else { pair(0, 0) })
+}
+
 // Returns the same frame twice: as the program reads it, and for the model.
-pub fn Sample.build(self) -> (Frame, Sketch) {
+pub fn Sample.build(self, placement: Placement) -> (Frame, Sketch) {
   var text = "", sketch = Sketch { joints: [], bars: [], blocked: [] }
-  for index, (x, y) in @positions[..@joint_count] {
-    text.add("joint J{index} {x} {y}\n")
-    sketch.joints.push((x, y))
+  for index, spot in @spots[..@joint_count] {
+    at = placement.position(spot)
+    text.add("joint J{index} {at.x} {at.y}\n")
+    sketch.joints.push(at)
   }
 
   for (first, second) in @bars {
@@ -36,19 +72,14 @@ pub fn Sample.build(self) -> (Frame, Sketch) {
     (number, footing) = support else continue
     joint = Int(number) % @joint_count
     if sketch.blocked.any(blocked => blocked.0 == joint) { continue }  // It refuses this too.
-    match footing {
-      :pin => {
-        text.add("pin J{joint}\n")
-        sketch.blocked.extend([(joint, 1, 0), (joint, 0, 1)])
-      }
-      :level_roller => {
-        text.add("roller J{joint} 1 0\n")
-        sketch.blocked.push((joint, 0, 1))
-      }
-      :sloped_roller(run) => {
-        text.add("roller J{joint} {run} 1\n")
-        sketch.blocked.push((joint, 1, -run))
-      }
+    if footing is :pin {
+      text.add("pin J{joint}\n")
+      sketch.blocked.extend([(joint, pair(1, 0)), (joint, pair(0, 1))])
+    } else {
+      (run, rise) = if footing is :sloped_roller(slope) { (Int(slope), 1) } else { (1, 0) }
+      track = placement.track(run, rise)
+      text.add("roller J{joint} {track.x} {track.y}\n")
+      sketch.blocked.push((joint, track.turned()))
     }
   }
 
@@ -56,12 +87,6 @@ pub fn Sample.build(self) -> (Frame, Sketch) {
 }
 
 // Returns a motion as the model takes it.
-pub fn velocities(motion: Motion, joint_count: Size) -> List<Int> {
-  var parts = List<Int>()
-  for joint in 0..joint_count {
-    velocity = motion.velocity(joint)
-    for part in [velocity.x, velocity.y] { parts.push(part.to_int() else panic("it's small")) }
-  }
-
-  parts
+pub fn velocities(motion: Motion, joint_count: Size) -> Row {
+  List.filled_by(2 * joint_count, unknown => motion.vector.at(unknown))
 }

@@ -33,8 +33,8 @@ test "the basis is independent, complete, and satisfies every equation" (
   rows: List<List<Int>> = drawn.map(row => row.map(cell => Int(cell)))
   space = solve(6, rows.map(row => equation_of(row)))
   basis = space.basis.map(solution => row_of(solution.vector, 6))
-  expect basis.size == 6 - model.rank(rows)
-  expect model.rank(basis) == basis.size
+  expect basis.size == 6 - model.rank(model.matrix_of(rows))
+  expect model.rank(model.matrix_of(basis)) == basis.size
   for row in rows {
     for solution in basis {
       expect List.filled_by(6, i => row[i] * solution[i]).sum() == 0
