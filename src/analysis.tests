@@ -1,4 +1,4 @@
-import ./model { Row }
+import ./model { Row, Sketch }
 import ./parser
 import ./samples { Placement, Sample }
 
@@ -10,6 +10,10 @@ fn all_motions(frame: Frame, findings: Findings) -> List<Row> {
 
 test "the motions are possible and independent, and none is missed" (sample: Sample) {
   (frame, sketch) = sample.build(each(Placement.all))
+  check_motions(frame, sketch)
+}
+
+fn check_motions(frame: Frame, sketch: Sketch) {
   motions = all_motions(frame, analyze(frame))
   expect motions.all(velocities => sketch.allows(velocities))
   expect model.rank(motions) == motions.size
@@ -36,6 +40,10 @@ test "a hexagon with three long diagonals wobbles only when its joints are on a 
 
 test "each bar's cluster is all the joints that move with it" (sample: Sample) {
   (frame, sketch) = sample.build(each(Placement.all))
+  check_clusters(frame, sketch)
+}
+
+fn check_clusters(frame: Frame, sketch: Sketch) {
   findings = analyze(frame)
   motions = all_motions(frame, findings)
   joints = List.filled_by(frame.joints.size, joint => Size(joint))
@@ -63,6 +71,10 @@ test "two triangles that hinge on a joint are two clusters that share it" {
 
 test "the drifts are the slides and turns that the supports allow" (sample: Sample) {
   (frame, sketch) = sample.build(each(Placement.all))
+  check_drifts(frame, sketch)
+}
+
+fn check_drifts(frame: Frame, sketch: Sketch) {
   findings = analyze(frame)
   drifts = findings.drifts.map(each => samples.velocities(each, frame.joints.size))
   expect model.rank(sketch.body_motions() + drifts) == model.rank(sketch.body_motions())
@@ -83,6 +95,10 @@ test "three rollers whose normals meet at a point let the frame turn" {
 
 test "a bar is critical just when losing it adds a motion" (sample: Sample) {
   (frame, sketch) = sample.build(each(Placement.all))
+  check_critical_bars(frame, sketch)
+}
+
+fn check_critical_bars(frame: Frame, sketch: Sketch) {
   roles = analyze(frame).roles
   expect roles.size == sketch.bars.size
   count = sketch.motion_count()
@@ -93,6 +109,10 @@ test "a bar is critical just when losing it adds a motion" (sample: Sample) {
 
 test "the spare bars can all go together, and then no more can" (sample: Sample) {
   (frame, sketch) = sample.build(each(Placement.all))
+  check_spare_bars(frame, sketch)
+}
+
+fn check_spare_bars(frame: Frame, sketch: Sketch) {
   roles = analyze(frame).roles
   lean = sketch.keeping(bar => roles[bar] is not :spare)
   expect lean.motion_count() == sketch.motion_count()
@@ -101,6 +121,10 @@ test "the spare bars can all go together, and then no more can" (sample: Sample)
 
 test "each suggestion is a shortest bar that removes a motion, until none can" (sample: Sample) {
   (frame, sketch) = sample.build(each(Placement.all))
+  check_suggestions(frame, sketch)
+}
+
+fn check_suggestions(frame: Frame, sketch: Sketch) {
   findings = analyze(frame)
   var braced = copy sketch
   for bar in findings.suggestions {
@@ -113,4 +137,14 @@ test "each suggestion is a shortest bar that removes a motion, until none can" (
 
   expect braced.helpful_bars().is_empty()
   expect findings.suggestions.size == findings.flexes.size or sketch.is_on_one_line()
+}
+
+test "all of that holds for larger frames" {
+  (frame, sketch) = samples.larger(each(0..25))
+  check_motions(frame, sketch)
+  check_clusters(frame, sketch)
+  check_drifts(frame, sketch)
+  check_critical_bars(frame, sketch)
+  check_spare_bars(frame, sketch)
+  check_suggestions(frame, sketch)
 }

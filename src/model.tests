@@ -136,6 +136,8 @@ fn new_pivot(pivots: [Pivot], take row: Row) -> Pivot? {
   for pivot in pivots {
     factor = copy row[pivot.column]
     for index, edit cell in row {
+      if cell.is_zero() and pivot.row[index].is_zero() { continue }
+
       // Dividing by the last pivot is Bareiss's rule, and leaves no remainder.
       minor = cell.mul(pivot.row[pivot.column]).sub(factor.mul(pivot.row[index]))
       cell = (minor.div_rem_truncated(last_pivot) else panic("a pivot isn't 0")).quotient

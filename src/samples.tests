@@ -1,6 +1,7 @@
 // Generated frames. Each is laid out on a tiny grid, so that its joints often line up or coincide,
 // and the grid is then placed in one of several ways.
 import big { Integer }
+import random
 import ./frame { Frame }
 import ./model { Pair, Row, Sketch, pair }
 import ./motion { Motion }
@@ -52,25 +53,54 @@ fn Placement.track(self, run: Int, rise: Int) -> Pair {
   @step(run, rise).plus(if self is :flat { pair(0, rise) } else { pair(0, 0) })
 }
 
-// Returns the same frame twice: as the program reads it, and for the model.
 pub fn Sample.build(self, placement: Placement) -> (Frame, Sketch) {
+  build_frame(@spots[..@joint_count], @bars, @supports, placement)
+}
+
+// Returns a frame of 9 to 24 joints, each of which is joined to about two of those just before it.
+// That leaves most frames with loose, rigid and overbraced parts all at once. The seeds take the
+// placements in turn.
+pub fn larger(seed: Int) -> (Frame, Sketch) {
+  var rng = random.new(seed), spots = List<Spot>(), bars = List<(u8, u8)>()
+  for joint in 0..9 + rng.below(16) {
+    nudge = (Nudge(rng.below(3) - 1), Nudge(rng.below(3) - 1))
+    spots.push(Spot { x: rng.below(4), y: rng.below(4), nudge })
+    bar_count = min(joint, [1, 2, 2, 2, 3, 3][rng.below(6)])
+    recent = List.filled_by(min(joint, 4), back => joint - 1 - back)
+    for other in rng.sample(recent, bar_count) { bars.push((u8(joint), u8(other))) }
+  }
+
+  rng.shuffle(edit bars)
+  footings: List<Footing> = [:pin, :level_roller, :sloped_roller(-1), :sloped_roller(2)]
+  var supports = List<(u8, Footing)?>()
+  for _ in 0..rng.below(5) { supports.push((u8(rng.below(256)), footings[rng.below(4)])) }
+  build_frame(spots, bars, supports, Placement.all[seed % Placement.all.size])
+}
+
+// Returns the same frame twice: as the program reads it, and for the model.
+fn build_frame(
+  spots: [Spot],
+  bars: [(u8, u8)],
+  supports: [(u8, Footing)?],
+  placement: Placement,
+) -> (Frame, Sketch) {
   var text = "", sketch = Sketch { joints: [], bars: [], blocked: [] }
-  for index, spot in @spots[..@joint_count] {
+  for index, spot in spots {
     at = placement.position(spot)
     text.add("joint J{index} {at.x} {at.y}\n")
     sketch.joints.push(at)
   }
 
-  for (first, second) in @bars {
-    (from, to) = (Int(first) % @joint_count, Int(second) % @joint_count)
+  for (first, second) in bars {
+    (from, to) = (Int(first) % spots.size, Int(second) % spots.size)
     if sketch.joints[from] == sketch.joints[to] { continue }  // The parser refuses such a bar.
     text.add("bar J{from} J{to}\n")
     sketch.bars.push((from, to))
   }
 
-  for support in @supports {
+  for support in supports {
     (number, footing) = support else continue
-    joint = Int(number) % @joint_count
+    joint = Int(number) % spots.size
     if sketch.blocked.any(blocked => blocked.0 == joint) { continue }  // It refuses this too.
     if footing is :pin {
       text.add("pin J{joint}\n")
