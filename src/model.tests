@@ -59,6 +59,16 @@ pub fn Sketch.keeping(self, keeps_bar: fn(Int) -> Bool) -> Sketch {
   Sketch { ..self, bars }
 }
 
+// Takes out one bar for each that's listed.
+pub fn Sketch.without(self, lost: [(Int, Int)]) -> Sketch {
+  var bars = copy @bars
+  for bar in lost {
+    bars.remove(bars.find(bar) else panic("there's no such bar"))
+  }
+
+  Sketch { ..self, bars }
+}
+
 // The pairs of joints whose bar would remove a motion.
 pub fn Sketch.helpful_bars(self) -> List<(Int, Int)> {
   pivots = eliminate(@rows())

@@ -1,5 +1,8 @@
 import ./analysis
+import ./model { Sketch }
 import ./parser
+import ./reading { Reading, Shown }
+import ./samples { Placement, Sample }
 
 fn report_on(input: Str) -> Text {
   frame = parser.parse(input)
@@ -85,4 +88,155 @@ test "it says why when no bar would help" {
     .contains("\n\nNo bar can remove 1 motion, as all the joints are on one line.\n\n")
   expect report_on(triangle + "roller A 1 0")
     .contains("\n\nOnly more support can remove 2 motions of the whole frame.\n\n")
+}
+
+test "the printed report agrees with the model" (sample: Sample) {
+  (frame, sketch) = sample.build(each(Placement.all))
+  check_report(frame, sketch)
+}
+
+test "the printed report agrees with the model on larger frames" {
+  (frame, sketch) = samples.larger(each(25..50))
+  check_report(frame, sketch)
+}
+
+fn check_report(frame: Frame, sketch: Sketch) {
+  findings = analysis.analyze(frame)
+  said = Reading.of(text(frame, findings))
+  count = sketch.motion_count()
+  critical = sketch.keeping(lost => sketch.keeping(bar => bar != lost).motion_count() > count).bars
+  expect said.bars_under("Critical bars") == critical
+  expect said.bars_under("Redundant bars") == sketch.bars.filter(bar => not critical.has(bar))
+
+  // Taking out the bars that are given as an example mustn't loosen the frame.
+  spare_count = sketch.bars.size - (sketch.keeping(_ => false).motion_count() - count)
+  spare = said.bars_under("At most")
+  expect spare.size == if spare_count > 1 { spare_count } else { 0 }
+  expect sketch.without(spare).motion_count() == count
+
+  braced = Sketch { ..sketch, bars: sketch.bars + said.suggestions() }
+  expect braced.motion_count() == count - said.suggestions().size
+  expect braced.helpful_bars().is_empty()
+
+  expect said.paragraphs.map(each => each.heading)
+    == motion_headings(sketch, braced)
+      + [if findings.clusters.is_empty() { "Rigid clusters: none" } else { "Rigid clusters:" }]
+      + bar_headings(critical.size, spare_count)
+  check_motions(said.motions(), sketch)
+  check_clusters(said, findings.clusters, sketch)
+}
+
+// What the report should say about the motions, apart from the lists.
+fn motion_headings(sketch: Sketch, braced: Sketch) -> List<Text> {
+  flexes = sketch.motion_count() - sketch.drift_count()
+  unbraced = braced.motion_count() - sketch.drift_count()
+  supports = Set.of(sketch.blocked.map(blocked => blocked.0)).size
+  drifts = if supports > 0 { sketch.drift_count() } else { 0 }
+
+  var lines = List<Text>()
+  lines.push(
+    if flexes + drifts > 0 {
+      "Wobbles: it has {counted(flexes + drifts, "independent motion")}."
+    } else if supports > 0 {
+      "Rigid: no joint can move."
+    } else {
+      "Rigid: it keeps its shape, though it has no supports to keep it in place."
+    }
+  )
+
+  parts = [(sketch.joints.size, "joint"), (sketch.bars.size, "bar"), (supports, "support")]
+  lines.push(parts.map(((count, noun)) => counted(count, noun)).join(", "))
+  for number in 1..=flexes { lines.push("Motion {number} changes its shape:") }
+  for number in 1..=drifts {
+    lines.push("Motion {flexes + number} moves the whole frame:")
+  }
+
+  if unbraced < flexes { lines.push("Suggested bars (each removes one motion):") }
+  if unbraced > 0 {
+    expect sketch.is_on_one_line()
+    lines.push(
+      "No bar can remove {counted(unbraced, "motion")}, as all the joints are on one line."
+    )
+  }
+
+  if drifts > 0 {
+    lines.push("Only more support can remove {counted(drifts, "motion")} of the whole frame.")
+  }
+
+  lines
+}
+
+fn bar_headings(critical_count: Int, spare_count: Int) -> List<Text> {
+  critical = if critical_count == 0 {
+    "Critical bars: none"
+  } else {
+    "Critical bars (losing any one would loosen the frame):"
+  }
+
+  redundant = "Redundant bars (losing any one would not):"
+  match spare_count {
+    0 => [critical, "Redundant bars: none"]
+    1 => [critical, redundant, "Only one of them can go."]
+    else => [critical, redundant, "At most {spare_count} can go together, such as:"]
+  }
+}
+
+fn counted(count: Int, noun: Str) -> Text { "{count} {noun}{if count == 1 { "" } else { "s" }}" }
+
+fn check_motions(motions: [Shown], sketch: Sketch) {
+  rows = motions.map(motion => motion.row(sketch.joints.size))
+  expect rows.all(row => sketch.allows(row))
+  expect model.rank(rows) == rows.size
+
+  bodies = sketch.body_motions()
+  for index, motion in motions {
+    is_drift = model.rank(bodies + [rows[index]]) == model.rank(bodies)
+    expect motion.title.ends_with("moves the whole frame") == is_drift
+    check_form(motion)
+  }
+}
+
+// Each joint that moves is listed once, in order, and the fractions are as NOTES.md says.
+fn check_form(motion: Shown) {
+  joints = motion.velocities.map(each => each.joint)
+  expect joints == Set.of(joints).keys().sorted()
+  expect motion.velocities.all(
+    each => each.arrow == arrow_for(each.x.top.sign(), each.y.top.sign())
+  )
+
+  parts = motion.fractions()
+  expect parts.all(each => each.top.magnitude.gcd(each.bottom.magnitude).to_u64() == 1)
+  expect parts.map(each => each.top.abs().compare(each.bottom)).max() == 0
+  expect parts.map(each => each.top.sign()).first_where(sign => sign != 0) == 1
+}
+
+table arrow_for(x: Int, y: Int) -> Str {
+  0  | 1  => "↑"
+  1  | 1  => "↗"
+  1  | 0  => "→"
+  1  | -1 => "↘"
+  0  | -1 => "↓"
+  -1 | -1 => "↙"
+  -1 | 0  => "←"
+  -1 | 1  => "↖"
+  _  | _  => "no arrow"
+}
+
+// The clusters themselves are compared with the model in analysis.tests.
+fn check_clusters(said: Reading, clusters: [Cluster], sketch: Sketch) {
+  var still = List<List<Int>>(), bodies = List<List<Int>>(), lone_bars = List<(Int, Int)>()
+  for cluster in clusters {
+    joints = cluster.joints.map(joint => Int(joint))
+    if cluster.is_still {
+      still.push(joints)
+    } else if joints.size > 2 {
+      bodies.push(joints)
+    } else {
+      lone_bars.push(sketch.bars[cluster.bars[0]])
+    }
+  }
+
+  expect said.clusters("held still") == still
+  expect said.clusters("moving as one") == bodies
+  expect said.lone_bars() == lone_bars
 }
