@@ -1,5 +1,8 @@
 import ./analysis
+import ./model { Sketch }
 import ./parser
+import ./picture { Group, Mark, Picture }
+import ./reading { Reading, Shown }
 import ./samples { Placement, Sample }
 
 fn picture_of(text: Str) -> Text {
@@ -24,4 +27,136 @@ test "an arrow points the way that the report says" {
 
 test "a joint's name can't become markup" {
   expect picture_of("joint <b>&c 0 0").contains(">&lt;b&gt;&amp;c</text>")
+}
+
+test "the picture says what the report says" (sample: Sample) {
+  (frame, sketch) = sample.build(each(Placement.all))
+  check_picture(frame, sketch)
+}
+
+test "the picture says what the report says on larger frames" {
+  (frame, sketch) = samples.larger(each(0..100))
+  check_picture(frame, sketch)
+}
+
+// `places` has each joint's position, which layout.tests compares with the frame.
+data Scene { sketch: Sketch, said: Reading, places: List<Pixel> }
+
+fn check_picture(frame: Frame, sketch: Sketch) {
+  findings = analysis.analyze(frame)
+  said = Reading.of(report.text(frame, findings))
+  seen = Picture.of(svg(frame, findings))
+  expect seen.header.texts() == [said.paragraphs[0].heading]
+  expect seen.panels.map(panel => panel.texts()[0])
+    == ["Bars", "Rigid clusters (black is held still)"] + said.motions().map(each => each.title)
+  expect seen.panels.all(panel => panel.links().has("#joints"))
+
+  scene = Scene { sketch, said, places: Layout.of(frame).joints }
+  expect scene.draws(seen.faint_bars.all("line"), sketch.bars)
+  scene.check_joints(seen.joints)
+  scene.check_bars(seen.panels[0])
+  scene.check_clusters(seen.panels[1])
+
+  rim = seen.joints.all("circle").last()?.get("r").to_float() else panic("no joint is drawn")
+  for index, motion in said.motions() { scene.check_arrows(seen.panels[index + 2], motion, rim) }
+}
+
+// The picture's numbers are rounded to a tenth of a pixel.
+const rounding = 0.15
+
+fn distance(a: Pixel, b: Pixel) -> F64 { a.plus(b, -1.0).length() }
+
+fn Scene.is_at(self, pixel: Pixel, joint: Int) -> Bool {
+  distance(pixel, @places[joint]) < rounding
+}
+
+fn Scene.joins(self, mark: Mark, bar: (Int, Int)) -> Bool {
+  @is_at(mark.pixel("x1", "y1"), bar.0) and @is_at(mark.pixel("x2", "y2"), bar.1)
+}
+
+fn Scene.draws(self, lines: [Mark], bars: [(Int, Int)]) -> Bool {
+  lines.size == bars.size and every index in 0..bars.size { @joins(lines[index], bars[index]) }
+}
+
+fn Scene.check_joints(self, group: Group) {
+  circles = group.all("circle")
+  for joint in 0..@places.size {
+    expect circles.any(circle => @is_at(circle.pixel("cx", "cy"), joint))
+  }
+
+  for joint, name in group.all("text") {
+    expect name.text == "J{joint}" and distance(name.pixel("x", "y"), @places[joint]) < 20.0
+  }
+
+  // A support's triangle has its tip at the joint, and only a roller's has wheels.
+  supported = Set.of(@sketch.blocked.map(blocked => blocked.0)).keys().sorted()
+  expect group.all("polygon").size == supported.size
+  for index, triangle in group.all("polygon") {
+    corners = triangle.corners()
+    expect @is_at(corners[0], supported[index])
+    if @sketch.blocked.filter(blocked => blocked.0 == supported[index]) is [(_, blocked)] {
+      (base, normal) = (corners[2].plus(corners[1], -1.0), blocked.heading())
+      expect (base.x * normal.0 - base.y * normal.1).abs() < rounding
+    }
+  }
+
+  roller_count = 2 * supported.size - @sketch.blocked.size
+  expect circles.size == @places.size + 2 * roller_count
+}
+
+fn Scene.check_bars(self, panel: Group) {
+  lines = panel.all("line")
+  (bars, key) = (lines[..lines.size - 3], lines[lines.size - 3..])
+  expect panel.texts()[1..] == ["critical", "redundant", "suggested"]
+  expect key.map(mark => look(mark)) == ["#b8322a none", "#3f7fb5 none", "#13934f 8 5"]
+
+  listed = [@said.bars_under("Critical"), @said.bars_under("Redundant"), @said.suggestions()]
+  for index, sample in key {
+    expect @draws(bars.filter(mark => look(mark) == look(sample)), listed[index])
+  }
+
+  expect bars.size == listed.sum(list => list.size)
+}
+
+fn look(mark: Mark) -> Text { "{mark.get("stroke")} {mark.get("stroke-dasharray")}" }
+
+// The clusters are drawn in the report's order, and each in a single color.
+fn Scene.check_clusters(self, panel: Group) {
+  still = @said.clusters("held still")
+  lone: List<List<Int>> = @said.lone_bars().map(((a, b)) => [a, b])
+  lines = panel.all("line")
+  var drawn = 0
+  for index, joints in still + @said.clusters("moving as one") + lone {
+    bars = @sketch.bars.filter(((a, b)) => joints.has(a) and joints.has(b))
+    marks = lines[drawn..drawn + bars.size]
+    drawn += bars.size
+    expect @draws(marks, bars)
+    expect marks.all(mark => mark.get("stroke") == marks[0].get("stroke"))
+    expect marks.all(mark => (mark.get("stroke") == "#22303c") == (index < still.size))
+  }
+
+  expect drawn == lines.size and drawn == @sketch.bars.size
+}
+
+// Each arrow starts at its joint and goes the way of the printed velocity. Past the joint's rim,
+// they're all to one scale, except that none is shorter than its head.
+fn Scene.check_arrows(self, panel: Group, motion: Shown, rim: F64) {
+  (shafts, heads) = (panel.all("line"), panel.all("polygon").map(mark => mark.corners()))
+  expect panel.links().has("#bars")
+  expect shafts.size == motion.velocities.size and heads.size == shafts.size
+
+  head = distance(heads[0][0], shafts[0].pixel("x2", "y2"))
+  var reach = 0.0, fastest = 0.0
+  for index, velocity in motion.velocities {
+    reach = max(reach, distance(heads[index][0], @places[velocity.joint]) - rim)
+    fastest = max(fastest, velocity.speed())
+  }
+
+  for index, velocity in motion.velocities {
+    expect @is_at(shafts[index].pixel("x1", "y1"), velocity.joint)
+    (x, y) = velocity.heading()
+    length = rim + max(reach * velocity.speed() / fastest, head)
+    tip = @places[velocity.joint].plus(Pixel { x, y: -y }, length)
+    expect distance(heads[index][0], tip) < 3.0 * rounding
+  }
 }

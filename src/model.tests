@@ -15,6 +15,17 @@ pub fn Pair.dot(self, other: Pair) -> Integer { @x.mul(other.x).add(@y.mul(other
 
 pub fn Pair.turned(self) -> Pair { Pair { x: @y.neg(), y: @x } }
 
+// Returns a step of length 1 in the same direction.
+pub fn Pair.heading(self) -> (F64, F64) {
+  size = @x.abs().add(@y.abs())
+  (x, y) = (ratio(@x, size), ratio(@y, size))
+  (x / x.hypot(y), y / x.hypot(y))
+}
+
+pub fn ratio(top: Integer, bottom: Integer) -> F64 {
+  top.divide_to_float(bottom) else panic("it's too large for a float")
+}
+
 // A row of a matrix. A motion is one too, with an x and then a y for each joint.
 pub type Row = List<Integer>
 

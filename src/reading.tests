@@ -71,9 +71,16 @@ fn whole(digits: Str) -> Integer {
   Integer.parse_decimal(digits, system.no_limit) else panic("not a number: {digits}")
 }
 
-pub fn Fraction.to_float(self) -> F64 { @top.divide_to_float(@bottom) else panic("it's at most 1") }
-
 pub data Velocity { joint: Int, arrow: Text, x: Fraction, y: Fraction }
+
+pub fn Velocity.speed(self) -> F64 {
+  model.ratio(@x.top, @x.bottom).hypot(model.ratio(@y.top, @y.bottom))
+}
+
+pub fn Velocity.heading(self) -> (F64, F64) {
+  model.Pair { x: @x.top.mul(@y.bottom), y: @y.top.mul(@x.bottom) }.heading()
+}
+
 pub data Shown { title: Text, velocities: List<Velocity> }
 
 pub fn Reading.motions(self) -> List<Shown> {

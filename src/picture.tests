@@ -1,0 +1,61 @@
+// Reads an SVG picture back, into the marks that a person would see in each panel.
+import ./layout { Pixel }
+
+pub data Mark { tag: Text, attributes: Map<Text, Text>, text: Text }
+
+pub fn Mark.get(self, name: Str) -> Text { @attributes.get(name) else panic("no {name} in {@tag}") }
+
+pub fn Mark.pixel(self, x: Str, y: Str) -> Pixel { pixel_of(@get(x), @get(y)) }
+
+pub fn Mark.corners(self) -> List<Pixel> {
+  @get("points").words().map(corner => {
+    (x, some(y)) = corner.cut(',') else panic("not a corner: {corner}")
+    pixel_of(x, y)
+  })
+}
+
+fn pixel_of(x: Str, y: Str) -> Pixel {
+  Pixel { x: x.to_float() else panic("bad x"), y: y.to_float() else panic("bad y") }
+}
+
+pub data Group { marks: List<Mark> }
+
+fn Group.of(source: Str) -> Group {
+  var marks = List<Mark>()
+  for piece in source.replace("\"", "'").split('<') {
+    (inside, some(text)) = piece.cut('>') else continue
+    (tag, rest) = inside.cut(' ')
+    var attributes = Map<Text, Text>()
+    for name_and_value in (rest else "").split('\'').list().chunks(2) {
+      if name_and_value is [name, value] { attributes[name.trim().trim_suffix("=")] = value }
+    }
+
+    marks.push(Mark { tag, attributes, text: text.trim() })
+  }
+
+  Group { marks }
+}
+
+pub fn Group.all(self, tag: Str) -> List<Mark> { @marks.filter(mark => mark.tag == tag) }
+
+pub fn Group.texts(self) -> List<Text> { @all("text").map(mark => mark.text) }
+
+pub fn Group.links(self) -> List<Text> { @all("use").map(mark => mark.get("href")) }
+
+// The faint bars and the joints are drawn once, and the panels link to them.
+pub data Picture { faint_bars: Group, joints: Group, header: Group, panels: List<Group> }
+
+pub fn Picture.of(svg: Str) -> Picture {
+  (_, some(definitions)) = svg.cut_text(`<g id="bars">`) else panic("no bars")
+  (faint_bars, some(after_bars)) = definitions.cut_text(`<g id="joints">`) else panic("no joints")
+  (joints, some(page)) = after_bars.cut_text("</defs>") else panic("no page")
+
+  // A rule runs across the top of each panel.
+  parts = page.split_text(`stroke="#dde2e6"/>`).map(part => part.cut_text("</g></g>").0)
+  Picture {
+    faint_bars: Group.of(faint_bars),
+    joints: Group.of(joints),
+    header: Group.of(parts[0]),
+    panels: parts[1..].map(part => Group.of(part)),
+  }
+}
