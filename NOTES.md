@@ -30,4 +30,6 @@
 - Apart from the joints that are held still, a cluster is listed only if it has a bar.
 - In the picture, arrows are to scale, except that none is shorter than its head. Names are left
   out when the bars are too short to leave room for them.
+- In the picture, critical bars are red, redundant ones blue, and suggested ones dashed green.
+  Clusters that share a joint differ in color, unless the neighbors have used up all six.
 - `--svg` replaces its file, but refuses to replace the FILE that's being read.

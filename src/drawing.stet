@@ -84,14 +84,28 @@ fn Canvas.bars_by_role(self, findings: Findings) -> Html {
 }
 
 fn Canvas.clusters(self, findings: Findings) -> Html {
-  var marks = List<Html>()
+  var marks = List<Html>(), colors_at = List.filled(@frame.joints.size, List<Text>())
   for index, cluster in findings.clusters {
-    color = if cluster.is_still { ink } else { cluster_colors[index % cluster_colors.size] }
+    taken = cluster.joints.flat_map(joint => colors_at[joint])
+    color = if cluster.is_still { ink } else { cluster_color(index, taken) }
+    for joint in cluster.joints { colors_at[joint].push_unique(color) }
+
     weight = if cluster.is_lone_bar() { 0.6 } else { 1.6 }
     for bar in cluster.bars { marks.push(@bar(@frame.bars[bar], color, weight)) }
   }
 
   "{marks}"
+}
+
+// Clusters take the colors in turn. But two of one color that share a joint would look like one
+// body, so a color that's `taken` at the cluster's joints is passed over, unless they all are.
+fn cluster_color(turn: Int, taken: [Text]) -> Str {
+  for skipped in 0..cluster_colors.size {
+    color = cluster_colors[(turn + skipped) % cluster_colors.size]
+    if not taken.has(color) { return color }
+  }
+
+  cluster_colors[turn % cluster_colors.size]
 }
 
 fn Canvas.arrows(self, motion: Motion) -> Html {

@@ -125,7 +125,7 @@ fn Scene.check_clusters(self, panel: Group) {
   still = @said.clusters("held still")
   lone: List<List<Int>> = @said.lone_bars().map(((a, b)) => [a, b])
   lines = panel.all("line")
-  var drawn = 0
+  var drawn = 0, earlier = List<(List<Int>, Text)>()
   for index, joints in still + @said.clusters("moving as one") + lone {
     bars = @sketch.bars.filter(((a, b)) => joints.has(a) and joints.has(b))
     marks = lines[drawn..drawn + bars.size]
@@ -133,6 +133,14 @@ fn Scene.check_clusters(self, panel: Group) {
     expect @draws(marks, bars)
     expect marks.all(mark => mark.get("stroke") == marks[0].get("stroke"))
     expect marks.all(mark => (mark.get("stroke") == "#22303c") == (index < still.size))
+
+    // Two clusters of one color that share a joint would look like one body.
+    color = marks.first()?.get("stroke") else continue
+    taken = Set.of(
+      earlier.filter(((other, _)) => other.any(joint => joints.has(joint))).map(each => each.1)
+    )
+    expect not taken.has(color) or cluster_colors.all(each => taken.has(each))
+    earlier.push((joints, color))
   }
 
   expect drawn == lines.size and drawn == @sketch.bars.size
@@ -159,4 +167,15 @@ fn Scene.check_arrows(self, panel: Group, motion: Shown, rim: F64) {
     tip = @places[velocity.joint].plus(Pixel { x, y: -y }, length)
     expect distance(heads[index][0], tip) < 3.0 * rounding
   }
+}
+
+test "in a chain of seven hinged triangles, the two that share the first hinge differ in color" {
+  var text = "joint H0 0 0\n"
+  for link in [0, 2, 3, 4, 5, 6, 1] {
+    text.add("joint H{link + 1} {2 * link + 2} 0\njoint T{link} {2 * link + 1} 1\n")
+    text.add("bar H{link} H{link + 1}\nbar H{link} T{link}\nbar T{link} H{link + 1}\n")
+  }
+
+  colors = Picture.of(picture_of(text)).panels[1].all("line").map(mark => mark.get("stroke"))
+  expect colors.size == 21 and colors[0] != colors[20]
 }
