@@ -2,7 +2,7 @@
 import ./bracing
 import ./clusters { Cluster }
 import ./frame { Bar, Frame }
-import ./motion { Motion, is_allowed }
+import ./motion { Motion, is_allowed, is_motion, stretch }
 import ./ordering
 import ./redundancy
 import ./solver { Space, satisfies }
@@ -33,6 +33,19 @@ pub fn Findings.wobble_count(self) -> Int { @flexes.size + @unwanted_drifts().si
 
 pub fn Findings.is_rigid(self) -> Bool { @wobble_count() == 0 }
 
+// Taking out all the spare bars at once gives the frame no new motion.
+spec fn can_lose_spares(frame: Frame, roles: [Role]) -> Bool {
+  roles.size == frame.bars.size and every velocities: Values {
+    if velocities.is_zero_from(2 * frame.joints.size)
+        and motion.respects_supports(frame, velocities)
+        and every index, bar in frame.bars {
+          roles[index] is :spare or stretch(frame, bar, velocities) == 0
+        } {
+      is_motion(frame, velocities)
+    }
+  }
+}
+
 pub fn analyze(frame: Frame) -> Findings {
   // No reported motion stretches a bar or goes against a support.
   claim every flex in result.flexes { is_allowed(frame, flex.vector.values()) }
@@ -43,6 +56,7 @@ pub fn analyze(frame: Frame) -> Findings {
   claim every drift in result.drifts { not drift.vector.values().is_zero() }
 
   claim bracing.each_removes_a_motion(frame, result.suggestions)
+  claim can_lose_spares(frame, result.roles)
 
   // A supported frame that's called rigid can't move at all.
   claim if frame.joints.any(joint => joint.support is not none) and result.is_rigid() {
@@ -72,7 +86,10 @@ pub fn analyze(frame: Frame) -> Findings {
 
 // Solves the frame's equations, and marks each bar that turns out to add nothing as spare.
 fn allowed_motions(frame: Frame, joint_order: [Size], edit roles: [Role]) -> Space {
+  proved require roles.size == frame.bars.size, every role in roles { role is not :spare }
   claim result.unknown_count == 2 * frame.joints.size
+  claim can_lose_spares(frame, roles)
+  claim every index, role in roles { role is :spare or role == (old roles)[index] }
   claim every velocities: Values {
     satisfies(velocities, result.equations) == is_allowed(frame, velocities)
   }
@@ -82,9 +99,19 @@ fn allowed_motions(frame: Frame, joint_order: [Size], edit roles: [Role]) -> Spa
   for turn, index in order {
     invariant every velocities: Values {
       satisfies(velocities, allowed.equations)
-        == (motion.respects_supports(frame, velocities) and every done in 0..turn {
-          motion.stretch(frame, frame.bars[order[done]], velocities) == 0
-        })
+        == (motion.respects_supports(frame, velocities)
+          and every done in 0..turn { stretch(frame, frame.bars[order[done]], velocities) == 0 })
+    }
+
+    invariant every later in turn..order.size { roles[order[later]] is not :spare }
+    invariant every velocities: Values {
+      if velocities.is_zero_from(2 * frame.joints.size)
+          and motion.respects_supports(frame, velocities)
+          and every done in 0..turn {
+            roles[order[done]] is :spare or stretch(frame, frame.bars[order[done]], velocities) == 0
+          } {
+        allowed.has(velocities)
+      }
     }
 
     if not allowed.impose(motion.bar_equation(frame, frame.bars[index])) { roles[index] = :spare }

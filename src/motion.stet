@@ -36,6 +36,11 @@ pub spec fn is_allowed(frame: Frame, velocities: Values) -> Bool {
   respects_supports(frame, velocities) and keeps_lengths(frame, frame.bars, velocities)
 }
 
+// The same, if the velocities are only for joints that the frame has.
+pub spec fn is_motion(frame: Frame, velocities: Values) -> Bool {
+  velocities.is_zero_from(2 * frame.joints.size) and is_allowed(frame, velocities)
+}
+
 pub spec fn keeps_lengths(frame: Frame, bars: [Bar], velocities: Values) -> Bool {
   every bar in bars { frame.has_ends(bar) and stretch(frame, bar, velocities) == 0 }
 }

@@ -21,6 +21,9 @@ pub fn joint_order(frame: Frame) -> List<Size> {
 pub fn bar_order(frame: Frame, joints: [Size]) -> List<Size> {
   claim every index in result { index < frame.bars.size }
   claim every index in 0..frame.bars.size { result.has(index) }
+  claim every later in 0..result.size {
+    every earlier in 0..later { result[earlier] != result[later] }
+  }
 
   var turns = List.filled(frame.joints.size, 0)
   for turn, joint in joints { turns[joint] = turn }

@@ -4,6 +4,7 @@
 // equation rules out some of the solutions, one of those is used to correct the others, and is then
 // dropped. So after each equation, what's left is a basis of all the solutions so far.
 import big { Integer }
+import ./mixing { Recipe, combination, is_mix_of, mix, mixed }
 import ./vector { Values, Vector, lowest_terms }
 
 part proofs/solver
@@ -93,7 +94,7 @@ pub type Space {
 }
   claim every solution in @basis { satisfies(solution.vector.values(), @equations) }
   claim every solution in @basis { solution.vector.values().is_zero_from(@unknown_count) }
-  claim are_independent(@basis)
+  claim have_own_unknowns(@basis)
   claim is_complete(@basis, @equations, @unknown_count)
 
 // The only solution that's 0 at all the free unknowns is 0 throughout. Any solution can be brought
@@ -116,7 +117,7 @@ spec fn is_missed(
 }
 
 // Each has an unknown that it alone sets, so none is a sum of multiples of the others.
-pub spec fn are_independent(basis: [Solution]) -> Bool {
+pub spec fn have_own_unknowns(basis: [Solution]) -> Bool {
   every i in 0..basis.size {
     every j in 0..basis.size {
       (basis[i].vector.value(basis[j].free_unknown) != 0) == (i == j)
@@ -152,6 +153,43 @@ pub spec fn Space.is_within(self, other: Space) -> Bool {
   }
 }
 
+pub spec fn Space.has(self, values: Values) -> Bool {
+  values.is_zero_from(@unknown_count) and satisfies(values, @equations)
+}
+
+pub spec fn Space.parts(self) -> [Values] {
+  opaque
+
+  claim result.size == @basis.size
+  claim every i in 0..result.size { result[i] == @basis[i].vector.values() }
+
+  @basis.map(solution => solution.vector.values())
+}
+
+// The solutions are just the mixes of the basis.
+pub proof fn Space.is_spanned(self, values: Values) {
+  claim @has(values) == is_mix_of(values, @parts())
+
+  if @has(values) {
+    recipe_makes(self, values, @basis.size)
+    prove @parts()[..@basis.size] == @parts()
+  }
+
+  prove every recipe: Recipe {
+    if recipe.makes(values, @parts()) { @has(values) }
+  } by {
+    @has_mix(@parts(), recipe.weights)
+    @has_combination(
+      recipe.scale,
+      values,
+      1,
+      mix(@parts(), recipe.weights),
+      0,
+      mix(@parts(), recipe.weights),
+    )
+  }
+}
+
 // The number of independent solutions.
 pub fn Space.dimension(self) -> Int { @basis.size }
 
@@ -160,9 +198,19 @@ pub fn Space.impose(edit self, equation: Equation) -> Bool {
   claim @equations == old @equations + [equation] and @unknown_count == old @unknown_count
   claim @dimension() == (old self).dimension() - if result { 1 } else { 0 }
   claim result == any solution in old @basis { equation.total_for(solution.vector) != 0 }
+  claim result == any values: Values { (old self).has(values) and equation.total(values) != 0 }
+  claim every values: Values {
+    @has(values) == ((old self).has(values) and equation.total(values) == 0)
+  }
 
+  position = find_pivot(@basis, equation) else {
+    proof @implies(equation)
+    @equations = proof_only(@equations + [equation])
+    return false
+  }
+
+  prove @has(@basis[position].vector.values())
   @equations = proof_only(@equations + [equation])
-  position = find_pivot(@basis, equation) else return false
   proof stays_complete(@basis, old @equations, @unknown_count, equation, position)
   pivot = @basis.swap_remove(position).vector
   pivot_residual = equation.residual(pivot)

@@ -1,7 +1,7 @@
 part of solver
 
 // Equations are linear: if c z = a x - b y at every unknown, then the same goes for their totals.
-proof fn totals_combine(c: Int, z: Values, a: Int, x: Values, b: Int, y: Values) {
+pub proof fn totals_combine(c: Int, z: Values, a: Int, x: Values, b: Int, y: Values) {
   require every unknown: Size { c * z.at(unknown) == a * x.at(unknown) - b * y.at(unknown) }
   claim every equation: Equation {
     c * equation.total(z) == a * equation.total(x) - b * equation.total(y)
@@ -28,7 +28,7 @@ proof fn stays_complete(
   require position < basis.size, equation.total_for(basis[position].vector) != 0
   require satisfies(basis[position].vector.values(), equations)
   require basis[position].vector.values().is_zero_from(count)
-  require are_independent(basis), is_complete(basis, equations, count)
+  require have_own_unknowns(basis), is_complete(basis, equations, count)
   claim every values: Values {
     if values.is_zero_from(count)
         and satisfies(values, equations)
@@ -51,9 +51,102 @@ proof fn stays_complete(
   }
 }
 
-spec fn combination(a: Int, x: Values, b: Int, y: Values) -> Values {
-  claim every unknown: Size { result.at(unknown) == a * x.at(unknown) - b * y.at(unknown) }
+// If c z = a x - b y, then z is a solution whenever x and y are.
+pub proof fn Space.has_combination(self, c: Int, z: Values, a: Int, x: Values, b: Int, y: Values) {
+  require c != 0, @has(x), @has(y)
+  require every unknown: Size { c * z.at(unknown) == a * x.at(unknown) - b * y.at(unknown) }
+  claim @has(z)
 
-  size = max(x.numbers.size, y.numbers.size)
-  Values { numbers: range_list(0, size).map(index => a * x.at(index) - b * y.at(index)) }
+  totals_combine(c, z, a, x, b, y)
+}
+
+pub proof fn Space.has_mix(self, parts: [Values], weights: [Int]) {
+  require weights.size == parts.size, every each in parts { @has(each) }
+  claim @has(mix(parts, weights))
+
+  if parts.size == 0 {
+    totals_combine(1, mix(parts, weights), 0, mix(parts, weights), 0, mix(parts, weights))
+  } else {
+    last = parts.size - 1
+    @has_mix(parts[..last], weights[..last])
+    earlier = mix(parts[..last], weights[..last])
+    @has_combination(1, mix(parts, weights), 1, earlier, -weights[last], parts[last])
+  }
+}
+
+// Makes a solution from the first `count` of the basis, by clearing their free unknowns in turn.
+spec fn recipe_for(space: Space, values: Values, count: Int) -> Recipe {
+  require 0 <= count <= space.basis.size
+  claim result.weights.size == count
+
+  if count == 0 { return Recipe { scale: 1, weights: [] } }
+
+  (last, free) = (space.parts()[count - 1], space.basis[count - 1].free_unknown)
+  rest = recipe_for(space, combination(last.at(free), values, values.at(free), last), count - 1)
+  Recipe {
+    scale: rest.scale * last.at(free),
+    weights: rest.weights + [rest.scale * values.at(free)],
+  }
+}
+
+proof fn recipe_makes(space: Space, values: Values, count: Int) {
+  decreases count
+  require 0 <= count <= space.basis.size, space.has(values)
+  require every i in count..space.basis.size { values.at(space.basis[i].free_unknown) == 0 }
+  claim recipe_for(space, values, count).makes(values, space.parts()[..count])
+
+  if count == 0 {
+    prove is_missed(values, space.basis, space.equations, space.unknown_count)
+  } else {
+    (last, free) = (space.parts()[count - 1], space.basis[count - 1].free_unknown)
+    rest = combination(last.at(free), values, values.at(free), last)
+    space.has_combination(1, rest, last.at(free), values, values.at(free), last)
+    recipe_makes(space, rest, count - 1)
+    prove last.at(free) != 0
+    mixing.one_more_part(
+      recipe_for(space, rest, count - 1),
+      space.parts()[..count],
+      last.at(free),
+      values,
+      values.at(free),
+    )
+  }
+}
+
+// An equation that holds for some parts holds for any mix of them.
+pub proof fn Equation.holds_for_mix(self, values: Values, parts: [Values]) {
+  require is_mix_of(values, parts), every each in parts { @total(each) == 0 }
+  claim @total(values) == 0
+
+  prove every recipe: Recipe {
+    if recipe.makes(values, parts) { @total(values) == 0 }
+  } by {
+    total_of_mix(self, parts, recipe.weights)
+    totals_combine(recipe.scale, values, 1, mix(parts, recipe.weights), 0, values)
+  }
+}
+
+proof fn total_of_mix(equation: Equation, parts: [Values], weights: [Int]) {
+  require weights.size == parts.size, every each in parts { equation.total(each) == 0 }
+  claim equation.total(mix(parts, weights)) == 0
+
+  if parts.size == 0 {
+    totals_combine(1, mix(parts, weights), 0, mix(parts, weights), 0, mix(parts, weights))
+  } else {
+    last = parts.size - 1
+    total_of_mix(equation, parts[..last], weights[..last])
+    earlier = mix(parts[..last], weights[..last])
+    totals_combine(1, mix(parts, weights), 1, earlier, -weights[last], parts[last])
+  }
+}
+
+// The basis decides whether an equation follows from the space's.
+pub proof fn Space.implies(self, equation: Equation) {
+  require every solution in @basis { equation.total_for(solution.vector) == 0 }
+  claim every values: Values {
+    if @has(values) { equation.total(values) == 0 }
+  } by {
+    @is_spanned(values)
+    equation.holds_for_mix(values, @parts())
+  }
 }
