@@ -58,6 +58,11 @@ pub fn analyze(frame: Frame) -> Findings {
   claim bracing.each_removes_a_motion(frame, result.suggestions)
   claim can_lose_spares(frame, result.roles)
 
+  // A bar is called critical just when losing it would loosen the frame.
+  claim every index, role in result.roles {
+    (role is :critical) == redundancy.is_critical(frame, index)
+  }
+
   // A supported frame that's called rigid can't move at all.
   claim if frame.joints.any(joint => joint.support is not none) and result.is_rigid() {
     every velocities: Values {

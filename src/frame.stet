@@ -32,6 +32,8 @@ pub data Frame { joints: List<Joint>, bars: List<Bar> }
 pub fn Frame.has_ends(self, bar: Bar) -> Bool { bar.from < @joints.size and bar.to < @joints.size }
 
 pub fn Frame.joint_indexes(self) -> List<Size> {
+  claim every joint in 0..@joints.size { result.has(joint) }
+
   List.filled_by(@joints.size, joint => Size(joint))
 }
 

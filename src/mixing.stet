@@ -41,6 +41,18 @@ pub spec fn combination(a: Int, x: Values, b: Int, y: Values) -> Values {
   Values { numbers: range_list(0, size).map(index => a * x.at(index) - b * y.at(index)) }
 }
 
+// Returns 1 at `one`, and 0 everywhere else.
+pub spec fn unit(one: Int) -> Values {
+  opaque
+
+  require one >= 0
+  claim every index: Int {
+    result.at(index) == if index == one { 1 } else { 0 }
+  }
+
+  Values { numbers: range_list(0, one + 1).map(index => if index == one { 1 } else { 0 }) }
+}
+
 pub spec fn mix(parts: [Values], weights: [Int]) -> Values {
   opaque
 
@@ -67,5 +79,25 @@ pub proof fn one_more_part(recipe: Recipe, parts: [Values], a: Int, x: Values, b
   } by {
     prove recipe.scale * (a * x.at(index) - b * parts[parts.size - 1].at(index))
       == mixed(parts[..parts.size - 1], recipe.weights, index)
+  }
+}
+
+pub proof fn mix_is_zero_at(values: Values, parts: [Values], index: Size) {
+  require is_mix_of(values, parts), every each in parts { each.at(index) == 0 }
+  claim values.at(index) == 0
+
+  prove every recipe: Recipe {
+    if recipe.makes(values, parts) { values.at(index) == 0 }
+  } by {
+    mixed_is_zero(parts, recipe.weights, index)
+  }
+}
+
+proof fn mixed_is_zero(parts: [Values], weights: [Int], index: Size) {
+  require every each in parts { each.at(index) == 0 }
+  claim mixed(parts, weights, index) == 0
+
+  if parts.size > 0 and weights.size == parts.size {
+    mixed_is_zero(parts[..parts.size - 1], weights[..parts.size - 1], index)
   }
 }

@@ -8,6 +8,8 @@ import ./frame { Frame }
 
 // Returns the indexes of all the joints, in the order to take them.
 pub fn joint_order(frame: Frame) -> List<Size> {
+  claim every joint in 0..frame.joints.size { result.has(joint) }
+
   var neighbors = List.filled(frame.joints.size, List<Size>())
   for bar in frame.bars {
     neighbors[bar.from].push(bar.to)
@@ -34,6 +36,8 @@ pub fn bar_order(frame: Frame, joints: [Size]) -> List<Size> {
 }
 
 fn dissect(frame: Frame, neighbors: [List<Size>], joints: [Size]) -> List<Size> {
+  claim every joint in joints { result.has(joint) }
+
   if joints.size <= 2 { return joints }
 
   upright = Cut.through(neighbors, sorted_along(joints, joint => frame.joints[joint].at.x))
@@ -47,6 +51,10 @@ data Cut { before: List<Size>, border: List<Size>, after: List<Size> }
 
 // Cuts a row of joints in the middle.
 fn Cut.through(neighbors: [List<Size>], row: [Size]) -> Cut {
+  claim every joint in row {
+    result.before.has(joint) or result.border.has(joint) or result.after.has(joint)
+  }
+
   middle = row.size / 2
   far_side = Set.of(row[middle..])
   var cut = Cut { before: [], border: [], after: row[middle..] }

@@ -3,38 +3,141 @@
 // A *self-stress* is a set of forces in the bars and supports that balances at every joint, with no
 // load. A bar's equation follows from the others just when some self-stress puts a force in it.
 import ./frame { Frame }
-import ./motion
-import ./solver { Equation, Term }
+import ./mixing { combination, unit }
+import ./motion { respects_supports, stretch }
+import ./solver { Equation, Space, Term, satisfies, totals_combine }
+import ./vector { Values }
+
+part proofs/redundancy
+
+// Without this bar the frame has a motion that it didn't have before, since it stretches the bar.
+pub spec fn is_critical(frame: Frame, lost: Size) -> Bool {
+  lost < frame.bars.size and any velocities: Values {
+    velocities.is_zero_from(2 * frame.joints.size)
+      and respects_supports(frame, velocities)
+      and every index, bar in frame.bars {
+        (stretch(frame, bar, velocities) != 0) == (index == lost)
+      }
+  }
+}
 
 // For each bar, says whether its equation follows from those of the other bars and the supports.
 pub fn redundant_bars(frame: Frame, joint_order: [Size]) -> List<Bool> {
+  proved require every joint in 0..frame.joints.size { joint_order.has(joint) }
+  claim result.size == frame.bars.size
+  claim every index in 0..frame.bars.size { result[index] == not is_critical(frame, index) }
+
   equations =
     frame.bars.map(bar => motion.bar_equation(frame, bar)) + motion.support_equations(frame)
-  balances = balance_equations(motion.unknown_count(frame), equations)
-  stresses = solver.solve(equations.size, joint_order.flat_map(joint => [
-    balances[2 * joint],
-    balances[2 * joint + 1],
-  ]))
-
-  var is_redundant = List.filled(frame.bars.size, false)
-  for stress in stresses.basis {
-    for index, force in stress.vector.entries {
-      if index < frame.bars.size and not force.is_zero() { is_redundant[index] = true }
-    }
+  stresses = self_stresses(frame, equations, joint_order)
+  is_redundant = ever_set(stresses, frame.bars.size)
+  prove every index in 0..frame.bars.size {
+    is_stressed(equations, 2 * frame.joints.size, index) == not is_critical(frame, index)
+  } by {
+    critical_if_unstressed(frame, equations, index)
   }
 
   is_redundant
 }
 
-// Transposes the equations. The new unknowns are a force for each bar or support, and each new
-// equation says that those forces balance at one joint, along one axis.
-fn balance_equations(unknown_count: Size, equations: [Equation]) -> List<Equation> {
-  var balances = List.filled(unknown_count, Equation { terms: [] })
-  for index, equation in equations {
-    for term in equation.terms {
-      balances[term.unknown].terms.push(Term { unknown: index, coefficient: term.coefficient })
+fn self_stresses(frame: Frame, equations: [Equation], joint_order: [Size]) -> Space {
+  proved require every joint in 0..frame.joints.size { joint_order.has(joint) }
+  claim every forces: Values {
+    result.has(forces) == is_stress(equations, 2 * frame.joints.size, forces)
+  }
+
+  balances = balance_equations(motion.unknown_count(frame), equations)
+  var stresses = Space.unconstrained(equations.size)
+  for turn, joint in joint_order {
+    invariant every done in joint_order[..turn] { done < frame.joints.size }
+    invariant every forces: Values {
+      stresses.has(forces)
+        == (forces.is_zero_from(equations.size) and every done in joint_order[..turn] {
+          balances[2 * done].total(forces) == 0 and balances[2 * done + 1].total(forces) == 0
+        })
+    }
+
+    _ = stresses.impose(balances[2 * joint])
+    _ = stresses.impose(balances[2 * joint + 1])
+  }
+
+  prove every unknown in 0..balances.size { joint_order.has(unknown / 2) }
+  stresses
+}
+
+// For each of the first `count` unknowns, says whether there's a solution in which it isn't 0.
+fn ever_set(space: Space, count: Size) -> List<Bool> {
+  claim result.size == count
+  claim every index in 0..count {
+    result[index] == any values: Values { space.has(values) and values.at(index) != 0 }
+  } by {
+    space.sets_if_basis_does(index)
+  }
+
+  var is_set = List.filled(count, false)
+  for at, solution in space.basis {
+    invariant every index in 0..count {
+      is_set[index] == any done in 0..at { space.basis[done].vector.value(index) != 0 }
+    }
+
+    for index, entry in solution.vector.entries {
+      invariant every other in 0..count {
+        is_set[other]
+          == ((not _rest.has(other) and solution.vector.value(other) != 0)
+            or any done in 0..at { space.basis[done].vector.value(other) != 0 })
+      }
+
+      if index < count and not entry.is_zero() { is_set[index] = true }
     }
   }
 
+  is_set
+}
+
+// Transposes the equations. The new unknowns are a force for each bar or support, and each new
+// equation says that those forces balance at one joint, along one axis.
+fn balance_equations(unknown_count: Size, equations: [Equation]) -> List<Equation> {
+  claim result.size == unknown_count
+  claim every unknown in 0..unknown_count {
+    every forces: Values {
+      result[unknown].total(forces) == work(equations, equations.size, forces, unit(unknown))
+    }
+  }
+
+  var balances = List.filled(unknown_count, Equation { terms: [] })
+  for index, equation in equations {
+    invariant every unknown in 0..unknown_count {
+      every forces: Values {
+        balances[unknown].total(forces) == work(equations, index, forces, unit(unknown))
+      }
+    }
+
+    add_force(edit balances, index, equation)
+  }
+
   balances
+}
+
+// Adds what the force with this index does at each of its equation's unknowns.
+fn add_force(edit balances: [Equation], index: Size, equation: Equation) {
+  claim every unknown in 0..balances.size {
+    every forces: Values {
+      balances[unknown].total(forces)
+        == (old balances)[unknown].total(forces) + forces.at(index) * equation.total(unit(unknown))
+    }
+  }
+
+  for at, term in equation.terms {
+    invariant every unknown in 0..balances.size {
+      every forces: Values {
+        balances[unknown].total(forces)
+          == (old balances)[unknown].total(forces)
+            + forces.at(index) * equation.terms[..at].sum(
+              done => done.coefficient.value() * unit(unknown).at(done.unknown)
+            )
+      }
+    }
+
+    balances[term.unknown].terms.push(Term { unknown: index, coefficient: term.coefficient })
+  }
 }

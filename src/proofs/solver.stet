@@ -150,3 +150,16 @@ pub proof fn Space.implies(self, equation: Equation) {
     equation.holds_for_mix(values, @parts())
   }
 }
+
+pub proof fn Space.sets_if_basis_does(self, unknown: Size) {
+  claim (any values: Values { @has(values) and values.at(unknown) != 0 })
+    == any i in 0..@basis.size { @basis[i].vector.value(unknown) != 0 }
+
+  prove every i in 0..@basis.size { @has(@basis[i].vector.values()) }
+  prove every values: Values {
+    if @has(values) and every each in @parts() { each.at(unknown) == 0 } { values.at(unknown) == 0 }
+  } by {
+    @is_spanned(values)
+    mixing.mix_is_zero_at(values, @parts(), unknown)
+  }
+}
