@@ -1,6 +1,7 @@
 // A motion gives each joint a velocity. This module says which ones a frame allows, as equations
 // whose unknowns are those velocities: 2j is joint j's along x, and 2j + 1 is its along y.
 import big { Integer, Nat }
+import ./body { keeps_triangle }
 import ./frame { Bar, Frame, Point, Support }
 import ./solver { Equation, Term, satisfies }
 import ./vector { Values, Vector }
@@ -73,6 +74,12 @@ pub fn unknown_count(frame: Frame) -> Size { 2 * frame.joints.size }
 
 // Returns the terms of the dot product of a joint's velocity and `direction`.
 fn along(joint: Size, direction: Point) -> List<Term> {
+  claim every velocities: Values {
+    result.sum(term => term.coefficient.value() * velocities.at(term.unknown))
+      == direction.x.value() * velocities.at(2 * joint)
+        + direction.y.value() * velocities.at(2 * joint + 1)
+  }
+
   [
     Term { unknown: 2 * joint, coefficient: direction.x },
     Term { unknown: 2 * joint + 1, coefficient: direction.y },
@@ -128,21 +135,37 @@ pub fn support_equations(frame: Frame) -> List<Equation> {
 }
 
 // Says that a joint moves as if it were welded to a bar, given that the bar keeps its length.
-//
-// Read points as complex numbers. The three joints' triangle then keeps its shape if each velocity
-// times the opposite side adds up to 0. The two equations are that sum's real and imaginary parts.
 pub fn carried_equations(frame: Frame, bar: Bar, joint: Size) -> List<Equation> {
-  var real = List<Term>(), imaginary = List<Term>()
-  for (corner, side) in [
-    (joint, frame.step(bar.from, bar.to)),
-    (bar.from, frame.step(bar.to, joint)),
-    (bar.to, frame.step(joint, bar.from)),
-  ] {
-    real.append(along(corner, Point { x: side.x, y: side.y.neg() }))
-    imaginary.append(along(corner, Point { x: side.y, y: side.x }))
+  require frame.has_ends(bar), joint < frame.joints.size
+  claim every velocities: Values {
+    satisfies(velocities, result) == keeps_triangle(frame, bar, joint, velocities)
   }
 
-  [Equation { terms: real }, Equation { terms: imaginary }]
+  var real = Equation { terms: [] }, imaginary = Equation { terms: [] }
+  add_product(edit real, edit imaginary, joint, frame.step(bar.from, bar.to))
+  add_product(edit real, edit imaginary, bar.from, frame.step(bar.to, joint))
+  add_product(edit real, edit imaginary, bar.to, frame.step(joint, bar.from))
+  [real, imaginary]
+}
+
+// Adds a corner's velocity times a side, as complex numbers.
+fn add_product(edit real: Equation, edit imaginary: Equation, corner: Size, side: Point) {
+  claim every velocities: Values {
+    real.total(velocities)
+      == (old real).total(velocities)
+        + side.x.value() * velocities.at(2 * corner)
+        - side.y.value() * velocities.at(2 * corner + 1)
+  }
+
+  claim every velocities: Values {
+    imaginary.total(velocities)
+      == (old imaginary).total(velocities)
+        + side.y.value() * velocities.at(2 * corner)
+        + side.x.value() * velocities.at(2 * corner + 1)
+  }
+
+  real.terms.append(along(corner, Point { x: side.x, y: side.y.neg() }))
+  imaginary.terms.append(along(corner, Point { x: side.y, y: side.x }))
 }
 
 // Says that the whole frame moves as one rigid body.
