@@ -2,6 +2,7 @@
 import ./bracing
 import ./clusters { Cluster }
 import ./frame { Bar, Frame }
+import ./mixing { is_mix_of }
 import ./motion { Motion, is_allowed, is_motion, stretch }
 import ./ordering
 import ./redundancy
@@ -63,6 +64,8 @@ pub fn analyze(frame: Frame) -> Findings {
     (role is :critical) == redundancy.is_critical(frame, index)
   }
 
+  claim clusters.are_right(frame, result.clusters)
+
   // A supported frame that's called rigid can't move at all.
   claim if frame.joints.any(joint => joint.support is not none) and result.is_rigid() {
     every velocities: Values {
@@ -76,6 +79,12 @@ pub fn analyze(frame: Frame) -> Findings {
   var roles = redundancy.redundant_bars(frame, joint_order)
     .map(is_redundant => if is_redundant { Role.redundant } else { Role.critical })
   var allowed = allowed_motions(frame, joint_order, edit roles)
+  prove every velocities: Values {
+    allowed.has(velocities) == is_mix_of(velocities, allowed.parts())
+  } by {
+    allowed.is_spanned(velocities)
+  }
+
   found_clusters = clusters.find(frame, motions_of(allowed))
   drifts = drifts_of(frame, allowed)
   flexes = flexes_of(allowed, drifts, holding_order(frame, found_clusters))
@@ -126,6 +135,8 @@ fn allowed_motions(frame: Frame, joint_order: [Size], edit roles: [Role]) -> Spa
 }
 
 fn motions_of(space: Space) -> List<Motion> {
+  claim motion.parts_of(result) == space.parts()
+
   space.basis.map(solution => Motion { vector: solution.vector })
 }
 

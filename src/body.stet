@@ -24,6 +24,8 @@ pub spec fn move_as_one(frame: Frame, joints: [Size], velocities: Values) -> Boo
 // Read points as complex numbers. The triangle of a bar and a joint then keeps its shape if each
 // velocity times the opposite side adds up to 0. This says so of the real and the imaginary parts.
 pub spec fn keeps_triangle(frame: Frame, bar: Bar, joint: Size, velocities: Values) -> Bool {
+  opaque
+
   require frame.has_ends(bar), joint < frame.joints.size
 
   (side_x, side_y) = offset(frame, bar.from, bar.to)
@@ -105,7 +107,27 @@ proof fn turns_with_side(
 }
 
 // Three joints of one body keep their triangle, and two of them keep their distance.
-pub proof fn Body.is_rigid(self, frame: Frame, bar: Bar, joint: Size, velocities: Values) {
+pub proof fn one_body_is_rigid(
+  frame: Frame,
+  joints: [Size],
+  bar: Bar,
+  joint: Size,
+  velocities: Values,
+) {
+  require move_as_one(frame, joints, velocities)
+  require joints.has(bar.from), joints.has(bar.to), joints.has(joint)
+  claim stretch(frame, bar, velocities) == 0 and keeps_triangle(frame, bar, joint, velocities)
+
+  prove every body: Body {
+    if every member in joints { body.carries(frame, member, velocities) } {
+      stretch(frame, bar, velocities) == 0 and keeps_triangle(frame, bar, joint, velocities)
+    }
+  } by {
+    body.is_rigid(frame, bar, joint, velocities)
+  }
+}
+
+proof fn Body.is_rigid(self, frame: Frame, bar: Bar, joint: Size, velocities: Values) {
   require @carries(frame, bar.from, velocities), @carries(frame, bar.to, velocities)
   require @carries(frame, joint, velocities)
   claim stretch(frame, bar, velocities) == 0 and keeps_triangle(frame, bar, joint, velocities)

@@ -27,7 +27,9 @@ pub data Joint { name: Text, at: Point, support: Support? = none }
 pub data Bar { from: Size, to: Size }
 
 pub data Frame { joints: List<Joint>, bars: List<Bar> }
-  where joints.size > 0, every bar in bars { bar.from < joints.size and bar.to < joints.size }
+  where joints.size > 0,
+    every bar in bars { bar.from < joints.size and bar.to < joints.size },
+    every bar in bars { joints[bar.from].at != joints[bar.to].at }
 
 pub fn Frame.has_ends(self, bar: Bar) -> Bool { bar.from < @joints.size and bar.to < @joints.size }
 

@@ -3,6 +3,7 @@
 import big { Integer, Nat }
 import ./body { keeps_triangle }
 import ./frame { Bar, Frame, Point, Support }
+import ./mixing { is_mix_of }
 import ./solver { Equation, Term, satisfies }
 import ./vector { Values, Vector }
 
@@ -12,8 +13,14 @@ pub fn Motion.velocity(self, joint: Size) -> Point {
   Point { x: @vector.at(2 * joint), y: @vector.at(2 * joint + 1) }
 }
 
+pub spec fn moves(velocities: Values, joint: Int) -> Bool {
+  velocities.at(2 * joint) != 0 or velocities.at(2 * joint + 1) != 0
+}
+
 // Returns the joints that move, in the frame's order.
 pub fn Motion.moving_joints(self) -> List<Size> {
+  claim every joint: Size { result.has(joint) == moves(@vector.values(), joint) }
+
   var joints: List<Size> = @vector.entries.map((unknown, _) => Size(unknown / 2))
   joints.sort()
   joints.dedup()
@@ -40,6 +47,22 @@ pub spec fn is_allowed(frame: Frame, velocities: Values) -> Bool {
 // The same, if the velocities are only for joints that the frame has.
 pub spec fn is_motion(frame: Frame, velocities: Values) -> Bool {
   velocities.is_zero_from(2 * frame.joints.size) and is_allowed(frame, velocities)
+}
+
+// The frame's motions are just these, and the sums of their multiples.
+pub spec fn are_all_motions(frame: Frame, motions: [Motion]) -> Bool {
+  (every each in motions { is_motion(frame, each.vector.values()) }) and every velocities: Values {
+    if is_motion(frame, velocities) { is_mix_of(velocities, parts_of(motions)) }
+  }
+}
+
+pub spec fn parts_of(motions: [Motion]) -> [Values] {
+  opaque
+
+  claim result.size == motions.size
+  claim every i in 0..result.size { result[i] == motions[i].vector.values() }
+
+  motions.map(each => each.vector.values())
 }
 
 pub spec fn keeps_lengths(frame: Frame, bars: [Bar], velocities: Values) -> Bool {

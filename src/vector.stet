@@ -4,8 +4,9 @@
 // A vector therefore stands for fractions over a common denominator, which needn't be stored.
 import big { Integer, Nat }
 
-// An index that has no entry holds 0.
+// An index holds 0 just when it has no entry.
 pub type Vector { pub readonly entries: Map<Size, Integer> }
+  claim every _, entry in @entries { entry.value() != 0 }
 
 pub spec fn Vector.value(self, index: Size) -> Int {
   if @entries.get(index) is some(entry) { entry.value() } else { 0 }
@@ -61,6 +62,7 @@ pub fn Vector.at(self, index: Size) -> Integer {
 }
 
 pub fn Vector.scale(edit self, factor: Integer) {
+  proved require factor.value() != 0
   claim every index: Size { @value(index) == factor.value() * (old self).value(index) }
 
   if factor.to_int() == 1 { return }
