@@ -1,4 +1,5 @@
 // Works out all that the program has to say about a frame.
+import ./body { keeps_shape }
 import ./bracing
 import ./clusters { Cluster }
 import ./frame { Bar, Frame }
@@ -55,6 +56,9 @@ pub fn analyze(frame: Frame) -> Findings {
   // Each one really moves something.
   claim every flex in result.flexes { not flex.vector.values().is_zero() }
   claim every drift in result.drifts { not drift.vector.values().is_zero() }
+
+  // What's said to move the whole frame doesn't change its shape.
+  claim every drift in result.drifts { keeps_shape(frame, drift.vector.values()) }
 
   claim bracing.each_removes_a_motion(frame, result.suggestions)
   claim can_lose_spares(frame, result.roles)
@@ -142,8 +146,20 @@ fn motions_of(space: Space) -> List<Motion> {
 
 fn drifts_of(frame: Frame, take allowed: Space) -> Space {
   claim result.is_within(old allowed)
+  claim every velocities: Values {
+    result.has(velocities) == ((old allowed).has(velocities) and keeps_shape(frame, velocities))
+  }
 
-  for equation in motion.one_body_equations(frame) { _ = allowed.impose(equation) }
+  equations = motion.one_body_equations(frame)
+  for at, equation in equations {
+    invariant every velocities: Values {
+      allowed.has(velocities)
+        == ((old allowed).has(velocities) and satisfies(velocities, equations[..at]))
+    }
+
+    _ = allowed.impose(equation)
+  }
+
   allowed
 }
 

@@ -21,6 +21,13 @@ pub spec fn move_as_one(frame: Frame, joints: [Size], velocities: Values) -> Boo
   }
 }
 
+// The whole frame moves as one body.
+pub spec fn keeps_shape(frame: Frame, velocities: Values) -> Bool {
+  any body: Body {
+    every joint in 0..frame.joints.size { body.carries(frame, joint, velocities) }
+  }
+}
+
 // Read points as complex numbers. The triangle of a bar and a joint then keeps its shape if each
 // velocity times the opposite side adds up to 0. This says so of the real and the imaginary parts.
 pub spec fn keeps_triangle(frame: Frame, bar: Bar, joint: Size, velocities: Values) -> Bool {
@@ -161,4 +168,60 @@ proof fn turning_keeps_shape(
   prove scale * (side_x * end_x + side_y * end_y) == 0
   prove scale * (tip_x * side_x - tip_y * side_y - end_x * arm_x + end_y * arm_y) == 0
   prove scale * (tip_x * side_y + tip_y * side_x - end_x * arm_y - end_y * arm_x) == 0
+}
+
+// A frame keeps its shape just when some line across it keeps its length, and each triangle on that
+// line keeps its shape.
+pub proof fn spine_decides_shape(frame: Frame, spine: Bar, velocities: Values) {
+  require frame.has_ends(spine), frame.joints[spine.from].at != frame.joints[spine.to].at
+  claim keeps_shape(frame, velocities)
+    == (stretch(frame, spine, velocities) == 0
+      and every joint in 0..frame.joints.size { keeps_triangle(frame, spine, joint, velocities) })
+
+  if stretch(frame, spine, velocities) == 0
+      and every joint in 0..frame.joints.size { keeps_triangle(frame, spine, joint, velocities) } {
+    prove every joint in 0..frame.joints.size {
+      Body.of(frame, spine, velocities).carries(frame, joint, velocities)
+    } by {
+      carried_by_bar(frame, spine, joint, velocities)
+    }
+  }
+
+  prove every body: Body {
+    every joint in 0..frame.joints.size {
+      if every member in 0..frame.joints.size { body.carries(frame, member, velocities) } {
+        stretch(frame, spine, velocities) == 0 and keeps_triangle(frame, spine, joint, velocities)
+      }
+    }
+  } by {
+    body.is_rigid(frame, spine, joint, velocities)
+  }
+
+  prove if keeps_shape(frame, velocities) {
+    keeps_triangle(frame, spine, 0, velocities) and stretch(frame, spine, velocities) == 0
+  }
+}
+
+pub spec fn moves_like_first(joint: Int, velocities: Values) -> Bool {
+  velocities.at(2 * joint) == velocities.at(0) and velocities.at(2 * joint + 1) == velocities.at(1)
+}
+
+// Joints that are all at one place keep their shape just when they stay together.
+pub proof fn heap_keeps_shape(frame: Frame, velocities: Values) {
+  require every joint in frame.joints { joint.at == frame.joints[0].at }
+  claim keeps_shape(frame, velocities)
+    == every joint in 0..frame.joints.size { moves_like_first(joint, velocities) }
+
+  slide = Body { scale: 1, slide_x: velocities.at(0), slide_y: velocities.at(1), spin: 0 }
+  prove every joint in 0..frame.joints.size {
+    slide.carries(frame, joint, velocities) == moves_like_first(joint, velocities)
+  }
+
+  prove every body: Body {
+    every joint in 0..frame.joints.size {
+      if body.carries(frame, 0, velocities) and body.carries(frame, joint, velocities) {
+        moves_like_first(joint, velocities)
+      }
+    }
+  }
 }

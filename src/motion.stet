@@ -1,7 +1,7 @@
 // A motion gives each joint a velocity. This module says which ones a frame allows, as equations
 // whose unknowns are those velocities: 2j is joint j's along x, and 2j + 1 is its along y.
 import big { Integer, Nat }
-import ./body { keeps_triangle }
+import ./body { keeps_shape, keeps_triangle }
 import ./frame { Bar, Frame, Point, Support }
 import ./mixing { is_mix_of }
 import ./solver { Equation, Term, satisfies }
@@ -193,19 +193,68 @@ fn add_product(edit real: Equation, edit imaginary: Equation, corner: Size, side
 
 // Says that the whole frame moves as one rigid body.
 pub fn one_body_equations(frame: Frame) -> List<Equation> {
-  var equations = List<Equation>()
-  if frame.joints.find_where(joint => joint.at != frame.joints[0].at) is some(other) {
-    spine = Bar { from: 0, to: other }
-    equations.push(bar_equation(frame, spine))
-    for joint in 0..frame.joints.size { equations.append(carried_equations(frame, spine, joint)) }
-  } else {
-    // The joints are all at one place, so they just have to stay together.
-    for joint in 1..frame.joints.size {
-      for axis in [Point.of(1, 0), Point.of(0, 1)] {
-        equations.push(Equation { terms: along(joint, axis) + along(0, axis.reversed()) })
-      }
+  claim every velocities: Values {
+    satisfies(velocities, result) == keeps_shape(frame, velocities)
+  }
+
+  other = frame.joints.find_where(joint => joint.at != frame.joints[0].at)
+    else return heap_equations(frame)
+  spine_equations(frame, Bar { from: 0, to: other })
+}
+
+// Says that the spine keeps its length, and carries all the joints.
+fn spine_equations(frame: Frame, spine: Bar) -> List<Equation> {
+  proved require frame.has_ends(spine), frame.joints[spine.from].at != frame.joints[spine.to].at
+  claim every velocities: Values {
+    satisfies(velocities, result) == keeps_shape(frame, velocities)
+  } by {
+    body.spine_decides_shape(frame, spine, velocities)
+  }
+
+  var equations: List<Equation> = [bar_equation(frame, spine)]
+  for joint in 0..frame.joints.size {
+    invariant every velocities: Values {
+      satisfies(velocities, equations)
+        == (stretch(frame, spine, velocities) == 0
+          and every done in 0..joint { keeps_triangle(frame, spine, done, velocities) })
     }
+
+    equations.append(carried_equations(frame, spine, joint))
   }
 
   equations
+}
+
+// Joints that are all at one place just have to stay together.
+fn heap_equations(frame: Frame) -> List<Equation> {
+  proved require every joint in frame.joints { joint.at == frame.joints[0].at }
+  claim every velocities: Values {
+    satisfies(velocities, result) == keeps_shape(frame, velocities)
+  } by {
+    body.heap_keeps_shape(frame, velocities)
+  }
+
+  var equations = List<Equation>()
+  for joint in 1..frame.joints.size {
+    invariant every velocities: Values {
+      satisfies(velocities, equations)
+        == every done in 0..joint { body.moves_like_first(done, velocities) }
+    }
+
+    equations.append(following_equations(joint))
+  }
+
+  equations
+}
+
+// Says that a joint has the same velocity as the first one.
+fn following_equations(joint: Size) -> List<Equation> {
+  claim every velocities: Values {
+    satisfies(velocities, result) == body.moves_like_first(joint, velocities)
+  }
+
+  [
+    Equation { terms: along(joint, Point.of(1, 0)) + along(0, Point.of(-1, 0)) },
+    Equation { terms: along(joint, Point.of(0, 1)) + along(0, Point.of(0, -1)) },
+  ]
 }
