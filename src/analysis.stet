@@ -3,11 +3,12 @@ import ./body { keeps_shape }
 import ./bracing
 import ./clusters { Cluster }
 import ./frame { Bar, Frame }
-import ./mixing { is_mix_of }
+import ./mixing { are_independent, is_mix_of }
 import ./motion { Motion, is_allowed, is_motion, stretch }
 import ./ordering
 import ./redundancy
 import ./solver { Space, satisfies }
+import ./splitting { cover, only_share_zero }
 import ./vector { Values }
 
 pub type Role =
@@ -57,6 +58,10 @@ pub fn analyze(frame: Frame) -> Findings {
   claim every flex in result.flexes { not flex.vector.values().is_zero() }
   claim every drift in result.drifts { not drift.vector.values().is_zero() }
 
+  // No motion is missed, and none is counted twice.
+  claim motion.are_all_motions(frame, result.flexes + result.drifts)
+  claim are_independent(motion.parts_of(result.flexes + result.drifts))
+
   // What's said to move the whole frame doesn't change its shape.
   claim every drift in result.drifts { keeps_shape(frame, drift.vector.values()) }
 
@@ -92,6 +97,14 @@ pub fn analyze(frame: Frame) -> Findings {
   found_clusters = clusters.find(frame, motions_of(allowed))
   drifts = drifts_of(frame, allowed)
   flexes = flexes_of(allowed, drifts, holding_order(frame, found_clusters))
+  prove motion.parts_of(motions_of(flexes) + motions_of(drifts)) == flexes.parts() + drifts.parts()
+  proof splitting.bases_are_independent(flexes, drifts)
+  prove every velocities: Values {
+    if allowed.has(velocities) { is_mix_of(velocities, flexes.parts() + drifts.parts()) }
+  } by {
+    splitting.bases_make(velocities, flexes, drifts, allowed)
+  }
+
   Findings {
     flexes: motions_of(flexes),
     drifts: motions_of(drifts),
@@ -145,7 +158,7 @@ fn motions_of(space: Space) -> List<Motion> {
 }
 
 fn drifts_of(frame: Frame, take allowed: Space) -> Space {
-  claim result.is_within(old allowed)
+  claim result.is_within(old allowed) and result.unknown_count == (old allowed).unknown_count
   claim every velocities: Values {
     result.has(velocities) == ((old allowed).has(velocities) and keeps_shape(frame, velocities))
   }
@@ -165,11 +178,50 @@ fn drifts_of(frame: Frame, take allowed: Space) -> Space {
 
 // Takes the drifts out of the allowed motions, by holding just enough of `joints` to stop them.
 fn flexes_of(take allowed: Space, take drifts: Space, joints: [Size]) -> Space {
+  proved require every velocities: Values {
+    if drifts.has(velocities) { allowed.has(velocities) }
+  }
+
+  proved require every unknown in 0..drifts.unknown_count { joints.has(unknown / 2) }
   claim result.dimension() + (old drifts).dimension() >= (old allowed).dimension()
   claim result.is_within(old allowed)
+  claim every velocities: Values {
+    if result.has(velocities) { (old allowed).has(velocities) }
+  }
 
-  for equation in joints.flat_map(joint => motion.pin_equations(joint)) {
-    if drifts.impose(equation) { _ = allowed.impose(equation) }
+  claim cover(result, old drifts, old allowed) and only_share_zero(result, old drifts)
+
+  proof splitting.cover_at_first(allowed, drifts)
+  equations = motion.pins_for(joints)
+  for at, equation in equations {
+    invariant cover(allowed, old drifts, old allowed)
+    invariant every velocities: Values {
+      if allowed.has(velocities) { (old allowed).has(velocities) }
+    }
+
+    invariant every velocities: Values {
+      drifts.has(velocities) == (allowed.has(velocities) and (old drifts).has(velocities))
+    }
+
+    invariant every velocities: Values {
+      if drifts.has(velocities) { satisfies(velocities, equations[..at]) }
+    }
+
+    spec before = allowed
+    if drifts.impose(equation) {
+      _ = allowed.impose(equation)
+      proof splitting.still_cover(before, allowed, equation, old drifts, old allowed)
+    }
+  }
+
+  prove every velocities: Values {
+    every unknown in 0..(old drifts).unknown_count {
+      if drifts.has(velocities) {
+        joints.has(unknown / 2)
+          and not motion.moves(velocities, unknown / 2)
+          and velocities.at(unknown) == 0
+      }
+    }
   }
 
   allowed
@@ -177,5 +229,7 @@ fn flexes_of(take allowed: Space, take drifts: Space, joints: [Size]) -> Space {
 
 // A flex is easiest to read if the largest cluster stays where it is.
 fn holding_order(frame: Frame, found_clusters: [Cluster]) -> List<Size> {
+  claim every joint in 0..frame.joints.size { result.has(joint) }
+
   found_clusters.flat_map(cluster => cluster.joints) + frame.joint_indexes()
 }

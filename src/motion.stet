@@ -120,7 +120,7 @@ pub fn bar_equation(frame: Frame, bar: Bar) -> Equation {
   }
 }
 
-pub fn pin_equations(joint: Size) -> List<Equation> {
+fn pin_equations(joint: Size) -> List<Equation> {
   claim every velocities: Values {
     satisfies(velocities, result) == respects(:pin, joint, velocities)
   }
@@ -129,6 +129,16 @@ pub fn pin_equations(joint: Size) -> List<Equation> {
     Equation { terms: along(joint, Point.of(1, 0)) },
     Equation { terms: along(joint, Point.of(0, 1)) },
   ]
+}
+
+pub fn pins_for(joints: [Size]) -> List<Equation> {
+  claim every velocities: Values {
+    satisfies(velocities, result) == every joint in joints { not moves(velocities, joint) }
+  }
+
+  var equations = List<Equation>()
+  for joint in joints { equations.append(pin_equations(joint)) }
+  equations
 }
 
 // A roller can't move at right angles to its track.
