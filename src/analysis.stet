@@ -62,18 +62,23 @@ pub fn analyze(frame: Frame) -> Findings {
   claim motion.are_all_motions(frame, result.flexes + result.drifts)
   claim are_independent(motion.parts_of(result.flexes + result.drifts))
 
-  // What's said to move the whole frame doesn't change its shape.
+  // What's said to change the frame's shape does, and what's said to move it as a whole doesn't.
+  claim every flex in result.flexes { not keeps_shape(frame, flex.vector.values()) }
   claim every drift in result.drifts { keeps_shape(frame, drift.vector.values()) }
+  claim every velocities: Values {
+    if is_motion(frame, velocities) and keeps_shape(frame, velocities) {
+      is_mix_of(velocities, motion.parts_of(result.drifts))
+    }
+  }
 
   claim bracing.each_removes_a_motion(frame, result.suggestions)
+  claim clusters.are_right(frame, result.clusters)
   claim can_lose_spares(frame, result.roles)
 
   // A bar is called critical just when losing it would loosen the frame.
   claim every index, role in result.roles {
     (role is :critical) == redundancy.is_critical(frame, index)
   }
-
-  claim clusters.are_right(frame, result.clusters)
 
   // A supported frame that's called rigid can't move at all.
   claim if frame.joints.any(joint => joint.support is not none) and result.is_rigid() {
@@ -84,27 +89,29 @@ pub fn analyze(frame: Frame) -> Findings {
     }
   }
 
+  // A frame with no supports is called rigid just when it can't change its shape.
+  claim if frame.joints.all(joint => joint.support is none) {
+    result.is_rigid() == every velocities: Values {
+      if is_motion(frame, velocities) { keeps_shape(frame, velocities) }
+    }
+  }
+
+  // All the motions count against a supported frame, and only the changes of shape against another.
+  claim result.wobble_count()
+    == result.flexes.size
+      + if frame.joints.all(joint => joint.support is none) { 0 } else { result.drifts.size }
+
   joint_order = ordering.joint_order(frame)
   var roles = redundancy.redundant_bars(frame, joint_order)
     .map(is_redundant => if is_redundant { Role.redundant } else { Role.critical })
   var allowed = allowed_motions(frame, joint_order, edit roles)
-  prove every velocities: Values {
-    allowed.has(velocities) == is_mix_of(velocities, allowed.parts())
-  } by {
-    allowed.is_spanned(velocities)
-  }
-
+  proof allowed.spans()
   found_clusters = clusters.find(frame, motions_of(allowed))
   drifts = drifts_of(frame, allowed)
   flexes = flexes_of(allowed, drifts, holding_order(frame, found_clusters))
   prove motion.parts_of(motions_of(flexes) + motions_of(drifts)) == flexes.parts() + drifts.parts()
-  proof splitting.bases_are_independent(flexes, drifts)
-  prove every velocities: Values {
-    if allowed.has(velocities) { is_mix_of(velocities, flexes.parts() + drifts.parts()) }
-  } by {
-    splitting.bases_make(velocities, flexes, drifts, allowed)
-  }
-
+  proof splitting.bases_join(flexes, drifts, allowed)
+  proof drifts.spans()
   Findings {
     flexes: motions_of(flexes),
     drifts: motions_of(drifts),

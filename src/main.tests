@@ -36,6 +36,15 @@ test "a frame that wobbles exits with 1" with scenarios {
   })
 }
 
+test "a frame that keeps its shape exits with 0 if it has no supports, and 1 if it has too few"
+    with scenarios {
+  with_tool(() => {
+    on_one_pin = triangle.replace("roller B 1 0", "")
+    expect run_command("", input: on_one_pin).exit_code == 1
+    expect run_command("", input: on_one_pin.replace("pin A", "")).exit_code == 0
+  })
+}
+
 const bridge: [u8] = embed "../examples/bridge.frame"
 const aligned: [u8] = embed "../examples/aligned.frame"
 const readme: [u8] = embed "../README.md"

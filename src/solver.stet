@@ -167,26 +167,9 @@ pub spec fn Space.parts(self) -> [Values] {
 }
 
 // The solutions are just the mixes of the basis.
-pub proof fn Space.is_spanned(self, values: Values) {
-  claim @has(values) == is_mix_of(values, @parts())
-
-  if @has(values) {
-    recipe_makes(self, values, @basis.size)
-    prove @parts()[..@basis.size] == @parts()
-  }
-
-  prove every recipe: Recipe {
-    if recipe.makes(values, @parts()) { @has(values) }
-  } by {
-    @has_mix(@parts(), recipe.weights)
-    @has_combination(
-      recipe.scale,
-      values,
-      1,
-      mix(@parts(), recipe.weights),
-      0,
-      mix(@parts(), recipe.weights),
-    )
+pub proof fn Space.spans(self) {
+  claim every values: Values { @has(values) == is_mix_of(values, @parts()) } by {
+    @is_spanned(values)
   }
 }
 

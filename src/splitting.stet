@@ -86,8 +86,53 @@ pub proof fn still_cover(
   }
 }
 
+// If two spaces split a third, their bases join to make a basis of it.
+pub proof fn bases_join(first: Space, second: Space, whole: Space) {
+  require cover(first, second, whole), only_share_zero(first, second)
+  require every values: Values {
+    if first.has(values) { whole.has(values) }
+  }
+
+  claim are_independent(first.parts() + second.parts()) by { bases_are_independent(first, second) }
+  claim every values: Values {
+    if whole.has(values) { is_mix_of(values, first.parts() + second.parts()) }
+  } by {
+    bases_make(values, first, second, whole)
+  }
+
+  // The first is empty just when the second is the whole.
+  claim (first.basis.size == 0) == every values: Values {
+    if whole.has(values) { second.has(values) }
+  } by {
+    empty_if_second_is_whole(first, second, whole)
+  }
+}
+
+proof fn empty_if_second_is_whole(first: Space, second: Space, whole: Space) {
+  require cover(first, second, whole), only_share_zero(first, second)
+  require every values: Values {
+    if first.has(values) { whole.has(values) }
+  }
+
+  claim (first.basis.size == 0) == every values: Values {
+    if whole.has(values) { second.has(values) }
+  }
+
+  if first.basis.size == 0 {
+    prove first.parts() + second.parts() == second.parts()
+    prove every values: Values {
+      if whole.has(values) { second.has(values) }
+    } by {
+      bases_make(values, first, second, whole)
+      second.is_spanned(values)
+    }
+  } else {
+    prove first.has(first.basis[0].vector.values()) and not first.basis[0].vector.values().is_zero()
+  }
+}
+
 // The two bases together make every solution of the whole.
-pub proof fn bases_make(values: Values, first: Space, second: Space, whole: Space) {
+proof fn bases_make(values: Values, first: Space, second: Space, whole: Space) {
   require cover(first, second, whole), whole.has(values)
   claim is_mix_of(values, first.parts() + second.parts())
 
@@ -133,7 +178,7 @@ proof fn sum_is_mix(values: Values, halves: Halves, left: [Values], right: [Valu
   }
 }
 
-pub proof fn bases_are_independent(first: Space, second: Space) {
+proof fn bases_are_independent(first: Space, second: Space) {
   require only_share_zero(first, second)
   claim are_independent(first.parts() + second.parts())
 

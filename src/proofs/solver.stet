@@ -74,6 +74,29 @@ pub proof fn Space.has_mix(self, parts: [Values], weights: [Int]) {
   }
 }
 
+pub proof fn Space.is_spanned(self, values: Values) {
+  claim @has(values) == is_mix_of(values, @parts())
+
+  if @has(values) {
+    recipe_makes(self, values, @basis.size)
+    prove @parts()[..@basis.size] == @parts()
+  }
+
+  prove every recipe: Recipe {
+    if recipe.makes(values, @parts()) { @has(values) }
+  } by {
+    @has_mix(@parts(), recipe.weights)
+    @has_combination(
+      recipe.scale,
+      values,
+      1,
+      mix(@parts(), recipe.weights),
+      0,
+      mix(@parts(), recipe.weights),
+    )
+  }
+}
+
 // Makes a solution from the first `count` of the basis, by clearing their free unknowns in turn.
 spec fn recipe_for(space: Space, values: Values, count: Int) -> Recipe {
   require 0 <= count <= space.basis.size
