@@ -31,6 +31,13 @@ pub spec fn keeps_shape(frame: Frame, velocities: Values) -> Bool {
 // Read points as complex numbers. The triangle of a bar and a joint then keeps its shape if each
 // velocity times the opposite side adds up to 0. This says so of the real and the imaginary parts.
 pub spec fn keeps_triangle(frame: Frame, bar: Bar, joint: Size, velocities: Values) -> Bool {
+  require frame.has_ends(bar), joint < frame.joints.size
+
+  real_change(frame, bar, joint, velocities) == 0
+    and imaginary_change(frame, bar, joint, velocities) == 0
+}
+
+pub spec fn real_change(frame: Frame, bar: Bar, joint: Size, velocities: Values) -> Int {
   opaque
 
   require frame.has_ends(bar), joint < frame.joints.size
@@ -39,8 +46,19 @@ pub spec fn keeps_triangle(frame: Frame, bar: Bar, joint: Size, velocities: Valu
   (arm_x, arm_y) = offset(frame, bar.from, joint)
   (end_x, end_y) = relative(velocities, bar.from, bar.to)
   (tip_x, tip_y) = relative(velocities, bar.from, joint)
-  tip_x * side_x - tip_y * side_y == end_x * arm_x - end_y * arm_y
-    and tip_x * side_y + tip_y * side_x == end_x * arm_y + end_y * arm_x
+  tip_x * side_x - tip_y * side_y - end_x * arm_x + end_y * arm_y
+}
+
+pub spec fn imaginary_change(frame: Frame, bar: Bar, joint: Size, velocities: Values) -> Int {
+  opaque
+
+  require frame.has_ends(bar), joint < frame.joints.size
+
+  (side_x, side_y) = offset(frame, bar.from, bar.to)
+  (arm_x, arm_y) = offset(frame, bar.from, joint)
+  (end_x, end_y) = relative(velocities, bar.from, bar.to)
+  (tip_x, tip_y) = relative(velocities, bar.from, joint)
+  tip_x * side_y + tip_y * side_x - end_x * arm_y - end_y * arm_x
 }
 
 spec fn offset(frame: Frame, from: Size, to: Size) -> (Int, Int) {

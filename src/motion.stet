@@ -178,6 +178,16 @@ pub fn carried_equations(frame: Frame, bar: Bar, joint: Size) -> List<Equation> 
   add_product(edit real, edit imaginary, joint, frame.step(bar.from, bar.to))
   add_product(edit real, edit imaginary, bar.from, frame.step(bar.to, joint))
   add_product(edit real, edit imaginary, bar.to, frame.step(joint, bar.from))
+
+  // The prover finds these two identities much sooner than it finds the claim.
+  prove every velocities: Values {
+    real.total(velocities) == body.real_change(frame, bar, joint, velocities)
+  }
+
+  prove every velocities: Values {
+    imaginary.total(velocities) == body.imaginary_change(frame, bar, joint, velocities)
+  }
+
   [real, imaginary]
 }
 
