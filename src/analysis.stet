@@ -111,7 +111,6 @@ pub fn analyze(frame: Frame) -> Findings {
   flexes = flexes_of(allowed, drifts, holding_order(frame, found_clusters))
   prove motion.parts_of(motions_of(flexes) + motions_of(drifts)) == flexes.parts() + drifts.parts()
   proof splitting.bases_join(flexes, drifts, allowed)
-  proof drifts.spans()
   Findings {
     flexes: motions_of(flexes),
     drifts: motions_of(drifts),
@@ -170,16 +169,7 @@ fn drifts_of(frame: Frame, take allowed: Space) -> Space {
     result.has(velocities) == ((old allowed).has(velocities) and keeps_shape(frame, velocities))
   }
 
-  equations = motion.one_body_equations(frame)
-  for at, equation in equations {
-    invariant every velocities: Values {
-      allowed.has(velocities)
-        == ((old allowed).has(velocities) and satisfies(velocities, equations[..at]))
-    }
-
-    _ = allowed.impose(equation)
-  }
-
+  for equation in motion.one_body_equations(frame) { _ = allowed.impose(equation) }
   allowed
 }
 
@@ -201,11 +191,8 @@ fn flexes_of(take allowed: Space, take drifts: Space, joints: [Size]) -> Space {
   proof splitting.cover_at_first(allowed, drifts)
   equations = motion.pins_for(joints)
   for at, equation in equations {
+    // Each motion that's been ruled out is still a drift plus one that's left.
     invariant cover(allowed, old drifts, old allowed)
-    invariant every velocities: Values {
-      if allowed.has(velocities) { (old allowed).has(velocities) }
-    }
-
     invariant every velocities: Values {
       drifts.has(velocities) == (allowed.has(velocities) and (old drifts).has(velocities))
     }
@@ -221,6 +208,7 @@ fn flexes_of(take allowed: Space, take drifts: Space, joints: [Size]) -> Space {
     }
   }
 
+  // Every joint has been held, so no drift is left.
   prove every velocities: Values {
     every unknown in 0..(old drifts).unknown_count {
       if drifts.has(velocities) {

@@ -123,12 +123,6 @@ proof fn turns_with_side(
   claim side_x * side_x + side_y * side_y != 0
   claim (side_x * side_x + side_y * side_y) * tip_x == -(side_x * end_y - side_y * end_x) * arm_y
   claim (side_x * side_x + side_y * side_y) * tip_y == (side_x * end_y - side_y * end_x) * arm_x
-
-  real = tip_x * side_x - tip_y * side_y - end_x * arm_x + end_y * arm_y
-  imaginary = tip_x * side_y + tip_y * side_x - end_x * arm_y - end_y * arm_x
-  along = side_x * end_x + side_y * end_y
-  prove side_x * real + side_y * imaginary + along * arm_x == 0
-  prove side_x * imaginary - side_y * real + along * arm_y == 0
 }
 
 // Three joints of one body keep their triangle, and two of them keep their distance.
@@ -182,10 +176,6 @@ proof fn turning_keeps_shape(
   claim side_x * end_x + side_y * end_y == 0
   claim tip_x * side_x - tip_y * side_y == end_x * arm_x - end_y * arm_y
   claim tip_x * side_y + tip_y * side_x == end_x * arm_y + end_y * arm_x
-
-  prove scale * (side_x * end_x + side_y * end_y) == 0
-  prove scale * (tip_x * side_x - tip_y * side_y - end_x * arm_x + end_y * arm_y) == 0
-  prove scale * (tip_x * side_y + tip_y * side_x - end_x * arm_y - end_y * arm_x) == 0
 }
 
 // A frame keeps its shape just when some line across it keeps its length, and each triangle on that
@@ -213,10 +203,6 @@ pub proof fn spine_decides_shape(frame: Frame, spine: Bar, velocities: Values) {
     }
   } by {
     body.is_rigid(frame, spine, joint, velocities)
-  }
-
-  prove if keeps_shape(frame, velocities) {
-    keeps_triangle(frame, spine, 0, velocities) and stretch(frame, spine, velocities) == 0
   }
 }
 

@@ -84,9 +84,7 @@ pub fn find(frame: Frame, motions: [Motion]) -> List<Cluster> {
   if not ground.joints.is_empty() { clusters.push(ground) }
 
   for index in 0..frame.bars.size {
-    invariant every cluster in clusters { cluster.is_right(frame) }
-    invariant still.joints.is_empty() or (clusters.size > 0 and clusters[0] == still)
-    invariant every bar in 0..index { is_placed[bar] }
+    // The bars that are held still are placed, so one that isn't placed can move.
     invariant every bar in 0..frame.bars.size { is_placed[bar] or not still.bars.has(bar) }
     invariant every bar in 0..frame.bars.size {
       not is_placed[bar] or any cluster in clusters { cluster.bars.has(bar) }
@@ -210,6 +208,7 @@ fn moves_with(
   if not all_satisfy(motions, movers[bar.from], equations) { return false }
   if not all_satisfy(motions, movers[bar.to], equations) { return false }
 
+  // The other motions leave all three joints still.
   prove every index in 0..motions.size { satisfies(motions[index].vector.values(), equations) } by {
     cases movers[joint].has(index) or movers[bar.from].has(index) or movers[bar.to].has(index)
   }

@@ -71,33 +71,9 @@ pub proof fn one_more_part(recipe: Recipe, parts: [Values], a: Int, x: Values, b
   claim Recipe { scale: recipe.scale * a, weights: recipe.weights + [recipe.scale * b] }.makes(
     x, parts,
   )
-
-  weights = recipe.weights + [recipe.scale * b]
-  prove weights[..parts.size - 1] == recipe.weights
-  prove every index: Size {
-    recipe.scale * a * x.at(index) == mixed(parts, weights, index)
-  } by {
-    prove recipe.scale * (a * x.at(index) - b * parts[parts.size - 1].at(index))
-      == mixed(parts[..parts.size - 1], recipe.weights, index)
-  }
 }
 
 pub proof fn mix_is_zero_at(values: Values, parts: [Values], index: Size) {
   require is_mix_of(values, parts), every each in parts { each.at(index) == 0 }
   claim values.at(index) == 0
-
-  prove every recipe: Recipe {
-    if recipe.makes(values, parts) { values.at(index) == 0 }
-  } by {
-    mixed_is_zero(parts, recipe.weights, index)
-  }
-}
-
-proof fn mixed_is_zero(parts: [Values], weights: [Int], index: Size) {
-  require every each in parts { each.at(index) == 0 }
-  claim mixed(parts, weights, index) == 0
-
-  if parts.size > 0 and weights.size == parts.size {
-    mixed_is_zero(parts[..parts.size - 1], weights[..parts.size - 1], index)
-  }
 }

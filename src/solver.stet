@@ -192,7 +192,6 @@ pub fn Space.impose(edit self, equation: Equation) -> Bool {
     return false
   }
 
-  prove @has(@basis[position].vector.values())
   @equations = proof_only(@equations + [equation])
   proof stays_complete(@basis, old @equations, @unknown_count, equation, position)
   pivot = @basis.swap_remove(position).vector

@@ -34,7 +34,6 @@ pub proof fn cover_at_first(whole: Space, second: Space) {
   claim cover(whole, second, whole)
 
   zero = mix([], [])
-  second.has_mix([], [])
   prove every values: Values {
     if whole.has(values) {
       Halves { scale: 1, first: values, second: zero }.make(values, whole, second)
@@ -119,15 +118,12 @@ proof fn empty_if_second_is_whole(first: Space, second: Space, whole: Space) {
   }
 
   if first.basis.size == 0 {
-    prove first.parts() + second.parts() == second.parts()
     prove every values: Values {
       if whole.has(values) { second.has(values) }
     } by {
       bases_make(values, first, second, whole)
       second.is_spanned(values)
     }
-  } else {
-    prove first.has(first.basis[0].vector.values()) and not first.basis[0].vector.values().is_zero()
   }
 }
 
@@ -139,6 +135,7 @@ proof fn bases_make(values: Values, first: Space, second: Space, whole: Space) {
   prove every halves: Halves {
     if halves.make(values, first, second) { is_mix_of(values, first.parts() + second.parts()) }
   } by {
+    // Each half is a mix of its own space's basis.
     first.is_spanned(halves.first)
     second.is_spanned(halves.second)
     sum_is_mix(values, halves, first.parts(), second.parts())
@@ -169,12 +166,7 @@ proof fn sum_is_mix(values: Values, halves: Halves, left: [Values], right: [Valu
       mixed_joins(left, left_weights, right, right_weights, index)
       mixed_scales(left, a.weights, b.scale, left_weights, index)
       mixed_scales(right, b.weights, a.scale, right_weights, index)
-      prove a.scale * b.scale * (halves.scale * values.at(index))
-        == b.scale * (a.scale * halves.first.at(index))
-          + a.scale * (b.scale * halves.second.at(index))
     }
-
-    prove both.makes(values, left + right)
   }
 }
 
@@ -189,7 +181,6 @@ proof fn bases_are_independent(first: Space, second: Space) {
   } by {
     // The two mixes cancel, so each is in both spaces.
     (a, b) = (recipe.weights[..first.basis.size], recipe.weights[first.basis.size..])
-    prove recipe.weights == a + b
     (left, right) = (mix(first.parts(), a), mix(second.parts(), b))
     prove every index: Size { left.at(index) == -right.at(index) } by {
       mixed_joins(first.parts(), a, second.parts(), b, index)
@@ -198,7 +189,6 @@ proof fn bases_are_independent(first: Space, second: Space) {
     first.has_mix(first.parts(), a)
     second.has_mix(second.parts(), b)
     second.has_combination(1, left, 0, right, 1, right)
-    prove left.is_zero() and right.is_zero()
     zero_takes_nothing(first, a)
     zero_takes_nothing(second, b)
   }
@@ -210,7 +200,6 @@ proof fn zero_takes_nothing(space: Space, weights: [Int]) {
   claim every i in 0..weights.size { weights[i] == 0 } by {
     free = space.basis[i].free_unknown
     only_one_counts(space.parts(), weights, free, i)
-    prove mix(space.parts(), weights).at(free) == 0 and space.parts()[i].at(free) != 0
   }
 }
 
@@ -232,8 +221,6 @@ proof fn mixed_joins(left: [Values], a: [Int], right: [Values], b: [Int], index:
   if right.size > 0 {
     last = right.size - 1
     mixed_joins(left, a, right[..last], b[..last], index)
-    prove (left + right)[..left.size + last] == left + right[..last]
-    prove (a + b)[..left.size + last] == a + b[..last]
   }
 }
 

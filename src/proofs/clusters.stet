@@ -15,19 +15,15 @@ proof fn still_without_movers(frame: Frame, motions: [Motion], movers: [List<Siz
   claim movers[joint].is_empty() == not can_move(frame, joint)
 
   if movers[joint].is_empty() {
-    prove every index in 0..motions.size {
-      not movers[joint].has(index) and not moves(parts_of(motions)[index], joint)
-    }
-
     prove every velocities: Values {
       if is_motion(frame, velocities) { not moves(velocities, joint) }
     } by {
+      // No listed motion gives the joint an x or a y, so no mix of them does.
       mixing.mix_is_zero_at(velocities, parts_of(motions), 2 * joint)
       mixing.mix_is_zero_at(velocities, parts_of(motions), 2 * joint + 1)
     }
   } else {
     prove movers[joint].has(movers[joint][0])
-    prove moves(motions[movers[joint][0]].vector.values(), joint)
   }
 }
 
@@ -74,7 +70,6 @@ proof fn carried_joints_are_body(frame: Frame, seed: Size, joints: [Size]) {
     prove every joint in joints {
       Body.of(frame, bar, velocities).carries(frame, joint, velocities)
     } by {
-      prove is_carried(frame, bar, joint)
       body.carried_by_bar(frame, bar, joint, velocities)
     }
   }

@@ -75,7 +75,6 @@ proof fn follows_if_stressed(equations: [Equation], unknown_count: Size, lost: S
     spec values = loosening(equations, unknown_count, lost, unit(lost), equations.size)
     loosening_works(equations, unknown_count, lost, unit(lost), equations.size)
     only_one_works(equations, equations.size, unit(lost), values, lost)
-    prove equations[lost].total(values) != 0
   }
 }
 
@@ -232,8 +231,6 @@ proof fn velocities_combine(
   if count > 0 {
     velocities_combine(equations, count - 1, forces, z, a, x, b, y)
     totals_combine(1, z, a, x, b, y)
-    prove equations[count - 1].total(z)
-      == a * equations[count - 1].total(x) - b * equations[count - 1].total(y)
   }
 }
 

@@ -64,9 +64,7 @@ pub proof fn Space.has_mix(self, parts: [Values], weights: [Int]) {
   require weights.size == parts.size, every each in parts { @has(each) }
   claim @has(mix(parts, weights))
 
-  if parts.size == 0 {
-    totals_combine(1, mix(parts, weights), 0, mix(parts, weights), 0, mix(parts, weights))
-  } else {
+  if parts.size > 0 {
     last = parts.size - 1
     @has_mix(parts[..last], weights[..last])
     earlier = mix(parts[..last], weights[..last])
@@ -77,10 +75,7 @@ pub proof fn Space.has_mix(self, parts: [Values], weights: [Int]) {
 pub proof fn Space.is_spanned(self, values: Values) {
   claim @has(values) == is_mix_of(values, @parts())
 
-  if @has(values) {
-    recipe_makes(self, values, @basis.size)
-    prove @parts()[..@basis.size] == @parts()
-  }
+  if @has(values) { recipe_makes(self, values, @basis.size) }
 
   prove every recipe: Recipe {
     if recipe.makes(values, @parts()) { @has(values) }
@@ -118,14 +113,11 @@ proof fn recipe_makes(space: Space, values: Values, count: Int) {
   require every i in count..space.basis.size { values.at(space.basis[i].free_unknown) == 0 }
   claim recipe_for(space, values, count).makes(values, space.parts()[..count])
 
-  if count == 0 {
-    prove is_missed(values, space.basis, space.equations, space.unknown_count)
-  } else {
+  if count > 0 {
     (last, free) = (space.parts()[count - 1], space.basis[count - 1].free_unknown)
     rest = combination(last.at(free), values, values.at(free), last)
     space.has_combination(1, rest, last.at(free), values, values.at(free), last)
     recipe_makes(space, rest, count - 1)
-    prove last.at(free) != 0
     mixing.one_more_part(
       recipe_for(space, rest, count - 1),
       space.parts()[..count],
@@ -153,9 +145,7 @@ proof fn total_of_mix(equation: Equation, parts: [Values], weights: [Int]) {
   require weights.size == parts.size, every each in parts { equation.total(each) == 0 }
   claim equation.total(mix(parts, weights)) == 0
 
-  if parts.size == 0 {
-    totals_combine(1, mix(parts, weights), 0, mix(parts, weights), 0, mix(parts, weights))
-  } else {
+  if parts.size > 0 {
     last = parts.size - 1
     total_of_mix(equation, parts[..last], weights[..last])
     earlier = mix(parts[..last], weights[..last])
@@ -178,7 +168,6 @@ pub proof fn Space.sets_if_basis_does(self, unknown: Size) {
   claim (any values: Values { @has(values) and values.at(unknown) != 0 })
     == any i in 0..@basis.size { @basis[i].vector.value(unknown) != 0 }
 
-  prove every i in 0..@basis.size { @has(@basis[i].vector.values()) }
   prove every values: Values {
     if @has(values) and every each in @parts() { each.at(unknown) == 0 } { values.at(unknown) == 0 }
   } by {
