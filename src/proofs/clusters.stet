@@ -15,10 +15,14 @@ proof fn still_without_movers(frame: Frame, motions: [Motion], movers: [List<Siz
   claim movers[joint].is_empty() == not can_move(frame, joint)
 
   if movers[joint].is_empty() {
+    // No listed motion moves the joint, so no mix of them does.
+    prove every index in 0..motions.size {
+      not movers[joint].has(index) and not moves(parts_of(motions)[index], joint)
+    }
+
     prove every velocities: Values {
       if is_motion(frame, velocities) { not moves(velocities, joint) }
     } by {
-      // No listed motion gives the joint an x or a y, so no mix of them does.
       mixing.mix_is_zero_at(velocities, parts_of(motions), 2 * joint)
       mixing.mix_is_zero_at(velocities, parts_of(motions), 2 * joint + 1)
     }
