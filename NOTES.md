@@ -8,6 +8,9 @@
   and when all the joints are on one line. We suggest no bar for such a motion, and say why.
 - **Do the supports count toward a rigid cluster?** We take it that they do: a cluster is a set of
   joints that moves as one body in every motion that the bars and supports allow.
+- **Does a bar that swings about the only still joint move "with" that joint?** The two are one
+  body, but we keep "held still" for the joints that can't move. So rule 6 means that no other joint
+  is still, and the bar is in a cluster of its own that shares the joint.
 
 ## Rules that must always hold
 1. A motion that I'm shown stretches no bar, to first order, and respects every support.
@@ -16,6 +19,8 @@
 4. Each suggested bar removes one independent motion.
 5. A bar is listed as critical if losing it would loosen the frame, and as redundant if not.
 6. The joints of a rigid cluster move as one body, and no other joint moves with them.
+7. The bars that are said to be able to go together can, without loosening the frame.
+8. The picture says the same as the report.
 
 ## Other rules
 - A joint's name is one word, with no hyphen, comma, `#` or control character. Case matters.

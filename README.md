@@ -63,18 +63,38 @@ frame that's very nearly aligned is rigid here, and may be very soft when it's b
 A few hundred joints usually take under a second, and an irregular truss of 5,000 takes about 20.
 
 ## How sure it is
-**Proved,** for every frame, of the answer that `analyze` in src/analysis.stet returns:
-- Each motion moves some joint, leaves every bar's length unchanged to first order, and respects
-  every support.
-- If a frame has a support and is called rigid, it has no first-order motion at all. With the line
-  above, that makes the verdict on a supported frame exact, however nearly its joints line up.
+**Proved,** for every frame, of the answer that `analyze` in src/analysis.stet returns. The proofs
+are about exact numbers of any size, so they hold however nearly the joints line up. A motion here
+is a first-order one.
+- Each motion moves some joint, leaves every bar's length unchanged, and respects every support.
+- Every possible motion is a mix of those found, and none of those is a mix of the others. So the
+  number of independent motions is right.
+- A motion that's said to change the frame's shape does so. The others move it as one body, and
+  every way to move it as one body is a mix of them.
+- A frame with a support is called rigid just when it can't move at all, and a frame with none just
+  when it can't change its shape.
 - Each suggested bar stops a motion that the frame still had with the earlier suggestions added.
+- A bar is called critical if the frame would gain a motion without it, and redundant if not.
+- The bars that are given after "At most N can go together" can all be taken out at once, and the
+  frame gains no motion.
+- The joints that are called held still are just those that can't move. Each other cluster can
+  move, always moves as one body, and has every joint that always moves with it. Every bar is in a
+  cluster.
 
-**Checked on every run:** that dividing by a common factor leaves no remainder.
+**Where the proofs stop.** They begin with the frame that has been read, and end before the answer
+is put into words or drawn. They don't show that a run finishes, or that it never panics. They rely
+on what Stet's library claims of its big integers.
 
-**Only tested,** mostly against a slow, plain model on small frames whose joints often line up:
-- that the listed motions are independent and cover all the others, and the verdict on a frame
-  with no supports
+**Checked on every run:** that each bar joins two of the frame's joints, which are at different
+places, and that dividing by a common factor leaves no remainder.
+
+**Only tested:**
 - that the suggestions are the shortest, and go on until no bar would help
-- the clusters, and the critical and redundant bars
-- reading the input, and turning the answer into the report and the picture
+- that no more than N bars can go together, and that no bar is in two clusters
+- reading the input, and the exit codes
+- the report, which is read back and compared with a slow, plain model
+- the picture, which is read back and compared with the report
+
+The tests generate frames of up to 8 joints, and add a fixed set of up to 24. Their joints often
+line up, exactly or very nearly, and their coordinates may be negative or too large for 64 bits.
+Frames of up to 2,000 joints are only tried in a few regular patterns whose answers are known.
