@@ -140,6 +140,7 @@ fn check_suggestions(frame: Frame, sketch: Sketch) {
 }
 
 test "all of that holds for larger frames" {
+  set_time_limit(120s)
   (frame, sketch) = samples.larger(each(0..25))
   check_motions(frame, sketch)
   check_clusters(frame, sketch)

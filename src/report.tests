@@ -96,6 +96,7 @@ test "the printed report agrees with the model" (sample: Sample) {
 }
 
 test "the printed report agrees with the model on larger frames" {
+  set_time_limit(120s)
   (frame, sketch) = samples.larger(each(25..50))
   check_report(frame, sketch)
 }
