@@ -27,6 +27,9 @@ expect_exit 1 "$PROGRAM" beam --svg beam.svg
 expect_text out 'C ↑ (0, 1)'
 expect_text beam.svg 'Motion 1 changes its shape'
 
+expect_exit 2 "$PROGRAM" --svg beam < beam
+expect_text beam 'joint A 0 0'
+
 expect_exit 2 "$PROGRAM" missing
 expect_text err 'no such file or folder'
 
