@@ -1,5 +1,6 @@
 // These tests run the real main on a simulated machine.
 import server/scenarios { CommandResult, read_file, run_command, start_command, write_file }
+import ./samples { Sample }
 
 const triangle = """
   joint A 0 0
@@ -79,6 +80,25 @@ test "the picture never replaces the frame" with scenarios {
   with_tool(() => {
     expect run_command("triangle --svg ./triangle") == refused("--svg would overwrite the frame")
     expect read_file("triangle") == triangle
+  })
+}
+
+// The command can't tell a file that's piped in from a copy of it, so a copy counts as the frame.
+test "however a frame is given, its file is kept and any other is replaced" (sample: Sample)
+    with scenarios {
+  text = sample.text(:tiny)
+  source = each("frame", "copy", "-", "")
+  with_tool(() => {
+    write_file("frame", text)
+    write_file("copy", text)
+    write_file("other", "x".repeat(text.size))
+
+    expect run_command("{source} --svg frame", input: text)
+      == refused("--svg would overwrite the frame")
+    expect read_file("frame") == text
+
+    expect run_command("{source} --svg other", input: text) == run_command("frame")
+    expect read_file("other") is some(picture) and picture.starts_with("<svg ")
   })
 }
 

@@ -54,8 +54,14 @@ fn Placement.track(self, run: Int, rise: Int) -> Pair {
 }
 
 pub fn Sample.build(self, placement: Placement) -> (Frame, Sketch) {
-  build_frame(@spots[..@joint_count], @bars, @supports, placement)
+  parsed(describe(@spots[..@joint_count], @bars, @supports, placement))
 }
+
+pub fn Sample.text(self, placement: Placement) -> Text {
+  describe(@spots[..@joint_count], @bars, @supports, placement).0
+}
+
+fn parsed(described: (Text, Sketch)) -> (Frame, Sketch) { (parser.parse(described.0), described.1) }
 
 // Returns a frame of 9 to 24 joints, each of which is joined to about two of those just before it.
 // That leaves most frames with loose, rigid and overbraced parts all at once. The seeds take the
@@ -74,16 +80,16 @@ pub fn larger(seed: Int) -> (Frame, Sketch) {
   footings: List<Footing> = [:pin, :level_roller, :sloped_roller(-1), :sloped_roller(2)]
   var supports = List<(u8, Footing)?>()
   for _ in 0..rng.below(5) { supports.push((u8(rng.below(256)), footings[rng.below(4)])) }
-  build_frame(spots, bars, supports, Placement.all[seed % Placement.all.size])
+  parsed(describe(spots, bars, supports, Placement.all[seed % Placement.all.size]))
 }
 
 // Returns the same frame twice: as the program reads it, and for the model.
-fn build_frame(
+fn describe(
   spots: [Spot],
   bars: [(u8, u8)],
   supports: [(u8, Footing)?],
   placement: Placement,
-) -> (Frame, Sketch) {
+) -> (Text, Sketch) {
   var text = "", sketch = Sketch { joints: [], bars: [], blocked: [] }
   for index, spot in spots {
     at = placement.position(spot)
@@ -113,7 +119,7 @@ fn build_frame(
     }
   }
 
-  (parser.parse(text), sketch)
+  (text, sketch)
 }
 
 // Returns a motion as the model takes it.
