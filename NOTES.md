@@ -37,4 +37,4 @@
   out when the bars are too short to leave room for them.
 - In the picture, critical bars are red, redundant ones blue, and suggested ones dashed green.
   Clusters that share a joint differ in color, unless the neighbors have used up all six.
-- `--svg` replaces its file, but refuses to replace the FILE that's being read.
+- `--svg` replaces its file, unless that's the FILE being read, or holds just the text that was read.

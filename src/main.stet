@@ -19,15 +19,26 @@ Options is cli.Cli { file as "FILE" }
 // The ways that a run can fail. Each one holds the message for the user.
 type Failure = bad_input(Text) | write_failed(Text)
 
-fn read_frame(path: Path?) -> Frame {
-  bytes = io.reader_or_stdin(path).read_all() catch e { fail Failure.bad_input("{e}") }
-  text = bytes.utf8() else fail Failure.bad_input("the input isn't UTF-8")
+fn read_input(path: Path?) -> List<u8> {
+  io.reader_or_stdin(path).read_all() catch e { fail Failure.bad_input("{e}") }
+}
+
+fn parse_frame(input: [u8]) -> Frame {
+  text = input.utf8() else fail Failure.bad_input("the input isn't UTF-8")
   parser.parse(text) catch e { fail Failure.bad_input(e.message()) }
 }
 
-fn refuse_to_overwrite(input: Path, output: Path) {
-  is_same = io.is_same_file(input, output) catch e { fail Failure.bad_input("{e}") }
-  if is_same { fail Failure.bad_input("--svg would overwrite the frame") }
+fn refuse_to_overwrite(source: Path?, input: [u8], output: Path) {
+  is_frame = holds_input(output, source, input) catch e { fail Failure.bad_input("{e}") }
+  if is_frame { fail Failure.bad_input("--svg would overwrite the frame") }
+}
+
+// A file that came by `<` or a pipe has no name to compare, so it's also known by what it holds.
+fn holds_input(file: Path, source: Path?, input: [u8]) -> Bool {
+  if source is some(named) and io.is_same_file(named, file) { return true }
+
+  stat = io.stat(file) else return false
+  stat.kind is :file and stat.size == input.size and io.read(file) == input
 }
 
 fn save_picture(path: Path, picture: Str) {
@@ -41,10 +52,10 @@ fn print(text: Str) {
 }
 
 fn run(options: Options) -> u8 {
-  frame = read_frame(options.file?.path())
-  if options.file?.path() is some(input) and options.svg is some(output) {
-    refuse_to_overwrite(input, output.path())
-  }
+  source = options.file?.path()
+  input = read_input(source)
+  frame = parse_frame(input)
+  if options.svg is some(output) { refuse_to_overwrite(source, input, output.path()) }
 
   findings = analysis.analyze(frame)
   if options.svg is some(output) { save_picture(output.path(), drawing.svg(frame, findings)) }
