@@ -30,6 +30,9 @@ expect_text beam.svg 'Motion 1 changes its shape'
 expect_exit 2 "$PROGRAM" --svg beam < beam
 expect_text beam 'joint A 0 0'
 
+ln -s loop loop
+expect_exit 3 "$PROGRAM" beam --svg loop
+
 expect_exit 2 "$PROGRAM" missing
 expect_text err 'no such file or folder'
 
