@@ -30,8 +30,13 @@ expect_text beam.svg 'Motion 1 changes its shape'
 expect_exit 2 "$PROGRAM" --svg beam < beam
 expect_text beam 'joint A 0 0'
 
+# Whatever keeps the picture from being written, and however the frame is given, the code is 3.
 ln -s loop loop
-expect_exit 3 "$PROGRAM" beam --svg loop
+mkdir folder
+for picture in loop loop/x.svg folder nowhere/x.svg beam/x.svg "$(printf '%0300d' 0)"; do
+  expect_exit 3 "$PROGRAM" beam --svg "$picture"
+  expect_exit 3 "$PROGRAM" --svg "$picture" < beam
+done
 
 expect_exit 2 "$PROGRAM" missing
 expect_text err 'no such file or folder'
