@@ -29,7 +29,7 @@ fn parse_frame(input: [u8]) -> Frame {
 }
 
 fn refuse_to_overwrite(source: Path?, input: [u8], output: Path) {
-  is_frame = holds_input(output, source, input) catch e { fail Failure.bad_input("{e}") }
+  is_frame = holds_input(output, source, input) catch e { fail Failure.write_failed("{e}") }
   if is_frame { fail Failure.bad_input("--svg would overwrite the frame") }
 }
 
