@@ -179,3 +179,16 @@ test "in a chain of seven hinged triangles, the two that share the first hinge d
   colors = Picture.of(picture_of(text)).panels[1].all("line").map(mark => mark.get("stroke"))
   expect colors.size == 21 and colors[0] != colors[20]
 }
+
+const in_line = "joint A 0 0\njoint B 4 0\njoint C 8 0\n"
+
+test "a redundant bar is drawn over the critical one that runs along it" {
+  lines = Picture.of(picture_of(in_line + "bar A B\nbar A C\npin A\npin B")).panels[0].all("line")
+  expect lines[..2].map(mark => mark.get("stroke")) == ["#b8322a", "#3f7fb5"]
+}
+
+test "a flat triangle's longest bar doesn't cover the others, as if they were one body" {
+  lines = Picture.of(picture_of(in_line + "bar A B\nbar B C\nbar A C")).panels[1].all("line")
+  expect lines.map(mark => (mark.get("x1"), mark.get("x2")))
+    == [("70.0", "830.0"), ("70.0", "450.0"), ("450.0", "830.0")]
+}
