@@ -56,6 +56,7 @@ fn check_picture(frame: Frame, sketch: Sketch) {
   scene.check_joints(seen.joints)
   scene.check_bars(seen.panels[0])
   scene.check_clusters(seen.panels[1])
+  for panel in seen.panels[..2] { check_none_is_hidden(panel.all("line")) }
 
   rim = seen.joints.all("circle").last()?.get("r").to_float() else panic("no joint is drawn")
   for index, motion in said.motions() { scene.check_arrows(seen.panels[index + 2], motion, rim) }
@@ -120,17 +121,15 @@ fn Scene.check_bars(self, panel: Group) {
 
 fn look(mark: Mark) -> Text { "{mark.get("stroke")} {mark.get("stroke-dasharray")}" }
 
-// The clusters are drawn in the report's order, and each in a single color.
+// Each cluster is drawn in a single color. Bars in the same place are in the report's order.
 fn Scene.check_clusters(self, panel: Group) {
   still = @said.clusters("held still")
   lone: List<List<Int>> = @said.lone_bars().map(((a, b)) => [a, b])
-  lines = panel.all("line")
-  var drawn = 0, earlier = List<(List<Int>, Text)>()
+  var lines = panel.all("line"), earlier = List<(List<Int>, Text)>(), drawn = 0
   for index, joints in still + @said.clusters("moving as one") + lone {
     bars = @sketch.bars.filter(((a, b)) => joints.has(a) and joints.has(b))
-    marks = lines[drawn..drawn + bars.size]
+    marks = bars.map(bar => @take_line(edit lines, bar))
     drawn += bars.size
-    expect @draws(marks, bars)
     expect marks.all(mark => mark.get("stroke") == marks[0].get("stroke"))
     expect marks.all(mark => (mark.get("stroke") == "#22303c") == (index < still.size))
 
@@ -143,8 +142,39 @@ fn Scene.check_clusters(self, panel: Group) {
     earlier.push((joints, color))
   }
 
-  expect drawn == lines.size and drawn == @sketch.bars.size
+  expect lines.is_empty() and drawn == @sketch.bars.size
 }
+
+fn Scene.take_line(self, edit lines: List<Mark>, bar: (Int, Int)) -> Mark {
+  lines.remove(lines.find_where(mark => @joins(mark, bar)) else panic("{bar} isn't drawn"))
+}
+
+// Where bars run along each other, larger ones are never painted over all of a smaller one.
+fn check_none_is_hidden(lines: [Mark]) {
+  for index, below in lines {
+    above = lines[index + 1..].filter(mark => can_hide(mark, below))
+    (start, end) = ends(below)
+    spots = [0.0, 0.25, 0.5, 0.75, 1.0].map(share => start.plus(end.plus(start, -1.0), share))
+    expect spots.any(spot => not above.any(mark => passes_through(mark, spot)))
+  }
+}
+
+fn can_hide(above: Mark, below: Mark) -> Bool {
+  extra_width = number(above, "stroke-width") - number(below, "stroke-width")
+  is_larger = extra_width > 0.0 or (extra_width == 0.0 and span(above) > span(below) + 2.0)
+  is_larger and above.get("stroke-dasharray") == "none" and look(above) != look(below)
+}
+
+fn passes_through(mark: Mark, spot: Pixel) -> Bool {
+  (start, end) = ends(mark)
+  distance(start, spot) + distance(spot, end) < span(mark) + 0.001
+}
+
+fn ends(mark: Mark) -> (Pixel, Pixel) { (mark.pixel("x1", "y1"), mark.pixel("x2", "y2")) }
+
+fn span(mark: Mark) -> F64 { distance(ends(mark).0, ends(mark).1) }
+
+fn number(mark: Mark, name: Str) -> F64 { mark.get(name).to_float() else panic("bad {name}") }
 
 // Each arrow starts at its joint and goes the way of the printed velocity. Past the joint's rim,
 // they're all to one scale, except that none is shorter than its head.
@@ -176,8 +206,9 @@ test "in a chain of seven hinged triangles, the two that share the first hinge d
     text.add("bar H{link} H{link + 1}\nbar H{link} T{link}\nbar T{link} H{link + 1}\n")
   }
 
-  colors = Picture.of(picture_of(text)).panels[1].all("line").map(mark => mark.get("stroke"))
-  expect colors.size == 21 and colors[0] != colors[20]
+  lines = Picture.of(picture_of(text)).panels[1].all("line")
+  bases = lines.filter(mark => mark.get("y1") == mark.get("y2")).sorted_by(it => number(it, "x1"))
+  expect lines.size == 21 and bases[0].get("stroke") != bases[1].get("stroke")
 }
 
 const in_line = "joint A 0 0\njoint B 4 0\njoint C 8 0\n"
