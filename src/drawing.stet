@@ -28,6 +28,7 @@ table stroke_for(role: Role) -> Stroke {
 
 type Canvas { frame: read Frame, layout: Layout }
 data Panel { title: Text, content: Html }
+data PaintedBar { bar: Bar, color: Text, weight: F64 }
 
 pub fn svg(frame: Frame, findings: Findings) -> Text {
   canvas = Canvas { frame, layout: Layout.of(frame) }
@@ -66,9 +67,12 @@ fn Canvas.page(self, verdict: Str, panels: [Panel]) -> Html {
 }
 
 fn Canvas.bars_by_role(self, findings: Findings) -> Html {
+  // Bars may run along each other, so the thicker kind goes underneath.
   var marks = List<Html>()
-  for index, bar in @frame.bars {
-    marks.push(@styled_bar(bar, stroke_for(findings.roles[index])))
+  for stroke in [Stroke.critical, Stroke.redundant] {
+    for index, bar in @frame.bars {
+      if stroke_for(findings.roles[index]) == stroke { marks.push(@styled_bar(bar, stroke)) }
+    }
   }
 
   for bar in findings.suggestions { marks.push(@styled_bar(bar, :suggested)) }
@@ -84,16 +88,21 @@ fn Canvas.bars_by_role(self, findings: Findings) -> Html {
 }
 
 fn Canvas.clusters(self, findings: Findings) -> Html {
-  var marks = List<Html>(), colors_at = List.filled(@frame.joints.size, List<Text>())
+  var bars = List<PaintedBar>(), colors_at = List.filled(@frame.joints.size, List<Text>())
   for index, cluster in findings.clusters {
     taken = cluster.joints.flat_map(joint => colors_at[joint])
     color = if cluster.is_still { ink } else { cluster_color(index, taken) }
     for joint in cluster.joints { colors_at[joint].push_unique(color) }
 
     weight = if cluster.is_lone_bar() { 0.6 } else { 1.6 }
-    for bar in cluster.bars { marks.push(@bar(@frame.bars[bar], color, weight)) }
+    for bar in cluster.bars {
+      bars.push(PaintedBar { bar: @frame.bars[bar], color, weight })
+    }
   }
 
+  // Bars may run along each other, so the thicker and then the longer ones go underneath.
+  bars.sort_by(each => (-each.weight, -@length(each.bar).round()))
+  marks: List<Html> = bars.map(each => @bar(each.bar, each.color, each.weight))
   "{marks}"
 }
 
@@ -198,6 +207,10 @@ fn support_mark(joint: Pixel, support: Support) -> Html {
 fn Canvas.pen(self) -> F64 { (@layout.typical_bar / 20.0).clamp(0.6, 3.0) }
 
 fn Canvas.joint_radius(self) -> F64 { 1.5 * @pen() }
+
+fn Canvas.length(self, bar: Bar) -> F64 {
+  @layout.joints[bar.to].plus(@layout.joints[bar.from], -1.0).length()
+}
 
 fn Canvas.styled_bar(self, bar: Bar, stroke: Stroke) -> Html {
   @bar(bar, stroke.color, stroke.weight, stroke.dashes)
