@@ -223,3 +223,10 @@ test "a flat triangle's longest bar doesn't cover the others, as if they were on
   expect lines.map(mark => (mark.get("x1"), mark.get("x2")))
     == [("70.0", "830.0"), ("70.0", "450.0"), ("450.0", "830.0")]
 }
+
+test "a joint that's held still is marked in black, even if none of its bars is" {
+  // B can move up and down, but C can't slide.
+  panel = Picture.of(picture_of(in_line + "bar A B\nbar B C\npin A\nroller C 1 0")).panels[1]
+  expect panel.all("circle").map(mark => "{mark.get("cx")} {mark.get("stroke")}")
+    == ["70.0 #22303c", "830.0 #22303c"]
+}
