@@ -126,6 +126,7 @@ fn Scene.check_clusters(self, panel: Group) {
   still = @said.clusters("held still")
   lone: List<List<Int>> = @said.lone_bars().map(((a, b)) => [a, b])
   var lines = panel.all("line"), earlier = List<(List<Int>, Text)>(), drawn = 0
+  var rings = panel.all("circle")
   for index, joints in still + @said.clusters("moving as one") + lone {
     bars = @sketch.bars.filter(((a, b)) => joints.has(a) and joints.has(b))
     marks = bars.map(bar => @take_line(edit lines, bar))
@@ -133,8 +134,17 @@ fn Scene.check_clusters(self, panel: Group) {
     expect marks.all(mark => mark.get("stroke") == marks[0].get("stroke"))
     expect marks.all(mark => (mark.get("stroke") == "#22303c") == (index < still.size))
 
+    // Every joint shows the cluster's color, on a bar or else on a ring.
+    color = marks.first()?.get("stroke") else "#22303c"
+    for joint in joints.filter(joint => not bars.any(((a, b)) => joint == a or joint == b)) {
+      expect rings.first() is some(ring)
+        and @is_at(ring.pixel("cx", "cy"), joint)
+        and ring.get("stroke") == color
+        and ring.get("fill") == "none"
+      rings.remove(0)
+    }
+
     // Two clusters of one color that share a joint would look like one body.
-    color = marks.first()?.get("stroke") else continue
     taken = Set.of(
       earlier.filter(((other, _)) => other.any(joint => joints.has(joint))).map(each => each.1)
     )
@@ -142,7 +152,7 @@ fn Scene.check_clusters(self, panel: Group) {
     earlier.push((joints, color))
   }
 
-  expect lines.is_empty() and drawn == @sketch.bars.size
+  expect lines.is_empty() and rings.is_empty() and drawn == @sketch.bars.size
 }
 
 fn Scene.take_line(self, edit lines: List<Mark>, bar: (Int, Int)) -> Mark {
