@@ -36,7 +36,8 @@
 - In the picture, arrows are to scale, except that none is shorter than its head. Names are left
   out when the bars are too short to leave room for them.
 - In the picture, critical bars are red, redundant ones blue, and suggested ones dashed green.
-  Clusters that share a joint differ in color, unless the neighbors have used up all six.
+  Clusters that share a joint differ in color, unless the neighbors have used up all six. A joint
+  with no bar in its cluster has a ring of the cluster's color.
 - In the picture, where bars run along each other, the thicker ones are underneath. Among clusters
   the longer ones are too, so a long bar can still be covered by shorter ones that line up on it.
 - `--svg` replaces its file, unless that's the FILE being read, or holds just the text that was read.

@@ -2,6 +2,7 @@
 // one for each motion.
 import markup
 import ./analysis { Findings, Role }
+import ./clusters { Cluster }
 import ./frame { Bar, Frame, Support }
 import ./layout { Layout, Pixel, width }
 import ./motion { Motion }
@@ -88,7 +89,8 @@ fn Canvas.bars_by_role(self, findings: Findings) -> Html {
 }
 
 fn Canvas.clusters(self, findings: Findings) -> Html {
-  var bars = List<PaintedBar>(), colors_at = List.filled(@frame.joints.size, List<Text>())
+  var bars = List<PaintedBar>(), rings = List<Html>()
+  var colors_at = List.filled(@frame.joints.size, List<Text>())
   for index, cluster in findings.clusters {
     taken = cluster.joints.flat_map(joint => colors_at[joint])
     color = if cluster.is_still { ink } else { cluster_color(index, taken) }
@@ -98,12 +100,27 @@ fn Canvas.clusters(self, findings: Findings) -> Html {
     for bar in cluster.bars {
       bars.push(PaintedBar { bar: @frame.bars[bar], color, weight })
     }
+
+    // No bar shows that these belong. A joint's rings are nested, since it may need several.
+    for joint in joints_without_bars(@frame, cluster) {
+      rings.push(@ring(joint, color, colors_at[joint].size))
+    }
   }
 
   // Bars may run along each other, so the thicker and then the longer ones go underneath.
   bars.sort_by(each => (-each.weight, -@length(each.bar).round()))
   marks: List<Html> = bars.map(each => @bar(each.bar, each.color, each.weight))
-  "{marks}"
+  "{marks}{rings}"
+}
+
+fn joints_without_bars(frame: Frame, cluster: Cluster) -> List<Size> {
+  ends = Set.of(cluster.bars.flat_map(bar => [frame.bars[bar].from, frame.bars[bar].to]))
+  cluster.joints.filter(joint => not ends.has(joint))
+}
+
+fn Canvas.ring(self, joint: Size, color: Str, level: Int) -> Html {
+  radius = @joint_radius() + 1.2 * @pen() * F64(level)
+  circle(@layout.joints[joint], radius, @pen(), color, fill: "none")
 }
 
 // Clusters take the colors in turn. But two of one color that share a joint would look like one
@@ -224,8 +241,14 @@ fn line(from: Pixel, to: Pixel, color: Str, thickness: F64, dashes: Str = "none"
   "<line x1='{px(from.x)}' y1='{px(from.y)}' x2='{px(to.x)}' y2='{px(to.y)}' stroke='{color}' stroke-width='{px(thickness)}' stroke-dasharray='{dashes}'/>\n"
 }
 
-fn circle(center: Pixel, radius: F64, thickness: F64) -> Html {
-  "<circle cx='{px(center.x)}' cy='{px(center.y)}' r='{px(radius)}' fill='white' stroke='{ink}' stroke-width='{px(thickness)}'/>\n"
+fn circle(
+  center: Pixel,
+  radius: F64,
+  thickness: F64,
+  color: Str = ink,
+  fill: Str = "white",
+) -> Html {
+  "<circle cx='{px(center.x)}' cy='{px(center.y)}' r='{px(radius)}' fill='{fill}' stroke='{color}' stroke-width='{px(thickness)}'/>\n"
 }
 
 fn points(corners: [Pixel]) -> Text { corners.map(at => "{px(at.x)},{px(at.y)}").join(" ") }
