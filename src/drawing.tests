@@ -240,3 +240,9 @@ test "a joint that's held still is marked in black, even if none of its bars is"
   expect panel.all("circle").map(mark => "{mark.get("cx")} {mark.get("stroke")}")
     == ["70.0 #22303c", "830.0 #22303c"]
 }
+
+test "a long name at either end of a bridge is written toward the middle" {
+  bridge = "joint west_abutment 0 0\njoint east_abutment 9 0\nbar west_abutment east_abutment"
+  names = Picture.of(picture_of(bridge)).joints.all("text")
+  expect names.map(name => name.get("text-anchor")) == ["start", "end"]
+}
