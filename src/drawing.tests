@@ -246,3 +246,21 @@ test "a long name at either end of a bridge is written toward the middle" {
   names = Picture.of(picture_of(bridge)).joints.all("text")
   expect names.map(name => name.get("text-anchor")) == ["start", "end"]
 }
+
+type NameLength = Int where 1 <= it <= 30
+
+test "every name is wholly on the page" (sample: Sample, length: NameLength) {
+  text = sample.text(each(Placement.all)).replace("J", "W".repeat(length))
+  for name in Picture.of(picture_of(text)).joints.all("text") {
+    // W is the widest letter, and takes up to as much room as the font is high.
+    size = number(name, "font-size") * F64(name.text.size)
+    share_on_left = match name.get("text-anchor") {
+      "start" => 0.0
+      "middle" => 0.5
+      else => 1.0
+    }
+
+    left = number(name, "x") - share_on_left * size
+    expect left > -rounding and left + size < width + rounding
+  }
+}
