@@ -1,6 +1,7 @@
 // Draws the findings as an SVG picture, with one panel for the bars, one for the rigid clusters and
 // one for each motion.
 import markup
+import unicode
 import ./analysis { Findings, Role }
 import ./clusters { Cluster }
 import ./frame { Bar, Frame, Support }
@@ -11,6 +12,8 @@ import ./report
 const header_height = 64.0
 const title_height = 24.0
 const min_bar_for_names = 30.0
+const name_size = 13.0
+const name_gap = 15.0
 const ink = "#22303c"
 const faint = "#aab4bd"
 const arrow_color = "#d6341c"
@@ -25,6 +28,12 @@ table Stroke | label: Str  | color: Str | weight: F64 | dashes: Str {
 table stroke_for(role: Role) -> Stroke {
   :critical            => :critical
   :redundant or :spare => :redundant
+}
+
+table Anchor | share_on_left: F64 {
+  start      | 0.0
+  middle     | 0.5
+  end        | 1.0
 }
 
 type Canvas { frame: read Frame, layout: Layout }
@@ -169,7 +178,7 @@ fn Canvas.joints(self) -> List<Html> {
   marks
 }
 
-// Each name goes on the side of its joint that's clearest of bars and supports.
+// Each name goes on the side of its joint that's clearest of bars and supports, if it fits there.
 fn Canvas.names(self) -> List<Html> {
   var crowded = List.filled(@frame.joints.size, List<Pixel>())
   for bar in @frame.bars {
@@ -180,15 +189,27 @@ fn Canvas.names(self) -> List<Html> {
   var marks = List<Html>()
   for index, joint in @frame.joints {
     if joint.support is some(support) { crowded[index].push(ground_line(support).turned()) }
-    side = layout.clearest_heading(crowded[index])
-    at = @layout.joints[index].plus(side, 15.0)
-    anchor = if side.x < -0.3 { "end" } else if side.x > 0.3 { "start" } else { "middle" }
+    place = @layout.joints[index]
+    side = layout.clearest_heading(crowded[index], way => overflow(joint.name, place, way))
+    at = place.plus(side, name_gap)
     marks.push("""
-      <text x="{px(at.x)}" y="{px(at.y + 4.5)}" font-size="13" text-anchor="{anchor}">{joint.name}</text>\n
+      <text x="{px(at.x)}" y="{px(at.y + 4.5)}" font-size="{name_size}" text-anchor="{anchor_for(side).name}">{joint.name}</text>\n
       """)
   }
 
   marks
+}
+
+fn anchor_for(side: Pixel) -> Anchor {
+  if side.x < -0.3 { :end } else if side.x > 0.3 { :start } else { :middle }
+}
+
+// How far a name could run off the page, on this side of its joint. The viewer chooses the font, so
+// this takes each letter to be as wide as it's high.
+fn overflow(name: Str, joint: Pixel, side: Pixel) -> F64 {
+  length = name_size * F64(unicode.display_width(name))
+  left = joint.plus(side, name_gap).x - anchor_for(side).share_on_left * length
+  max(-left, 0.0) + max(left + length - width, 0.0)
 }
 
 // Returns the direction of the ground that a support stands on, from left to right.

@@ -32,8 +32,9 @@ pub fn heading(step: Point) -> Pixel {
   Pixel { x: rough.x / rough.length(), y: rough.y / rough.length() }
 }
 
-// Returns the one of the eight compass directions that's farthest from all of `taken`.
-pub fn clearest_heading(taken: [Pixel]) -> Pixel {
+// Of the eight compass directions, takes those with the least `overflow`, and returns the one that's
+// farthest from all of `taken`.
+pub fn clearest_heading(taken: [Pixel], overflow: fn(Pixel) -> F64) -> Pixel {
   compass = [(-1, 1), (1, 1), (-1, -1), (1, -1), (0, 1), (0, -1), (-1, 0), (1, 0)].map(
     ((x, y)) => heading(Point.of(x, y))
   )
@@ -43,7 +44,7 @@ pub fn clearest_heading(taken: [Pixel]) -> Pixel {
       closeness = max(closeness, way.x * other.x + way.y * other.y)
     }
 
-    closeness
+    (overflow(way), closeness)
   }) else panic("the compass isn't empty")
 }
 
