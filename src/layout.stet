@@ -32,8 +32,8 @@ pub fn heading(step: Point) -> Pixel {
   Pixel { x: rough.x / rough.length(), y: rough.y / rough.length() }
 }
 
-// Of the eight compass directions, takes those with the least `overflow`, and returns the one that's
-// farthest from all of `taken`.
+// Of the eight compass directions, takes those with the least `overflow`, and returns the one
+// that's farthest from all of `taken`.
 pub fn clearest_heading(taken: [Pixel], overflow: fn(Pixel) -> F64) -> Pixel {
   compass = [(-1, 1), (1, 1), (-1, -1), (1, -1), (0, 1), (0, -1), (-1, 0), (1, 0)].map(
     ((x, y)) => heading(Point.of(x, y))

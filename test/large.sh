@@ -44,3 +44,15 @@ expect_line 'Wobbles: it has 57 independent motions.'
 grep '^  bar ' out >> grid
 "$PROGRAM" grid > out
 expect_line 'Redundant bars: none'
+
+# Expects the frame on standard input to wobble, within 20 seconds of processor time.
+wobbles_soon() {
+  code=0
+  (ulimit -t 20 && exec "$PROGRAM") > out || code=$?
+  [ "$code" = 1 ] || { echo "$1: expected exit code 1 in time, but got $code"; exit 1; }
+}
+
+side=1$(printf '%030000d' 0)
+printf 'joint A 0 0\njoint B %s 0\njoint C 0 %s\nbar A B\nbar A C\n' "$side" "$side" > hinge
+wobbles_soon 'a hinge with 30,000 digits' < hinge
+expect_line '  bar B C'
