@@ -51,12 +51,13 @@ fn add_if_useful(frame: Frame, edit allowed: Space, edit added: List<Bar>, bar: 
   if allowed.impose(motion.bar_equation(frame, bar)) { added.push(bar) }
 }
 
-// Gives out the pairs of joints in batches, each of which reaches twice as far as the last. Most
-// frames are braced by short bars, so the many distant pairs never have to be listed.
+// Gives out the pairs of joints in batches, each of which reaches twice as far as the closest pair
+// that may be left. Most frames are braced by short bars, so the many distant pairs never have to
+// be listed.
 type Pairs {
   left_to_right: List<Size>,
   done_square: Integer,  // The pairs whose squared distance is at most this have been given out.
-  has_more: Bool,
+  least_left: Integer?,  // No other pair's is less than this. It's none when no pair is left.
 }
 
 fn Pairs.of(frame: Frame) -> Pairs {
@@ -64,23 +65,23 @@ fn Pairs.of(frame: Frame) -> Pairs {
   left_to_right.sort_with((a, b) => frame.joints[a].at.x.compare(frame.joints[b].at.x) < 0)
 
   // Starting from 0 leaves out joints that are at the same place, since no bar can join them.
-  Pairs { left_to_right, done_square: Integer.from_int(0), has_more: true }
+  Pairs { left_to_right, done_square: Integer.from_int(0), least_left: Integer.from_int(1) }
 }
 
 // Returns the next pairs, shortest first. Ties are in the order of the frame's joints.
 fn Pairs.next_batch(edit self, frame: Frame) -> List<Bar>? {
-  if not @has_more { return none }
-
-  limit = @done_square.mul_int(4).add_int(1)
+  limit = (try @least_left.take()).mul_int(4)
   var batch = List<(Integer, Bar)>()
-  @has_more = false
   for position, left in @left_to_right {
     for right in @left_to_right[position + 1..] {
       step = frame.step(left, right)
       square = step.squared_length()
       if square.compare(limit) > 0 {
-        @has_more = true
-        if step.x.mul(step.x).compare(limit) > 0 { break }
+        // The joints to the right of this one are at least as far across.
+        across = step.x.mul(step.x)
+        is_last = across.compare(limit) > 0
+        lower_to(edit @least_left, if is_last { across } else { square })
+        if is_last { break }
       } else if square.compare(@done_square) > 0 {
         batch.push((square, Bar { from: min(left, right), to: max(left, right) }))
       }
@@ -93,4 +94,9 @@ fn Pairs.next_batch(edit self, frame: Frame) -> List<Bar>? {
   })
 
   batch.map(((_, bar)) => bar)
+}
+
+fn lower_to(edit least: Integer?, number: Integer) {
+  if least is some(known) and known.compare(number) <= 0 { return }
+  least = number
 }
