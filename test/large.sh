@@ -56,3 +56,17 @@ side=1$(printf '%030000d' 0)
 printf 'joint A 0 0\njoint B %s 0\njoint C 0 %s\nbar A B\nbar A C\n' "$side" "$side" > hinge
 wobbles_soon 'a hinge with 30,000 digits' < hinge
 expect_line '  bar B C'
+
+# Prints a straight chain of $1 joints, each of which is $2 across and $3 up from the last.
+chain() {
+  awk -v count="$1" -v across="$2" -v up="$3" 'BEGIN {
+    for (i = 0; i < count; i++) {
+      print "joint n" i, i * across, i * up
+      if (i > 0) print "bar n" (i - 1) " n" i
+    }
+  }'
+}
+
+{ chain 2500 1000 0; echo 'pin n0'; echo 'pin n2499'; } > level
+wobbles_soon 'a level chain' < level
+expect_line 'No bar can remove 2,498 motions, as all the joints are on one line.'
