@@ -70,3 +70,14 @@ chain() {
 { chain 2500 1000 0; echo 'pin n0'; echo 'pin n2499'; } > level
 wobbles_soon 'a level chain' < level
 expect_line 'No bar can remove 2,498 motions, as all the joints are on one line.'
+
+# The same goes for a row that slopes or has no supports, and for one that only far bars can brace.
+chain 2500 -300 700 > sloping
+wobbles_soon 'a sloping chain' < sloping
+expect_line 'No bar can remove 2,498 motions, as all the joints are on one line.'
+
+{ cat level; echo 'joint mast 1250000 1250000'; echo 'pin mast'; } > stayed
+wobbles_soon 'a deck under a mast' < stayed
+grep '^  bar .* mast$' out >> stayed
+"$PROGRAM" stayed > out
+expect_line 'Rigid: no joint can move.'
