@@ -1,8 +1,9 @@
 // Proposes extra bars. It tries pairs of joints from the closest up, and keeps each pair whose bar
 // would remove a motion.
 import big { Integer }
+import ./clusters
 import ./frame { Bar, Frame }
-import ./motion { is_allowed, keeps_lengths, stretch }
+import ./motion { Motion, is_allowed, keeps_lengths, stretch }
 import ./solver { Space, satisfies }
 import ./vector { Values }
 
@@ -37,10 +38,26 @@ pub fn brace(frame: Frame, edit allowed: Space, drift_count: Int) -> List<Bar> {
 
   var added = List<Bar>(), pairs = Pairs.of(frame)
   while allowed.dimension() > drift_count and pairs.next_batch(frame) is some(batch) {
-    for bar in batch { add_if_useful(frame, edit allowed, edit added, bar) }
+    for bar in stretched_by(frame, allowed, batch) {
+      add_if_useful(frame, edit allowed, edit added, bar)
+    }
   }
 
   added
+}
+
+// Keeps the bars that some motion would stretch. The others can't help, now or after more are
+// added. Only the motions that move a bar's ends are looked at, which in a row of aligned joints is
+// few.
+fn stretched_by(frame: Frame, allowed: Space, bars: [Bar]) -> List<Bar> {
+  motions = allowed.basis.map(solution => Motion { vector: solution.vector })
+  movers = clusters.movers_by_joint(frame, motions)
+  bars.filter(bar => {
+    equation = motion.bar_equation(frame, bar)
+    [bar.from, bar.to].any(end => {
+      movers[end].any(mover => not equation.holds_for(motions[mover].vector))
+    })
+  })
 }
 
 fn add_if_useful(frame: Frame, edit allowed: Space, edit added: List<Bar>, bar: Bar) {

@@ -109,7 +109,7 @@ fn place(edit is_placed: [Bool], cluster: Cluster) {
 }
 
 // For each joint, lists the motions that move it.
-fn movers_by_joint(frame: Frame, motions: [Motion]) -> List<List<Size>> {
+pub fn movers_by_joint(frame: Frame, motions: [Motion]) -> List<List<Size>> {
   claim are_movers(result, frame, motions)
 
   var movers = List.filled(frame.joints.size, List<Size>())
