@@ -89,6 +89,13 @@ pub fn analyze(frame: Frame) -> Findings {
     }
   }
 
+  // And one that's said to wobble can.
+  claim if not result.is_rigid() {
+    any velocities: Values { is_motion(frame, velocities) and not velocities.is_zero() }
+  }
+
+  claim result.is_supported == frame.joints.any(joint => joint.support is not none)
+
   // A frame with no supports is called rigid just when it can't change its shape.
   claim if frame.joints.all(joint => joint.support is none) {
     result.is_rigid() == every velocities: Values {

@@ -10,6 +10,9 @@ import ./vector { Values, Vector }
 pub data Motion { vector: Vector }
 
 pub fn Motion.velocity(self, joint: Size) -> Point {
+  claim result.x.value() == @vector.values().at(2 * joint)
+  claim result.y.value() == @vector.values().at(2 * joint + 1)
+
   Point { x: @vector.at(2 * joint), y: @vector.at(2 * joint + 1) }
 }
 
