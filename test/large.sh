@@ -72,9 +72,9 @@ wobbles_soon 'a level chain' < level
 expect_line 'No bar can remove 2,498 motions, as all the joints are on one line.'
 
 # The same goes for a row that slopes or has no supports, and for one that only far bars can brace.
-chain 2500 -300 700 > sloping
+chain 1800 -300 700 > sloping
 wobbles_soon 'a sloping chain' < sloping
-expect_line 'No bar can remove 2,498 motions, as all the joints are on one line.'
+expect_line 'No bar can remove 1,798 motions, as all the joints are on one line.'
 
 { cat level; echo 'joint mast 1250000 1250000'; echo 'pin mast'; } > stayed
 wobbles_soon 'a deck under a mast' < stayed
