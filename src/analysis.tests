@@ -84,6 +84,26 @@ fn check_drifts(frame: Frame, sketch: Sketch) {
   expect findings.is_rigid() == (sketch.motion_count() == harmless)
 }
 
+test "a flex leaves the largest moving cluster still, if a drift could have" (sample: Sample) {
+  (frame, _) = sample.build(each(Placement.all))
+  check_held_cluster(frame)
+}
+
+fn check_held_cluster(frame: Frame) {
+  findings = analyze(frame)
+  moving = findings.clusters.filter(cluster => not cluster.is_still)
+  largest = moving.min_by(cluster => -cluster.joints.size) else return
+  drifts = findings.drifts.map(drift => velocities_of(drift, largest.joints))
+  for flex in findings.flexes {
+    shown = velocities_of(flex, largest.joints)
+    expect model.rank([shown]) == 0 or model.rank(drifts + [shown]) > model.rank(drifts)
+  }
+}
+
+fn velocities_of(motion: Motion, joints: [Size]) -> Row {
+  joints.flat_map(joint => [motion.velocity(joint).x, motion.velocity(joint).y])
+}
+
 test "three rollers whose normals meet at a point let the frame turn" {
   triangle = """
     joint A 0 0\njoint B 4 0\njoint C 2 3\nbar A B\nbar B C\nbar C A
@@ -145,6 +165,7 @@ test "all of that holds for larger frames" {
   check_motions(frame, sketch)
   check_clusters(frame, sketch)
   check_drifts(frame, sketch)
+  check_held_cluster(frame)
   check_critical_bars(frame, sketch)
   check_spare_bars(frame, sketch)
   check_suggestions(frame, sketch)
