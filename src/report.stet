@@ -60,7 +60,8 @@ fn inventory(frame: Frame) -> Text {
 // Lists the joints that move, with their velocities.
 fn velocity_table(frame: Frame, motion: Motion) -> Text {
   joints = motion.moving_joints()
-  name_width = joints.map(joint => unicode.display_width(frame.joints[joint].name)).max() else 0
+  name_width = joints.map(joint => unicode.display_width(frame.joints[joint].name)).max()
+    else panic("a motion moves some joint")
   unit = motion.unit()
 
   var lines = ""
