@@ -11,6 +11,14 @@
 - **Does a bar that swings about the only still joint move "with" that joint?** The two are one
   body, but we keep "held still" for the joints that can't move. So rule 6 means that no other joint
   is still, and the bar is in a cluster of its own that shares the joint.
+- **Should a rigid cluster that has no bar be listed?** Joints can move as one body with no bar
+  between any two of them, as when three rollers are driven in step through other joints. We list
+  such a set only if it's held still. The alternative is to list them all, which would also name
+  joints that only happen to keep their distance.
+- **Should `--svg` refuse to replace any file that holds a frame?** It only protects the frame
+  that's being read. A slip such as `wobble a.frame --svg b.frame` replaces b.frame.
+- **Does a carriage return by itself end a line?** We take it that only LF and CR LF do. So in a file
+  with mixed endings, a statement that follows a comment and a lone CR is part of the comment.
 
 ## Rules that must always hold
 1. A motion that I'm shown stretches no bar, to first order, and respects every support.
@@ -21,6 +29,7 @@
 6. The joints of a rigid cluster move as one body, and no other joint moves with them.
 7. The bars that are said to be able to go together can, without loosening the frame.
 8. The picture says the same as the report.
+9. The picture never replaces the frame that it was drawn from.
 
 ## Other rules
 - A joint's name is one word, with no hyphen, comma, `#` or control character. Case matters.
@@ -34,7 +43,8 @@
 - Each suggestion is the shortest bar that would remove a motion. Ties go by the joints' order.
 - Apart from the joints that are held still, a cluster is listed only if it has a bar.
 - In the picture, arrows are to scale, except that none is shorter than its head. Names are left
-  out when the bars are too short to leave room for them.
+  out when the bars are too short to leave room for them. A name goes on a side of its joint where
+  it fits on the page, even if that's over a bar.
 - In the picture, critical bars are red, redundant ones blue, and suggested ones dashed green.
   Clusters that share a joint differ in color, unless the neighbors have used up all six. A joint
   with no bar in its cluster has a ring of the cluster's color.

@@ -10,7 +10,7 @@ arithmetic is exact, so joints that are in line are never confused with joints t
 
 With no file, it reads standard input. `--svg` also draws the bars, the clusters and each motion's
 arrows. It exits with 0 if the frame is rigid, 1 if it wobbles, 2 for bad input and 3 if it can't
-write.
+write. If the report's reader goes away, as with `| head`, it may end quietly with 141.
 
 ## Describing a frame
 Write one statement on each line, in any order. `#` starts a comment. Numbers are whole and of any
@@ -61,6 +61,8 @@ give a little before it binds. "Rigid" is about geometry alone, and says nothing
 frame that's very nearly aligned is rigid here, and may be very soft when it's built.
 
 A few hundred joints usually take under a second, and an irregular truss of 5,000 takes about 20.
+A frame that's both loose and irregular can take much longer, because its exact fractions grow: an
+uneven grid of 400 joints with no diagonals takes about 10 seconds, and its report is 37 MB.
 
 ## How sure it is
 **Proved,** for every frame, of the answer that `analyze` in src/analysis.stet returns. The proofs
@@ -91,10 +93,11 @@ places, and that dividing by a common factor leaves no remainder.
 **Only tested:**
 - that the suggestions are the shortest, and go on until no bar would help
 - that no more than N bars can go together, and that no bar is in two clusters
-- reading the input, and the exit codes
+- that a change of shape is shown with the largest cluster held still, where it can be
+- reading the input, the exit codes, and that the picture never replaces the frame
 - the report, which is read back and compared with a slow, plain model
-- the picture, which is read back and compared with the report
+- the picture, whose source is read back and compared with the report
 
 The tests generate frames of up to 8 joints, and add a fixed set of up to 24. Their joints often
 line up, exactly or very nearly, and their coordinates may be negative or too large for 64 bits.
-Frames of up to 2,000 joints are only tried in a few regular patterns whose answers are known.
+Frames of up to about 2,500 joints are only tried in a few regular patterns whose answers are known.
