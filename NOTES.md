@@ -16,9 +16,10 @@
   such a set only if it's held still. The alternative is to list them all, which would also name
   joints that only happen to keep their distance.
 - **Should `--svg` refuse to replace any file that holds a frame?** It only protects the frame
-  that's being read. A slip such as `wobble a.frame --svg b.frame` replaces b.frame.
-- **Does a carriage return by itself end a line?** We take it that only LF and CR LF do. So in a file
-  with mixed endings, a statement that follows a comment and a lone CR is part of the comment.
+  that's being read. A slip such as `wobble a.frame --svg b.frame` replaces b.frame, and a frame
+  that's changed on its way through a pipe isn't known as its file.
+- **Does a carriage return by itself end a line?** We take it that only LF and CR LF do. So with
+  mixed endings, a statement that follows a comment and a lone CR is part of the comment.
 
 ## Rules that must always hold
 1. A motion that I'm shown stretches no bar, to first order, and respects every support.
@@ -29,7 +30,7 @@
 6. The joints of a rigid cluster move as one body, and no other joint moves with them.
 7. The bars that are said to be able to go together can, without loosening the frame.
 8. The picture says the same as the report.
-9. The picture never replaces the frame that it was drawn from.
+9. The picture never replaces a file that holds the text it was drawn from.
 
 ## Other rules
 - A joint's name is one word, with no hyphen, comma, `#` or control character. Case matters.
@@ -50,4 +51,5 @@
   with no bar in its cluster has a ring of the cluster's color.
 - In the picture, where bars run along each other, the thicker ones are underneath. Among clusters
   the longer ones are too, so a long bar can still be covered by shorter ones that line up on it.
-- `--svg` replaces its file, unless that's the FILE being read, or holds just the text that was read.
+- `--svg` replaces its file, unless that's the FILE being read, or holds just the text that was
+  read.

@@ -94,7 +94,7 @@ places, and that dividing by a common factor leaves no remainder.
 - that the suggestions are the shortest, and go on until no bar would help
 - that no more than N bars can go together, and that no bar is in two clusters
 - that a change of shape is shown with the largest cluster held still, where it can be
-- reading the input, the exit codes, and that the picture never replaces the frame
+- reading the input, the exit codes, and that the picture never replaces the text that was read
 - the report, which is read back and compared with a slow, plain model
 - the picture, whose source is read back and compared with the report
 
