@@ -83,6 +83,42 @@ test "the picture never replaces the frame" with scenarios {
   })
 }
 
+const not_a_picture = "--svg would overwrite a file that isn't a picture"
+
+test "--svg keeps the first of two frames, as in `wobble --svg *.frame`" with scenarios {
+  with_tool(() => {
+    write_file("flat", triangle.replace("C 2 3", "C 2 0"))
+    expect run_command("--svg triangle flat") == refused(not_a_picture)
+    expect read_file("triangle") == triangle
+    expect read_file("flat") == triangle.replace("C 2 3", "C 2 0")
+  })
+}
+
+test "--svg keeps a frame that's added to on its way through a pipe" with scenarios {
+  with_tool(() => {
+    report = run_command("triangle")
+    expect run_command("--svg triangle", input: "{triangle}\njoint D 2 5\nbar C D\n")
+      == refused(not_a_picture)
+    expect read_file("triangle") == triangle and run_command("triangle") == report
+  })
+}
+
+test "--svg keeps a frame with a mistake in it, even if it's named like a picture" with scenarios {
+  with_tool(() => {
+    write_file("draft.svg", "joint A 0\nbar A\n")
+    expect run_command("--svg draft.svg", input: triangle) == refused(not_a_picture)
+    expect read_file("draft.svg") == "joint A 0\nbar A\n"
+  })
+}
+
+test "--svg replaces an old picture" with scenarios {
+  with_tool(() => {
+    write_file("old.svg", "<svg xmlns=\"http://www.w3.org/2000/svg\"></svg>\n")
+    expect run_command("--svg old.svg", input: triangle) == run_command("triangle --svg new.svg")
+    expect read_file("old.svg") == read_file("new.svg")
+  })
+}
+
 // The command can't tell a file that's piped in from a copy of it, so a copy counts as the frame.
 test "however a frame is given, its file is kept and any other is replaced" (sample: Sample)
     with scenarios {
