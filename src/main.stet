@@ -16,6 +16,21 @@ data Options {
 
 Options is cli.Cli { file as "FILE" }
 
+// The picture is the only file that's written, and only where the command has seen that there's no
+// ordinary file, or one that's empty or begins as a picture does.
+claim never uses files except [files.read, io.save_or_print]
+
+claim before io.save_or_print(output, _) {
+  any io.stat(path) returned found {
+    output == path
+      and if found is some(stat) and stat.kind is :file and stat.size != 0 {
+        any io.File.read_exact(file, at, _) returned start {
+          file.name == path.display() and at == 0 and start == "<svg".bytes
+        }
+      }
+  }
+}
+
 // The ways that a run can fail. Each one holds the message for the user.
 type Failure = bad_input(Text) | write_failed(Text)
 

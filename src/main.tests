@@ -1,5 +1,8 @@
 // These tests run the real main on a simulated machine.
-import server/scenarios { CommandResult, read_file, run_command, start_command, write_file }
+import file_details
+import server/scenarios {
+  CommandResult, main_host, read_file, read_file_bytes, run_command, start_command, write_file,
+}
 import ./samples { Sample }
 
 const triangle = """
@@ -76,14 +79,14 @@ test "--svg saves a picture, and leaves the report as it is" with scenarios {
   })
 }
 
+const not_a_picture = "--svg would overwrite a file that isn't a picture"
+
 test "the picture never replaces the frame" with scenarios {
   with_tool(() => {
-    expect run_command("triangle --svg ./triangle") == refused("--svg would overwrite the frame")
+    expect run_command("triangle --svg ./triangle") == refused(not_a_picture)
     expect read_file("triangle") == triangle
   })
 }
-
-const not_a_picture = "--svg would overwrite a file that isn't a picture"
 
 test "--svg keeps the first of two frames, as in `wobble --svg *.frame`" with scenarios {
   with_tool(() => {
@@ -119,8 +122,42 @@ test "--svg replaces an old picture" with scenarios {
   })
 }
 
-// The command can't tell a file that's piped in from a copy of it, so a copy counts as the frame.
-test "however a frame is given, its file is kept and any other is replaced" (sample: Sample)
+// How a file begins, and whether the picture may replace it, with nothing after that or with more.
+table Opening | text: Str       | alone: Bool | with_more: Bool {
+  nothing     | ""              | true        | false
+  picture     | "<svg"          | true        | true
+  cut_short   | "<sv"           | false       | false
+  capitals    | "<SVG"          | false       | false
+  indented    | " <svg"         | false       | false
+  marked      | "\u{feff}<svg"  | false       | false
+  declared    | "<?xml?><svg"   | false       | false
+  commented   | "# <svg\n"      | false       | false
+  statement   | "joint A 0 0\n" | false       | false
+}
+
+test "only an empty file or a picture is replaced, whatever its name" (rest: List<u8>)
+    with scenarios {
+  opening = each(Opening.all)
+  name = each("old.svg", "old.frame")
+  more = concat([each("\n", "x"), rest])
+  with_tool(() => {
+    expected = run_command("triangle --svg new.svg")
+    for (contents, is_replaced) in [
+      (concat([opening.text]), opening.alone),
+      (concat([opening.text, more]), opening.with_more),
+    ] {
+      write_file(name, contents)
+      outcome = run_command("triangle --svg {name}")
+      if is_replaced {
+        expect outcome == expected and read_file(name) == read_file("new.svg")
+      } else {
+        expect outcome == refused(not_a_picture) and read_file_bytes(name) == contents
+      }
+    }
+  })
+}
+
+test "however a frame is given, its file is kept, and so is any other" (sample: Sample)
     with scenarios {
   text = sample.text(:tiny)
   source = each("frame", "copy", "-", "")
@@ -129,12 +166,35 @@ test "however a frame is given, its file is kept and any other is replaced" (sam
     write_file("copy", text)
     write_file("other", "x".repeat(text.size))
 
-    expect run_command("{source} --svg frame", input: text)
-      == refused("--svg would overwrite the frame")
+    expect run_command("{source} --svg frame", input: text) == refused(not_a_picture)
     expect read_file("frame") == text
 
-    expect run_command("{source} --svg other", input: text) == run_command("frame")
-    expect read_file("other") is some(picture) and picture.starts_with("<svg ")
+    expect run_command("{source} --svg other", input: text) == refused(not_a_picture)
+    expect read_file("other") == "x".repeat(text.size)
+  })
+}
+
+test "a mistake in the frame is reported before a file that isn't a picture" with scenarios {
+  with_tool(() => {
+    expect run_command("--svg triangle", input: "pin A")
+      == refused("line 1: there's no joint named A")
+    expect read_file("triangle") == triangle
+  })
+}
+
+const write_only = 0x80
+
+test "a file that can't be read to tell is left alone, with exit code 3" with scenarios {
+  contents = each("<svg/>", "joint A 0 0")
+  with_tool(() => {
+    write_file("sealed", contents)
+    main_host().edit_disk(disk => {
+      with Fs, Disk, FileInfo, FileControl = edit disk { file_details.chmod("sealed", write_only) }
+    })
+
+    expect run_command("triangle --svg sealed")
+      == CommandResult { exit_code: 3, stderr: "wobble: \"sealed\": access is denied\n" }
+    expect read_file("sealed") == contents
   })
 }
 

@@ -35,6 +35,14 @@ expect_line 'At most 499 can go together, such as:'
 lattice 20 20 1 600 | "$PROGRAM" > out
 expect_line 'At most 324 can go together, such as:'
 
+# A frame that's saved under the picture's name while a long run is at work is kept too.
+lattice 1000 2 1 600 > truss
+"$PROGRAM" truss --svg late > out 2>&1 &
+sleep 0.5
+cp truss late
+wait
+cmp truss late
+
 # A square grid needs one brace fewer than it has rows and columns of panels.
 lattice 30 30 0 0 > grid
 code=0

@@ -30,6 +30,33 @@ expect_text beam.svg 'Motion 1 changes its shape'
 expect_exit 2 "$PROGRAM" --svg beam < beam
 expect_text beam 'joint A 0 0'
 
+# A link is judged by the file that it leads to, and so is a name for a stream.
+cp beam spare
+ln -s spare to_spare.svg
+expect_exit 2 "$PROGRAM" beam --svg to_spare.svg
+expect_text err "wobble: --svg would overwrite a file that isn't a picture"
+expect_exit 2 sh -c '"$PROGRAM" beam --svg /dev/stdout >> spare'
+cmp beam spare
+
+echo '<svg/>' > old.svg
+ln -s old.svg to_old
+ln -s new.svg to_new
+for link in to_old to_new; do
+  expect_exit 1 "$PROGRAM" beam --svg "$link"
+  [ -L "$link" ]
+  cmp "$link" beam.svg
+done
+
+# Devices and pipes are written without being read.
+expect_exit 1 "$PROGRAM" beam --svg /dev/null
+expect_exit 1 "$PROGRAM" beam --svg /dev/stdout
+expect_text out '</svg>'
+mkfifo pipe
+timeout 20 cat pipe > piped.svg &
+expect_exit 1 timeout 20 "$PROGRAM" beam --svg pipe
+wait
+cmp piped.svg beam.svg
+
 # Whatever keeps the picture from being written, and however the frame is given, the code is 3.
 ln -s loop loop
 mkdir folder
