@@ -15,9 +15,9 @@
   between any two of them, as when three rollers are driven in step through other joints. We list
   such a set only if it's held still. The alternative is to list them all, which would also name
   joints that only happen to keep their distance.
-- **Should `--svg` refuse to replace any file that holds a frame?** It only protects the frame
-  that's being read. A slip such as `wobble a.frame --svg b.frame` replaces b.frame, and a frame
-  that's changed on its way through a pipe isn't known as its file.
+- **What's the exit code if `--svg` names a file that's read-only and isn't a picture?** It's both a
+  file to refuse (2) and a path that can't be written (3). We say 2, since making it writable
+  wouldn't help. The file is kept either way.
 - **Does a carriage return by itself end a line?** We take it that only LF and CR LF do. So with
   mixed endings, a statement that follows a comment and a lone CR is part of the comment.
 
@@ -30,7 +30,7 @@
 6. The joints of a rigid cluster move as one body, and no other joint moves with them.
 7. The bars that are said to be able to go together can, without loosening the frame.
 8. The picture says the same as the report.
-9. The picture never replaces a file that holds the text it was drawn from.
+9. `--svg` never changes a file that holds anything but a picture.
 
 ## Other rules
 - A joint's name is one word, with no hyphen, comma, `#` or control character. Case matters.
@@ -51,5 +51,5 @@
   with no bar in its cluster has a ring of the cluster's color.
 - In the picture, where bars run along each other, the thicker ones are underneath. Among clusters
   the longer ones are too, so a long bar can still be covered by shorter ones that line up on it.
-- `--svg` replaces its file, unless that's the FILE being read, or holds just the text that was
-  read.
+- A name such as /dev/stdout counts as a link. So `--svg /dev/stdout >> log` is refused if log
+  already holds other text.

@@ -12,6 +12,12 @@ With no file, it reads standard input. `--svg` also draws the bars, the clusters
 arrows. It exits with 0 if the frame is rigid, 1 if it wobbles, 2 for bad input and 3 if it can't
 write. If the report's reader goes away, as with `| head`, it may end quietly with 141.
 
+`--svg` replaces an existing ordinary file only if it's empty or begins with `<svg`, as every
+picture that wobble draws does. Any other file is left as it was, whatever its name, and the run
+prints no report and exits with 2. A link is judged by the file that it leads to. A file that can't
+be read to tell is left alone, with exit code 3. New files, pipes and devices such as /dev/null are
+simply written. A mistake in the frame is reported first.
+
 ## Describing a frame
 Write one statement on each line, in any order. `#` starts a comment. Numbers are whole and of any
 size, and y points up.
@@ -83,9 +89,13 @@ is a first-order one.
   move, always moves as one body, and has every joint that always moves with it. Every bar is in a
   cluster.
 
-**Where the proofs stop.** They begin with the frame that has been read, and end before the answer
-is put into words or drawn. They don't show that a run finishes, or that it never panics. They rely
-on what Stet's library claims of its big integers.
+It's also proved that the command saves to a path in just one way, and only after it has seen that
+the path leads to no ordinary file, or to one that's empty or begins with `<svg`. It looks again
+just before it saves, but another program could still change the file while it's being saved.
+
+**Where the proofs stop.** Those about the answer begin with the frame that has been read, and end
+before the answer is put into words or drawn. They don't show that a run finishes, or that it never
+panics. They rely on what Stet's library claims of its big integers.
 
 **Checked on every run:** that each bar joins two of the frame's joints, which are at different
 places, and that dividing by a common factor leaves no remainder.
@@ -94,7 +104,8 @@ places, and that dividing by a common factor leaves no remainder.
 - that the suggestions are the shortest, and go on until no bar would help
 - that no more than N bars can go together, and that no bar is in two clusters
 - that a change of shape is shown with the largest cluster held still, where it can be
-- reading the input, the exit codes, and that the picture never replaces the text that was read
+- reading the input, and the exit codes
+- that `--svg` does replace what it may, and that it looks again before it saves
 - the report, which is read back and compared with a slow, plain model
 - the picture, whose source is read back and compared with the report
 

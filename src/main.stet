@@ -8,6 +8,8 @@ import ./frame { Frame }
 import ./parser
 import ./report
 
+const picture_start = "<svg"
+
 // Decides whether a flat frame of pinned bars resists small movements.
 data Options {
   file: cli.FileOrDash?,  // the frame, which is read from standard input by default
@@ -43,20 +45,23 @@ fn parse_frame(input: [u8]) -> Frame {
   parser.parse(text) catch e { fail Failure.bad_input(e.message()) }
 }
 
-fn refuse_to_overwrite(source: Path?, input: [u8], output: Path) {
-  is_frame = holds_input(output, source, input) catch e { fail Failure.write_failed("{e}") }
-  if is_frame { fail Failure.bad_input("--svg would overwrite the frame") }
+fn refuse_to_overwrite(output: Path) {
+  is_allowed = may_take_picture(output) catch e { fail Failure.write_failed("{e}") }
+  if not is_allowed {
+    fail Failure.bad_input("--svg would overwrite a file that isn't a picture")
+  }
 }
 
-// A file that came by `<` or a pipe has no name to compare, so it's also known by what it holds.
-fn holds_input(file: Path, source: Path?, input: [u8]) -> Bool {
-  if source is some(named) and io.is_same_file(named, file) { return true }
+// Only an ordinary file has contents to lose. Reading a pipe or a device could wait forever.
+fn may_take_picture(path: Path) -> Bool {
+  stat = io.stat(path) else return true
+  if stat.kind is not :file or stat.size == 0 { return true }
 
-  stat = io.stat(file) else return false
-  stat.kind is :file and stat.size == input.size and io.read(file) == input
+  io.open(path).read_exact(0, picture_start.size) is some(start) and start == picture_start.bytes
 }
 
 fn save_picture(path: Path, picture: Str) {
+  refuse_to_overwrite(path)  // The file may have changed during a long analysis.
   io.save_or_print(path, add => add(picture)) catch e { fail Failure.write_failed("{e}") }
 }
 
@@ -67,10 +72,8 @@ fn print(text: Str) {
 }
 
 fn run(options: Options) -> u8 {
-  source = options.file?.path()
-  input = read_input(source)
-  frame = parse_frame(input)
-  if options.svg is some(output) { refuse_to_overwrite(source, input, output.path()) }
+  frame = parse_frame(read_input(options.file?.path()))
+  if options.svg is some(output) { refuse_to_overwrite(output.path()) }
 
   findings = analysis.analyze(frame)
   if options.svg is some(output) { save_picture(output.path(), drawing.svg(frame, findings)) }
