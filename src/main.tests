@@ -71,6 +71,62 @@ test "bad input exits with 2" with scenarios {
   })
 }
 
+test "a lone CR ends a comment, so the statements after it count" with scenarios {
+  with_tool(() => {
+    expect run_command("", input: "{triangle}\n# the hanger\rjoint D 2 5\rbar C D\r")
+      == CommandResult {
+        exit_code: 1,
+        stdout: """
+          Wobbles: it has 1 independent motion.
+          4 joints, 4 bars, 2 supports
+
+          Motion 1 changes its shape:
+            D → (1, 0)
+
+          Suggested bars (each removes one motion):
+            bar A D
+
+          Rigid clusters:
+            held still: A, B, C
+            bars on their own: C-D
+
+          Critical bars (losing any one would loosen the frame):
+            A-B, B-C, C-A, C-D
+
+          Redundant bars: none\n
+          """,
+      }
+  })
+}
+
+test "a file whose lines all end with CR is read" with scenarios {
+  with_tool(() => {
+    write_file("old.frame", "# a triangle\n{triangle}\n".replace("\n", "\r"))
+    expect run_command("old.frame") == CommandResult {
+      exit_code: 0,
+      stdout: """
+        Rigid: no joint can move.
+        3 joints, 3 bars, 2 supports
+
+        Rigid clusters:
+          held still: A, B, C
+
+        Critical bars (losing any one would loosen the frame):
+          A-B, B-C, C-A
+
+        Redundant bars: none\n
+        """,
+    }
+  })
+}
+
+test "a line number counts each CR LF, CR and LF once" with scenarios {
+  with_tool(() => {
+    expect run_command("", input: "joint A 0 0\r\n# note\r\rjoint B 4 0\nbar A Q\r")
+      == refused("line 5: there's no joint named Q")
+  })
+}
+
 test "--svg saves a picture, and leaves the report as it is" with scenarios {
   with_tool(() => {
     expect run_command("triangle --svg out.svg") == run_command("triangle")
