@@ -127,6 +127,17 @@ test "a line number counts each CR LF, CR and LF once" with scenarios {
   })
 }
 
+test "a frame gets the same answer whichever ending its lines have" (sample: Sample)
+    with scenarios {
+  text = "# a frame\n\n{sample.text(:tiny)}{each("", "bar J0 nowhere\n")}"
+  with_tool(() => {
+    expected = run_command("", input: text)
+    for ending in ["\r", "\r\n"] {
+      expect run_command("", input: text.replace("\n", ending)) == expected
+    }
+  })
+}
+
 test "--svg saves a picture, and leaves the report as it is" with scenarios {
   with_tool(() => {
     expect run_command("triangle --svg out.svg") == run_command("triangle")

@@ -44,3 +44,41 @@ test "damaged input is read or refused, and never panics" (position: u8, new_byt
   if new_byte is some(byte) { input[index] = byte } else { input.truncate(index) }
   _ = refusal(input.utf8_lossy())
 }
+
+table Ending | text: Str {
+  lf         | "\n"
+  cr         | "\r"
+  cr_lf      | "\r\n"
+}
+
+type Line = blank | comment | joint | joint_and_comment
+
+test "each line is read and counted, in any mix of endings" (
+  lines: List<(Line, Ending)>,
+  last_ending: Ending?,
+) {
+  var text = "", names = List<Text>()
+  for index, (line, ending) in lines {
+    if line is :joint | :joint_and_comment {
+      text.add("joint J{index} {index} 0")
+      names.push("J{index}")
+    }
+
+    if line is :comment | :joint_and_comment { text.add("# note") }
+
+    // With nothing between them, a CR and an LF would be one ending.
+    if text.ends_with("\r") and ending is :lf { text.add(" ") }
+    text.add(ending.text)
+  }
+
+  tail = last_ending?.text else ""
+  expect parse("{text}joint Z 0 0{tail}").joints.map(joint => joint.name) == names + ["Z"]
+  expect refusal("{text}pin Z{tail}") == "line {lines.size + 1}: there's no joint named Z"
+}
+
+test "no other character ends a line" {
+  others = List.filled_by(256, code => Char(u8(code))) + ['\u{2028}', '\u{2029}']
+  for other in others.filter(char => char is not '\n' | '\r') {
+    expect refusal("# note{other}joint A 0 0\npin A") == "line 2: there's no joint named A"
+  }
+}
