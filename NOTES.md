@@ -18,8 +18,6 @@
 - **What's the exit code if `--svg` names a file that's read-only and isn't a picture?** It's both a
   file to refuse (2) and a path that can't be written (3). We say 2, since making it writable
   wouldn't help. The file is kept either way.
-- **Does a carriage return by itself end a line?** We take it that only LF and CR LF do. So with
-  mixed endings, a statement that follows a comment and a lone CR is part of the comment.
 
 ## Rules that must always hold
 1. A motion that I'm shown stretches no bar, to first order, and respects every support.
@@ -31,6 +29,7 @@
 7. The bars that are said to be able to go together can, without loosening the frame.
 8. The picture says the same as the report.
 9. `--svg` never changes a file that holds anything but a picture.
+10. A frame gets the same report, exit code and message whether its lines end with LF, CR LF or CR.
 
 ## Other rules
 - A joint's name is one word, with no hyphen, comma, `#` or control character. Case matters.

@@ -20,7 +20,8 @@ simply written. A mistake in the frame is reported first.
 
 ## Describing a frame
 Write one statement on each line, in any order. `#` starts a comment. Numbers are whole and of any
-size, and y points up.
+size, and y points up. A line ends with LF, CR LF or a lone CR, in any mix, and with nothing else.
+CR LF is one ending, and the line numbers in messages count that way.
 
 | Statement | Meaning |
 |-|-|

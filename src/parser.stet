@@ -56,7 +56,9 @@ pub fn parse(text: Str) -> Frame {
 }
 
 fn for_each_statement(text: Str, handle: fn([Str]) fails Problem) {
-  for index, line in text.trim_prefix("\u{feff}").lines() {
+  // A lone CR ends a line too, but `lines` only knows LF and CR LF.
+  with_lf = text.replace("\r\n", "\n").replace("\r", "\n")
+  for index, line in with_lf.trim_prefix("\u{feff}").lines() {
     (statement, _) = line.cut('#')
     words = statement.words().list()
     if words.is_empty() { continue }
