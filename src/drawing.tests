@@ -252,15 +252,57 @@ type NameLength = Int where 1 <= it <= 30
 test "every name is wholly on the page" (sample: Sample, length: NameLength) {
   text = sample.text(each(Placement.all)).replace("J", "W".repeat(length))
   for name in Picture.of(picture_of(text)).joints.all("text") {
-    // W is the widest letter, and takes up to as much room as the font is high.
-    size = number(name, "font-size") * F64(name.text.size)
-    share_on_left = match name.get("text-anchor") {
-      "start" => 0.0
-      "middle" => 0.5
-      else => 1.0
-    }
-
-    left = number(name, "x") - share_on_left * size
-    expect left > -rounding and left + size < width + rounding
+    (low, high) = bounds(name)
+    expect low.x > -rounding and high.x < width + rounding
   }
+}
+
+// The room that a name may take up: its top left corner, and its bottom right one.
+fn bounds(name: Mark) -> (Pixel, Pixel) {
+  // W is the widest letter, and takes up to as much room as the font is high.
+  height = number(name, "font-size")
+  size = height * F64(name.text.size)
+  share_on_left = match name.get("text-anchor") {
+    "start" => 0.0
+    "middle" => 0.5
+    else => 1.0
+  }
+
+  (left, baseline) = (number(name, "x") - share_on_left * size, number(name, "y"))
+  (
+    Pixel { x: left, y: baseline - 0.9 * height },
+    Pixel { x: left + size, y: baseline + 0.25 * height },
+  )
+}
+
+// Walks along an arrow's shaft and around its head, in steps of under a pixel.
+fn covers(name: Mark, shaft: Mark, head: Mark) -> Bool {
+  (low, high) = bounds(name)
+  corners = head.corners()
+  edges = [
+    ends(shaft),
+    (corners[0], corners[1]),
+    (corners[1], corners[2]),
+    (corners[2], corners[0]),
+  ]
+  for (from, to) in edges {
+    for step in 0..=64 {
+      spot = from.plus(to.plus(from, -1.0), F64(step) / 64.0)
+      if low.x <= spot.x <= high.x and low.y <= spot.y <= high.y { return true }
+    }
+  }
+
+  false
+}
+
+const bridge_example: [u8] = embed "../examples/bridge.frame"
+
+test "in the bridge's motion, the letter D is clear of D's arrow" {
+  seen = Picture.of(picture_of(bridge_example.utf8_lossy()))
+  panel = seen.panels[2]
+  name = seen.shown(panel).all("text")[3]
+  expect name.text == "D"
+
+  // B, C and D are the first three joints that move.
+  expect not covers(name, panel.all("line")[2], panel.all("polygon")[2])
 }

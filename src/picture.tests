@@ -43,7 +43,7 @@ pub fn Group.texts(self) -> List<Text> { @all("text").map(mark => mark.text) }
 pub fn Group.links(self) -> List<Text> { @all("use").map(mark => mark.get("href")) }
 
 // The faint bars and the joints are drawn once, and the panels link to them.
-pub data Picture { faint_bars: Group, joints: Group, header: Group, panels: List<Group> }
+pub data Picture { definitions: Group, faint_bars: Group, joints: Group, header: Group, panels: List<Group> }
 
 pub fn Picture.of(svg: Str) -> Picture {
   (_, some(definitions)) = svg.cut_text(`<g id="bars">`) else panic("no bars")
@@ -53,9 +53,31 @@ pub fn Picture.of(svg: Str) -> Picture {
   // A rule runs across the top of each panel.
   parts = page.split_text(`stroke="#dde2e6"/>`).map(part => part.cut_text("</g></g>").0)
   Picture {
+    definitions: Group.of(svg.cut_text("</defs>").0),
     faint_bars: Group.of(faint_bars),
     joints: Group.of(joints),
     header: Group.of(parts[0]),
     panels: parts[1..].map(part => Group.of(part)),
   }
+}
+
+// Returns a panel's marks after its title, with each link replaced by the marks that it leads to.
+pub fn Picture.shown(self, panel: Group) -> Group {
+  title = panel.marks.find_where(mark => mark.tag == "text") else panic("no title")
+  marks = panel.marks[title + 1..].flat_map(mark => {
+    if mark.tag == "use" { @definitions.inside(mark.get("href")) } else { [mark] }
+  })
+  Group { marks: marks.filter(mark => mark.tag != "g" and mark.tag != "/g") }
+}
+
+fn Group.inside(self, link: Str) -> List<Mark> {
+  start = @marks.find_where(mark => mark.attributes.get("id") is some(id) and "#{id}" == link)
+    else panic("{link} leads nowhere")
+  var depth = 0
+  for end in start..@marks.size {
+    if @marks[end].tag == "g" { depth += 1 } else if @marks[end].tag == "/g" { depth -= 1 }
+    if depth == 0 { return copy @marks[start..=end] }
+  }
+
+  panic("{link} has no end")
 }
