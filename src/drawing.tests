@@ -49,7 +49,8 @@ fn check_picture(frame: Frame, sketch: Sketch) {
   expect seen.header.texts() == [said.paragraphs[0].heading]
   expect seen.panels.map(panel => panel.texts()[0])
     == ["Bars", "Rigid clusters (black is held still)"] + said.motions().map(each => each.title)
-  expect seen.panels.all(panel => panel.links().has("#joints"))
+  expect seen.panels[..2].all(panel => panel.links().has("#joints"))
+  check_joints_in_motions(seen, said)
 
   scene = Scene { sketch, said, places: Layout.of(frame).joints }
   expect scene.draws(seen.faint_bars.all("line"), sketch.bars)
@@ -293,6 +294,68 @@ fn covers(name: Mark, shaft: Mark, head: Mark) -> Bool {
   }
 
   false
+}
+
+// A motion's panel ends with the same joints, supports and names as the others. But a joint that
+// moves has its name clear of its arrow, still beside it, and no farther off the page.
+fn check_joints_in_motions(seen: Picture, said: Reading) {
+  usual = seen.joints.marks.filter(mark => mark.tag is "circle" | "polygon" | "line" | "text")
+  (usual_names, dots) = (seen.joints.all("text"), usual.filter(mark => mark.tag != "text"))
+  for index, motion in said.motions() {
+    panel = seen.panels[index + 2]
+    shown = seen.shown(panel).marks.filter(mark => not mark.tag.starts_with("/"))
+    expect shown.last_items(usual.size)[..dots.size] == dots
+
+    var names = shown.filter(mark => mark.tag == "text")
+    expect names.map(name => name.text) == usual_names.map(name => name.text)
+    if names.is_empty() { continue }  // The bars are too short for names.
+
+    (shafts, heads) = (panel.all("line"), panel.all("polygon"))
+    for arrow, velocity in motion.velocities {
+      name = replace(edit names[velocity.joint], usual_names[velocity.joint])
+      expect not covers(name, shafts[arrow], heads[arrow])
+      expect distance(name.pixel("x", "y"), shafts[arrow].pixel("x1", "y1")) < 23.0
+      expect off_page(name) < off_page(usual_names[velocity.joint]) + rounding
+    }
+
+    expect names == usual_names
+  }
+}
+
+fn off_page(name: Mark) -> F64 {
+  (low, high) = bounds(name)
+  max(-low.x, 0.0) + max(high.x - width, 0.0)
+}
+
+// Draws the frame with `length` more letters in each name, all of them as wide as can be.
+fn check_long_names(text: Str, length: Int) {
+  frame = parser.parse(text)
+  said = Reading.of(report.text(frame, analysis.analyze(frame)))
+  check_joints_in_motions(Picture.of(picture_of(text.replace("J", "W".repeat(length + 1)))), said)
+}
+
+type ExtraLetters = Int where 0 <= it <= 80
+
+test "a name of any length is clear of its arrow" (sample: Sample, length: ExtraLetters) {
+  check_long_names(sample.text(each(Placement.all)), length)
+}
+
+test "a name is clear of its arrow at any slope, at either edge and in the middle" {
+  length = each(0, 12, 80)
+
+  // The tracks are about 5 degrees apart, and closer near the level, where a long name lies.
+  rises = [0, 1, 2, 5, 10, 18, 27, 36, 45, 57, 70, 84, 100]
+  for rise in rises + rises.map(it => -it) {
+    for track in ["100 {rise}", "{rise} 100"] {
+      // As J0 rises it draws in both ends, whose arrows then point where their names have to go.
+      var text = "joint J0 1 1\nroller J0 0 1\nbar J0 J1\nbar J0 J3\n"
+      for joint in 1..=3 {
+        text.add("joint J{joint} {joint - 1} 0\nroller J{joint} {track}\n")
+      }
+
+      check_long_names(text, length)
+    }
+  }
 }
 
 const bridge_example: [u8] = embed "../examples/bridge.frame"
