@@ -1,20 +1,6 @@
 # Notes
 
 ## Open questions about the spec
-- **Does a frame with no supports wobble?** It can always slide and turn as a whole. We take it
-  that the designer is asking about its shape, and call it rigid if that can't change. A frame with
-  any support is rigid only if it can't move at all.
-- **What if no bar can remove a motion?** That happens when the supports let the whole frame move,
-  and when all the joints are on one line. We suggest no bar for such a motion, and say why.
-- **Do the supports count toward a rigid cluster?** We take it that they do: a cluster is a set of
-  joints that moves as one body in every motion that the bars and supports allow.
-- **Does a bar that swings about the only still joint move "with" that joint?** The two are one
-  body, but we keep "held still" for the joints that can't move. So rule 6 means that no other joint
-  is still, and the bar is in a cluster of its own that shares the joint.
-- **Should a rigid cluster that has no bar be listed?** Joints can move as one body with no bar
-  between any two of them, as when three rollers are driven in step through other joints. We list
-  such a set only if it's held still. The alternative is to list them all, which would also name
-  joints that only happen to keep their distance.
 - **What's the exit code if `--svg` names a file that's read-only and isn't a picture?** It's both a
   file to refuse (2) and a path that can't be written (3). We say 2, since making it writable
   wouldn't help. The file is kept either way.
@@ -25,13 +11,22 @@
 3. Joints that are exactly in line are never confused with joints that are nearly in line.
 4. Each suggested bar removes one independent motion.
 5. A bar is listed as critical if losing it would loosen the frame, and as redundant if not.
-6. The joints of a rigid cluster move as one body, and no other joint moves with them.
+6. The joints of a rigid cluster move as one body, and no other joint moves with them. For the
+   joints that are held still, that means that no other joint is still.
 7. The bars that are said to be able to go together can, without loosening the frame.
 8. The picture says the same as the report.
 9. `--svg` never changes a file that holds anything but a picture.
 10. A frame gets the same report, exit code and message whether its lines end with LF, CR LF or CR.
 
 ## Other rules
+- A frame with no supports is judged by its shape, and is rigid if that can't change. A frame with
+  any support is rigid only if it can't move at all.
+- No bar is suggested for a motion that no bar can remove, and the report says why. That happens
+  when the supports let the whole frame move, and when all the joints are on one line.
+- Supports count toward clusters: a cluster is a set of joints that moves as one body in every
+  motion that the bars and supports allow.
+- "Held still" is only the joints that can't move. A bar that swings about the only still joint is
+  in a cluster of its own, which shares that joint.
 - A joint's name is one word, with no hyphen, comma, `#` or control character. Case matters.
 - Two joints may be at the same place, but no bar may join them. A joint has at most one support.
 - A bar may be given twice, and both are then redundant. Bars that cross, or pass over a joint,
@@ -41,10 +36,13 @@
 - Where the whole frame can move too, a change of shape is shown with the largest cluster held as
   still as the supports allow.
 - Each suggestion is the shortest bar that would remove a motion. Ties go by the joints' order.
-- Apart from the joints that are held still, a cluster is listed only if it has a bar.
+- A moving cluster with no bar isn't listed. The joints that are held still need no bar.
 - In the picture, arrows are to scale, except that none is shorter than its head. Names are left
   out when the bars are too short to leave room for them. A name goes on a side of its joint where
   it fits on the page, even if that's over a bar.
+- In a motion's panel, a name keeps clear of its own joint's arrow, even if that puts it over a bar.
+  Fitting on the page comes first. It leaves its usual side only for that arrow, and may still lie
+  on another joint's.
 - In the picture, critical bars are red, redundant ones blue, and suggested ones dashed green.
   Clusters that share a joint differ in color, unless the neighbors have used up all six. A joint
   with no bar in its cluster has a ring of the cluster's color.

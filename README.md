@@ -67,6 +67,9 @@ a mix of those shown. They're first-order motions: a frame such as examples/alig
 give a little before it binds. "Rigid" is about geometry alone, and says nothing of strength. A
 frame that's very nearly aligned is rigid here, and may be very soft when it's built.
 
+A moving cluster with no bar isn't listed. Joints can move as one body with no bar between any two
+of them, as when three rollers are driven in step through another joint.
+
 A few hundred joints usually take under a second, and an irregular truss of 5,000 takes about 20.
 A frame that's both loose and irregular can take much longer, because its exact fractions grow: an
 uneven grid of 400 joints with no diagonals takes about 10 seconds, and its report is 37 MB.
@@ -103,12 +106,14 @@ places, and that dividing by a common factor leaves no remainder.
 
 **Only tested:**
 - that the suggestions are the shortest, and go on until no bar would help
-- that no more than N bars can go together, and that no bar is in two clusters
+- that no more than N bars can go together, that no bar is in two clusters, and that a moving
+  cluster with no bar is left out
 - that a change of shape is shown with the largest cluster held still, where it can be
 - reading the input, and the exit codes
 - that `--svg` does replace what it may, and that it looks again before it saves
 - the report, which is read back and compared with a slow, plain model
-- the picture, whose source is read back and compared with the report
+- the picture, whose source is read back and compared with the report, and that no name in it
+  covers its own joint's arrow
 
 The tests generate frames of up to 8 joints, and add a fixed set of up to 24. Their joints often
 line up, exactly or very nearly, and their coordinates may be negative or too large for 64 bits.

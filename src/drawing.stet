@@ -5,7 +5,7 @@ import unicode
 import ./analysis { Findings, Role }
 import ./clusters { Cluster }
 import ./frame { Bar, Frame, Support }
-import ./layout { Layout, Pixel, width }
+import ./layout { Area, Layout, Pixel, width }
 import ./motion { Motion }
 import ./report
 
@@ -13,6 +13,7 @@ const header_height = 64.0
 const title_height = 24.0
 const min_bar_for_names = 30.0
 const name_size = 13.0
+const name_height = 17.0  // This has room for accents and tails.
 const name_gap = 15.0
 const ink = "#22303c"
 const faint = "#aab4bd"
@@ -36,12 +37,23 @@ table Anchor | share_on_left: F64 {
   end        | 1.0
 }
 
-type Canvas { frame: read Frame, layout: Layout }
+// `names` has one for each joint, or is empty if there's no room for them.
+type Canvas { frame: read Frame, layout: Layout, names: List<Name> }
 data Panel { title: Text, content: Html }
 data PaintedBar { bar: Bar, color: Text, weight: F64 }
 
+// `barb` is how far the head sticks out on each side.
+data Arrow { joint: Pixel, forward: Pixel, neck: Pixel, tip: Pixel, barb: F64 }
+
+// `crowded` has the directions of the joint's bars and support.
+data Name { usual: Label, crowded: List<Pixel> }
+
+// A name at one place. `at` is halfway up its letters.
+data Label { text: Text, at: Pixel, anchor: Anchor }
+
 pub fn svg(frame: Frame, findings: Findings) -> Text {
-  canvas = Canvas { frame, layout: Layout.of(frame) }
+  places = Layout.of(frame)
+  canvas = Canvas { frame, names: place_names(frame, places), layout: places }
   var panels: List<Panel> = [
     Panel { title: "Bars", content: canvas.bars_by_role(findings) },
     Panel { title: "Rigid clusters (black is held still)", content: canvas.clusters(findings) },
@@ -61,7 +73,7 @@ fn Canvas.page(self, verdict: Str, panels: [Panel]) -> Html {
       <g transform="translate(0 {px(top)})">
       <line x1="24" y1="0" x2="{px(width - 24.0)}" y2="0" stroke="#dde2e6"/>
       <text x="24" y="{px(title_height)}" font-size="15" font-weight="bold">{panel.title}</text>
-      <g transform="translate(0 {px(title_height)})">{panel.content}<use href="#joints"/></g></g>\n
+      <g transform="translate(0 {px(title_height)})">{panel.content}</g></g>\n
       """)
     top += title_height + @layout.height
   }
@@ -94,7 +106,7 @@ fn Canvas.bars_by_role(self, findings: Findings) -> Html {
     marks.push("<text x='{px(end.x + 8.0)}' y='0' font-size='13'>{stroke.label}</text>")
   }
 
-  "{marks}"
+  "{marks}<use href='#joints'/>"
 }
 
 fn Canvas.clusters(self, findings: Findings) -> Html {
@@ -119,7 +131,7 @@ fn Canvas.clusters(self, findings: Findings) -> Html {
   // Bars may run along each other, so the thicker and then the longer ones go underneath.
   bars.sort_by(each => (-each.weight, -@length(each.bar).round()))
   marks: List<Html> = bars.map(each => @bar(each.bar, each.color, each.weight))
-  "{marks}{rings}"
+  "{marks}{rings}<use href='#joints'/>"
 }
 
 fn joints_without_bars(frame: Frame, cluster: Cluster) -> List<Size> {
@@ -146,27 +158,41 @@ fn cluster_color(turn: Int, taken: [Text]) -> Str {
 fn Canvas.arrows(self, motion: Motion) -> Html {
   unit = motion.unit()
   reach = (0.4 * @layout.typical_bar).clamp(12.0, 56.0)
-  var marks = List<Html>()
+  var marks = List<Html>(), moved = List<(Size, Label)>()
   for joint in motion.moving_joints() {
     velocity = motion.velocity(joint)
     forward = layout.heading(if unit.negative { velocity.reversed() } else { velocity })
     length = reach * layout.scaled(velocity, unit).length()
-    marks.push(@arrow(@layout.joints[joint], forward, length))
+    arrow = @arrow(@layout.joints[joint], forward, length)
+    marks.push(@arrow_mark(arrow))
+    if @names.get(joint) is some(name) and name.usual.covers(arrow) {
+      moved.push((joint, name.clear_of(arrow)))
+    }
   }
 
-  "<use href='#bars'/>{marks}"
+  joints: Html = if moved.is_empty() {
+    "<use href='#joints'/>"
+  } else {
+    "<use href='#dots'/>{names_with(moved, 0, @names.size)}"
+  }
+
+  "<use href='#bars'/>{marks}{joints}"
 }
 
 // It starts at the joint's rim, so that even the slowest joint shows which way it goes.
-fn Canvas.arrow(self, joint: Pixel, forward: Pixel, length: F64) -> Html {
+fn Canvas.arrow(self, joint: Pixel, forward: Pixel, length: F64) -> Arrow {
   head = 3.2 * @pen()
   tip = joint.plus(forward, @joint_radius() + max(length, head))
-  neck = tip.plus(forward, -head)
-  barbs = [neck.plus(forward.turned(), 0.45 * head), neck.plus(forward.turned(), -0.45 * head)]
-  "{line(joint, neck, arrow_color, 0.8 * @pen())}<polygon points='{points([tip] + barbs)}' fill='{arrow_color}'/>\n"
+  Arrow { joint, forward, neck: tip.plus(forward, -head), tip, barb: 0.45 * head }
 }
 
-fn Canvas.joints(self) -> List<Html> {
+fn Canvas.arrow_mark(self, arrow: Arrow) -> Html {
+  across = arrow.forward.turned()
+  barbs = [arrow.neck.plus(across, arrow.barb), arrow.neck.plus(across, -arrow.barb)]
+  "{line(arrow.joint, arrow.neck, arrow_color, 0.8 * @pen())}<polygon points='{points([arrow.tip] + barbs)}' fill='{arrow_color}'/>\n"
+}
+
+fn Canvas.joints(self) -> Html {
   var marks = List<Html>()
   for index, joint in @frame.joints {
     at = @layout.joints[index]
@@ -174,42 +200,100 @@ fn Canvas.joints(self) -> List<Html> {
     marks.push(circle(at, @joint_radius(), 0.5 * @pen()))
   }
 
-  if @layout.typical_bar >= min_bar_for_names { marks.append(@names()) }
-  marks
+  names: Html = if @names.is_empty() { "" } else { @name_group(0, @names.size) }
+  "<g id='dots'>{marks}</g>{names}"
+}
+
+// The names are grouped in halves, quarters and so on. So a panel that moves a few of them can link
+// to all the rest in a few steps, and a picture doesn't grow as its joints times its motions.
+fn Canvas.name_group(self, from: Int, to: Int) -> Html {
+  middle = (from + to) / 2
+  content: Html = if to - from == 1 {
+    @names[from].usual.mark()
+  } else {
+    "{@name_group(from, middle)}{@name_group(middle, to)}"
+  }
+
+  "<g id='names-{from}-{to}'>{content}</g>"
+}
+
+// Shows one of those groups, with some of its names moved. Those have to be in the joints' order.
+fn names_with(moved: [(Size, Label)], from: Int, to: Int) -> Html {
+  if moved.is_empty() { return "<use href='#names-{from}-{to}'/>" }
+  if to - from == 1 { return moved[0].1.mark() }
+
+  middle = (from + to) / 2
+  split = moved.partition_point(((joint, _)) => joint < middle)
+  "{names_with(moved[..split], from, middle)}{names_with(moved[split..], middle, to)}"
 }
 
 // Each name goes on the side of its joint that's clearest of bars and supports, if it fits there.
-fn Canvas.names(self) -> List<Html> {
-  var crowded = List.filled(@frame.joints.size, List<Pixel>())
-  for bar in @frame.bars {
-    crowded[bar.from].push(layout.heading(@frame.step(bar.from, bar.to)))
-    crowded[bar.to].push(layout.heading(@frame.step(bar.to, bar.from)))
+fn place_names(frame: Frame, places: Layout) -> List<Name> {
+  if places.typical_bar < min_bar_for_names { return [] }
+
+  var crowded = List.filled(frame.joints.size, List<Pixel>())
+  for bar in frame.bars {
+    crowded[bar.from].push(layout.heading(frame.step(bar.from, bar.to)))
+    crowded[bar.to].push(layout.heading(frame.step(bar.to, bar.from)))
   }
 
-  var marks = List<Html>()
-  for index, joint in @frame.joints {
+  var names = List<Name>()
+  for index, joint in frame.joints {
     if joint.support is some(support) { crowded[index].push(ground_line(support).turned()) }
-    place = @layout.joints[index]
-    side = layout.clearest_heading(crowded[index], way => overflow(joint.name, place, way))
-    at = place.plus(side, name_gap)
-    marks.push("""
-      <text x="{px(at.x)}" y="{px(at.y + 4.5)}" font-size="{name_size}" text-anchor="{anchor_for(side).name}">{joint.name}</text>\n
-      """)
+    place = places.joints[index]
+    side = layout.clearest_heading(
+      crowded[index],
+      way => Label.beside(joint.name, place, way).overflow(),
+      _ => false,
+    )
+    names.push(Name { usual: Label.beside(joint.name, place, side), crowded: crowded[index] })
   }
 
-  marks
+  names
+}
+
+// Of the sides where the name fits best, one is above the joint and one is below it. An arrow can't
+// reach both, so there's always a clear one.
+fn Name.clear_of(self, arrow: Arrow) -> Label {
+  side = layout.clearest_heading(
+    @crowded,
+    way => Label.well_beside(@usual.text, arrow.joint, way).overflow(),
+    way => Label.well_beside(@usual.text, arrow.joint, way).covers(arrow),
+  )
+  Label.well_beside(@usual.text, arrow.joint, side)
+}
+
+fn Label.beside(text: Str, joint: Pixel, side: Pixel) -> Label {
+  Label { text, at: joint.plus(side, name_gap), anchor: anchor_for(side) }
+}
+
+// At a corner, this is a whole gap above or below the joint, to let a level arrow's head pass.
+fn Label.well_beside(text: Str, joint: Pixel, side: Pixel) -> Label {
+  Label.beside(text, joint, Pixel { x: side.x, y: side.y.round() })
 }
 
 fn anchor_for(side: Pixel) -> Anchor {
   if side.x < -0.3 { :end } else if side.x > 0.3 { :start } else { :middle }
 }
 
-// How far a name could run off the page, on this side of its joint. The viewer chooses the font, so
-// this takes each letter to be as wide as it's high.
-fn overflow(name: Str, joint: Pixel, side: Pixel) -> F64 {
-  length = name_size * F64(unicode.display_width(name))
-  left = joint.plus(side, name_gap).x - anchor_for(side).share_on_left * length
-  max(-left, 0.0) + max(left + length - width, 0.0)
+// The viewer chooses the font, so this takes each letter to be as wide as it's high.
+fn Label.length(self) -> F64 { name_size * F64(unicode.display_width(@text)) }
+
+fn Label.left(self) -> F64 { @at.x - @anchor.share_on_left * @length() }
+
+// How far the name could run off the page.
+fn Label.overflow(self) -> F64 { max(-@left(), 0.0) + max(@left() + @length() - width, 0.0) }
+
+fn Label.covers(self, arrow: Arrow) -> Bool {
+  half = Pixel { x: @length() / 2.0, y: name_height / 2.0 }
+  area = Area { center: Pixel { x: @left() + half.x, y: @at.y }, half }
+  area.meets(arrow.joint, arrow.tip, arrow.barb)
+}
+
+fn Label.mark(self) -> Html {
+  """
+    <text x="{px(@at.x)}" y="{px(@at.y + 4.5)}" font-size="{name_size}" text-anchor="{@anchor.name}">{@text}</text>\n
+    """
 }
 
 // Returns the direction of the ground that a support stands on, from left to right.

@@ -369,3 +369,19 @@ test "in the bridge's motion, the letter D is clear of D's arrow" {
   // B, C and D are the first three joints that move.
   expect not covers(name, panel.all("line")[2], panel.all("polygon")[2])
 }
+
+test "a motion's panel writes out only the names that it moves" {
+  // Each joint between the pins can go straight up, which is where its name usually is.
+  var text = "joint A 0 0\njoint B 63 0\npin A\npin B\n"
+  for joint in 1..=62 {
+    text.add("joint J{joint} {joint} 0\nbar A J{joint}\nbar B J{joint}\n")
+  }
+
+  panels = Picture.of(picture_of(text)).panels[2..]
+  frame = parser.parse(text)
+  movers = analysis.analyze(frame).flexes.map(flex => frame.joints[flex.moving_joints()[0]].name)
+  expect movers.size == 62 and panels.map(panel => panel.texts()[1..].join(" ")) == movers
+
+  // Each links to the bars, the dots and a group of names for each time that 64 is halved.
+  expect panels.all(panel => panel.links().size == 2 + 6)
+}

@@ -32,20 +32,39 @@ pub fn heading(step: Point) -> Pixel {
   Pixel { x: rough.x / rough.length(), y: rough.y / rough.length() }
 }
 
-// Of the eight compass directions, takes those with the least `overflow`, and returns the one
-// that's farthest from all of `taken`.
-pub fn clearest_heading(taken: [Pixel], overflow: fn(Pixel) -> F64) -> Pixel {
-  compass = [(-1, 1), (1, 1), (-1, -1), (1, -1), (0, 1), (0, -1), (-1, 0), (1, 0)].map(
-    ((x, y)) => heading(Point.of(x, y))
-  )
+const compass_steps = [(-1, 1), (1, 1), (-1, -1), (1, -1), (0, 1), (0, -1), (-1, 0), (1, 0)]
+const compass: List<Pixel> = compass_steps.map(((x, y)) => heading(Point.of(x, y)))
+
+// Of the eight compass directions, takes those with the least `overflow`, then any of those that
+// aren't blocked, and returns the one that's farthest from all of `taken`.
+pub fn clearest_heading(
+  taken: [Pixel],
+  overflow: fn(Pixel) -> F64,
+  is_blocked: fn(Pixel) -> Bool,
+) -> Pixel {
   compass.min_by(way => {
     var closeness = -1.0
     for other in taken {
       closeness = max(closeness, way.x * other.x + way.y * other.y)
     }
 
-    (overflow(way), closeness)
+    (overflow(way), is_blocked(way), closeness)
   }) else panic("the compass isn't empty")
+}
+
+// An upright box, which reaches as far as `half` to each side of its center.
+pub data Area { center: Pixel, half: Pixel }
+
+// Whether a straight line passes through the box, once that has grown by `spare` on every side.
+pub fn Area.meets(self, from: Pixel, to: Pixel, spare: F64) -> Bool {
+  (across, down) = (@half.x + spare, @half.y + spare)
+  run = Pixel { x: (to.x - from.x) / 2.0, y: (to.y - from.y) / 2.0 }
+  gap = @center.plus(from.plus(run, 1.0), -1.0)
+
+  // If they're apart, they're so from left to right, from top to bottom, or square to the line.
+  gap.x.abs() <= across + run.x.abs()
+    and gap.y.abs() <= down + run.y.abs()
+    and (gap.x * run.y - gap.y * run.x).abs() <= across * run.y.abs() + down * run.x.abs()
 }
 
 pub data Layout {

@@ -43,7 +43,13 @@ pub fn Group.texts(self) -> List<Text> { @all("text").map(mark => mark.text) }
 pub fn Group.links(self) -> List<Text> { @all("use").map(mark => mark.get("href")) }
 
 // The faint bars and the joints are drawn once, and the panels link to them.
-pub data Picture { definitions: Group, faint_bars: Group, joints: Group, header: Group, panels: List<Group> }
+pub data Picture {
+  definitions: Group,
+  faint_bars: Group,
+  joints: Group,
+  header: Group,
+  panels: List<Group>,
+}
 
 pub fn Picture.of(svg: Str) -> Picture {
   (_, some(definitions)) = svg.cut_text(`<g id="bars">`) else panic("no bars")
@@ -67,6 +73,7 @@ pub fn Picture.shown(self, panel: Group) -> Group {
   marks = panel.marks[title + 1..].flat_map(mark => {
     if mark.tag == "use" { @definitions.inside(mark.get("href")) } else { [mark] }
   })
+
   Group { marks: marks.filter(mark => mark.tag != "g" and mark.tag != "/g") }
 }
 

@@ -63,6 +63,16 @@ test "a flex leaves the largest cluster where it is" {
     .contains("Motion 1 changes its shape:\n  tip ↑ (0, 1)\n\n")
 }
 
+test "joints that move as one body with no bar between them aren't listed as a cluster" {
+  rollers = """
+    joint A 0 0\njoint B 1 1\njoint C 3 3\njoint D 2 2
+    roller A 0 1\nroller B 0 1\nroller C 0 1\nroller D 1 0
+    bar A D\nbar B D\nbar C D
+    """
+  expect report_on(rollers).contains("  A ↑ (0, 1)\n  B ↑ (0, 1)\n  C ↑ (0, 1)\n  D → (1, 0)\n")
+  expect report_on(rollers).contains("Rigid clusters:\n  bars on their own: A-D, B-D, C-D\n\n")
+}
+
 test "redundant bars are listed, with how many can go" {
   expect report_on(triangle + "pin A\npin B").ends_with("""
     Critical bars (losing any one would loosen the frame):
