@@ -1,9 +1,7 @@
 # Notes
 
 ## Open questions about the spec
-- **What's the exit code if `--svg` names a file that's read-only and isn't a picture?** It's both a
-  file to refuse (2) and a path that can't be written (3). We say 2, since making it writable
-  wouldn't help. The file is kept either way.
+None.
 
 ## Rules that must always hold
 1. A motion that I'm shown stretches no bar, to first order, and respects every support.
@@ -17,6 +15,11 @@
 8. The picture says the same as the report.
 9. `--svg` never changes a file that holds anything but a picture.
 10. A frame gets the same report, exit code and message whether its lines end with LF, CR LF or CR.
+11. Loads are called carried just when they can be balanced.
+12. Before rounding, each force shown is the same in every exact balance, and nothing that's the
+    same in all of them is "indeterminate" or `?`.
+13. Loads change nothing in the other sections or panels, and a frame without them gets no section
+    or panel about them.
 
 ## Other rules
 - A frame with no supports is judged by its shape, and is rigid if that can't change. A frame with
@@ -50,3 +53,14 @@
   the longer ones are too, so a long bar can still be covered by shorter ones that line up on it.
 - A name such as /dev/stdout counts as a link. So `--svg /dev/stdout >> log` is refused if log
   already holds other text.
+- `--svg` exits with 2 for a file that isn't a picture, even if that file is read-only too.
+- Any `load` line brings the section and the panel on loads, even if the loads add up to 0.
+- A "Largest" line compares exact forces, and takes the first bar on a tie. It's left out if no bar
+  shows that kind.
+- The loads' panel comes last, and its title is the section's first line. Its arrows show only
+  direction, so they're all one length, and names keep clear of them as in a motion. A total load of
+  0 has no arrow.
+- If the loads are carried, bars in tension are blue, those in compression orange, those with no
+  force thin and gray, and indeterminate ones dashed purple. A known force's width grows in step
+  with it, up to the largest of either kind, so forces that differ by under about a hundredth of that
+  may look alike. If the loads aren't carried, the bars are plain.
