@@ -29,6 +29,7 @@ CR LF is one ending, and the line numbers in messages count that way.
 | `bar A B` | A bar between two joints |
 | `pin A` | A support that holds A still |
 | `roller B 1 0` | A support that only lets B slide in this direction, here along level ground |
+| `load B 0 -10` | A push on B, with this x and y, here straight down. Loads on one joint add up |
 
 ## Reading the report
 examples/bridge.frame has enough bars, but one is in the wrong panel:

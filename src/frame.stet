@@ -10,6 +10,8 @@ pub fn Point.of(x: Int, y: Int) -> Point {
 
 pub fn Point.is_zero(self) -> Bool { @x.is_zero() and @y.is_zero() }
 
+pub fn Point.plus(self, other: Point) -> Point { Point { x: @x.add(other.x), y: @y.add(other.y) } }
+
 pub fn Point.minus(self, other: Point) -> Point { Point { x: @x.sub(other.x), y: @y.sub(other.y) } }
 
 pub fn Point.squared_length(self) -> Integer { @x.mul(@x).add(@y.mul(@y)) }
@@ -21,7 +23,8 @@ pub fn Point.turned_left(self) -> Point { Point { x: @y.neg(), y: @x } }
 // A pin holds its joint still, and a roller lets it slide along a track.
 pub type Support = pin | roller(track: Point)
 
-pub data Joint { name: Text, at: Point, support: Support? = none }
+// `load` is the total of the loads on the joint, and is none only if it was given none.
+pub data Joint { name: Text, at: Point, support: Support? = none, load: Point? = none }
 
 // The ends are indexes into the frame's joints.
 pub data Bar { from: Size, to: Size }

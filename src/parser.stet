@@ -25,7 +25,7 @@ pub fn ParseError.message(self) -> Text {
 
 fn Problem.message(self) -> Text {
   match self {
-    :unknown_keyword(word) => "expected joint, bar, pin or roller, but found '{word}'"
+    :unknown_keyword(word) => "expected joint, bar, pin, roller or load, but found '{word}'"
     :wrong_form(form) => "expected '{form}'"
     :not_whole(word) => "'{word}' isn't a whole number"
     :bad_name(name) => "the name '{name}' has a hyphen, a comma or a control character"
@@ -47,9 +47,9 @@ type Draft {
 pub fn parse(text: Str) -> Frame {
   var draft = Draft {}
 
-  // Joints are read first, so that a bar or a support can name one that comes later.
+  // Joints are read first, so that the other statements can name one that comes later.
   for_each_statement(text, words => if words[0] == "joint" { draft.add_joint(words) })
-  for_each_statement(text, words => if words[0] != "joint" { draft.add_bar_or_support(words) })
+  for_each_statement(text, words => if words[0] != "joint" { draft.add_to_joints(words) })
   if draft.joints.is_empty() { fail ParseError.no_joints }
 
   Frame { joints: take draft.joints, bars: take draft.bars }
@@ -76,7 +76,7 @@ fn Draft.add_joint(edit self, words: [Str]) {
   @joints.push(Joint { name, at })
 }
 
-fn Draft.add_bar_or_support(edit self, words: [Str]) {
+fn Draft.add_to_joints(edit self, words: [Str]) {
   match words {
     ["bar", from, to] => @add_bar(from, to)
     ["bar", ..] => fail Problem.wrong_form("bar JOINT JOINT")
@@ -84,6 +84,8 @@ fn Draft.add_bar_or_support(edit self, words: [Str]) {
     ["pin", ..] => fail Problem.wrong_form("pin JOINT")
     ["roller", name, x, y] => @add_support(name, :roller(parse_track(x, y)))
     ["roller", ..] => fail Problem.wrong_form("roller JOINT DX DY")
+    ["load", name, x, y] => @add_load(name, parse_point(x, y))
+    ["load", ..] => fail Problem.wrong_form("load JOINT FX FY")
     else => fail Problem.unknown_keyword(words[0])
   }
 }
@@ -98,6 +100,11 @@ fn Draft.add_support(edit self, name: Str, take support: Support) {
   index = @index_of(name)
   if @joints[index].support is not none { fail Problem.second_support(name) }
   @joints[index].support = support
+}
+
+fn Draft.add_load(edit self, name: Str, load: Point) {
+  index = @index_of(name)
+  @joints[index].load = load.plus(@joints[index].load else Point.of(0, 0))
 }
 
 fn Draft.index_of(self, name: Str) -> Size {

@@ -19,14 +19,28 @@ test "a coordinate can have any number of digits" {
   expect parse("joint A -{digits} 0").joints[0].at.x.decimal() == "-{digits}"
 }
 
+test "the loads on a joint add up, whatever their size, and one of 0 still counts" {
+  digits = "9".repeat(6000)
+  text = """
+    load A 1 -2\njoint A 0 0\njoint B 1 0\njoint C 2 0\npin A
+    load A {digits} 5\nload B 0 0\nload A -{digits} +4
+    """
+  expect parse(text).joints.map(joint => joint.load) == [Point.of(1, 7), Point.of(0, 0), none]
+}
+
 test "a mistake is reported with its line" {
   two = "joint A 0 0\njoint B 1 0\n"
   expect refusal("# nothing\n") == "the frame has no joints"
-  expect refusal(two + "beam A B") == "line 3: expected joint, bar, pin or roller, but found 'beam'"
+  expect refusal(two + "beam A B")
+    == "line 3: expected joint, bar, pin, roller or load, but found 'beam'"
   expect refusal("joint A 0") == "line 1: expected 'joint NAME X Y'"
   expect refusal(two + "bar A") == "line 3: expected 'bar JOINT JOINT'"
   expect refusal(two + "pin A B") == "line 3: expected 'pin JOINT'"
   expect refusal(two + "roller A") == "line 3: expected 'roller JOINT DX DY'"
+  expect refusal(two + "load A -10") == "line 3: expected 'load JOINT FX FY'"
+  expect refusal(two + "load A 1 2 3") == "line 3: expected 'load JOINT FX FY'"
+  expect refusal(two + "load A 0 2.5") == "line 3: '2.5' isn't a whole number"
+  expect refusal(two + "load C 0 1") == "line 3: there's no joint named C"
   expect refusal("joint A 0 1.5") == "line 1: '1.5' isn't a whole number"
   expect refusal("joint A-1 0 0")
     == "line 1: the name 'A-1' has a hyphen, a comma or a control character"
@@ -39,7 +53,8 @@ test "a mistake is reported with its line" {
 }
 
 test "damaged input is read or refused, and never panics" (position: u8, new_byte: u8?) {
-  var input = copy "joint A 0 0\njoint B 1 -2 # c\nbar A B\npin A\nroller B 1 0\n".bytes
+  var input =
+    copy "joint A 0 0\njoint B 1 -2 # c\nbar A B\npin A\nroller B 1 0\nload B 0 -1\n".bytes
   index = Int(position) % input.size
   if new_byte is some(byte) { input[index] = byte } else { input.truncate(index) }
   _ = refusal(input.utf8_lossy())
