@@ -3,6 +3,7 @@ import ./body { keeps_shape }
 import ./bracing
 import ./clusters { Cluster }
 import ./frame { Bar, Frame }
+import ./loading { Loading }
 import ./mixing { are_independent, is_mix_of }
 import ./motion { Motion, is_allowed, is_motion, stretch }
 import ./ordering
@@ -25,6 +26,7 @@ pub data Findings {
   clusters: List<Cluster>,
   roles: List<Role>,       // There's one for each bar.
   suggestions: List<Bar>,  // Each of these removes one more flex.
+  loading: Loading?,       // It's none if the frame was given no loads.
 }
 
 // The drifts that count as wobbling. A frame with no supports isn't meant to stay put.
@@ -35,6 +37,8 @@ pub fn Findings.unwanted_drifts(self) -> [Motion] {
 pub fn Findings.wobble_count(self) -> Int { @flexes.size + @unwanted_drifts().size }
 
 pub fn Findings.is_rigid(self) -> Bool { @wobble_count() == 0 }
+
+pub fn Findings.gives_way(self) -> Bool { @loading is some(:drives(_) | :unbalanced) }
 
 // Taking out all the spare bars at once gives the frame no new motion.
 spec fn can_lose_spares(frame: Frame, roles: [Role]) -> Bool {
@@ -118,9 +122,15 @@ pub fn analyze(frame: Frame) -> Findings {
   flexes = flexes_of(allowed, drifts, holding_order(frame, found_clusters))
   prove motion.parts_of(motions_of(flexes) + motions_of(drifts)) == flexes.parts() + drifts.parts()
   proof splitting.bases_join(flexes, drifts, allowed)
+  (flex_motions, drift_motions) = (motions_of(flexes), motions_of(drifts))
   Findings {
-    flexes: motions_of(flexes),
-    drifts: motions_of(drifts),
+    loading: if frame.is_loaded() {
+      loading.judge(frame, flex_motions, drift_motions)
+    } else {
+      none
+    },
+    flexes: flex_motions,
+    drifts: drift_motions,
     is_supported: frame.support_count() > 0,
     clusters: found_clusters,
     roles,

@@ -44,6 +44,8 @@ pub fn Frame.joint_indexes(self) -> List<Size> {
 
 pub fn Frame.support_count(self) -> Int { @joints.count(joint => joint.support is not none) }
 
+pub fn Frame.is_loaded(self) -> Bool { @joints.any(joint => joint.load is not none) }
+
 pub fn Frame.bar_name(self, bar: Bar) -> Text { "{@joints[bar.from].name}-{@joints[bar.to].name}" }
 
 // Returns the step from one joint to another.

@@ -272,3 +272,73 @@ test "a reader that goes away ends the tool with 141" with scenarios {
     expect process.wait_for_exit(1m) == 141
   })
 }
+
+test "loads that aren't carried are told by the motions that they drive" with scenarios {
+  frame = """
+    joint A 0 0\njoint B 4 0\njoint C 8 0\njoint D 12 0\njoint E 16 0
+    bar A B\nbar B C\nbar C D\nbar D E\npin A\npin E
+    load B 0 -1\nload C 9 0\nload D 0 -1
+    """
+  report = """
+    Wobbles: it has 3 independent motions.
+    5 joints, 4 bars, 2 supports
+
+    Motion 1 changes its shape:
+      C ↑ (0, 1)
+
+    Motion 2 changes its shape:
+      D ↑ (0, 1)
+
+    Motion 3 changes its shape:
+      B ↑ (0, 1)
+
+    No bar can remove 3 motions, as all the joints are on one line.
+
+    Rigid clusters:
+      held still: A, E
+      bars on their own: A-B, B-C, C-D, D-E
+
+    Critical bars: none
+
+    Redundant bars (losing any one would not):
+      A-B, B-C, C-D, D-E
+    Only one of them can go.
+
+    Loads aren't carried. They drive these motions:
+      2, 3\n
+    """
+  with_tool(() => {
+    expect run_command("", input: frame) == CommandResult { exit_code: 1, stdout: report }
+  })
+}
+
+test "a rigid frame exits with 1 if its loads would turn it" with scenarios {
+  frame = """
+    joint A 0 0\njoint B 4 0\njoint C 2 3
+    bar A B\nbar B C\nbar C A\nload A 0 5\nload B 0 -5
+    """
+  report = """
+    Rigid: it keeps its shape, though it has no supports to keep it in place.
+    3 joints, 3 bars, 0 supports
+
+    Rigid clusters:
+      moving as one: A, B, C
+
+    Critical bars (losing any one would loosen the frame):
+      A-B, B-C, C-A
+
+    Redundant bars: none
+
+    Loads aren't carried: they don't balance, and there are no supports.\n
+    """
+  with_tool(() => {
+    expect run_command("", input: frame) == CommandResult { exit_code: 1, stdout: report }
+  })
+}
+
+test "a load with a number missing is refused" with scenarios {
+  with_tool(() => {
+    expect run_command("", input: triangle.replace("roller B 1 0", "load C -10"))
+      == refused("line 8: expected 'load JOINT FX FY'")
+  })
+}

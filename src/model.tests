@@ -137,6 +137,14 @@ pub fn Sketch.is_carried(self, motion: [Integer], a: Int, b: Int, joint: Int) ->
   velocity(motion, joint).minus(velocity(motion, a)).times(square) == arm.turned().times(spin)
 }
 
+// Loads are a row too, with an x and then a y for each joint.
+pub fn Sketch.can_balance(self, loads: Row) -> Bool { rank(@rows() + [loads]) == rank(@rows()) }
+
+// There are no supports, and the loads have a total force or a total moment.
+pub fn Sketch.is_pushed_away(self, loads: Row) -> Bool {
+  @blocked.is_empty() and @body_motions().any(body => not dot(body, loads).is_zero())
+}
+
 pub fn rank(matrix: [Row]) -> Int { eliminate(matrix).size }
 
 data Pivot { row: Row, column: Size }

@@ -170,6 +170,17 @@ pub fn support_equations(frame: Frame) -> List<Equation> {
   equations
 }
 
+// Says that the loads do no work. Its total is the work that's done against them, as a bar's is the
+// work that's done against its tension.
+pub fn load_equation(frame: Frame) -> Equation {
+  var equation = Equation { terms: [] }
+  for index, joint in frame.joints {
+    if joint.load is some(load) { equation.terms.append(along(index, load.reversed())) }
+  }
+
+  equation
+}
+
 // Says that a joint moves as if it were welded to a bar, given that the bar keeps its length.
 pub fn carried_equations(frame: Frame, bar: Bar, joint: Size) -> List<Equation> {
   require frame.has_ends(bar), joint < frame.joints.size

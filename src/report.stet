@@ -5,6 +5,7 @@ import unicode/wrapping
 import ./analysis { Findings, Role }
 import ./clusters { Cluster }
 import ./frame { Frame, Point }
+import ./loading { Loading }
 import ./motion { Motion }
 import ./vector
 
@@ -21,6 +22,7 @@ pub fn text(frame: Frame, findings: Findings) -> Text {
   sections.push(cluster_section(frame, findings.clusters))
   sections.push(critical_section(frame, findings.roles))
   sections.push(redundant_section(frame, findings.roles))
+  if findings.loading is some(loading) { sections.push(load_section(loading, findings.is_rigid())) }
   sections.join("\n")
 }
 
@@ -154,6 +156,24 @@ fn bar_names(frame: Frame, roles: [Role], is_wanted: fn(Role) -> Bool) -> List<T
   }
 
   names
+}
+
+pub fn load_verdict(loading: Loading, is_rigid: Bool) -> Text {
+  match loading {
+    :carried if is_rigid => "Loads are carried."
+    :carried => "Loads are carried, but the least change in them may move the frame."
+    :drives(_) => "Loads aren't carried. They drive these motions:"
+    :unbalanced => "Loads aren't carried: they don't balance, and there are no supports."
+  }
+}
+
+fn load_section(loading: Loading, is_rigid: Bool) -> Text {
+  details = match loading {
+    :drives(motions) => list_lines("", motions.map(index => "{index + 1}"))
+    :carried | :unbalanced => ""
+  }
+
+  "{load_verdict(loading, is_rigid)}\n{details}"
 }
 
 // Returns an indented list, wrapped to fit a terminal.

@@ -1,8 +1,8 @@
 import ./analysis
-import ./model { Sketch }
+import ./model { Row, Sketch }
 import ./parser
 import ./reading { Reading, Shown }
-import ./samples { Placement, Sample }
+import ./samples { Loads, Placement, Sample }
 
 fn report_on(input: Str) -> Text {
   frame = parser.parse(input)
@@ -250,4 +250,50 @@ fn check_clusters(said: Reading, clusters: [Cluster], sketch: Sketch) {
   expect said.clusters("held still") == still
   expect said.clusters("moving as one") == bodies
   expect said.lone_bars() == lone_bars
+}
+
+test "loads add a last section, which agrees with the model" (sample: Sample, loads: Loads) {
+  (frame, sketch) = sample.build(each(Placement.all))
+  check_load_section(frame, sketch, loads.on(sketch))
+}
+
+test "the section on loads agrees with the model on larger frames" {
+  seed = each(25..50)
+  (frame, sketch) = samples.larger(seed)
+  check_load_section(frame, sketch, Loads.seeded(seed).on(sketch))
+}
+
+fn check_load_section(frame: Frame, sketch: Sketch, loads: Row) {
+  unloaded = text(frame, analysis.analyze(frame))
+  loaded = samples.loaded(frame, loads)
+  whole = text(loaded, analysis.analyze(loaded))
+  section = whole.strip_prefix("{unloaded}\n") else panic("the loads changed another section")
+
+  if sketch.is_pushed_away(loads) {
+    expect section == "Loads aren't carried: they don't balance, and there are no supports.\n"
+  } else if not sketch.can_balance(loads) {
+    var driven = List<Text>()
+    for index, motion in Reading.of(unloaded).motions() {
+      if not model.dot(motion.row(sketch.joints.size), loads).is_zero() {
+        driven.push("{index + 1}")
+      }
+    }
+
+    expect section.replace(",\n  ", ", ")
+      == "Loads aren't carried. They drive these motions:\n  {driven.join(", ")}\n"
+  } else {
+    is_rigid = unloaded.starts_with("Rigid")
+    warning = if is_rigid { "" } else { ", but the least change in them may move the frame" }
+    expect section == "Loads are carried{warning}.\n"
+  }
+}
+
+test "a long list of driven motions is wrapped" {
+  joints =
+    List.filled_by(25, joint => "joint J{joint} {joint} 0\nroller J{joint} 0 1\nload J{joint} 0 1")
+  expect report_on(joints.join("\n")).ends_with("""
+    They drive these motions:
+      1, 2, 3, 4, 5, 6, 7, 8, 9, 10, 11, 12, 13, 14, 15, 16, 17, 18, 19, 20, 21,
+      22, 23, 24, 25\n
+    """)
 }

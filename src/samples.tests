@@ -2,7 +2,7 @@
 // and the grid is then placed in one of several ways.
 import big { Integer }
 import random
-import ./frame { Frame }
+import ./frame { Frame, Point }
 import ./model { Pair, Row, Sketch, pair }
 import ./motion { Motion }
 import ./parser
@@ -120,6 +120,45 @@ fn describe(
   }
 
   (text, sketch)
+}
+
+// A loose frame seldom carries loads that are drawn freely. So they're made from forces in the bars
+// and supports, which it must carry, and then up to two free pushes are added.
+pub data Loads { forces: List<i8>, pushes: [(u8, i8, i8)?; 2] }
+
+pub fn Loads.seeded(seed: Int) -> Loads {
+  var rng = random.new(seed)
+  forces = List.filled_by(64, _ => i8(rng.below(7) - 3))
+  push = (u8(rng.below(256)), i8(rng.below(7) - 3), i8(rng.below(7) - 3))
+  Loads { forces, pushes: [if seed % 2 == 0 { push } else { none }, none] }
+}
+
+pub fn Loads.on(self, sketch: Sketch) -> Row {
+  var totals = sketch.joints.map(_ => pair(0, 0))
+  for index, row in sketch.rows().first_items(@forces.size) {
+    for joint, edit total in totals {
+      total = total.plus(model.velocity(row, joint).times(Integer.from_int(@forces[index])))
+    }
+  }
+
+  for push in @pushes {
+    (number, x, y) = push else continue
+    joint = Int(number) % totals.size
+    totals[joint] = totals[joint].plus(pair(x, y))
+  }
+
+  model.row_of(totals)
+}
+
+// The first joint is given its load even if that's 0, so that the frame always has one.
+pub fn loaded(frame: Frame, loads: Row) -> Frame {
+  var joints = copy frame.joints
+  for index, edit joint in joints {
+    load = Point { x: loads[2 * index], y: loads[2 * index + 1] }
+    if index == 0 or not load.is_zero() { joint.load = load }
+  }
+
+  Frame { joints, bars: frame.bars }
 }
 
 // Returns a motion as the model takes it.
