@@ -1,0 +1,35 @@
+// An exact force, and how it's rounded for the report.
+import big { Integer }
+import ./fraction { Fraction }
+
+// It's `ratio` times the square root of `square`, since a bar's length is seldom a fraction.
+pub data Force { ratio: Fraction, square: Integer } where square.sign() > 0
+
+pub fn Force.of(ratio: Fraction) -> Force { Force { ratio, square: Integer.from_int(1) } }
+
+pub fn Force.sign(self) -> Int { @ratio.top.sign() }
+
+// Compares their sizes, whatever their signs.
+pub fn Force.exceeds(self, other: Force) -> Bool {
+  @squared_times(other.ratio.bottom).compare(other.squared_times(@ratio.bottom)) > 0
+}
+
+// Returns the square of the force times `factor` and its own denominator, which is a whole number.
+fn Force.squared_times(self, factor: Integer) -> Integer {
+  @ratio.top.mul(factor).pow(2).mul(@square)
+}
+
+// Returns its size to three decimals, with halves rounded up.
+pub fn Force.size_text(self) -> Text {
+  // Rounding down, before and after the root, gives the whole number of half thousandths in it.
+  scaled = @squared_times(Integer.from_int(2000)).div_rem_floor(@ratio.bottom.pow(2))
+    else panic("a denominator isn't 0")
+  halves = scaled.quotient.magnitude.sqrt().to_integer()
+  digits = halves.add_int(1).shr(1).decimal().pad_start(4, '0')
+  "{digits[..digits.size - 3]}.{digits[digits.size - 3..]}"
+}
+
+// Only a force of exactly 0 is "0", and a tiny one keeps its sign.
+pub fn Force.signed_text(self) -> Text {
+  if @sign() == 0 { "0" } else if @sign() < 0 { "-{@size_text()}" } else { @size_text() }
+}

@@ -1,0 +1,17 @@
+// Exact fractions, for numbers whose common denominator would be far longer than any one of theirs.
+import big { Integer }
+import ./vector
+
+// It's in lowest terms, with its sign on top.
+pub type Fraction { pub readonly top: Integer, pub readonly bottom: Integer }
+
+pub fn Fraction.of(top: Integer, bottom: Integer) -> Fraction {
+  require not bottom.is_zero()
+
+  lowest = vector.lowest_terms(top, bottom)
+  Fraction { top: lowest.0, bottom: lowest.1 }
+}
+
+pub fn Fraction.whole(number: Integer) -> Fraction {
+  Fraction { top: number, bottom: Integer.from_int(1) }
+}
