@@ -15,3 +15,13 @@ pub fn Fraction.of(top: Integer, bottom: Integer) -> Fraction {
 pub fn Fraction.whole(number: Integer) -> Fraction {
   Fraction { top: number, bottom: Integer.from_int(1) }
 }
+
+pub fn Fraction.zero() -> Fraction { Fraction.whole(Integer.from_int(0)) }
+
+pub fn Fraction.plus(self, other: Fraction) -> Fraction {
+  Fraction.of(@top.mul(other.bottom).add(other.top.mul(@bottom)), @bottom.mul(other.bottom))
+}
+
+pub fn Fraction.times(self, factor: Integer) -> Fraction { Fraction.of(@top.mul(factor), @bottom) }
+
+pub fn Fraction.over(self, divisor: Integer) -> Fraction { Fraction.of(@top, @bottom.mul(divisor)) }

@@ -26,7 +26,7 @@ pub spec fn satisfies(values: Values, equations: [Equation]) -> Bool {
 }
 
 // Returns what the terms add up to, which is 0 if `vector` satisfies the equation.
-fn Equation.residual(self, vector: Vector) -> Integer {
+pub fn Equation.residual(self, vector: Vector) -> Integer {
   claim result.value() == @total_for(vector)
 
   var total = Integer.from_int(0)
@@ -175,6 +175,11 @@ pub proof fn Space.spans(self) {
 
 // The number of independent solutions.
 pub fn Space.dimension(self) -> Int { @basis.size }
+
+// Returns a solution that doesn't satisfy `equation`, or none if they all do.
+pub fn Space.counterexample(self, equation: Equation) -> Vector? {
+  @basis[try find_pivot(@basis, equation)].vector
+}
 
 // Keeps only the solutions that satisfy `equation`. Returns false if they all did already.
 pub fn Space.impose(edit self, equation: Equation) -> Bool {
