@@ -25,3 +25,10 @@ pub fn Fraction.plus(self, other: Fraction) -> Fraction {
 pub fn Fraction.times(self, factor: Integer) -> Fraction { Fraction.of(@top.mul(factor), @bottom) }
 
 pub fn Fraction.over(self, divisor: Integer) -> Fraction { Fraction.of(@top, @bottom.mul(divisor)) }
+
+// Returns the fractions' numerators over their least common denominator, and then that.
+pub fn over_one_denominator(fractions: [Fraction]) -> (List<Integer>, Integer) {
+  var common = Integer.from_int(1)
+  for each in fractions { common = common.mul(Fraction.of(common, each.bottom).bottom) }
+  (fractions.map(each => each.top.mul(vector.divide_exactly(common, each.bottom))), common)
+}

@@ -145,6 +145,61 @@ pub fn Sketch.is_pushed_away(self, loads: Row) -> Bool {
   @blocked.is_empty() and @body_motions().any(body => not dot(body, loads).is_zero())
 }
 
+// The square root of top / bottom, with a sign.
+pub data Root { sign: Int, top: Integer, bottom: Integer }
+
+// A force is none if it differs from one balance to another. A support has its joint, x and y.
+pub data Statics { bars: List<Root?>, supports: List<(Int, Root?, Root?)> }
+
+// Returns none if the loads can't be balanced.
+pub fn Sketch.forces(self, loads: Row) -> Statics? {
+  // Each row is what one bar or support, or the loads, put on the joints. Extra columns count how
+  // many times each of them has gone into a row, so a row whose first part is 0 is a balance.
+  rows = @rows() + [loads]
+  counted = List.filled_by(rows.size, index => {
+    rows[index]
+      + List.filled_by(rows.size, other => Integer.from_int(if other == index { 1 } else { 0 }))
+  })
+
+  var stresses = eliminate(counted)
+    .filter(pivot => pivot.column >= loads.size)
+    .map(pivot => pivot.row[loads.size..].map(it => it))
+  balance = try stresses.pop()
+  if balance[rows.size - 1].is_zero() { return none }
+
+  var found = Statics { bars: [], supports: [] }, one = Integer.from_int(1)
+  for index, bar in @bars {
+    // A bar's row pushes its ends apart, by as much as it's long.
+    found.bars.push(fixed_root(balance, stresses, row => row[index].neg(), @squared_length(bar)))
+  }
+
+  for joint in Set.of(@blocked.map(blocked => blocked.0)).keys().sorted() {
+    x = fixed_root(balance, stresses, row => @reaction(row, joint).x, one)
+    y = fixed_root(balance, stresses, row => @reaction(row, joint).y, one)
+    found.supports.push((joint, x, y))
+  }
+
+  found
+}
+
+fn Sketch.reaction(self, balance: Row, joint: Int) -> Pair {
+  var total = pair(0, 0)
+  for index, (at, direction) in @blocked {
+    if at == joint {
+      total = total.plus(direction.times(balance[@bars.size + index]))
+    }
+  }
+
+  total
+}
+
+fn fixed_root(balance: Row, stresses: [Row], amount: fn(Row) -> Integer, square: Integer) -> Root? {
+  if stresses.any(stress => not amount(stress).is_zero()) { return none }
+
+  (top, bottom) = (amount(balance), balance[balance.size - 1])
+  Root { sign: top.sign() * bottom.sign(), top: top.pow(2).mul(square), bottom: bottom.pow(2) }
+}
+
 pub fn rank(matrix: [Row]) -> Int { eliminate(matrix).size }
 
 data Pivot { row: Row, column: Size }

@@ -96,7 +96,7 @@ fn ever_set(space: Space, count: Size) -> List<Bool> {
 
 // Transposes the equations. The new unknowns are a force for each bar or support, and each new
 // equation says that those forces balance at one joint, along one axis.
-fn balance_equations(unknown_count: Size, equations: [Equation]) -> List<Equation> {
+pub fn balance_equations(unknown_count: Size, equations: [Equation]) -> List<Equation> {
   claim result.size == unknown_count
   claim every unknown in 0..unknown_count {
     every forces: Values {

@@ -48,6 +48,10 @@ pub fn Equation.holds_for(self, vector: Vector) -> Bool {
   @residual(vector).is_zero()
 }
 
+pub fn Equation.terms_times(self, factor: Integer) -> List<Term> {
+  @terms.map(term => Term { unknown: term.unknown, coefficient: term.coefficient.mul(factor) })
+}
+
 // A member of a basis. It isn't 0 at its free unknown, where all the other members are.
 pub data Solution { free_unknown: Size, vector: Vector }
 

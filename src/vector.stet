@@ -55,6 +55,15 @@ pub fn Vector.unit(index: Size) -> Vector {
   Vector { entries }
 }
 
+pub fn Vector.of(numbers: [Integer]) -> Vector {
+  var entries = Map<Size, Integer>()
+  for index, number in numbers {
+    if not number.is_zero() { entries[index] = number }
+  }
+
+  Vector { entries }
+}
+
 pub fn Vector.at(self, index: Size) -> Integer {
   claim result.value() == @value(index)
 
@@ -115,7 +124,7 @@ pub fn lowest_terms(numerator: Integer, denominator: Integer) -> (Integer, Integ
   (divide_exactly(numerator, divisor), divide_exactly(denominator, divisor))
 }
 
-fn divide_exactly(number: Integer, divisor: Integer) -> Integer {
+pub fn divide_exactly(number: Integer, divisor: Integer) -> Integer {
   claim result.value() * divisor.value() == number.value()
 
   division = number.div_rem_truncated(divisor) else panic("a common factor isn't 0")
