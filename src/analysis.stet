@@ -125,7 +125,7 @@ pub fn analyze(frame: Frame) -> Findings {
   (flex_motions, drift_motions) = (motions_of(flexes), motions_of(drifts))
   Findings {
     loading: if frame.is_loaded() {
-      loading.judge(frame, flex_motions, drift_motions)
+      loading.judge(frame, joint_order, flex_motions, drift_motions)
     } else {
       none
     },

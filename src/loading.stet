@@ -4,13 +4,14 @@
 // just when the loads do none either.
 import ./frame { Frame }
 import ./motion { Motion }
+import ./statics { Forces }
 
 pub type Loading =
-  | carried
+  | carried(Forces)
   | drives(List<Size>)  // These index the flexes and then the drifts, in ascending order.
   | unbalanced          // There are no supports, and the loads would slide or turn the frame.
 
-pub fn judge(frame: Frame, flexes: [Motion], drifts: [Motion]) -> Loading {
+pub fn judge(frame: Frame, joint_order: [Size], flexes: [Motion], drifts: [Motion]) -> Loading {
   loads = motion.load_equation(frame)
   if frame.support_count() == 0 and drifts.any(drift => not loads.holds_for(drift.vector)) {
     return :unbalanced
@@ -21,5 +22,5 @@ pub fn judge(frame: Frame, flexes: [Motion], drifts: [Motion]) -> Loading {
     if not loads.holds_for(each.vector) { driven.push(index) }
   }
 
-  if driven.is_empty() { :carried } else { :drives(driven) }
+  if driven.is_empty() { :carried(statics.forces(frame, joint_order)) } else { :drives(driven) }
 }

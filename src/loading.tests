@@ -19,14 +19,14 @@ test "that holds for larger frames" {
 fn check_verdict(frame: Frame, sketch: Sketch, loads: Row) {
   findings = analysis.analyze(samples.loaded(frame, loads))
   loading = findings.loading else panic("the frame has loads")
-  expect (loading is :carried) == sketch.can_balance(loads)
+  expect (loading is :carried(_)) == sketch.can_balance(loads)
   expect (loading is :unbalanced) == sketch.is_pushed_away(loads)
 }
 
 test "a straight chain carries a load along it, but not one that's off by one part in 10^60" {
   zeros = "0".repeat(60)
   chain = "joint A 0 0\njoint B 3 7\njoint C 6 14\nbar A B\nbar B C\npin A\npin C\n"
-  expect loading_of(chain + "load B 3{zeros}0 7{zeros}0") is some(:carried)
+  expect loading_of(chain + "load B 3{zeros}0 7{zeros}0") is some(:carried(_))
   expect loading_of(chain + "load B 3{zeros}0 7{zeros}1") is some(:drives([0]))
 }
 

@@ -148,6 +148,29 @@ pub fn Sketch.is_pushed_away(self, loads: Row) -> Bool {
 // The square root of top / bottom, with a sign.
 pub data Root { sign: Int, top: Integer, bottom: Integer }
 
+pub fn Root.is_larger(self, other: Root) -> Bool {
+  @top.mul(other.bottom).compare(other.top.mul(@bottom)) > 0
+}
+
+// Finds the most thousandths that are no more than half of one too many, a binary digit at a time.
+pub fn Root.rounded(self) -> Text {
+  var count = Integer.from_int(0)
+  for bit in reverse 0
+      ..max(@top.magnitude.bit_length() - @bottom.magnitude.bit_length(), 0) / 2 + 12 {
+    more = count.add(Integer.from_int(1).shl(bit))
+    least = Root {
+      sign: 1,
+      top: more.mul_int(2).sub_int(1).pow(2),
+      bottom: Integer.from_int(2000 * 2000),
+    }
+
+    if not least.is_larger(self) { count = more }
+  }
+
+  parts = count.div_rem_floor(Integer.from_int(1000)) else panic("1,000 isn't 0")
+  "{parts.quotient}.{parts.remainder.decimal().pad_start(3, '0')}"
+}
+
 // A force is none if it differs from one balance to another. A support has its joint, x and y.
 pub data Statics { bars: List<Root?>, supports: List<(Int, Root?, Root?)> }
 

@@ -4,9 +4,11 @@ import unicode
 import unicode/wrapping
 import ./analysis { Findings, Role }
 import ./clusters { Cluster }
+import ./force { Force }
 import ./frame { Frame, Point }
 import ./loading { Loading }
 import ./motion { Motion }
+import ./statics { Forces, Strain }
 import ./vector
 
 const list_width = 76.0
@@ -22,7 +24,10 @@ pub fn text(frame: Frame, findings: Findings) -> Text {
   sections.push(cluster_section(frame, findings.clusters))
   sections.push(critical_section(frame, findings.roles))
   sections.push(redundant_section(frame, findings.roles))
-  if findings.loading is some(loading) { sections.push(load_section(loading, findings.is_rigid())) }
+  if findings.loading is some(loading) {
+    sections.push(load_section(frame, loading, findings.is_rigid()))
+  }
+
   sections.join("\n")
 }
 
@@ -61,18 +66,23 @@ fn inventory(frame: Frame) -> Text {
 
 // Lists the joints that move, with their velocities.
 fn velocity_table(frame: Frame, motion: Motion) -> Text {
-  joints = motion.moving_joints()
-  name_width = joints.map(joint => unicode.display_width(frame.joints[joint].name)).max()
-    else panic("a motion moves some joint")
   unit = motion.unit()
-
-  var lines = ""
-  for joint in joints {
-    name = frame.joints[joint].name
-    padding = " ".repeat(name_width - unicode.display_width(name))
+  padded_lines(motion.moving_joints().map(joint => {
     velocity = motion.velocity(joint)
     exact = "({fraction(velocity.x, unit)}, {fraction(velocity.y, unit)})"
-    lines.add("  {name}{padding} {arrow(velocity, unit)} {exact}\n")
+    Row { name: frame.joints[joint].name, value: "{arrow(velocity, unit)} {exact}" }
+  }))
+}
+
+data Row { name: Text, value: Text }
+
+// Pads the names, so that the values line up.
+fn padded_lines(rows: [Row]) -> Text {
+  name_width = rows.map(row => unicode.display_width(row.name)).max() else return ""
+  var lines = ""
+  for row in rows {
+    padding = " ".repeat(name_width - unicode.display_width(row.name))
+    lines.add("  {row.name}{padding} {row.value}\n")
   }
 
   lines
@@ -160,21 +170,53 @@ fn bar_names(frame: Frame, roles: [Role], is_wanted: fn(Role) -> Bool) -> List<T
 
 pub fn load_verdict(loading: Loading, is_rigid: Bool) -> Text {
   match loading {
-    :carried if is_rigid => "Loads are carried."
-    :carried => "Loads are carried, but the least change in them may move the frame."
+    :carried(_) if is_rigid => "Loads are carried."
+    :carried(_) => "Loads are carried, but the least change in them may move the frame."
     :drives(_) => "Loads aren't carried. They drive these motions:"
     :unbalanced => "Loads aren't carried: they don't balance, and there are no supports."
   }
 }
 
-fn load_section(loading: Loading, is_rigid: Bool) -> Text {
+fn load_section(frame: Frame, loading: Loading, is_rigid: Bool) -> Text {
   details = match loading {
+    :carried(forces) => force_lists(frame, forces)
     :drives(motions) => list_lines("", motions.map(index => "{index + 1}"))
-    :carried | :unbalanced => ""
+    :unbalanced => ""
   }
 
   "{load_verdict(loading, is_rigid)}\n{details}"
 }
+
+fn force_lists(frame: Frame, forces: Forces) -> Text {
+  bars = List.filled_by(frame.bars.size, index => Row {
+    name: frame.bar_name(frame.bars[index]),
+    value: bar_force(forces.bars[index]),
+  })
+
+  supports = forces.supports.map(reaction => Row {
+    name: frame.joints[reaction.joint].name,
+    value: "({support_force(reaction.x)}, {support_force(reaction.y)})",
+  })
+
+  var lists = force_list("Bar forces", bars)
+  for strain in [Strain.tension, Strain.compression] {
+    (index, force) = forces.largest(each => Strain.of(each) == strain) else continue
+    lists.add("Largest known {strain.label}: {force.size_text()} in {bars[index].name}\n")
+  }
+
+  lists + force_list("Support forces", supports)
+}
+
+fn force_list(heading: Str, rows: [Row]) -> Text {
+  if rows.is_empty() { "{heading}: none\n" } else { "{heading}:\n{padded_lines(rows)}" }
+}
+
+fn bar_force(force: Force?) -> Text {
+  label = Strain.of(force).label
+  if force is some(known) and known.sign() != 0 { "{label} {known.size_text()}" } else { label }
+}
+
+fn support_force(force: Force?) -> Text { force?.signed_text() else "?" }
 
 // Returns an indented list, wrapped to fit a terminal.
 fn list_lines(label: Str, items: [Text]) -> Text {

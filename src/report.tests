@@ -1,5 +1,5 @@
 import ./analysis
-import ./model { Row, Sketch }
+import ./model { Root, Sketch, Statics }
 import ./parser
 import ./reading { Reading, Shown }
 import ./samples { Loads, Placement, Sample }
@@ -263,7 +263,7 @@ test "the section on loads agrees with the model on larger frames" {
   check_load_section(frame, sketch, Loads.seeded(seed).on(sketch))
 }
 
-fn check_load_section(frame: Frame, sketch: Sketch, loads: Row) {
+fn check_load_section(frame: Frame, sketch: Sketch, loads: model.Row) {
   unloaded = text(frame, analysis.analyze(frame))
   loaded = samples.loaded(frame, loads)
   whole = text(loaded, analysis.analyze(loaded))
@@ -284,8 +284,69 @@ fn check_load_section(frame: Frame, sketch: Sketch, loads: Row) {
   } else {
     is_rigid = unloaded.starts_with("Rigid")
     warning = if is_rigid { "" } else { ", but the least change in them may move the frame" }
-    expect section == "Loads are carried{warning}.\n"
+    forces = sketch.forces(loads) else panic("the model found no balance")
+    expect section == "Loads are carried{warning}.\n{force_lines(sketch, forces).join("\n")}\n"
   }
+}
+
+fn force_lines(sketch: Sketch, forces: Statics) -> List<Text> {
+  names: List<Text> = sketch.bars.map(((a, b)) => "J{a}-J{b}")
+  var lines: List<Text> = [if names.is_empty() { "Bar forces: none" } else { "Bar forces:" }]
+  for index, force in forces.bars {
+    words: Text = match force {
+      none => "indeterminate"
+      some(root) if root.sign == 0 => "no force"
+      some(root) => "{if root.sign > 0 { "tension" } else { "compression" }} {root.rounded()}"
+    }
+
+    lines.push("  {padded(names[index], names)} {words}")
+  }
+
+  for (sign, word) in [(1, "tension"), (-1, "compression")] {
+    roots = forces.bars.filter_map(force => force).filter(root => root.sign == sign)
+    largest = roots.first_where(root => not roots.any(other => other.is_larger(root))) else continue
+    bar = forces.bars.find_where(force => force == largest) else panic("it's one of them")
+    lines.push("Largest known {word}: {largest.rounded()} in {names[bar]}")
+  }
+
+  joints: List<Text> = forces.supports.map(each => "J{each.0}")
+  lines.push(if joints.is_empty() { "Support forces: none" } else { "Support forces:" })
+  for (joint, x, y) in forces.supports {
+    lines.push("  {padded("J{joint}", joints)} ({signed(x)}, {signed(y)})")
+  }
+
+  lines
+}
+
+fn padded(name: Str, names: [Text]) -> Text {
+  name.pad_end(names.map(each => each.size).max() else 0)
+}
+
+fn signed(force: Root?) -> Text {
+  root = force else return "?"
+  if root.sign == 0 { "0" } else { "{if root.sign < 0 { "-" } else { "" }}{root.rounded()}" }
+}
+
+test "a load of 0 is carried, even by a lone joint" {
+  expect report_on("joint A 0 0\nload A 0 0")
+    .ends_with("\n\nLoads are carried.\nBar forces: none\nSupport forces: none\n")
+}
+
+test "the largest force is the exact one, though an earlier one is rounded to the same" {
+  hangers = """
+    joint A 0 0\njoint B 1 0\njoint 橋 0 -1\njoint D 2 -1000\npin A\npin B\nroller D 0 1
+    bar A 橋\nbar B D\nload 橋 0 -1\nload D 0 -1
+    """
+  expect report_on(hangers).ends_with("""
+    Bar forces:
+      A-橋 tension 1.000
+      B-D  tension 1.000
+    Largest known tension: 1.000 in B-D
+    Support forces:
+      A (0, 1.000)
+      B (-0.001, 1.000)
+      D (0.001, 0)\n
+    """)
 }
 
 test "a long list of driven motions is wrapped" {

@@ -19,6 +19,32 @@ pub data Forces { bars: List<Force?>, supports: List<Reaction> }
 // The force of a support on the frame.
 pub data Reaction { joint: Size, x: Force?, y: Force? }
 
+pub table Strain | label: Str {
+  tension        | "tension"
+  compression    | "compression"
+  no_force       | "no force"
+  indeterminate  | "indeterminate"
+}
+
+pub fn Strain.of(bar_force: Force?) -> Strain {
+  sign = bar_force?.sign() else return :indeterminate
+  if sign > 0 { :tension } else if sign < 0 { :compression } else { :no_force }
+}
+
+// Returns the bar with the largest of the known forces that count, and that force. On a tie it's
+// the first.
+pub fn Forces.largest(self, counts: fn(Force) -> Bool) -> (Size, Force)? {
+  var best: (Size, Force)? = none
+  for index, shown in @bars {
+    force = shown else continue
+    if counts(force) and (best is not some((_, largest)) or force.exceeds(largest)) {
+      best = (index, force)
+    }
+  }
+
+  best
+}
+
 pub fn forces(frame: Frame, joint_order: [Size]) -> Forces {
   needs = support_needs(frame)
   balances = Balances.of(frame, joint_order, needs)

@@ -89,3 +89,30 @@ wobbles_soon 'a deck under a mast' < stayed
 grep '^  bar .* mast$' out >> stayed
 "$PROGRAM" stayed > out
 expect_line 'Rigid: no joint can move.'
+
+# Adds a load to each of the $1 joints along the bottom of the lattice on standard input.
+load_deck() {
+  cat
+  awk -v width="$1" 'BEGIN { for (i = 0; i < width; i++) print "load n" i "_0 0 -10" }'
+}
+
+# Expects the frame on standard input to carry its loads, within 20 seconds of processor time.
+carries_soon() {
+  (ulimit -t 20 && exec "$PROGRAM" --svg loaded.svg) > out || { echo "$1: exit code $?"; exit 1; }
+  expect_line 'Loads are carried.'
+}
+
+# The moment at the middle is 10 * 4000 * 499 * 500 / 2, and the truss is 3000 deep.
+lattice 1000 2 1 0 | load_deck 1000 > loaded
+carries_soon 'a loaded truss' < loaded
+expect_line 'Largest known tension: 1663333.333 in n498_0-n499_0'
+expect_line '  n0_0   (0, 5000.000)'
+
+lattice 1000 2 1 600 | load_deck 1000 > loaded
+carries_soon 'an uneven loaded truss' < loaded
+[ "$(grep -c indeterminate out)" = 0 ]
+
+lattice 1000 2 2 600 | load_deck 1000 > loaded
+carries_soon 'an uneven loaded truss with crossed diagonals' < loaded
+[ "$(grep -c indeterminate out)" = 4996 ]
+grep -q '^  n0_0   (0, [0-9]*\.[0-9]*)$' out
