@@ -58,9 +58,9 @@ None.
 - A "Largest" line compares exact forces, and takes the first bar on a tie. It's left out if no bar
   shows that kind.
 - The loads' panel comes last, and its title is the section's first line. Its arrows show only
-  direction, so they're all one length, and names keep clear of them as in a motion. A total load of
-  0 has no arrow.
+  direction, so they're all one length, except that one at a support is long enough to show past it.
+  Names keep clear of them as in a motion. A total load of 0 has no arrow.
 - If the loads are carried, bars in tension are blue, those in compression orange, those with no
   force thin and gray, and indeterminate ones dashed purple. A known force's width grows in step
-  with it, up to the largest of either kind, so forces that differ by under about a hundredth of that
-  may look alike. If the loads aren't carried, the bars are plain.
+  with it, up to the largest of either kind, so two forces that differ by little beside that one may
+  look alike. If the loads aren't carried, the bars are plain.

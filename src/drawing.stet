@@ -1,16 +1,20 @@
-// Draws the findings as an SVG picture, with one panel for the bars, one for the rigid clusters and
-// one for each motion.
+// Draws the findings as an SVG picture, with one panel for the bars, one for the rigid clusters,
+// one for each motion and one for any loads.
 import markup
 import unicode
 import ./analysis { Findings, Role }
 import ./clusters { Cluster }
 import ./frame { Bar, Frame, Support }
 import ./layout { Area, Layout, Pixel, width }
+import ./loading { Loading }
 import ./motion { Motion }
 import ./report
+import ./statics { Forces, Strain }
 
 const header_height = 64.0
 const title_height = 24.0
+const key_height = 24.0
+const reach_past_support = 36.0  // A shorter arrow's head could be hidden under a support.
 const min_bar_for_names = 30.0
 const name_size = 13.0
 const name_height = 17.0  // This has room for accents and tails.
@@ -20,15 +24,29 @@ const faint = "#aab4bd"
 const arrow_color = "#d6341c"
 const cluster_colors = ["#0072b2", "#e69f00", "#009e73", "#cc79a7", "#56b4e9", "#d55e00"]
 
-table Stroke | label: Str  | color: Str | weight: F64 | dashes: Str {
-  critical   | "critical"  | "#b8322a"  | 1.3         | "none"
-  redundant  | "redundant" | "#3f7fb5"  | 0.8         | "none"
-  suggested  | "suggested" | "#13934f"  | 1.1         | "8 5"
+// The largest known force adds this to its bar's weight, and the others add their share of it.
+const force_weight = 2.0
+
+table Stroke    | label: Str      | color: Str | weight: F64 | dashes: Str {
+  critical      | "critical"      | "#b8322a"  | 1.3         | "none"
+  redundant     | "redundant"     | "#3f7fb5"  | 0.8         | "none"
+  suggested     | "suggested"     | "#13934f"  | 1.1         | "8 5"
+  tension       | "tension"       | "#0072b2"  | 0.8         | "none"
+  compression   | "compression"   | "#e69f00"  | 0.8         | "none"
+  no_force      | "no force"      | "#aab4bd"  | 0.5         | "none"
+  indeterminate | "indeterminate" | "#8a4fbf"  | 0.6         | "8 5"
 }
 
 table stroke_for(role: Role) -> Stroke {
   :critical            => :critical
   :redundant or :spare => :redundant
+}
+
+table stroke_under(strain: Strain) -> Stroke {
+  :tension       => :tension
+  :compression   => :compression
+  :no_force      => :no_force
+  :indeterminate => :indeterminate
 }
 
 table Anchor | share_on_left: F64 {
@@ -39,8 +57,8 @@ table Anchor | share_on_left: F64 {
 
 // `names` has one for each joint, or is empty if there's no room for them.
 type Canvas { frame: read Frame, layout: Layout, names: List<Name> }
-data Panel { title: Text, content: Html }
-data PaintedBar { bar: Bar, color: Text, weight: F64 }
+data Panel { title: Text, content: Html, extra_height: F64 = 0.0 }
+data PaintedBar { bar: Bar, color: Text, weight: F64, dashes: Text = "none" }
 
 // `barb` is how far the head sticks out on each side.
 data Arrow { joint: Pixel, forward: Pixel, neck: Pixel, tip: Pixel, barb: F64 }
@@ -59,7 +77,11 @@ pub fn svg(frame: Frame, findings: Findings) -> Text {
     Panel { title: "Rigid clusters (black is held still)", content: canvas.clusters(findings) },
   ]
   for wobble in report.wobbles(findings) {
-    panels.push(Panel { title: wobble.title, content: canvas.arrows(wobble.motion) })
+    panels.push(Panel { title: wobble.title, content: canvas.motion(wobble.motion) })
+  }
+
+  if findings.loading is some(loading) {
+    panels.push(canvas.load_panel(loading, findings.is_rigid()))
   }
 
   canvas.page(report.verdict(findings), panels).xml()
@@ -75,7 +97,7 @@ fn Canvas.page(self, verdict: Str, panels: [Panel]) -> Html {
       <text x="24" y="{px(title_height)}" font-size="15" font-weight="bold">{panel.title}</text>
       <g transform="translate(0 {px(title_height)})">{panel.content}</g></g>\n
       """)
-    top += title_height + @layout.height
+    top += title_height + @layout.height + panel.extra_height
   }
 
   faint_bars: List<Html> = @frame.bars.map(bar => @bar(bar, faint, 0.8))
@@ -99,14 +121,23 @@ fn Canvas.bars_by_role(self, findings: Findings) -> Html {
 
   for bar in findings.suggestions { marks.push(@styled_bar(bar, :suggested)) }
 
-  for index, stroke in Stroke.all {
-    start = Pixel { x: width - 400.0 + 130.0 * F64(index), y: -5.0 }
+  legend = key([:critical, :redundant, :suggested], Pixel { x: width - 400.0, y: 0.0 }, 130.0)
+  "{marks}{legend}<use href='#joints'/>"
+}
+
+// Returns a row of samples, `spacing` apart. `left` is where the labels' baseline starts.
+fn key(strokes: [Stroke], left: Pixel, spacing: F64) -> List<Html> {
+  var marks = List<Html>()
+  for index, stroke in strokes {
+    start = Pixel { x: left.x + spacing * F64(index), y: left.y - 5.0 }
     end = Pixel { x: start.x + 34.0, y: start.y }
     marks.push(line(start, end, stroke.color, 3.0 * stroke.weight, stroke.dashes))
-    marks.push("<text x='{px(end.x + 8.0)}' y='0' font-size='13'>{stroke.label}</text>")
+    marks.push(
+      "<text x='{px(end.x + 8.0)}' y='{left.y.round()}' font-size='13'>{stroke.label}</text>"
+    )
   }
 
-  "{marks}<use href='#joints'/>"
+  marks
 }
 
 fn Canvas.clusters(self, findings: Findings) -> Html {
@@ -128,10 +159,13 @@ fn Canvas.clusters(self, findings: Findings) -> Html {
     }
   }
 
-  // Bars may run along each other, so the thicker and then the longer ones go underneath.
+  "{@layered(bars)}{rings}<use href='#joints'/>"
+}
+
+// Bars may run along each other, so the thicker and then the longer ones go underneath.
+fn Canvas.layered(self, take bars: List<PaintedBar>) -> List<Html> {
   bars.sort_by(each => (-each.weight, -@length(each.bar).round()))
-  marks: List<Html> = bars.map(each => @bar(each.bar, each.color, each.weight))
-  "{marks}{rings}<use href='#joints'/>"
+  bars.map(each => @bar(each.bar, each.color, each.weight, each.dashes))
 }
 
 fn joints_without_bars(frame: Frame, cluster: Cluster) -> List<Size> {
@@ -155,15 +189,65 @@ fn cluster_color(turn: Int, taken: [Text]) -> Str {
   cluster_colors[turn % cluster_colors.size]
 }
 
-fn Canvas.arrows(self, motion: Motion) -> Html {
+fn Canvas.motion(self, motion: Motion) -> Html {
   unit = motion.unit()
-  reach = (0.4 * @layout.typical_bar).clamp(12.0, 56.0)
-  var marks = List<Html>(), moved = List<(Size, Label)>()
-  for joint in motion.moving_joints() {
+  arrows = motion.moving_joints().map(joint => {
     velocity = motion.velocity(joint)
     forward = layout.heading(if unit.negative { velocity.reversed() } else { velocity })
-    length = reach * layout.scaled(velocity, unit).length()
-    arrow = @arrow(@layout.joints[joint], forward, length)
+    length = @reach() * layout.scaled(velocity, unit).length()
+    (joint, @arrow(@layout.joints[joint], forward, length))
+  })
+
+  "<use href='#bars'/>{@joints_with(arrows)}"
+}
+
+fn Canvas.load_panel(self, loading: Loading, is_rigid: Bool) -> Panel {
+  var arrows = List<(Size, Arrow)>()
+  for index, joint in @frame.joints {
+    if joint.load is some(load) and not load.is_zero() {
+      length = if joint.support is none { @reach() } else { max(@reach(), reach_past_support) }
+      arrows.push((index, @arrow(@layout.joints[index], layout.heading(load), length)))
+    }
+  }
+
+  (title, joints) = (report.load_verdict(loading, is_rigid), @joints_with(arrows))
+  :carried(forces) = loading else return Panel { title, content: "<use href='#bars'/>{joints}" }
+
+  // The title may be too long to share its line, so the key goes below the frame.
+  strokes = Strain.all.map(strain => stroke_under(strain))
+  legend = key(strokes, Pixel { x: 24.0, y: @layout.height + key_height / 2.0 }, 160.0)
+  Panel { title, content: "{@bars_by_force(forces)}{legend}{joints}", extra_height: key_height }
+}
+
+fn Canvas.bars_by_force(self, forces: Forces) -> List<Html> {
+  largest = forces.largest(force => force.sign() != 0)
+  var bars = List<PaintedBar>()
+  for index, force in forces.bars {
+    stroke = stroke_under(Strain.of(force))
+    share = if force is some(known) and largest is some((_, most)) {
+      known.share_of(most)
+    } else {
+      0.0
+    }
+
+    // Widths are drawn to a tenth of a pixel, and bars that look as thick are layered by length.
+    tenth = 0.1 / @pen()
+    weight = tenth * ((stroke.weight + force_weight * share) / tenth).round()
+    bars.push(PaintedBar {
+      bar: @frame.bars[index],
+      color: stroke.color,
+      weight,
+      dashes: stroke.dashes,
+    })
+  }
+
+  @layered(bars)
+}
+
+// Draws the arrows, which have to be in their joints' order, and then all the joints and names.
+fn Canvas.joints_with(self, arrows: [(Size, Arrow)]) -> Html {
+  var marks = List<Html>(), moved = List<(Size, Label)>()
+  for (joint, arrow) in arrows {
     marks.push(@arrow_mark(arrow))
     if @names.get(joint) is some(name) and name.usual.covers(arrow) {
       moved.push((joint, name.clear_of(arrow)))
@@ -176,7 +260,7 @@ fn Canvas.arrows(self, motion: Motion) -> Html {
     "<use href='#dots'/>{names_with(moved, 0, @names.size)}"
   }
 
-  "<use href='#bars'/>{marks}{joints}"
+  "{marks}{joints}"
 }
 
 // It starts at the joint's rim, so that even the slowest joint shows which way it goes.
@@ -327,6 +411,9 @@ fn support_mark(joint: Pixel, support: Support) -> Html {
 
 // The usual width of a line, which is finer in a crowded picture.
 fn Canvas.pen(self) -> F64 { (@layout.typical_bar / 20.0).clamp(0.6, 3.0) }
+
+// The usual length of an arrow.
+fn Canvas.reach(self) -> F64 { (0.4 * @layout.typical_bar).clamp(12.0, 56.0) }
 
 fn Canvas.joint_radius(self) -> F64 { 1.5 * @pen() }
 

@@ -1,9 +1,9 @@
 import ./analysis
-import ./model { Sketch }
+import ./model { Root, Row, Sketch }
 import ./parser
 import ./picture { Group, Mark, Picture }
 import ./reading { Reading, Shown }
-import ./samples { Placement, Sample }
+import ./samples { Loads, Placement, Sample }
 
 fn picture_of(text: Str) -> Text {
   frame = parser.parse(text)
@@ -299,27 +299,34 @@ fn covers(name: Mark, shaft: Mark, head: Mark) -> Bool {
 // A motion's panel ends with the same joints, supports and names as the others. But a joint that
 // moves has its name clear of its arrow, still beside it, and no farther off the page.
 fn check_joints_in_motions(seen: Picture, said: Reading) {
+  for index, motion in said.motions() {
+    check_joints_with_arrows(
+      seen,
+      seen.panels[index + 2],
+      motion.velocities.map(each => each.joint),
+    )
+  }
+}
+
+fn check_joints_with_arrows(seen: Picture, panel: Group, arrow_joints: [Int]) {
   usual = seen.joints.marks.filter(mark => mark.tag is "circle" | "polygon" | "line" | "text")
   (usual_names, dots) = (seen.joints.all("text"), usual.filter(mark => mark.tag != "text"))
-  for index, motion in said.motions() {
-    panel = seen.panels[index + 2]
-    shown = seen.shown(panel).marks.filter(mark => not mark.tag.starts_with("/"))
-    expect shown.last_items(usual.size)[..dots.size] == dots
+  shown = seen.shown(panel).marks.filter(mark => not mark.tag.starts_with("/"))
+  expect shown.last_items(usual.size)[..dots.size] == dots
 
-    var names = shown.filter(mark => mark.tag == "text")
-    expect names.map(name => name.text) == usual_names.map(name => name.text)
-    if names.is_empty() { continue }  // The bars are too short for names.
+  var names = shown.filter(mark => mark.tag == "text")
+  expect names.map(name => name.text) == usual_names.map(name => name.text)
+  if names.is_empty() { return }  // The bars are too short for names.
 
-    (shafts, heads) = (panel.all("line"), panel.all("polygon"))
-    for arrow, velocity in motion.velocities {
-      name = replace(edit names[velocity.joint], usual_names[velocity.joint])
-      expect not covers(name, shafts[arrow], heads[arrow])
-      expect distance(name.pixel("x", "y"), shafts[arrow].pixel("x1", "y1")) < 23.0
-      expect off_page(name) < off_page(usual_names[velocity.joint]) + rounding
-    }
-
-    expect names == usual_names
+  (shafts, heads) = (panel.all("line"), panel.all("polygon"))
+  for arrow, joint in arrow_joints {
+    name = replace(edit names[joint], usual_names[joint])
+    expect not covers(name, shafts[arrow], heads[arrow])
+    expect distance(name.pixel("x", "y"), shafts[arrow].pixel("x1", "y1")) < 23.0
+    expect off_page(name) < off_page(usual_names[joint]) + rounding
   }
+
+  expect names == usual_names
 }
 
 fn off_page(name: Mark) -> F64 {
@@ -384,4 +391,123 @@ test "a motion's panel writes out only the names that it moves" {
 
   // Each links to the bars, the dots and a group of names for each time that 64 is halved.
   expect panels.all(panel => panel.links().size == 2 + 6)
+}
+
+test "loads add a last panel, which agrees with the model" (sample: Sample, loads: Loads) {
+  (frame, sketch) = sample.build(each(Placement.all))
+  check_load_panel(frame, sketch, loads.on(sketch))
+}
+
+test "the panel on loads agrees with the model on larger frames" {
+  seed = each(0..50)
+  (frame, sketch) = samples.larger(seed)
+  check_load_panel(frame, sketch, Loads.seeded(seed).on(sketch))
+}
+
+fn check_load_panel(frame: Frame, sketch: Sketch, loads: Row) {
+  loaded = samples.loaded(frame, loads)
+  findings = analysis.analyze(loaded)
+  said = Reading.of(report.text(loaded, findings))
+  var seen = Picture.of(svg(loaded, findings))
+  var panel = seen.panels.pop() else panic("there's no panel")
+  expect panel.texts()[0]
+    == said.paragraphs.first_where(it => it.heading.starts_with("Loads"))?.heading
+
+  // The last panel's marks end with the page, and the background is as tall as that.
+  unloaded = Picture.of(svg(frame, analysis.analyze(frame)))
+  expect seen.panels == unloaded.panels
+    and seen.definitions.marks[1..] == unloaded.definitions.marks[1..]
+  expect seen.header.texts() == unloaded.header.texts()
+
+  scene = Scene { sketch, said, places: Layout.of(frame).joints }
+  if sketch.forces(loads) is some(forces) {
+    // The title is followed by the bars, and then by the key's four samples and labels.
+    start = panel.marks.find_where(mark => mark.tag == "line") else panic("there's no key")
+    end = start + sketch.bars.size + 4 * 3
+    scene.check_forces(Group { marks: panel.marks[start..end] }, forces.bars)
+    panel.marks.remove_range(start, end)
+  } else {
+    expect panel.links().has("#bars")
+  }
+
+  pushed = List
+    .filled_by(frame.joints.size, joint => joint)
+    .filter(joint => model.velocity(loads, joint) != model.pair(0, 0))
+  scene.check_load_arrows(panel, loads, pushed)
+  check_joints_with_arrows(seen, panel, pushed)
+}
+
+fn Scene.check_forces(self, group: Group, forces: [Root?]) {
+  var lines = group.all("line")
+  samples = lines.split_off(forces.size).map(mark => look(mark))
+  expect group.texts() == ["tension", "compression", "no force", "indeterminate"]
+  expect samples == ["#0072b2 none", "#e69f00 none", "#aab4bd none", "#8a4fbf 8 5"]
+  check_none_is_hidden(lines)
+
+  // Several bars may be drawn in the same place. The largest force's is then the first of its kind.
+  order = List
+    .filled_by(forces.size, index => index)
+    .sorted_by(index => forces.count(other => exceeds(other, forces[index])))
+  var known = List<(Root, F64)>()
+  for index in order {
+    sample = samples[place_in_key(forces[index]?.sign)]
+    at = lines.find_where(mark => @joins(mark, @sketch.bars[index]) and look(mark) == sample)
+    mark = lines.remove(at else panic("bar {index} isn't drawn as {sample}"))
+    if forces[index] is some(root) { known.push((root, number(mark, "stroke-width"))) }
+  }
+
+  // A force is never drawn thinner than a smaller one. It's thicker if the smaller one is 0, or if
+  // they differ by a tenth of the largest.
+  largest =
+    known.first_where(((root, _)) => not known.any(other => other.0.is_larger(root))) else return
+  for (root, thickness) in known {
+    for (smaller, thinner) in known.filter(other => root.is_larger(other.0)) {
+      is_plain = smaller.sign == 0 or share(root, largest.0) - share(smaller, largest.0) > 0.1
+      expect thickness > thinner or (thickness == thinner and not is_plain)
+    }
+  }
+}
+
+fn exceeds(first: Root?, second: Root?) -> Bool {
+  first is some(a) and second is some(b) and a.is_larger(b)
+}
+
+table place_in_key(sign: Int?) -> Int {
+  some(1)  => 0
+  some(-1) => 1
+  some(_)  => 2
+  none     => 3
+}
+
+fn share(root: Root, of: Root) -> F64 {
+  model.ratio(root.top.mul(of.bottom), of.top.mul(root.bottom)).sqrt()
+}
+
+fn Scene.check_load_arrows(self, panel: Group, loads: Row, pushed: [Int]) {
+  (shafts, tips) = (panel.all("line"), panel.all("polygon").map(mark => mark.corners()[0]))
+  expect shafts.size == pushed.size and tips.size == pushed.size
+  for index, joint in pushed {
+    (x, y) = model.velocity(loads, joint).heading()
+    length = distance(tips[index], @places[joint])
+    expect length > 12.0 and @is_at(shafts[index].pixel("x1", "y1"), joint)
+    expect distance(tips[index], @places[joint].plus(Pixel { x, y: -y }, length)) < 3.0 * rounding
+
+    // A support is drawn over the arrow, and reaches up to 30 pixels from its joint.
+    if @sketch.blocked.any(blocked => blocked.0 == joint) { expect span(shafts[index]) > 30.0 }
+  }
+}
+
+test "a load on a support shows past it, even in a crowded picture" {
+  crowded = "joint A 0 0\njoint B 1 0\njoint C 900 0\nbar A B\npin A\nload A 0 -1\nload B 1 0"
+  panel = Picture.of(picture_of(crowded)).panels.last() else panic("there's no panel")
+  expect panel.all("line").last_items(2).map(shaft => span(shaft).round()) == [35.0, 11.0]
+}
+
+test "forces too large or too small for a float are drawn to scale" {
+  hangers =
+    "joint A 0 0\njoint B 0 -1\njoint C 0 -2\njoint D 0 1\npin A\nbar A B\nbar B C\nbar A D\n"
+  zeros = "0".repeat(400)
+  picture = picture_of(hangers + "load B 0 -1{zeros}\nload C 0 -1{zeros}\nload D 0 -1")
+  panel = Picture.of(picture).panels.last() else panic("there's no panel")
+  expect panel.all("line")[..3].map(mark => mark.get("stroke-width")) == ["8.4", "5.4", "2.4"]
 }

@@ -14,6 +14,14 @@ pub fn Force.exceeds(self, other: Force) -> Bool {
   @squared_times(other.ratio.bottom).compare(other.squared_times(@ratio.bottom)) > 0
 }
 
+// Returns its size as a share of that of `largest`, which mustn't be 0 or smaller than this.
+pub fn Force.share_of(self, largest: Force) -> F64 {
+  square = @squared_times(largest.ratio.bottom)
+      .divide_to_float(largest.squared_times(@ratio.bottom))
+    else panic("the share is at most 1")
+  square.sqrt()
+}
+
 // Returns the square of the force times `factor` and its own denominator, which is a whole number.
 fn Force.squared_times(self, factor: Integer) -> Integer {
   @ratio.top.mul(factor).pow(2).mul(@square)

@@ -30,7 +30,7 @@ fn Group.of(source: Str) -> Group {
       if name_and_value is [name, value] { attributes[name.trim().trim_suffix("=")] = value }
     }
 
-    marks.push(Mark { tag, attributes, text: text.trim() })
+    marks.push(Mark { tag, attributes, text: text.trim().replace("&#39;", "'") })
   }
 
   Group { marks }
