@@ -1,4 +1,5 @@
 // Works out all that the program has to say about a frame.
+import ./balance
 import ./body { keeps_shape }
 import ./bracing
 import ./clusters { Cluster }
@@ -111,6 +112,11 @@ pub fn analyze(frame: Frame) -> Findings {
   claim result.wobble_count()
     == result.flexes.size
       + if frame.joints.all(joint => joint.support is none) { 0 } else { result.drifts.size }
+
+  // Loads are called carried just when they can be balanced, and no force is guessed or held back.
+  claim (result.loading is none) == frame.joints.all(joint => joint.load is none)
+  claim if result.loading is some(found) { (found is :carried(_)) == balance.can_balance(frame) }
+  claim if result.loading is some(found) { found.is_right(frame, result.flexes, result.drifts) }
 
   joint_order = ordering.joint_order(frame)
   var roles = redundancy.redundant_bars(frame, joint_order)

@@ -5,8 +5,6 @@ import ./fraction { Fraction }
 // It's `ratio` times the square root of `square`, since a bar's length is seldom a fraction.
 pub data Force { ratio: Fraction, square: Integer } where square.sign() > 0
 
-pub fn Force.of(ratio: Fraction) -> Force { Force { ratio, square: Integer.from_int(1) } }
-
 pub fn Force.sign(self) -> Int { @ratio.top.sign() }
 
 // Compares their sizes, whatever their signs.

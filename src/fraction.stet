@@ -4,9 +4,11 @@ import ./vector
 
 // It's in lowest terms, with its sign on top.
 pub type Fraction { pub readonly top: Integer, pub readonly bottom: Integer }
+  claim @bottom.value() != 0
 
 pub fn Fraction.of(top: Integer, bottom: Integer) -> Fraction {
   require not bottom.is_zero()
+  claim result.top.value() * bottom.value() == top.value() * result.bottom.value()
 
   lowest = vector.lowest_terms(top, bottom)
   Fraction { top: lowest.0, bottom: lowest.1 }
@@ -28,6 +30,8 @@ pub fn Fraction.over(self, divisor: Integer) -> Fraction { Fraction.of(@top, @bo
 
 // Returns the fractions' numerators over their least common denominator, and then that.
 pub fn over_one_denominator(fractions: [Fraction]) -> (List<Integer>, Integer) {
+  claim result.0.size == fractions.size and result.1.value() != 0
+
   var common = Integer.from_int(1)
   for each in fractions { common = common.mul(Fraction.of(common, each.bottom).bottom) }
   (fractions.map(each => each.top.mul(vector.divide_exactly(common, each.bottom))), common)

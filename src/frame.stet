@@ -20,8 +20,10 @@ pub fn Point.reversed(self) -> Point { Point { x: @x.neg(), y: @y.neg() } }
 
 pub fn Point.turned_left(self) -> Point { Point { x: @y.neg(), y: @x } }
 
+pub type Track = Point where not it.is_zero()
+
 // A pin holds its joint still, and a roller lets it slide along a track.
-pub type Support = pin | roller(track: Point)
+pub type Support = pin | roller(track: Track)
 
 // `load` is the total of the loads on the joint, and is none only if it was given none.
 pub data Joint { name: Text, at: Point, support: Support? = none, load: Point? = none }

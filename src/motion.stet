@@ -2,7 +2,7 @@
 // whose unknowns are those velocities: 2j is joint j's along x, and 2j + 1 is its along y.
 import big { Integer, Nat }
 import ./body { keeps_shape, keeps_triangle }
-import ./frame { Bar, Frame, Point, Support }
+import ./frame { Bar, Frame, Point, Support, Track }
 import ./mixing { is_mix_of }
 import ./solver { Equation, Term, satisfies }
 import ./vector { Values, Vector }
@@ -87,13 +87,25 @@ pub spec fn respects_supports(frame: Frame, velocities: Values) -> Bool {
   every joint in 0..frame.joints.size { respects(frame.joints[joint].support, joint, velocities) }
 }
 
-spec fn respects(support: Support?, joint: Int, velocities: Values) -> Bool {
+pub spec fn respects(support: Support?, joint: Int, velocities: Values) -> Bool {
   (x, y) = (velocities.at(2 * joint), velocities.at(2 * joint + 1))
   match support {
     some(:pin) => x == 0 and y == 0
     some(:roller(track)) => x * track.y.value() == y * track.x.value()
     none => true
   }
+}
+
+// The sum of load times velocity, over both axes of the first `count` joints.
+pub spec fn load_work(frame: Frame, count: Int, velocities: Values) -> Int {
+  require 0 <= count <= frame.joints.size
+
+  if count == 0 { return 0 }
+  earlier = load_work(frame, count - 1, velocities)
+  load = frame.joints[count - 1].load else return earlier
+  earlier
+    + load.x.value() * velocities.at(2 * count - 2)
+    + load.y.value() * velocities.at(2 * count - 1)
 }
 
 pub fn unknown_count(frame: Frame) -> Size { 2 * frame.joints.size }
@@ -145,7 +157,7 @@ pub fn pins_for(joints: [Size]) -> List<Equation> {
 }
 
 // A roller can't move at right angles to its track.
-fn roller_equation(joint: Size, track: Point) -> Equation {
+fn roller_equation(joint: Size, track: Track) -> Equation {
   claim every velocities: Values {
     (result.total(velocities) == 0) == respects(:roller(track), joint, velocities)
   }
@@ -173,8 +185,16 @@ pub fn support_equations(frame: Frame) -> List<Equation> {
 // Says that the loads do no work. Its total is the work that's done against them, as a bar's is the
 // work that's done against its tension.
 pub fn load_equation(frame: Frame) -> Equation {
+  claim every velocities: Values {
+    result.total(velocities) == -load_work(frame, frame.joints.size, velocities)
+  }
+
   var equation = Equation { terms: [] }
   for index, joint in frame.joints {
+    invariant every velocities: Values {
+      equation.total(velocities) == -load_work(frame, index, velocities)
+    }
+
     if joint.load is some(load) { equation.terms.append(along(index, load.reversed())) }
   }
 

@@ -49,7 +49,22 @@ pub fn Equation.holds_for(self, vector: Vector) -> Bool {
 }
 
 pub fn Equation.terms_times(self, factor: Integer) -> List<Term> {
-  @terms.map(term => Term { unknown: term.unknown, coefficient: term.coefficient.mul(factor) })
+  claim every values: Values {
+    Equation { terms: result }.total(values) == factor.value() * @total(values)
+  }
+
+  var terms = List<Term>()
+  for at, term in @terms {
+    invariant every values: Values {
+      Equation { terms }.total(values)
+        == factor.value()
+          * @terms[..at].sum(done => done.coefficient.value() * values.at(done.unknown))
+    }
+
+    terms.push(Term { unknown: term.unknown, coefficient: term.coefficient.mul(factor) })
+  }
+
+  terms
 }
 
 // A member of a basis. It isn't 0 at its free unknown, where all the other members are.

@@ -56,6 +56,10 @@ pub fn Vector.unit(index: Size) -> Vector {
 }
 
 pub fn Vector.of(numbers: [Integer]) -> Vector {
+  claim every index: Size {
+    result.value(index) == if index < numbers.size { numbers[index].value() } else { 0 }
+  }
+
   var entries = Map<Size, Integer>()
   for index, number in numbers {
     if not number.is_zero() { entries[index] = number }

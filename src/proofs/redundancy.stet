@@ -1,7 +1,7 @@
 part of redundancy
 
 // The sum of the first `count` equations' totals, each times its force.
-spec fn work(equations: [Equation], count: Int, forces: Values, velocities: Values) -> Int {
+pub spec fn work(equations: [Equation], count: Int, forces: Values, velocities: Values) -> Int {
   require 0 <= count <= equations.size
 
   if count == 0 { return 0 }

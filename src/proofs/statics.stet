@@ -1,0 +1,71 @@
+part of statics
+
+// Adding a self-stress to a balance gives another, in which the amount differs.
+proof fn stress_changes(stresses: Space, example: Values, amount: Equation, stress: Values) {
+  require solves(stresses, example), stresses.has(stress), amount.total(stress) != 0
+  claim any values: Values {
+    solves(stresses, values) and not agree(stresses, amount, example, values)
+  }
+
+  spec other = combination(1, example, 1, stress)
+  totals_combine(1, other, 1, example, 1, stress)
+  prove solves(stresses, other) and not agree(stresses, amount, example, other)
+}
+
+// Two balances, each times the other's scale, differ by a self-stress.
+proof fn no_stress_changes(stresses: Space, example: Values, amount: Equation) {
+  require solves(stresses, example)
+  require every stress in stresses.basis { amount.total_for(stress.vector) == 0 }
+  claim every values: Values {
+    if solves(stresses, values) { agree(stresses, amount, example, values) }
+  } by {
+    spec last = stresses.unknown_count
+    spec stress = combination(example.at(last), values, values.at(last), example)
+    totals_combine(1, stress, example.at(last), values, values.at(last), example)
+    prove stresses.has(stress)
+    stresses.implies(amount)
+  }
+}
+
+// What holds of an equation's total holds of the amount that it stands for.
+proof fn Balances.tell(
+  self,
+  frame: Frame,
+  amount: Amount,
+  equation: Equation,
+  square: Int,
+  force: Force?,
+) {
+  require @are_of(frame), @give(equation, square, force)
+  require every values: Values { equation.total(values) == amount.under(frame, values) }
+  claim tells(frame, amount, square, force)
+
+  spec example = @example.values()
+  prove is_balance(frame, example)
+  if force is some(known) {
+    prove every values: Values {
+      if is_balance(frame, values) {
+        amount.under(frame, values) * known.ratio.bottom.value()
+          == known.ratio.top.value() * balance.scale(frame, values)
+      }
+    } by {
+      prove solves(@stresses, values)
+      same_ratio(
+        known.ratio.top.value(),
+        known.ratio.bottom.value(),
+        equation.total(example),
+        balance.scale(frame, example),
+        equation.total(values),
+        balance.scale(frame, values),
+      )
+    }
+  }
+}
+
+// If a / b is c / d, and that's e / f, then a / b is e / f.
+proof fn same_ratio(a: Int, b: Int, c: Int, d: Int, e: Int, f: Int) {
+  require d != 0, a * d == c * b, c * f == e * d
+  claim e * b == a * f
+
+  prove d * (e * b - a * f) == 0
+}
