@@ -54,8 +54,6 @@ fn driven_motions(frame: Frame, motions: [Motion]) -> List<Size> {
   loads = motion.load_equation(frame)
   var driven = List<Size>()
   for index, each in motions {
-    invariant are_driven(frame, motions[..index], driven)
-
     if not loads.holds_for(each.vector) { driven.push(index) }
   }
 

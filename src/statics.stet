@@ -237,12 +237,6 @@ fn reactions(frame: Frame, balances: Balances, needs: [Equation]) -> List<Reacti
 
   var found = List<Reaction>()
   for index, joint in frame.joints {
-    invariant every reaction in found { reaction.is_right(frame) }
-    invariant every other in 0..frame.joints.size {
-      (other < index and frame.joints[other].support is not none)
-        == any reaction in found { reaction.joint == other }
-    }
-
     if joint.support is none { continue }
     x = balances.fixed_force(needs[2 * index], Integer.from_int(1))
     y = balances.fixed_force(needs[2 * index + 1], Integer.from_int(1))

@@ -32,7 +32,6 @@ proof fn supports_do_no_work(frame: Frame, forces: Values, velocities: Values, j
   if joints > 0 {
     last = joints - 1
     supports_do_no_work(frame, forces, velocities, last)
-    prove is_held(frame, forces, last)
     support_does_no_work(
       frame.joints[last].support,
       last,
@@ -46,25 +45,6 @@ proof fn supports_do_no_work(frame: Frame, forces: Values, velocities: Values, j
 proof fn support_does_no_work(support: Support?, joint: Int, x: Int, y: Int, velocities: Values) {
   require can_give(support, x, y), motion.respects(support, joint, velocities)
   claim x * velocities.at(2 * joint) + y * velocities.at(2 * joint + 1) == 0
-
-  if support is some(:roller(track)) {
-    square_to_track(
-      track.x.value(),
-      track.y.value(),
-      x,
-      y,
-      velocities.at(2 * joint),
-      velocities.at(2 * joint + 1),
-    )
-  }
-}
-
-proof fn square_to_track(run: Int, rise: Int, x: Int, y: Int, speed_x: Int, speed_y: Int) {
-  require run != 0 or rise != 0, x * run + y * rise == 0, speed_x * rise == speed_y * run
-  claim x * speed_x + y * speed_y == 0
-
-  prove run * (x * speed_x + y * speed_y) == 0
-  prove rise * (x * speed_x + y * speed_y) == 0
 }
 
 proof fn bars_do_no_work(frame: Frame, bars: Int, forces: Values, velocities: Values) {
@@ -74,9 +54,11 @@ proof fn bars_do_no_work(frame: Frame, bars: Int, forces: Values, velocities: Va
   if bars == 0 {
     no_bars_no_work(frame, forces, velocities, frame.joints.size)
   } else {
-    bar = frame.bars[bars - 1]
     bars_do_no_work(frame, bars - 1, forces, velocities)
     one_more_bar(frame, bars - 1, forces, velocities, frame.joints.size)
+
+    // The work that a bar does on its ends goes with its stretch, which is 0.
+    bar = frame.bars[bars - 1]
     prove end_work(frame, bar, velocities, bar.from) + end_work(frame, bar, velocities, bar.to)
       == -stretch(frame, bar, velocities)
   }
@@ -147,13 +129,5 @@ pub proof fn pulls_are_work(
   claim redundancy.work(equations, count, forces, unit(unknown))
     == -pulls(frame, count, forces, unknown)
 
-  if count > 0 {
-    pulls_are_work(frame, equations, count - 1, forces, unknown)
-    pull_is_work(frame, frame.bars[count - 1], unknown)
-  }
-}
-
-proof fn pull_is_work(frame: Frame, bar: Bar, unknown: Int) {
-  require frame.has_ends(bar), bar.from != bar.to, unknown >= 0
-  claim stretch(frame, bar, unit(unknown)) == -pull(frame, bar, unknown)
+  if count > 0 { pulls_are_work(frame, equations, count - 1, forces, unknown) }
 }

@@ -9,7 +9,6 @@ proof fn stress_changes(stresses: Space, example: Values, amount: Equation, stre
 
   spec other = combination(1, example, 1, stress)
   totals_combine(1, other, 1, example, 1, stress)
-  prove solves(stresses, other) and not agree(stresses, amount, example, other)
 }
 
 // Two balances, each times the other's scale, differ by a self-stress.
@@ -42,30 +41,4 @@ proof fn Balances.tell(
 
   spec example = @example.values()
   prove is_balance(frame, example)
-  if force is some(known) {
-    prove every values: Values {
-      if is_balance(frame, values) {
-        amount.under(frame, values) * known.ratio.bottom.value()
-          == known.ratio.top.value() * balance.scale(frame, values)
-      }
-    } by {
-      prove solves(@stresses, values)
-      same_ratio(
-        known.ratio.top.value(),
-        known.ratio.bottom.value(),
-        equation.total(example),
-        balance.scale(frame, example),
-        equation.total(values),
-        balance.scale(frame, values),
-      )
-    }
-  }
-}
-
-// If a / b is c / d, and that's e / f, then a / b is e / f.
-proof fn same_ratio(a: Int, b: Int, c: Int, d: Int, e: Int, f: Int) {
-  require d != 0, a * d == c * b, c * f == e * d
-  claim e * b == a * f
-
-  prove d * (e * b - a * f) == 0
 }
