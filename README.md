@@ -1,16 +1,18 @@
 # Will the Frame Wobble
 
 `wobble` decides whether a flat frame of pinned bars resists small movements. It shows the loose
-motions, the rigid clusters and the critical and redundant bars, and suggests bars to add. Its
-arithmetic is exact, so joints that are in line are never confused with joints that nearly are.
+motions, the rigid clusters and the critical and redundant bars, and suggests bars to add. Given
+loads, it finds the forces in the bars and supports. Its arithmetic is exact, so joints that are in
+line are never confused with joints that nearly are.
 
     stet build -o tmp/wobble
     tmp/wobble examples/bridge.frame
     tmp/wobble examples/bridge.frame --svg tmp/bridge.svg
 
-With no file, it reads standard input. `--svg` also draws the bars, the clusters and each motion's
-arrows. It exits with 0 if the frame is rigid, 1 if it wobbles, 2 for bad input and 3 if it can't
-write. If the report's reader goes away, as with `| head`, it may end quietly with 141.
+With no file, it reads standard input. `--svg` also draws the bars, the clusters, each motion's
+arrows, and any loads and forces. It exits with 0 if the frame is rigid and carries any loads, 1 if
+it wobbles or its loads aren't carried, 2 for bad input and 3 if it can't write. If the report's
+reader goes away, as with `| head`, it may end quietly with 141.
 
 `--svg` replaces an existing ordinary file only if it's empty or begins with `<svg`, as every
 picture that wobble draws does. Any other file is left as it was, whatever its name, and the run
@@ -75,6 +77,51 @@ A few hundred joints usually take under a second, and an irregular truss of 5,00
 A frame that's both loose and irregular can take much longer, because its exact fractions grow: an
 uneven grid of 400 joints with no diagonals takes about 10 seconds, and its report is 37 MB.
 
+## Loads and forces
+A frame with a `load` line gets one more section, last. examples/loaded.frame is the same bridge
+with its diagonal mended, and `load B 0 -100` and the same on C and D:
+
+```text
+Loads are carried.
+Bar forces:
+  A-B tension 200.000
+  B-C tension 200.000
+  C-D tension 200.000
+  D-E tension 200.000
+  A-F compression 250.000
+  F-G compression 266.667
+  G-H compression 266.667
+  H-E compression 250.000
+  B-F tension 100.000
+  C-G no force
+  D-H tension 100.000
+  F-C tension 83.333
+  C-H tension 83.333
+Largest known tension: 200.000 in A-B
+Largest known compression: 266.667 in F-G
+Support forces:
+  A (0, 150.000)
+  E (0, 150.000)
+```
+
+**Buckling isn't judged,** nor is strength. A slender bar in compression may fail long before one in
+tension would. **An indeterminate bar may carry the largest force,** since the "Largest" lines only
+compare those that are known.
+
+- Loads are *carried* if forces in the bars and supports can balance every joint exactly. A roller
+  pushes or pulls only square to its track. A frame that wobbles may carry its loads, but the least
+  change in them may move it, and the report says so.
+- A bar is "indeterminate" if balance alone doesn't fix its force, as with every redundant bar.
+- Each support has the x and y of its force on the frame. A part that balance doesn't fix is `?`.
+- Forces are in the loads' unit, and are rounded to three decimals, with halves away from zero. Only
+  exactly zero is "no force" or `0`. A tiny force keeps its word or sign, as in `-0.000`.
+- If the loads aren't carried, there are no forces. The section gives the numbers of the motions
+  that they drive, which are those in which load times velocity, summed over the joints, isn't 0. If
+  there are no supports and the loads would slide or turn the whole frame, it says just that.
+
+Loads about double the time. A 2,000-joint truss that's loaded all along its deck takes under a
+second if it's regular, and 2 to 4 seconds if it isn't.
+
 ## How sure it is
 **Proved,** for every frame, of the answer that `analyze` in src/analysis.stet returns. The proofs
 are about exact numbers of any size, so they hold however nearly the joints line up. A motion here
@@ -93,6 +140,11 @@ is a first-order one.
 - The joints that are called held still are just those that can't move. Each other cluster can
   move, always moves as one body, and has every joint that always moves with it. Every bar is in a
   cluster.
+- Loads that are called not carried can't be balanced. The motions that they're said to drive are
+  just those in which they do work. They're said not to balance just when there are no supports and
+  they drive a motion of the whole frame.
+- If loads are carried, every bar and support gets an answer. Before rounding, each force that's
+  given is the same in every exact balance. Each that's indeterminate or `?` differs between two.
 
 It's also proved that the command saves to a path in just one way, and only after it has seen that
 the path leads to no ordinary file, or to one that's empty or begins with `<svg`. It looks again
@@ -103,18 +155,22 @@ before the answer is put into words or drawn. They don't show that a run finishe
 panics. They rely on what Stet's library claims of its big integers.
 
 **Checked on every run:** that each bar joins two of the frame's joints, which are at different
-places, and that dividing by a common factor leaves no remainder.
+places, and that dividing by a common factor leaves no remainder. Before loads are called carried,
+the forces that were found are checked to balance every joint. The run would panic if they didn't.
 
 **Only tested:**
 - that the suggestions are the shortest, and go on until no bar would help
 - that no more than N bars can go together, that no bar is in two clusters, and that a moving
   cluster with no bar is left out
 - that a change of shape is shown with the largest cluster held still, where it can be
-- reading the input, and the exit codes
+- that forces are always found for loads that can be balanced, so that their check never fails
+- the rounding of forces, and which is the largest
+- that loads change nothing in the other sections or panels
+- reading the input, adding up a joint's loads, and the exit codes
 - that `--svg` does replace what it may, and that it looks again before it saves
 - the report, which is read back and compared with a slow, plain model
-- the picture, whose source is read back and compared with the report, and that no name in it
-  covers its own joint's arrow
+- the picture, whose source is read back and compared with the report or the model, and that no name
+  in it covers its own joint's arrow
 
 The tests generate frames of up to 8 joints, and add a fixed set of up to 24. Their joints often
 line up, exactly or very nearly, and their coordinates may be negative or too large for 64 bits.

@@ -51,12 +51,16 @@ test "a frame that keeps its shape exits with 0 if it has no supports, and 1 if 
 
 const bridge: [u8] = embed "../examples/bridge.frame"
 const aligned: [u8] = embed "../examples/aligned.frame"
+const loaded: [u8] = embed "../examples/loaded.frame"
 const readme: [u8] = embed "../README.md"
 
 test "the examples do what they and README.md say" with scenarios {
   with_tool(() => {
     expect readme.contains("```text\n{run_command("", input: bridge).stdout}```\n")
     expect run_command("", input: concat([bridge, "bar C H"])).exit_code == 0
+    (_, some(forces)) = run_command("", input: loaded).stdout.cut_text("Redundant bars: none\n\n")
+      else panic("the bridge has a redundant bar")
+    expect forces.starts_with("Loads are carried.") and readme.contains("```text\n{forces}```\n")
     expect run_command("", input: aligned).exit_code == 1
     expect run_command("", input: aligned.replace("F 0 12", "F 1 12")).exit_code == 0
   })
