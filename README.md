@@ -120,7 +120,7 @@ compare those that are known.
   there are no supports and the loads would slide or turn the whole frame, it says just that.
 
 Loads about double the time. A 2,000-joint truss that's loaded all along its deck takes under a
-second if it's regular, and 2 to 4 seconds if it isn't.
+second if it's regular, and a few seconds if it isn't.
 
 ## How sure it is
 **Proved,** for every frame, of the answer that `analyze` in src/analysis.stet returns. The proofs
