@@ -413,7 +413,7 @@ fn check_load_panel(frame: Frame, sketch: Sketch, loads: Row) {
   expect panel.texts()[0]
     == said.paragraphs.first_where(it => it.heading.starts_with("Loads"))?.heading
 
-  // The last panel's marks end with the page, and the background is as tall as that.
+  // All the rest is as it was without the loads, apart from the page's height in the first tag.
   unloaded = Picture.of(svg(frame, analysis.analyze(frame)))
   expect seen.panels == unloaded.panels
     and seen.definitions.marks[1..] == unloaded.definitions.marks[1..]

@@ -253,7 +253,19 @@ test "a mistake in the frame is reported before a file that isn't a picture" wit
   })
 }
 
+const read_only = 0x100
 const write_only = 0x80
+
+test "a read-only file that isn't a picture gives exit code 2" with scenarios {
+  with_tool(() => {
+    main_host().edit_disk(disk => {
+      with Fs, Disk, FileInfo, FileControl = edit disk { file_details.chmod("triangle", read_only) }
+    })
+
+    expect run_command("--svg triangle", input: triangle) == refused(not_a_picture)
+    expect read_file("triangle") == triangle
+  })
+}
 
 test "a file that can't be read to tell is left alone, with exit code 3" with scenarios {
   contents = each("<svg/>", "joint A 0 0")
