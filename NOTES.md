@@ -20,6 +20,9 @@ None.
     same in all of them is "indeterminate" or `?`.
 13. Loads change nothing in the other sections or panels, and a frame without them gets no section
     or panel about them.
+14. `--trim` ranks bars by their exact lengths, never by the rounded ones.
+15. `--trim` changes nothing but the end of the redundant bars' section: no other part of the
+    report, nor the picture or the exit code. A run without it does none of its work.
 
 ## Other rules
 - A frame with no supports is judged by its shape, and is rigid if that can't change. A frame with
@@ -39,6 +42,8 @@ None.
 - Where the whole frame can move too, a change of shape is shown with the largest cluster held as
   still as the supports allow.
 - Each suggestion is the shortest bar that would remove a motion. Ties go by the joints' order.
+- `--trim` goes through the bars from the longest down, with ties in the input's order, and takes
+  each one that can go along with those already taken. Names are padded to the widest in its list.
 - A moving cluster with no bar isn't listed. The joints that are held still need no bar.
 - In the picture, arrows are to scale, except that none is shorter than its head. Names are left
   out when the bars are too short to leave room for them. A name goes on a side of its joint where
