@@ -28,6 +28,16 @@ pub fn Fraction.times(self, factor: Integer) -> Fraction { Fraction.of(@top.mul(
 
 pub fn Fraction.over(self, divisor: Integer) -> Fraction { Fraction.of(@top, @bottom.mul(divisor)) }
 
+pub fn Fraction.divided_by(self, divisor: Fraction) -> Fraction {
+  Fraction.of(@top.mul(divisor.bottom), @bottom.mul(divisor.top))
+}
+
+// Most of the time goes on finding lowest terms, so the product isn't put in them first.
+pub fn Fraction.minus_product(self, first: Fraction, second: Fraction) -> Fraction {
+  (top, bottom) = (first.top.mul(second.top), first.bottom.mul(second.bottom))
+  Fraction.of(@top.mul(bottom).sub(top.mul(@bottom)), @bottom.mul(bottom))
+}
+
 // Returns the fractions' numerators over their least common denominator, and then that.
 pub fn over_one_denominator(fractions: [Fraction]) -> (List<Integer>, Integer) {
   claim result.0.size == fractions.size and result.1.value() != 0
