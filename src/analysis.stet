@@ -11,6 +11,7 @@ import ./ordering
 import ./redundancy
 import ./solver { Space, satisfies }
 import ./splitting { cover, only_share_zero }
+import ./trimming
 import ./vector { Values }
 
 pub type Role =
@@ -25,9 +26,10 @@ pub data Findings {
   drifts: List<Motion>,  // These slide or turn it as a whole.
   is_supported: Bool,
   clusters: List<Cluster>,
-  roles: List<Role>,       // There's one for each bar.
+  roles: List<Role>,  // There's one for each bar.
   suggestions: List<Bar>,  // Each of these removes one more flex.
-  loading: Loading?,       // It's none if the frame was given no loads.
+  trim: List<Size>?,  // The longest bars that can go together. It's none unless it was asked for.
+  loading: Loading?,  // It's none if the frame was given no loads.
 }
 
 // The drifts that count as wobbling. A frame with no supports isn't meant to stay put.
@@ -54,7 +56,7 @@ spec fn can_lose_spares(frame: Frame, roles: [Role]) -> Bool {
   }
 }
 
-pub fn analyze(frame: Frame) -> Findings {
+pub fn analyze(frame: Frame, should_trim: Bool = false) -> Findings {
   // No reported motion stretches a bar or goes against a support.
   claim every flex in result.flexes { is_allowed(frame, flex.vector.values()) }
   claim every drift in result.drifts { is_allowed(frame, drift.vector.values()) }
@@ -119,7 +121,9 @@ pub fn analyze(frame: Frame) -> Findings {
   claim if result.loading is some(found) { found.is_right(frame, result.flexes, result.drifts) }
 
   joint_order = ordering.joint_order(frame)
-  var roles = redundancy.redundant_bars(frame, joint_order)
+  stresses = redundancy.self_stresses(frame, joint_order)
+  trim = if should_trim { trimming.longest_spares(frame, stresses) } else { none }
+  var roles = redundancy.redundant_bars(frame, stresses)
     .map(is_redundant => if is_redundant { Role.redundant } else { Role.critical })
   var allowed = allowed_motions(frame, joint_order, edit roles)
   proof allowed.spans()
@@ -140,6 +144,7 @@ pub fn analyze(frame: Frame) -> Findings {
     is_supported: frame.support_count() > 0,
     clusters: found_clusters,
     roles,
+    trim,
     suggestions: bracing.brace(frame, edit allowed, drifts.dimension()),
   }
 }

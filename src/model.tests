@@ -100,6 +100,29 @@ pub fn Sketch.shortest(self, bars: [(Int, Int)]) -> (Int, Int)? {
   sorted.first()
 }
 
+// Returns the indexes of the bars to take out. It goes from the longest bar down, the earlier first
+// on a tie, and takes each one whose loss, with those already taken, adds no motion.
+pub fn Sketch.trimmed(self) -> List<Int> {
+  var left = List.filled_by(@bars.size, bar => Int(bar)), taken = List<Int>()
+  count = @motion_count()
+  while left.first_where(bar => not left.any(other => @is_longer(other, bar))) is some(longest) {
+    left.retain(bar => bar != longest)
+    if @keeping(bar => bar != longest and not taken.has(bar)).motion_count() == count {
+      taken.push(longest)
+    }
+  }
+
+  taken
+}
+
+fn Sketch.is_longer(self, bar: Int, other: Int) -> Bool {
+  @squared_length(@bars[bar]).compare(@squared_length(@bars[other])) > 0
+}
+
+pub fn Sketch.length(self, bar: Int) -> Root {
+  Root { sign: 1, top: @squared_length(@bars[bar]), bottom: Integer.from_int(1) }
+}
+
 fn Sketch.squared_length(self, bar: (Int, Int)) -> Integer {
   step = @joints[bar.0].minus(@joints[bar.1])
   step.dot(step)

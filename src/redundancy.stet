@@ -21,26 +21,40 @@ pub spec fn is_critical(frame: Frame, lost: Size) -> Bool {
   }
 }
 
+// The space's first unknowns are the bars' forces, and it sets just those of the redundant ones.
+pub spec fn are_stresses(frame: Frame, space: Space) -> Bool {
+  every index in 0..frame.bars.size {
+    is_critical(frame, index)
+      == not any forces: Values { space.has(forces) and forces.at(index) != 0 }
+  }
+}
+
 // For each bar, says whether its equation follows from those of the other bars and the supports.
-pub fn redundant_bars(frame: Frame, joint_order: [Size]) -> List<Bool> {
-  proved require every joint in 0..frame.joints.size { joint_order.has(joint) }
+pub fn redundant_bars(frame: Frame, stresses: Space) -> List<Bool> {
+  proved require are_stresses(frame, stresses)
   claim result.size == frame.bars.size
   claim every index in 0..frame.bars.size { result[index] == not is_critical(frame, index) }
 
+  ever_set(stresses, frame.bars.size)
+}
+
+pub fn self_stresses(frame: Frame, joint_order: [Size]) -> Space {
+  proved require every joint in 0..frame.joints.size { joint_order.has(joint) }
+  claim are_stresses(frame, result)
+
   equations =
     frame.bars.map(bar => motion.bar_equation(frame, bar)) + motion.support_equations(frame)
-  stresses = self_stresses(frame, equations, joint_order)
-  is_redundant = ever_set(stresses, frame.bars.size)
+  stresses = balanced_forces(frame, equations, joint_order)
   prove every index in 0..frame.bars.size {
     is_stressed(equations, 2 * frame.joints.size, index) == not is_critical(frame, index)
   } by {
     critical_if_unstressed(frame, equations, index)
   }
 
-  is_redundant
+  stresses
 }
 
-fn self_stresses(frame: Frame, equations: [Equation], joint_order: [Size]) -> Space {
+fn balanced_forces(frame: Frame, equations: [Equation], joint_order: [Size]) -> Space {
   proved require every joint in 0..frame.joints.size { joint_order.has(joint) }
   claim every forces: Values {
     result.has(forces) == is_stress(equations, 2 * frame.joints.size, forces)
