@@ -14,6 +14,7 @@ const picture_start = "<svg"
 data Options {
   file: cli.FileOrDash?,  // the frame, which is read from standard input by default
   svg: cli.File?,         // also draw the frame and its motions in this file
+  trim: Bool,             // list the redundant bars to take out that save the most length
 }
 
 Options is cli.Cli { file as "FILE" }
@@ -75,7 +76,7 @@ fn run(options: Options) -> u8 {
   frame = parse_frame(read_input(options.file?.path()))
   if options.svg is some(output) { refuse_to_overwrite(output.path()) }
 
-  findings = analysis.analyze(frame)
+  findings = analysis.analyze(frame, should_trim: options.trim)
   if options.svg is some(output) { save_picture(output.path(), drawing.svg(frame, findings)) }
   print(report.text(frame, findings))
   if findings.is_rigid() and not findings.gives_way() { 0 } else { 1 }

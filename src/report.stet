@@ -5,7 +5,8 @@ import unicode/wrapping
 import ./analysis { Findings, Role }
 import ./clusters { Cluster }
 import ./force { Force }
-import ./frame { Frame, Point }
+import ./fraction { Fraction }
+import ./frame { Bar, Frame, Point }
 import ./loading { Loading }
 import ./motion { Motion }
 import ./statics { Forces, Strain }
@@ -23,7 +24,7 @@ pub fn text(frame: Frame, findings: Findings) -> Text {
   if not findings.is_rigid() { sections.push(remedy_section(frame, findings)) }
   sections.push(cluster_section(frame, findings.clusters))
   sections.push(critical_section(frame, findings.roles))
-  sections.push(redundant_section(frame, findings.roles))
+  sections.push(redundant_section(frame, findings.roles, findings.trim))
   if findings.loading is some(loading) {
     sections.push(load_section(frame, loading, findings.is_rigid()))
   }
@@ -148,15 +149,38 @@ fn critical_section(frame: Frame, roles: [Role]) -> Text {
   "Critical bars (losing any one would loosen the frame):\n{list_lines("", critical)}"
 }
 
-fn redundant_section(frame: Frame, roles: [Role]) -> Text {
+fn redundant_section(frame: Frame, roles: [Role], trim: List<Size>?) -> Text {
   redundant = bar_names(frame, roles, role => role is not :critical)
   if redundant.is_empty() { return "Redundant bars: none\n" }
 
-  spare = bar_names(frame, roles, role => role is :spare)
   section = "Redundant bars (losing any one would not):\n{list_lines("", redundant)}"
+  if trim is some(bars) { return section + trim_lines(frame, bars) }
+
+  spare = bar_names(frame, roles, role => role is :spare)
   if spare.size == 1 { return section + "Only one of them can go.\n" }
 
   section + "At most {spare.size} can go together, such as:\n{list_lines("", spare)}"
+}
+
+fn trim_lines(frame: Frame, bars: [Size]) -> Text {
+  count: Text = if bars.size == 1 {
+    "Only one of them can go."
+  } else {
+    "At most {bars.size} can go together."
+  }
+
+  rows = bars.map(index => Row {
+    name: frame.bar_name(frame.bars[index]),
+    value: length_text(frame, frame.bars[index]),
+  })
+
+  "{count} To save the most length, take out:\n{padded_lines(rows)}"
+}
+
+// A length is a square root, and is rounded just as a force is.
+fn length_text(frame: Frame, bar: Bar) -> Text {
+  square = frame.step(bar.from, bar.to).squared_length()
+  Force { ratio: Fraction.whole(Integer.from_int(1)), square }.size_text()
 }
 
 fn bar_names(frame: Frame, roles: [Role], is_wanted: fn(Role) -> Bool) -> List<Text> {

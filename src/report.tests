@@ -358,3 +358,44 @@ test "a long list of driven motions is wrapped" {
       22, 23, 24, 25\n
     """)
 }
+
+test "trimming changes only the end of its section, which agrees with the model" (
+  sample: Sample,
+  loads: Loads?,
+) {
+  (bare, sketch) = sample.build(each(Placement.all))
+  frame = if loads is some(given) { samples.loaded(bare, given.on(sketch)) } else { bare }
+  var sections: List<Text> =
+    text(frame, analysis.analyze(frame)).split_text("\n\n").map(it => "{it}")
+  for edit section in sections {
+    if not section.starts_with("Redundant bars (") { continue }
+
+    lines = section.lines()
+    end = lines.find_where(line => line.contains(" can go")) else panic("it says how many can go")
+    count = lines[end].replace(", such as:", ".")
+    ending = "{count} To save the most length, take out:{trim_rows(sketch)}"
+    section = "{lines[..end].join("\n")}\n{ending}{if loads is none { "\n" } else { "" }}"
+  }
+
+  expect text(frame, analysis.analyze(frame, should_trim: true)) == sections.join("\n\n")
+}
+
+fn trim_rows(sketch: Sketch) -> Text {
+  taken = sketch.trimmed()
+  names: List<Text> = taken.map(bar => "J{sketch.bars[bar].0}-J{sketch.bars[bar].1}")
+  var rows = ""
+  for index, bar in taken {
+    rows.add("\n  {padded(names[index], names)} {sketch.length(bar).rounded()}")
+  }
+
+  rows
+}
+
+test "the bars to take out are padded to the widest name among them, as it's displayed" {
+  frame = parser.parse("""
+    joint 橋 0 0\njoint B 1 1\njoint Top 0 1\njoint unlisted 5 5\npin 橋\npin B\npin Top
+    bar 橋 B\nbar B Top\nbar B unlisted
+    """)
+  expect text(frame, analysis.analyze(frame, should_trim: true))
+    .ends_with("take out:\n  橋-B  1.414\n  B-Top 1.000\n")
+}

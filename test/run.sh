@@ -22,6 +22,10 @@ printf 'joint A 0 0\njoint B 4 0\nbar A B\npin A\nroller B 1 0\n' > beam
 expect_exit 0 "$PROGRAM" beam
 expect_text out Rigid
 
+{ cat beam; echo 'bar B A'; } > doubled
+expect_exit 0 "$PROGRAM" --trim doubled
+expect_text out '  A-B 4.000'
+
 printf 'joint C 2 0\nbar A C\nbar C B\n' >> beam
 expect_exit 1 "$PROGRAM" beam --svg beam.svg
 expect_text out 'C ↑ (0, 1)'
