@@ -133,6 +133,8 @@ pub fn analyze(frame: Frame, should_trim: Bool = false) -> Findings {
   prove motion.parts_of(motions_of(flexes) + motions_of(drifts)) == flexes.parts() + drifts.parts()
   proof splitting.bases_join(flexes, drifts, allowed)
   (flex_motions, drift_motions) = (motions_of(flexes), motions_of(drifts))
+  prove if flex_motions.size > 0 { is_motion(frame, flex_motions[0].vector.values()) }
+  prove if drift_motions.size > 0 { is_motion(frame, drift_motions[0].vector.values()) }
   Findings {
     loading: if frame.is_loaded() {
       loading.judge(frame, joint_order, flex_motions, drift_motions)

@@ -14,6 +14,10 @@ pub fn Fraction.of(top: Integer, bottom: Integer) -> Fraction {
   Fraction { top: lowest.0, bottom: lowest.1 }
 }
 
+pub spec fn Fraction.equals(self, top: Int, bottom: Int) -> Bool {
+  @top.value() * bottom == top * @bottom.value()
+}
+
 pub fn Fraction.whole(number: Integer) -> Fraction {
   Fraction { top: number, bottom: Integer.from_int(1) }
 }
@@ -29,11 +33,20 @@ pub fn Fraction.times(self, factor: Integer) -> Fraction { Fraction.of(@top.mul(
 pub fn Fraction.over(self, divisor: Integer) -> Fraction { Fraction.of(@top, @bottom.mul(divisor)) }
 
 pub fn Fraction.divided_by(self, divisor: Fraction) -> Fraction {
+  claim result.top.value() * @bottom.value() * divisor.top.value()
+    == @top.value() * divisor.bottom.value() * result.bottom.value()
+
   Fraction.of(@top.mul(divisor.bottom), @bottom.mul(divisor.top))
 }
 
 // Most of the time goes on finding lowest terms, so the product isn't put in them first.
 pub fn Fraction.minus_product(self, first: Fraction, second: Fraction) -> Fraction {
+  claim result.top.value() * @bottom.value() * first.bottom.value() * second.bottom.value()
+    == result.bottom.value() * (
+      @top.value() * first.bottom.value() * second.bottom.value()
+        - first.top.value() * second.top.value() * @bottom.value()
+    )
+
   (top, bottom) = (first.top.mul(second.top), first.bottom.mul(second.bottom))
   Fraction.of(@top.mul(bottom).sub(top.mul(@bottom)), @bottom.mul(bottom))
 }
