@@ -82,6 +82,14 @@ pub fn analyze(frame: Frame, should_trim: Bool = false) -> Findings {
   claim clusters.are_right(frame, result.clusters)
   claim can_lose_spares(frame, result.roles)
 
+  // The longest bars are picked, if they're asked for. Each is redundant, and they can all go.
+  claim (result.trim is not none) == should_trim
+  claim if result.trim is some(bars) {
+    trimming.are_longest(frame, bars)
+      and trimming.can_lose(frame, bars)
+      and every bar in bars { not redundancy.is_critical(frame, bar) }
+  }
+
   // A bar is called critical just when losing it would loosen the frame.
   claim every index, role in result.roles {
     (role is :critical) == redundancy.is_critical(frame, index)
@@ -121,7 +129,7 @@ pub fn analyze(frame: Frame, should_trim: Bool = false) -> Findings {
   claim if result.loading is some(found) { found.is_right(frame, result.flexes, result.drifts) }
 
   joint_order = ordering.joint_order(frame)
-  stresses = redundancy.self_stresses(frame, joint_order)
+  stresses = redundancy.Stresses.of(frame, joint_order)
   trim = if should_trim { trimming.longest_spares(frame, stresses) } else { none }
   var roles = redundancy.redundant_bars(frame, stresses)
     .map(is_redundant => if is_redundant { Role.redundant } else { Role.critical })

@@ -5,6 +5,7 @@
 import ./frame { Frame }
 import ./mixing { combination, unit }
 import ./motion { respects_supports, stretch }
+import ./narrowing { can_set, is_left }
 import ./solver { Equation, Space, Term, satisfies, totals_combine }
 import ./vector { Values }
 
@@ -21,40 +22,62 @@ pub spec fn is_critical(frame: Frame, lost: Size) -> Bool {
   }
 }
 
-// The space's first unknowns are the bars' forces, and it sets just those of the redundant ones.
-pub spec fn are_stresses(frame: Frame, space: Space) -> Bool {
-  every index in 0..frame.bars.size {
-    is_critical(frame, index)
-      == not any forces: Values { space.has(forces) and forces.at(index) != 0 }
+// The same, once the bars in `gone` have been taken out.
+pub spec fn is_critical_without(frame: Frame, gone: [Size], lost: Size) -> Bool {
+  lost < frame.bars.size and any velocities: Values {
+    velocities.is_zero_from(2 * frame.joints.size)
+      and respects_supports(frame, velocities)
+      and every index, bar in frame.bars {
+        gone.has(index) or (stretch(frame, bar, velocities) != 0) == (index == lost)
+      }
   }
+}
+
+// The self-stresses, whose first unknowns are the bars' forces, and the equations that they're of.
+pub type Stresses { pub readonly space: Space, equations: ProofOnly<List<Equation>> }
+
+pub spec fn Stresses.are_of(self, frame: Frame) -> Bool {
+  are_equations_of(frame, @equations, []) and every forces: Values {
+    @space.has(forces) == is_stress(@equations, 2 * frame.joints.size, forces)
+  }
+}
+
+// Whichever bars are taken out, another is still redundant just when some self-stress puts a force
+// in it and none in them.
+pub proof fn Stresses.tell(self, frame: Frame, gone: [Size], lost: Size) {
+  require @are_of(frame), lost < frame.bars.size
+  require every bar in gone { bar < frame.bars.size and bar != lost }
+  claim can_set(@space, gone, lost) == not is_critical_without(frame, gone, lost)
+
+  critical_if_unstressed(frame, blanked(@equations, gone), gone, lost)
+  stressed_without(@equations, 2 * frame.joints.size, @space, gone, lost)
 }
 
 // For each bar, says whether its equation follows from those of the other bars and the supports.
-pub fn redundant_bars(frame: Frame, stresses: Space) -> List<Bool> {
-  proved require are_stresses(frame, stresses)
+pub fn redundant_bars(frame: Frame, stresses: Stresses) -> List<Bool> {
+  proved require stresses.are_of(frame)
   claim result.size == frame.bars.size
   claim every index in 0..frame.bars.size { result[index] == not is_critical(frame, index) }
 
-  ever_set(stresses, frame.bars.size)
+  prove every index in 0..frame.bars.size {
+    can_set(stresses.space, [], index) == not is_critical(frame, index)
+  } by {
+    stresses.tell(frame, [], index)
+  }
+
+  ever_set(stresses.space, frame.bars.size)
 }
 
-pub fn self_stresses(frame: Frame, joint_order: [Size]) -> Space {
+pub fn Stresses.of(frame: Frame, joint_order: [Size]) -> Stresses {
   proved require every joint in 0..frame.joints.size { joint_order.has(joint) }
-  claim are_stresses(frame, result)
+  claim result.are_of(frame)
 
   equations =
     frame.bars.map(bar => motion.bar_equation(frame, bar)) + motion.support_equations(frame)
-  stresses = balanced_forces(frame, equations, joint_order)
-  prove every index in 0..frame.bars.size {
-    is_stressed(equations, 2 * frame.joints.size, index) == not is_critical(frame, index)
-  } by {
-    critical_if_unstressed(frame, equations, index)
-  }
-
-  stresses
+  Stresses { space: self_stresses(frame, equations, joint_order), equations: proof_only(equations) }
 }
 
-fn balanced_forces(frame: Frame, equations: [Equation], joint_order: [Size]) -> Space {
+fn self_stresses(frame: Frame, equations: [Equation], joint_order: [Size]) -> Space {
   proved require every joint in 0..frame.joints.size { joint_order.has(joint) }
   claim every forces: Values {
     result.has(forces) == is_stress(equations, 2 * frame.joints.size, forces)

@@ -4,19 +4,83 @@
 // Solving the frame again with its bars in order of length would tell that too, but on a truss with
 // a curved chord that order works from one end to the other, which is very slow.
 import ./frame { Frame }
-import ./narrowing
-import ./solver { Space }
+import ./motion { is_motion, respects_supports, stretch }
+import ./narrowing { leaders }
+import ./redundancy { Stresses, is_critical, is_critical_without }
+import ./vector { Values }
+
+part proofs/trimming
+
+spec fn squared_length(frame: Frame, index: Size) -> Int {
+  if index >= frame.bars.size { return 0 }
+
+  (from, to) = (frame.joints[frame.bars[index].from].at, frame.joints[frame.bars[index].to].at)
+  (run, rise) = (to.x.value() - from.x.value(), to.y.value() - from.y.value())
+  run * run + rise * rise
+}
+
+// A longer bar is preferred, or the earlier of two that are exactly as long.
+spec fn is_preferred(frame: Frame, bar: Size, other: Size) -> Bool {
+  squared_length(frame, bar) > squared_length(frame, other)
+    or (squared_length(frame, bar) == squared_length(frame, other) and bar < other)
+}
+
+spec fn are_ranked(frame: Frame, bars: [Size]) -> Bool {
+  (every bar in bars { bar < frame.bars.size }) and every later in 0..bars.size {
+    every earlier in 0..later { is_preferred(frame, bars[earlier], bars[later]) }
+  }
+}
+
+// Losing this bar would loosen the frame, once those of `bars` that are preferred to it have gone.
+spec fn must_stay(frame: Frame, bars: [Size], bar: Size) -> Bool {
+  any velocities: Values {
+    velocities.is_zero_from(2 * frame.joints.size)
+      and respects_supports(frame, velocities)
+      and every index, each in frame.bars {
+        (bars.has(index) and is_preferred(frame, index, bar))
+          or (stretch(frame, each, velocities) != 0) == (index == bar)
+      }
+  }
+}
+
+// The bars are in order of preference, and none is passed over that could have gone.
+pub spec fn are_longest(frame: Frame, bars: [Size]) -> Bool {
+  are_ranked(frame, bars)
+    and every bar in 0..frame.bars.size { bars.has(bar) or must_stay(frame, bars, bar) }
+}
+
+// Taking out all these bars at once gives the frame no new motion.
+pub spec fn can_lose(frame: Frame, bars: [Size]) -> Bool {
+  every velocities: Values {
+    if velocities.is_zero_from(2 * frame.joints.size)
+        and respects_supports(frame, velocities)
+        and every index, bar in frame.bars {
+          bars.has(index) or stretch(frame, bar, velocities) == 0
+        } {
+      is_motion(frame, velocities)
+    }
+  }
+}
 
 // Goes from the longest bar down, and takes each that can go along with those already taken.
 // Returns their indexes, in that order.
-pub fn longest_spares(frame: Frame, stresses: Space) -> List<Size> {
-  narrowing.leading_unknowns(stresses, longest_first(frame))
+pub fn longest_spares(frame: Frame, stresses: Stresses) -> List<Size> {
+  proved require stresses.are_of(frame)
+  claim are_longest(frame, result) and can_lose(frame, result)
+  claim every bar in result { not is_critical(frame, bar) }
+
+  order = longest_first(frame)
+  proof leaders_are_longest(frame, stresses, order)
+  narrowing.leading_unknowns(stresses.space, order)
 }
 
-// Squares rank as the lengths do, and are exact. The sort leaves ties in the input's order.
+// Squares rank as the lengths do, and are exact.
 fn longest_first(frame: Frame) -> List<Size> {
+  claim are_ranked(frame, result) and every bar in 0..frame.bars.size { result.has(bar) }
+
   squares = frame.bars.map(bar => frame.step(bar.from, bar.to).squared_length())
+  prove every bar in 0..frame.bars.size { squares[bar].value() == squared_length(frame, bar) }
   var bars = List.filled_by(frame.bars.size, index => Size(index))
-  bars.sort_with((a, b) => squares[a].compare(squares[b]) > 0)
+  bars.sort_with((a, b) => (squares[b].compare(squares[a]), a) < (0, b))
   bars
 }

@@ -29,22 +29,115 @@ spec fn satisfies_others(values: Values, equations: [Equation], count: Int, lost
   every index in 0..count { index == lost or equations[index].total(values) == 0 }
 }
 
-proof fn critical_if_unstressed(frame: Frame, equations: [Equation], lost: Size) {
-  require lost < frame.bars.size <= equations.size
-  require every values: Values {
-    every index, bar in frame.bars {
-      equations[index].total(values) == stretch(frame, bar, values)
+// The bars' equations come first, and then the supports'. A bar that has gone has an empty one.
+spec fn are_equations_of(frame: Frame, equations: [Equation], gone: [Size]) -> Bool {
+  frame.bars.size <= equations.size
+    and (every values: Values {
+      every index, bar in frame.bars {
+        equations[index].total(values)
+          == if gone.has(index) { 0 } else { stretch(frame, bar, values) }
+      }
+    })
+    and every values: Values {
+      respects_supports(frame, values)
+        == every index in frame.bars.size..equations.size { equations[index].total(values) == 0 }
+    }
+}
+
+proof fn critical_if_unstressed(frame: Frame, equations: [Equation], gone: [Size], lost: Size) {
+  require lost < frame.bars.size, not gone.has(lost), are_equations_of(frame, equations, gone)
+  claim is_stressed(equations, 2 * frame.joints.size, lost)
+    == not is_critical_without(frame, gone, lost)
+
+  follows_if_stressed(equations, 2 * frame.joints.size, lost)
+}
+
+spec fn blanked(equations: [Equation], gone: [Size]) -> [Equation] {
+  opaque
+
+  claim result.size == equations.size
+  claim every index in 0..equations.size {
+    every values: Values {
+      result[index].total(values)
+        == if gone.any(bar => bar == index) { 0 } else { equations[index].total(values) }
     }
   }
 
-  require every values: Values {
-    respects_supports(frame, values)
-      == every index in frame.bars.size..equations.size { equations[index].total(values) == 0 }
+  if equations.size == 0 { return [] }
+
+  last = equations.size - 1
+  blanked(equations[..last], gone)
+    + [if gone.any(bar => bar == last) { Equation { terms: [] } } else { equations[last] }]
+}
+
+spec fn unloaded(forces: Values, gone: [Size]) -> Values {
+  opaque
+
+  claim every index: Size {
+    result.at(index) == if gone.has(index) { 0 } else { forces.at(index) }
   }
 
-  claim is_stressed(equations, 2 * frame.joints.size, lost) == not is_critical(frame, lost)
+  Values {
+    numbers: range_list(0, forces.numbers.size)
+      .map(index => if gone.any(bar => bar == index) { 0 } else { forces.at(index) }),
+  }
+}
 
-  follows_if_stressed(equations, 2 * frame.joints.size, lost)
+// The self-stresses of what's left are those that put no force in the bars that have gone.
+proof fn stressed_without(
+  equations: [Equation],
+  unknown_count: Size,
+  stresses: Space,
+  gone: [Size],
+  lost: Size,
+) {
+  require every forces: Values {
+    stresses.has(forces) == is_stress(equations, unknown_count, forces)
+  }
+
+  require not gone.has(lost)
+  claim can_set(stresses, gone, lost) == is_stressed(blanked(equations, gone), unknown_count, lost)
+
+  prove every forces: Values {
+    if is_left(stresses, gone, forces) {
+      is_stress(blanked(equations, gone), unknown_count, forces)
+    }
+  } by {
+    same_work(equations, forces, blanked(equations, gone), forces, equations.size)
+  }
+
+  prove every forces: Values {
+    if is_stress(blanked(equations, gone), unknown_count, forces) and forces.at(lost) != 0 {
+      can_set(stresses, gone, lost)
+    }
+  } by {
+    same_work(equations, unloaded(forces, gone), blanked(equations, gone), forces, equations.size)
+    prove is_left(stresses, gone, unloaded(forces, gone))
+  }
+}
+
+proof fn same_work(
+  equations: [Equation],
+  forces: Values,
+  others: [Equation],
+  other_forces: Values,
+  count: Int,
+) {
+  require 0 <= count <= equations.size == others.size
+  require every index in 0..equations.size {
+    every values: Values {
+      forces.at(index) * equations[index].total(values)
+        == other_forces.at(index) * others[index].total(values)
+    }
+  }
+
+  claim every values: Values {
+    work(equations, count, forces, values) == work(others, count, other_forces, values)
+  }
+
+  if count > 0 {
+    same_work(equations, forces, others, other_forces, count - 1)
+  }
 }
 
 // An equation follows from the others just when some self-stress puts a force in it.
