@@ -32,6 +32,7 @@ pub fn leading_unknowns(space: Space, order: [Size]) -> List<Size> {
 
   var rows = rows_of(space), kept = List<Size>()
   for turn, unknown in order {
+    // The rows stand for all the solutions that leave the kept unknowns at 0.
     invariant kept == leaders(space, order[..turn]) and is_basis(rows, space, kept)
 
     if narrow(edit rows, unknown, proof_only(space), proof_only(kept)) { kept.push(unknown) }

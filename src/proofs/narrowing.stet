@@ -24,15 +24,14 @@ proof fn stays_complete(rows: [Row], space: Space, zeroed: [Size], unknown: Size
       values.is_zero()
     }
   } by {
+    // Take away as much of the pivot as clears its free unknown.
     spec pivot = rows[position].whole.values
     spec free = rows[position].whole.free_unknown
     spec rest = combination(pivot.at(free), values, values.at(free), pivot)
     space.has_combination(1, rest, pivot.at(free), values, values.at(free), pivot)
     prove is_left(space, zeroed, rest)
-    prove every row in rows { rest.at(row.whole.free_unknown) == 0 }
-    prove rest.is_zero()
-    prove rest.at(unknown) == 0
-    prove values.at(free) == 0
+    prove rest.is_zero()         // The rows were complete before.
+    prove rest.at(unknown) == 0  // But the pivot sets it, so none of the pivot was taken away.
   }
 }
 
@@ -107,7 +106,6 @@ proof fn rest_equals(
 
   (top, bottom) =
     (ratio.top.value() * entry.top.value(), ratio.bottom.value() * entry.bottom.value())
-  prove t * (top * b * s - a * y * bottom) == 0
   prove top * b * s == a * y * bottom
   prove had.bottom.value() * bottom
       * (rest.top.value() * s * b - (b * x - a * y) * rest.bottom.value())

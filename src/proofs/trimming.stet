@@ -20,10 +20,8 @@ proof fn leaders_are_longest(frame: Frame, stresses: Stresses, order: [Size]) {
     prove every bar in taken { bar < frame.bars.size and is_preferred(frame, bar, last) }
     stresses.tell(frame, taken, last)
     if is_critical_without(frame, taken, last) {
-      prove leaders(stresses.space, order) == taken
       prove must_stay(frame, taken, last)
     } else {
-      prove leaders(stresses.space, order) == taken + [last]
       one_more_goes(frame, taken, last)
     }
   }
