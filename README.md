@@ -8,6 +8,7 @@ line are never confused with joints that nearly are.
     stet build -o tmp/wobble
     tmp/wobble examples/bridge.frame
     tmp/wobble examples/bridge.frame --svg tmp/bridge.svg
+    tmp/wobble examples/bridge.frame --trim
 
 With no file, it reads standard input. `--svg` also draws the bars, the clusters, each motion's
 arrows, and any loads and forces. It exits with 0 if the frame is rigid and carries any loads, 1 if
@@ -77,6 +78,26 @@ A few hundred joints usually take under a second, and an irregular truss of 5,00
 A frame that's both loose and irregular can take much longer, because its exact fractions grow: an
 uneven grid of 400 joints with no diagonals takes about 10 seconds, and its report is 37 MB.
 
+## Taking out the longest bars
+With `--trim`, the redundant bars' section ends with the ones to take out, and their lengths. For
+examples/bridge.frame, that's:
+
+```text
+Only one of them can go. To save the most length, take out:
+  F-C 5.000
+```
+
+If more can go, it begins "At most N can go together", and lists N bars, longest first. They're
+ranked by their exact lengths, and of two that are equal, the earlier in the input is preferred.
+Lengths are in the coordinates' unit, and are rounded as forces are. Nothing else changes in the
+report, the picture or the exit code. The choice looks at length alone: what's left has no more
+motions, but may have larger forces. The forces shown are still those of the whole frame.
+
+On a cross-braced truss of 2,000 joints, `--trim` adds very little, and the run takes under a second
+if it's regular and a few seconds if it isn't. A cross-braced grid that's uneven and many panels
+deep takes much longer, because its exact fractions grow: about 10 seconds for 20 by 20 joints, 100
+for 200 by 10, and more for 45 by 45. A regular grid of 45 by 45 takes about 4.
+
 ## Loads and forces
 A frame with a `load` line gets one more section, last. examples/loaded.frame is the same bridge
 with its diagonal mended, and `load B 0 -100` and the same on C and D:
@@ -137,6 +158,9 @@ is a first-order one.
 - A bar is called critical if the frame would gain a motion without it, and redundant if not.
 - The bars that are given after "At most N can go together" can all be taken out at once, and the
   frame gains no motion.
+- So can the bars that `--trim` lists, and each of them is redundant. They're in order of exact
+  length, with ties in the input's order. Any other bar would loosen the frame if it went along with
+  the listed ones that rank above it.
 - The joints that are called held still are just those that can't move. Each other cluster can
   move, always moves as one body, and has every joint that always moves with it. Every bar is in a
   cluster.
@@ -162,9 +186,11 @@ the forces that were found are checked to balance every joint. The run would pan
 - that the suggestions are the shortest, and go on until no bar would help
 - that no more than N bars can go together, that no bar is in two clusters, and that a moving
   cluster with no bar is left out
+- that `--trim` lists the same number of bars as are said to be able to go without it, that no other
+  choice saves more length, and that it changes nothing else
 - that a change of shape is shown with the largest cluster held still, where it can be
 - that forces are always found for loads that can be balanced, so that their check never fails
-- the rounding of forces, and which is the largest
+- the rounding of forces and lengths, and which force is the largest
 - that loads change nothing in the other sections or panels
 - reading the input, adding up a joint's loads, and the exit codes
 - that `--svg` does replace what it may, and that it looks again before it saves

@@ -61,6 +61,9 @@ test "the examples do what they and README.md say" with scenarios {
     (_, some(forces)) = run_command("", input: loaded).stdout.cut_text("Redundant bars: none\n\n")
       else panic("the bridge has a redundant bar")
     expect forces.starts_with("Loads are carried.") and readme.contains("```text\n{forces}```\n")
+    (_, some(trim)) = run_command("--trim", input: bridge).stdout.cut_text("B-G\n")
+      else panic("B-G is the last redundant bar")
+    expect trim.contains("take out") and readme.contains("```text\n{trim}```\n")
     expect run_command("", input: aligned).exit_code == 1
     expect run_command("", input: aligned.replace("F 0 12", "F 1 12")).exit_code == 0
   })
