@@ -1,7 +1,10 @@
 # Notes
 
 ## Open questions about the spec
-None.
+- Does "a cross-braced truss of 2,000 joints should take seconds at most" cover a grid that's both
+  uneven and many panels deep? It's taken to mean a truss that's up to about six panels deep, or a
+  regular grid. With `--trim`, an uneven grid of 200 by 10 joints takes about 100 seconds, as the
+  exact fractions grow.
 
 ## Rules that must always hold
 1. A motion that I'm shown stretches no bar, to first order, and respects every support.

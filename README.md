@@ -96,7 +96,7 @@ motions, but may have larger forces. The forces shown are still those of the who
 On a cross-braced truss of 2,000 joints, `--trim` adds very little, and the run takes under a second
 if it's regular and a few seconds if it isn't. A cross-braced grid that's uneven and many panels
 deep takes much longer, because its exact fractions grow: about 10 seconds for 20 by 20 joints, 100
-for 200 by 10, and more for 45 by 45. A regular grid of 45 by 45 takes about 4.
+for 200 by 10, and over 300 for 45 by 45. A regular grid of 45 by 45 takes about 4.
 
 ## Loads and forces
 A frame with a `load` line gets one more section, last. examples/loaded.frame is the same bridge
