@@ -145,11 +145,11 @@ second if it's regular, and a few seconds if it isn't.
 
 ## How sure it is
 **Proved,** for every frame, of the answer that `analyze` in src/analysis.stet returns. The proofs
-are about exact numbers of any size, so they hold however nearly the joints line up. A motion here
-is a first-order one.
+are about exact numbers of any size, so they hold however nearly the joints line up.
 - Each motion moves some joint, leaves every bar's length unchanged, and respects every support.
 - Every possible motion is a mix of those found, and none of those is a mix of the others. So the
-  number of independent motions is right.
+  number of independent motions is right. If there are no supports, sliding and turning the whole
+  frame don't count.
 - A motion that's said to change the frame's shape does so. The others move it as one body, and
   every way to move it as one body is a mix of them.
 - A frame with a support is called rigid just when it can't move at all, and a frame with none just
@@ -158,25 +158,31 @@ is a first-order one.
 - A bar is called critical if the frame would gain a motion without it, and redundant if not.
 - The bars that are given after "At most N can go together" can all be taken out at once, and the
   frame gains no motion.
-- So can the bars that `--trim` lists, and each of them is redundant. They're in order of exact
-  length, with ties in the input's order. Any other bar would loosen the frame if it went along with
-  the listed ones that rank above it.
+- The bars that `--trim` lists are redundant, and can all go at once too. They're ranked by exact
+  length, longest first, with ties in the input's order. No bar is passed over that could have gone
+  along with the listed ones that rank above it.
 - The joints that are called held still are just those that can't move. Each other cluster can
   move, always moves as one body, and has every joint that always moves with it. Every bar is in a
   cluster.
-- Loads that are called not carried can't be balanced. The motions that they're said to drive are
-  just those in which they do work. They're said not to balance just when there are no supports and
-  they drive a motion of the whole frame.
+- Loads that are called not carried can't be balanced. If there are no supports and the loads would
+  slide or turn the whole frame, the answer says so. Otherwise it lists just the motions that they
+  drive.
 - If loads are carried, every bar and support gets an answer. Before rounding, each force that's
   given is the same in every exact balance. Each that's indeterminate or `?` differs between two.
 
-It's also proved that the command saves to a path in just one way, and only after it has seen that
-the path leads to no ordinary file, or to one that's empty or begins with `<svg`. It looks again
-just before it saves, but another program could still change the file while it's being saved.
+It's also proved that the command only saves to a path after it has seen, at some point in the run,
+that the path leads to no ordinary file, or to one that's empty or begins with `<svg`. That it looks
+again just before it saves is only tested, and another program could still change the file after
+that.
 
-**Where the proofs stop.** Those about the answer begin with the frame that has been read, and end
-before the answer is put into words or drawn. They don't show that a run finishes, or that it never
-panics. They rely on what Stet's library claims of its big integers.
+**Where the proofs stop.** Every motion here is a first-order one: it says how a frame can start to
+move, and not how far. So if a frame already wobbles, taking out a redundant bar adds no motion, but
+may let it swing freely where it only gave a little. For example, either bar of a straight, two-bar
+tie between two pins is called redundant.
+
+The proofs about the answer begin with the frame that has been read, and end before the answer is
+put into words or drawn. They don't show that a run finishes, or that it never panics. They rely on
+what Stet's library claims of its big integers.
 
 **Checked on every run:** that each bar joins two of the frame's joints, which are at different
 places, and that dividing by a common factor leaves no remainder. Before loads are called carried,
