@@ -171,7 +171,7 @@ fn check_none_is_hidden(lines: [Mark]) {
 }
 
 fn can_hide(above: Mark, below: Mark) -> Bool {
-  extra_width = number(above, "stroke-width") - number(below, "stroke-width")
+  extra_width = above.number("stroke-width") - below.number("stroke-width")
   is_larger = extra_width > 0.0 or (extra_width == 0.0 and span(above) > span(below) + 2.0)
   is_larger and above.get("stroke-dasharray") == "none" and look(above) != look(below)
 }
@@ -184,8 +184,6 @@ fn passes_through(mark: Mark, spot: Pixel) -> Bool {
 fn ends(mark: Mark) -> (Pixel, Pixel) { (mark.pixel("x1", "y1"), mark.pixel("x2", "y2")) }
 
 fn span(mark: Mark) -> F64 { distance(ends(mark).0, ends(mark).1) }
-
-fn number(mark: Mark, name: Str) -> F64 { mark.get(name).to_float() else panic("bad {name}") }
 
 // Each arrow starts at its joint and goes the way of the printed velocity. Past the joint's rim,
 // they're all to one scale, except that none is shorter than its head.
@@ -218,7 +216,7 @@ test "in a chain of seven hinged triangles, the two that share the first hinge d
   }
 
   lines = Picture.of(picture_of(text)).panels[1].all("line")
-  bases = lines.filter(mark => mark.get("y1") == mark.get("y2")).sorted_by(it => number(it, "x1"))
+  bases = lines.filter(mark => mark.get("y1") == mark.get("y2")).sorted_by(it => it.number("x1"))
   expect lines.size == 21 and bases[0].get("stroke") != bases[1].get("stroke")
 }
 
@@ -261,7 +259,7 @@ test "every name is wholly on the page" (sample: Sample, length: NameLength) {
 // The room that a name may take up: its top left corner, and its bottom right one.
 fn bounds(name: Mark) -> (Pixel, Pixel) {
   // W is the widest letter, and takes up to as much room as the font is high.
-  height = number(name, "font-size")
+  height = name.number("font-size")
   size = height * F64(name.text.size)
   share_on_left = match name.get("text-anchor") {
     "start" => 0.0
@@ -269,7 +267,7 @@ fn bounds(name: Mark) -> (Pixel, Pixel) {
     else => 1.0
   }
 
-  (left, baseline) = (number(name, "x") - share_on_left * size, number(name, "y"))
+  (left, baseline) = (name.number("x") - share_on_left * size, name.number("y"))
   (
     Pixel { x: left, y: baseline - 0.9 * height },
     Pixel { x: left + size, y: baseline + 0.25 * height },
@@ -453,7 +451,7 @@ fn Scene.check_forces(self, group: Group, forces: [Root?]) {
     sample = samples[place_in_key(forces[index]?.sign)]
     at = lines.find_where(mark => @joins(mark, @sketch.bars[index]) and look(mark) == sample)
     mark = lines.remove(at else panic("bar {index} isn't drawn as {sample}"))
-    if forces[index] is some(root) { known.push((root, number(mark, "stroke-width"))) }
+    if forces[index] is some(root) { known.push((root, mark.number("stroke-width"))) }
   }
 
   // A force is never drawn thinner than a smaller one. It's thicker if the smaller one is 0, or if
@@ -510,4 +508,66 @@ test "forces too large or too small for a float are drawn to scale" {
   picture = picture_of(hangers + "load B 0 -1{zeros}\nload C 0 -1{zeros}\nload D 0 -1")
   panel = Picture.of(picture).panels.last() else panic("there's no panel")
   expect panel.all("line")[..3].map(mark => mark.get("stroke-width")) == ["8.4", "5.4", "2.4"]
+}
+
+// Whether a bar's color shows for a pixel and a half, somewhere along it, once the supports and the
+// joints' dots have been painted too. Other bars, their marks and arrows are allowed to cover it.
+fn is_seen(seen: Picture, panel: Group, bar: Mark) -> Bool {
+  color = bar.get("stroke")
+  layers = seen.shown(panel).marks.filter(mark => {
+    mark == bar
+      or (mark.tag == "circle" and mark.get("fill") == color)
+      or (mark.tag is "circle" | "polygon" | "line" and seen.joints.marks.has(mark))
+  })
+
+  (start, end) = ends(bar)
+  (run, length) = (end.plus(start, -1.0), span(bar))
+  way = if length == 0.0 {
+    Pixel { x: 1.0, y: 0.0 }
+  } else {
+    Pixel { x: run.x / length, y: run.y / length }
+  }
+
+  // This looks from the middle outward, a tenth of a pixel at a time.
+  for step in 0..=(5.0 * length).to_int_clamped(0, 9999) {
+    for side in [0.1, -0.1] {
+      spot = start.plus(run, 0.5).plus(way, side * F64(step))
+      if [0.0, -0.75, 0.75].all(off => top_color(layers, spot.plus(way, off)) == color) {
+        return true
+      }
+    }
+  }
+
+  false
+}
+
+fn top_color(layers: [Mark], spot: Pixel) -> Text? {
+  layers.last_where(mark => mark.color_at(spot) is not none)?.color_at(spot)
+}
+
+// The panel's first line of this color is the bar, since the key comes later.
+fn shows_color(text: Str, panel: Int, color: Str) -> Bool {
+  seen = Picture.of(picture_of(text))
+  bar = seen.panels[panel].all("line").first_where(mark => mark.get("stroke") == color)
+    else panic("no bar is {color}")
+  is_seen(seen, seen.panels[panel], bar)
+}
+
+const braced_span = """
+  joint A 0 0\njoint B 24000 0\njoint C 24000 3000\njoint D 0 3000\npin A\npin P
+  bar A B\nbar B C\nbar C D\nbar D A\nbar A C\nbar B D\n
+  """
+
+test "the short link that a span hangs by is seen to be critical, and in tension" {
+  hung = braced_span + "joint P 24000 3500\nbar P C\nload B 0 -100"
+  expect shows_color(hung, 0, "#b8322a")
+  expect shows_color(hung, 2, "#0072b2")
+}
+
+test "a short suggested bar under a pin is seen" {
+  expect shows_color(braced_span + "joint P 24000 3500", 0, "#13934f")
+}
+
+test "a rocker that's shorter than its two dots is seen to be critical" {
+  expect shows_color(braced_span + "joint P 24000 -250\nbar P B", 0, "#b8322a")
 }

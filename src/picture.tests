@@ -18,6 +18,39 @@ fn pixel_of(x: Str, y: Str) -> Pixel {
   Pixel { x: x.to_float() else panic("bad x"), y: y.to_float() else panic("bad y") }
 }
 
+pub fn Mark.number(self, name: Str) -> F64 { @get(name).to_float() else panic("bad {name}") }
+
+// Returns the color that a line, a circle or a triangle paints at `spot`, if it paints there.
+pub fn Mark.color_at(self, spot: Pixel) -> Text? {
+  half = if @attributes.has("stroke") { @number("stroke-width") / 2.0 } else { 0.0 }
+  if @tag == "line" {
+    (along, aside, length) = seen_from(@pixel("x1", "y1"), @pixel("x2", "y2"), spot)
+    dashes = @get("stroke-dasharray").words().filter_map(word => word.to_float())
+    if dashes is [dash, gap] and along % (dash + gap) > dash { return none }
+    return if 0.0 < along < length and aside.abs() < half { @get("stroke") } else { none }
+  }
+
+  outside = if @tag == "circle" {
+    spot.plus(@pixel("cx", "cy"), -1.0).length() - @number("r")
+  } else {
+    corners = @corners()
+    sides = [0, 1, 2].map(side => seen_from(corners[side], corners[(side + 1) % 3], spot).1)
+    turn = seen_from(corners[0], corners[1], corners[2]).1
+    sides.map(aside => if turn > 0.0 { -aside } else { aside }).max_by(it => it) else 0.0
+  }
+
+  if outside.abs() < half { @get("stroke") } else if outside < 0.0 { @get("fill") } else { none }
+}
+
+// Returns how far `spot` is along a line and to its side, and then the line's length.
+fn seen_from(start: Pixel, end: Pixel, spot: Pixel) -> (F64, F64, F64) {
+  (run, gap) = (end.plus(start, -1.0), spot.plus(start, -1.0))
+  length = run.length()
+  if length == 0.0 { return (0.0, gap.length(), 0.0) }
+
+  ((gap.x * run.x + gap.y * run.y) / length, (gap.y * run.x - gap.x * run.y) / length, length)
+}
+
 pub data Group { marks: List<Mark> }
 
 fn Group.of(source: Str) -> Group {
