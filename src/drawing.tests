@@ -571,3 +571,50 @@ test "a short suggested bar under a pin is seen" {
 test "a rocker that's shorter than its two dots is seen to be critical" {
   expect shows_color(braced_span + "joint P 24000 -250\nbar P B", 0, "#b8322a")
 }
+
+// A step of the sample's grid is drawn 760 / (reach + 3) pixels long, or 0 if `reach` is none.
+type Reach = Int where 5 <= it <= 300
+
+test "no support or dot hides a bar's role or force, at any scale" (
+  sample: Sample,
+  loads: Loads,
+  reach: Reach?,
+) {
+  far: Text = if reach is some(steps) { "{steps}" } else { "9".repeat(400) }
+  var text = sample.text(:tiny) + "joint West -{far} 0\njoint East 3 4\npin West\npin East\n"
+
+  // If most of the bars are long, the dots are large.
+  text.add("bar West East\n".repeat(each(0, sample.bars.size + 1)))
+  frame = parser.parse(text)
+  pushes = loads.on(sample.build(:tiny).1) + model.row_of([model.pair(0, 0), model.pair(0, 0)])
+  check_bars_are_seen(samples.loaded(frame, pushes))
+}
+
+test "a bar is seen even if it passes under a row of other joints' dots" {
+  var text = "joint A 0 0\njoint B 40 0\njoint C 760 0\nbar A B\nbar B C\npin A\nload A 0 0\n"
+  y = each(0, 3)
+  for x in 1..40 by 3 { text.add("joint J{x} {x} {y}\npin J{x}\n") }
+  check_bars_are_seen(parser.parse(text))
+}
+
+test "a dashed bar of any length is seen, wherever its gaps fall" {
+  // The hanger is suggested if it's missing, and its force is indeterminate if it's doubled.
+  hanger = "bar P B\n".repeat(each(0, 2))
+  for length in 1..40 {
+    text = "joint A 0 0\njoint B 760 0\njoint P 760 {length}\npin A\npin P\nload B 0 -1\n"
+    check_bars_are_seen(parser.parse(text + "bar A B\n".repeat(3) + hanger))
+  }
+}
+
+// Looks at every line that has a color of the keys, in the bars' panel and in the loads'.
+fn check_bars_are_seen(frame: Frame) {
+  findings = analysis.analyze(frame)
+  seen = Picture.of(svg(frame, findings))
+  for panel in [seen.panels[0], seen.panels[seen.panels.size - 1]] {
+    for bar in panel.all("line") {
+      if Stroke.all.any(stroke => stroke.color == bar.get("stroke")) {
+        expect is_seen(seen, panel, bar)
+      }
+    }
+  }
+}
