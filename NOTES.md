@@ -15,7 +15,8 @@
 6. The joints of a rigid cluster move as one body, and no other joint moves with them. For the
    joints that are held still, that means that no other joint is still.
 7. The bars that are said to be able to go together can, without loosening the frame.
-8. The picture says the same as the report.
+8. The picture says the same as the report, as it's seen on screen. Where bars are colored by role or
+   force, no support or joint's dot hides one.
 9. `--svg` never changes a file that holds anything but a picture.
 10. A frame gets the same report, exit code and message whether its lines end with LF, CR LF or CR.
 11. Loads are called carried just when they can be balanced.
@@ -59,6 +60,9 @@
   with no bar in its cluster has a ring of the cluster's color.
 - In the picture, where bars run along each other, the thicker ones are underneath. Among clusters
   the longer ones are too, so a long bar can still be covered by shorter ones that line up on it.
+- A bar gets a spot if no stretch of about twice a bar's usual width shows, clear of every joint's
+  dot and of the gaps between its dashes. Spots are all one size. Where they overlap, a critical
+  bar's is on top, then a suggested one's, and among forces the larger one's.
 - A name such as /dev/stdout counts as a link. So `--svg /dev/stdout >> log` is refused if log
   already holds other text.
 - `--svg` exits with 2 for a file that isn't a picture, even if that file is read-only too.

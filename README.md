@@ -143,6 +143,12 @@ compare those that are known.
 Loads about double the time. A 2,000-joint truss that's loaded all along its deck takes under a
 second if it's regular, and a few seconds if it isn't.
 
+## Reading the picture
+Where bars are colored by role or force, no support or joint's dot hides one. A bar that's too short
+to show between the dots, however short, gets a round spot of its color at its middle. **Other bars,
+spots and arrows may still cover a bar or its spot,** so go by the report where the picture is
+crowded. The other panels have no spots, and a short bar may be hidden there.
+
 ## How sure it is
 **Proved,** for every frame, of the answer that `analyze` in src/analysis.stet returns. The proofs
 are about exact numbers of any size, so they hold however nearly the joints line up.
@@ -203,6 +209,7 @@ the forces that were found are checked to balance every joint. The run would pan
 - the report, which is read back and compared with a slow, plain model
 - the picture, whose source is read back and compared with the report or the model, and that no name
   in it covers its own joint's arrow
+- that no support or dot hides a bar's role or force
 
 The tests generate frames of up to 8 joints, and add a fixed set of up to 24. Their joints often
 line up, exactly or very nearly, and their coordinates may be negative or too large for 64 bits.

@@ -15,6 +15,8 @@ const header_height = 64.0
 const title_height = 24.0
 const key_height = 24.0
 const reach_past_support = 36.0  // A shorter arrow's head could be hidden under a support.
+const dash_length = 8.0
+const dash_gap = 5.0
 const min_bar_for_names = 30.0
 const name_size = 13.0
 const name_height = 17.0  // This has room for accents and tails.
@@ -27,14 +29,14 @@ const cluster_colors = ["#0072b2", "#e69f00", "#009e73", "#cc79a7", "#56b4e9", "
 // The largest known force adds this to its bar's weight, and the others add their share of it.
 const force_weight = 2.0
 
-table Stroke    | label: Str      | color: Str | weight: F64 | dashes: Str {
-  critical      | "critical"      | "#b8322a"  | 1.3         | "none"
-  redundant     | "redundant"     | "#3f7fb5"  | 0.8         | "none"
-  suggested     | "suggested"     | "#13934f"  | 1.1         | "8 5"
-  tension       | "tension"       | "#0072b2"  | 0.8         | "none"
-  compression   | "compression"   | "#e69f00"  | 0.8         | "none"
-  no_force      | "no force"      | "#aab4bd"  | 0.5         | "none"
-  indeterminate | "indeterminate" | "#8a4fbf"  | 0.6         | "8 5"
+table Stroke    | label: Str      | color: Str | weight: F64 | is_dashed: Bool {
+  critical      | "critical"      | "#b8322a"  | 1.3         | false
+  redundant     | "redundant"     | "#3f7fb5"  | 0.8         | false
+  suggested     | "suggested"     | "#13934f"  | 1.1         | true
+  tension       | "tension"       | "#0072b2"  | 0.8         | false
+  compression   | "compression"   | "#e69f00"  | 0.8         | false
+  no_force      | "no force"      | "#aab4bd"  | 0.5         | false
+  indeterminate | "indeterminate" | "#8a4fbf"  | 0.6         | true
 }
 
 table stroke_for(role: Role) -> Stroke {
@@ -58,7 +60,7 @@ table Anchor | share_on_left: F64 {
 // `names` has one for each joint, or is empty if there's no room for them.
 type Canvas { frame: read Frame, layout: Layout, names: List<Name> }
 data Panel { title: Text, content: Html, extra_height: F64 = 0.0 }
-data PaintedBar { bar: Bar, color: Text, weight: F64, dashes: Text = "none" }
+data PaintedBar { bar: Bar, color: Text, weight: F64, is_dashed: Bool = false }
 
 // `barb` is how far the head sticks out on each side.
 data Arrow { joint: Pixel, forward: Pixel, neck: Pixel, tip: Pixel, barb: F64 }
@@ -112,17 +114,68 @@ fn Canvas.page(self, verdict: Str, panels: [Panel]) -> Html {
 
 fn Canvas.bars_by_role(self, findings: Findings) -> Html {
   // Bars may run along each other, so the thicker kind goes underneath.
-  var marks = List<Html>()
+  var bars = List<PaintedBar>()
   for stroke in [Stroke.critical, Stroke.redundant] {
     for index, bar in @frame.bars {
-      if stroke_for(findings.roles[index]) == stroke { marks.push(@styled_bar(bar, stroke)) }
+      if stroke_for(findings.roles[index]) == stroke { bars.push(stroke.paint(bar)) }
     }
   }
 
-  for bar in findings.suggestions { marks.push(@styled_bar(bar, :suggested)) }
+  for bar in findings.suggestions { bars.push(Stroke.suggested.paint(bar)) }
 
   legend = key([:critical, :redundant, :suggested], Pixel { x: width - 400.0, y: 0.0 }, 130.0)
-  "{marks}{legend}<use href='#joints'/>"
+  "{@colored_frame(bars, [])}{legend}"
+}
+
+// Draws bars whose colors tell their roles or forces, so that no support or dot hides one. Where
+// their spots crowd each other, a critical bar's or a large force's is on top.
+fn Canvas.colored_frame(self, bars: [PaintedBar], arrows: [(Size, Arrow)]) -> Html {
+  hidden = bars.filter(each => not @shows_between_dots(each)).sorted_by(each => each.weight)
+  spots: List<Html> = hidden.map(each => @spot(each))
+  under_dots: Html = "<use href='#supports'/>{@lines(bars)}{@arrow_marks(arrows)}"
+  "{under_dots}<use href='#dots'/>{@names_beside(arrows)}{spots}"
+}
+
+// Whether enough of a bar to notice is clear of every joint's dot, and isn't a gap between dashes.
+fn Canvas.shows_between_dots(self, painted: PaintedBar) -> Bool {
+  (length, enough) = (@length(painted.bar), max(2.0 * @pen(), 2.0))
+  if length < enough { return false }
+
+  // Each stretch that doesn't show is a pair of distances from the bar's start.
+  var blanks = List<(F64, F64)>()
+  start = @layout.joints[painted.bar.from]
+  run = @layout.joints[painted.bar.to].plus(start, -1.0)
+  forward = Pixel { x: run.x / length, y: run.y / length }
+  (radius, half_width) = (@joint_radius() + @rim() / 2.0, painted.weight * @pen() / 2.0)
+  for joint in @layout.joints {
+    offset = joint.plus(start, -1.0)
+    aside = max(offset.dot(forward.turned()).abs() - half_width, 0.0)
+    if aside >= radius { continue }
+
+    (along, reach) = (offset.dot(forward), (radius * radius - aside * aside).sqrt())
+    if along - reach < length { blanks.push((along - reach, along + reach)) }
+  }
+
+  var gap = dash_length
+  while painted.is_dashed and gap < length {
+    blanks.push((gap, gap + dash_gap))
+    gap += dash_gap + dash_length
+  }
+
+  var clear_from = 0.0
+  for (from, to) in blanks.sorted_by(blank => blank.0) {
+    if from - clear_from >= enough { return true }
+    clear_from = max(clear_from, to)
+  }
+
+  false  // The bar ends under its own joint's dot.
+}
+
+// Stands in for a bar that doesn't show.
+fn Canvas.spot(self, painted: PaintedBar) -> Html {
+  (from, to) = (@layout.joints[painted.bar.from], @layout.joints[painted.bar.to])
+  middle = from.plus(to.plus(from, -1.0), 0.5)
+  circle(middle, max(@pen(), 1.2), @rim(), painted.color, fill: painted.color)
 }
 
 // Returns a row of samples, `spacing` apart. `left` is where the labels' baseline starts.
@@ -131,7 +184,7 @@ fn key(strokes: [Stroke], left: Pixel, spacing: F64) -> List<Html> {
   for index, stroke in strokes {
     start = Pixel { x: left.x + spacing * F64(index), y: left.y - 5.0 }
     end = Pixel { x: start.x + 34.0, y: start.y }
-    marks.push(line(start, end, stroke.color, 3.0 * stroke.weight, stroke.dashes))
+    marks.push(line(start, end, stroke.color, 3.0 * stroke.weight, stroke.is_dashed))
     marks.push(
       "<text x='{px(end.x + 8.0)}' y='{left.y.round()}' font-size='13'>{stroke.label}</text>"
     )
@@ -159,13 +212,13 @@ fn Canvas.clusters(self, findings: Findings) -> Html {
     }
   }
 
-  "{@layered(bars)}{rings}<use href='#joints'/>"
+  "{@lines(@layered(bars))}{rings}<use href='#joints'/>"
 }
 
 // Bars may run along each other, so the thicker and then the longer ones go underneath.
-fn Canvas.layered(self, take bars: List<PaintedBar>) -> List<Html> {
+fn Canvas.layered(self, take bars: List<PaintedBar>) -> List<PaintedBar> {
   bars.sort_by(each => (-each.weight, -@length(each.bar).round()))
-  bars.map(each => @bar(each.bar, each.color, each.weight, each.dashes))
+  bars
 }
 
 fn joints_without_bars(frame: Frame, cluster: Cluster) -> List<Size> {
@@ -198,7 +251,12 @@ fn Canvas.motion(self, motion: Motion) -> Html {
     (joint, @arrow(@layout.joints[joint], forward, length))
   })
 
-  "<use href='#bars'/>{@joints_with(arrows)}"
+  @faint_frame(arrows)
+}
+
+fn Canvas.faint_frame(self, arrows: [(Size, Arrow)]) -> Html {
+  joints: Html = "<use href='#supports'/><use href='#dots'/>"
+  "<use href='#bars'/>{@arrow_marks(arrows)}{joints}{@names_beside(arrows)}"
 }
 
 fn Canvas.load_panel(self, loading: Loading, is_rigid: Bool) -> Panel {
@@ -210,16 +268,17 @@ fn Canvas.load_panel(self, loading: Loading, is_rigid: Bool) -> Panel {
     }
   }
 
-  (title, joints) = (report.load_verdict(loading, is_rigid), @joints_with(arrows))
-  :carried(forces) = loading else return Panel { title, content: "<use href='#bars'/>{joints}" }
+  title = report.load_verdict(loading, is_rigid)
+  :carried(forces) = loading else return Panel { title, content: @faint_frame(arrows) }
 
   // The title may be too long to share its line, so the key goes below the frame.
   strokes = Strain.all.map(strain => stroke_under(strain))
   legend = key(strokes, Pixel { x: 24.0, y: @layout.height + key_height / 2.0 }, 160.0)
-  Panel { title, content: "{@bars_by_force(forces)}{legend}{joints}", extra_height: key_height }
+  content: Html = "{@colored_frame(@bars_by_force(forces), arrows)}{legend}"
+  Panel { title, content, extra_height: key_height }
 }
 
-fn Canvas.bars_by_force(self, forces: Forces) -> List<Html> {
+fn Canvas.bars_by_force(self, forces: Forces) -> List<PaintedBar> {
   largest = forces.largest(force => force.sign() != 0)
   var bars = List<PaintedBar>()
   for index, force in forces.bars {
@@ -233,34 +292,22 @@ fn Canvas.bars_by_force(self, forces: Forces) -> List<Html> {
     // Widths are drawn to a tenth of a pixel, and bars that look as thick are layered by length.
     tenth = 0.1 / @pen()
     weight = tenth * ((stroke.weight + force_weight * share) / tenth).round()
-    bars.push(PaintedBar {
-      bar: @frame.bars[index],
-      color: stroke.color,
-      weight,
-      dashes: stroke.dashes,
-    })
+    bars.push(PaintedBar { ..stroke.paint(@frame.bars[index]), weight })
   }
 
   @layered(bars)
 }
 
-// Draws the arrows, which have to be in their joints' order, and then all the joints and names.
-fn Canvas.joints_with(self, arrows: [(Size, Arrow)]) -> Html {
-  var marks = List<Html>(), moved = List<(Size, Label)>()
+// Draws the names, clear of their own arrows. Those have to be in their joints' order.
+fn Canvas.names_beside(self, arrows: [(Size, Arrow)]) -> Html {
+  if @names.is_empty() { return "" }
+
+  var moved = List<(Size, Label)>()
   for (joint, arrow) in arrows {
-    marks.push(@arrow_mark(arrow))
-    if @names.get(joint) is some(name) and name.usual.covers(arrow) {
-      moved.push((joint, name.clear_of(arrow)))
-    }
+    if @names[joint].usual.covers(arrow) { moved.push((joint, @names[joint].clear_of(arrow))) }
   }
 
-  joints: Html = if moved.is_empty() {
-    "<use href='#joints'/>"
-  } else {
-    "<use href='#dots'/>{names_with(moved, 0, @names.size)}"
-  }
-
-  "{marks}{joints}"
+  names_with(moved, 0, @names.size)
 }
 
 // It starts at the joint's rim, so that even the slowest joint shows which way it goes.
@@ -270,6 +317,10 @@ fn Canvas.arrow(self, joint: Pixel, forward: Pixel, length: F64) -> Arrow {
   Arrow { joint, forward, neck: tip.plus(forward, -head), tip, barb: 0.45 * head }
 }
 
+fn Canvas.arrow_marks(self, arrows: [(Size, Arrow)]) -> List<Html> {
+  arrows.map(((_, arrow)) => @arrow_mark(arrow))
+}
+
 fn Canvas.arrow_mark(self, arrow: Arrow) -> Html {
   across = arrow.forward.turned()
   barbs = [arrow.neck.plus(across, arrow.barb), arrow.neck.plus(across, -arrow.barb)]
@@ -277,15 +328,15 @@ fn Canvas.arrow_mark(self, arrow: Arrow) -> Html {
 }
 
 fn Canvas.joints(self) -> Html {
-  var marks = List<Html>()
+  var supports = List<Html>(), dots = List<Html>()
   for index, joint in @frame.joints {
     at = @layout.joints[index]
-    if joint.support is some(support) { marks.push(support_mark(at, support)) }
-    marks.push(circle(at, @joint_radius(), 0.5 * @pen()))
+    if joint.support is some(support) { supports.push(support_mark(at, support)) }
+    dots.push(circle(at, @joint_radius(), @rim()))
   }
 
   names: Html = if @names.is_empty() { "" } else { @name_group(0, @names.size) }
-  "<g id='dots'>{marks}</g>{names}"
+  "<g id='supports'>{supports}</g><g id='dots'>{dots}</g>{names}"
 }
 
 // The names are grouped in halves, quarters and so on. So a panel that moves a few of them can link
@@ -417,19 +468,27 @@ fn Canvas.reach(self) -> F64 { (0.4 * @layout.typical_bar).clamp(12.0, 56.0) }
 
 fn Canvas.joint_radius(self) -> F64 { 1.5 * @pen() }
 
+// The width of the line around a joint's dot.
+fn Canvas.rim(self) -> F64 { 0.5 * @pen() }
+
 fn Canvas.length(self, bar: Bar) -> F64 {
   @layout.joints[bar.to].plus(@layout.joints[bar.from], -1.0).length()
 }
 
-fn Canvas.styled_bar(self, bar: Bar, stroke: Stroke) -> Html {
-  @bar(bar, stroke.color, stroke.weight, stroke.dashes)
+fn Stroke.paint(self, bar: Bar) -> PaintedBar {
+  PaintedBar { bar, color: @color, weight: @weight, is_dashed: @is_dashed }
 }
 
-fn Canvas.bar(self, bar: Bar, color: Str, weight: F64, dashes: Str = "none") -> Html {
-  line(@layout.joints[bar.from], @layout.joints[bar.to], color, weight * @pen(), dashes)
+fn Canvas.lines(self, bars: [PaintedBar]) -> List<Html> {
+  bars.map(each => @bar(each.bar, each.color, each.weight, each.is_dashed))
 }
 
-fn line(from: Pixel, to: Pixel, color: Str, thickness: F64, dashes: Str = "none") -> Html {
+fn Canvas.bar(self, bar: Bar, color: Str, weight: F64, is_dashed: Bool = false) -> Html {
+  line(@layout.joints[bar.from], @layout.joints[bar.to], color, weight * @pen(), is_dashed)
+}
+
+fn line(from: Pixel, to: Pixel, color: Str, thickness: F64, is_dashed: Bool = false) -> Html {
+  dashes: Text = if is_dashed { "{dash_length} {dash_gap}" } else { "none" }
   "<line x1='{px(from.x)}' y1='{px(from.y)}' x2='{px(to.x)}' y2='{px(to.y)}' stroke='{color}' stroke-width='{px(thickness)}' stroke-dasharray='{dashes}'/>\n"
 }
 

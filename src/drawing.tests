@@ -49,7 +49,7 @@ fn check_picture(frame: Frame, sketch: Sketch) {
   expect seen.header.texts() == [said.paragraphs[0].heading]
   expect seen.panels.map(panel => panel.texts()[0])
     == ["Bars", "Rigid clusters (black is held still)"] + said.motions().map(each => each.title)
-  expect seen.panels[..2].all(panel => panel.links().has("#joints"))
+  for panel in seen.panels[..2] { check_joints_with_arrows(seen, panel, []) }
   check_joints_in_motions(seen, said)
 
   scene = Scene { sketch, said, places: Layout.of(frame).joints }
@@ -294,7 +294,7 @@ fn covers(name: Mark, shaft: Mark, head: Mark) -> Bool {
   false
 }
 
-// A motion's panel ends with the same joints, supports and names as the others. But a joint that
+// A motion's panel has the same joints, supports and names as the others. But a joint that
 // moves has its name clear of its arrow, still beside it, and no farther off the page.
 fn check_joints_in_motions(seen: Picture, said: Reading) {
   for index, motion in said.motions() {
@@ -307,12 +307,11 @@ fn check_joints_in_motions(seen: Picture, said: Reading) {
 }
 
 fn check_joints_with_arrows(seen: Picture, panel: Group, arrow_joints: [Int]) {
-  usual = seen.joints.marks.filter(mark => mark.tag is "circle" | "polygon" | "line" | "text")
-  (usual_names, dots) = (seen.joints.all("text"), usual.filter(mark => mark.tag != "text"))
-  shown = seen.shown(panel).marks.filter(mark => not mark.tag.starts_with("/"))
-  expect shown.last_items(usual.size)[..dots.size] == dots
+  dots = seen.joints.marks.filter(mark => mark.tag is "circle" | "polygon" | "line")
+  expect seen.shown(panel).marks.filter(mark => dots.has(mark)) == dots
 
-  var names = shown.filter(mark => mark.tag == "text")
+  usual_names = seen.joints.all("text")
+  var names = seen.names(panel)
   expect names.map(name => name.text) == usual_names.map(name => name.text)
   if names.is_empty() { return }  // The bars are too short for names.
 
@@ -387,8 +386,9 @@ test "a motion's panel writes out only the names that it moves" {
   movers = analysis.analyze(frame).flexes.map(flex => frame.joints[flex.moving_joints()[0]].name)
   expect movers.size == 62 and panels.map(panel => panel.texts()[1..].join(" ")) == movers
 
-  // Each links to the bars, the dots and a group of names for each time that 64 is halved.
-  expect panels.all(panel => panel.links().size == 2 + 6)
+  // Each links to the bars, supports and dots, and a group of names for each time that 64 is
+  // halved.
+  expect panels.all(panel => panel.links().size == 3 + 6)
 }
 
 test "loads add a last panel, which agrees with the model" (sample: Sample, loads: Loads) {
@@ -419,10 +419,11 @@ fn check_load_panel(frame: Frame, sketch: Sketch, loads: Row) {
 
   scene = Scene { sketch, said, places: Layout.of(frame).joints }
   if sketch.forces(loads) is some(forces) {
-    // The title is followed by the bars, and then by the key's four samples and labels.
+    // The bars' lines come first, and the key's four samples and labels last.
     start = panel.marks.find_where(mark => mark.tag == "line") else panic("there's no key")
-    end = start + sketch.bars.size + 4 * 3
-    scene.check_forces(Group { marks: panel.marks[start..end] }, forces.bars)
+    key = panel.marks.split_off(panel.marks.size - 4 * 3)
+    end = start + sketch.bars.size
+    scene.check_forces(Group { marks: panel.marks[start..end] + key }, forces.bars)
     panel.marks.remove_range(start, end)
   } else {
     expect panel.links().has("#bars")
@@ -490,7 +491,7 @@ fn Scene.check_load_arrows(self, panel: Group, loads: Row, pushed: [Int]) {
     expect length > 12.0 and @is_at(shafts[index].pixel("x1", "y1"), joint)
     expect distance(tips[index], @places[joint].plus(Pixel { x, y: -y }, length)) < 3.0 * rounding
 
-    // A support is drawn over the arrow, and reaches up to 30 pixels from its joint.
+    // A support may be drawn over the arrow, and reaches up to 30 pixels from its joint.
     if @sketch.blocked.any(blocked => blocked.0 == joint) { expect span(shafts[index]) > 30.0 }
   }
 }
@@ -498,7 +499,8 @@ fn Scene.check_load_arrows(self, panel: Group, loads: Row, pushed: [Int]) {
 test "a load on a support shows past it, even in a crowded picture" {
   crowded = "joint A 0 0\njoint B 1 0\njoint C 900 0\nbar A B\npin A\nload A 0 -1\nload B 1 0"
   panel = Picture.of(picture_of(crowded)).panels.last() else panic("there's no panel")
-  expect panel.all("line").last_items(2).map(shaft => span(shaft).round()) == [35.0, 11.0]
+  shafts = panel.all("line").filter(mark => mark.get("stroke") == arrow_color)
+  expect shafts.map(shaft => span(shaft).round()) == [35.0, 11.0]
 }
 
 test "forces too large or too small for a float are drawn to scale" {
@@ -617,4 +619,11 @@ fn check_bars_are_seen(frame: Frame) {
       }
     }
   }
+}
+
+test "only a bar that doesn't show gets a spot, at its middle and in its color" {
+  panel = Picture.of(picture_of(braced_span + "joint P 24000 -250\nbar P B")).panels[0]
+  expect panel.all("circle").map(spot => (spot.get("cx"), spot.get("cy"), spot.get("fill")))
+    == [("830.0", "169.0", "#b8322a")]
+  expect Picture.of(picture_of(bridge_example.utf8_lossy())).panels[0].all("circle").is_empty()
 }

@@ -15,6 +15,8 @@ pub fn Pixel.plus(self, step: Pixel, times: F64) -> Pixel {
   Pixel { x: @x + step.x * times, y: @y + step.y * times }
 }
 
+pub fn Pixel.dot(self, other: Pixel) -> F64 { @x * other.x + @y * other.y }
+
 pub fn Pixel.turned(self) -> Pixel { Pixel { x: -@y, y: @x } }
 
 // Returns `step` divided by `unit`, which mustn't be 0 or much smaller than the step. The division
@@ -44,9 +46,7 @@ pub fn clearest_heading(
 ) -> Pixel {
   compass.min_by(way => {
     var closeness = -1.0
-    for other in taken {
-      closeness = max(closeness, way.x * other.x + way.y * other.y)
-    }
+    for other in taken { closeness = max(closeness, way.dot(other)) }
 
     (overflow(way), is_blocked(way), closeness)
   }) else panic("the compass isn't empty")

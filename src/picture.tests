@@ -110,6 +110,11 @@ pub fn Picture.shown(self, panel: Group) -> Group {
   Group { marks: marks.filter(mark => mark.tag != "g" and mark.tag != "/g") }
 }
 
+// Returns the joints' names that a panel shows. Titles and keys have no anchor.
+pub fn Picture.names(self, panel: Group) -> List<Mark> {
+  @shown(panel).all("text").filter(mark => mark.attributes.has("text-anchor"))
+}
+
 fn Group.inside(self, link: Str) -> List<Mark> {
   start = @marks.find_where(mark => mark.attributes.get("id") is some(id) and "#{id}" == link)
     else panic("{link} leads nowhere")
