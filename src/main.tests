@@ -766,3 +766,64 @@ test "--trim takes no value, and the help describes it" with scenarios {
     expect run_command("--help").stdout.contains("--trim      list the redundant bars to take out")
   })
 }
+
+test "a straight tie's report warns that cutting it may let it move further" with scenarios {
+  frame = "joint A 0 0\njoint B 8 0\njoint C 5 0\nbar A C\nbar C B\npin A\npin B\n"
+  report = """
+    Wobbles: it has 1 independent motion.
+    3 joints, 2 bars, 2 supports
+
+    Motion 1 changes its shape:
+      C ↑ (0, 1)
+
+    No bar can remove 1 motion, as all the joints are on one line.
+
+    Rigid clusters:
+      held still: A, B
+      bars on their own: A-C, C-B
+
+    Critical bars: none
+
+    Redundant bars (losing any one would not):
+      A-C, C-B
+    Only one of them can go. To save the most length, take out:
+      A-C 5.000
+    The frame wobbles, so losing any of these may still let it move further.\n
+    """
+  with_tool(() => {
+    expect run_command("--trim", input: frame) == CommandResult { exit_code: 1, stdout: report }
+  })
+}
+
+test "a frame that only turns as a whole gets the same warning, without --trim" with scenarios {
+  frame = """
+    joint A 0 0\njoint B 4 0\njoint C 4 3\njoint D 0 3\nbar A B\nbar B C\nbar C D\nbar D A\nbar A C
+    bar B D\nbar B A\npin A
+    """
+  report = """
+    Wobbles: it has 1 independent motion.
+    4 joints, 7 bars, 1 support
+
+    Motion 1 moves the whole frame:
+      B ↑ (0, 1)
+      C ↖ (-3/4, 1)
+      D ← (-3/4, 0)
+
+    Only more support can remove 1 motion of the whole frame.
+
+    Rigid clusters:
+      held still: A
+      moving as one: A, B, C, D
+
+    Critical bars: none
+
+    Redundant bars (losing any one would not):
+      A-B, B-C, C-D, D-A, A-C, B-D, B-A
+    At most 2 can go together, such as:
+      B-D, B-A
+    The frame wobbles, so losing any of these may still let it move further.\n
+    """
+  with_tool(() => {
+    expect run_command("", input: frame) == CommandResult { exit_code: 1, stdout: report }
+  })
+}
