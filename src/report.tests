@@ -111,6 +111,9 @@ test "the printed report agrees with the model on larger frames" {
   check_report(frame, sketch)
 }
 
+const cutting_warning: Text =
+  "The frame wobbles, so losing any of these may still let it move further."
+
 fn check_report(frame: Frame, sketch: Sketch) {
   findings = analysis.analyze(frame)
   said = Reading.of(text(frame, findings))
@@ -129,10 +132,12 @@ fn check_report(frame: Frame, sketch: Sketch) {
   expect braced.motion_count() == count - said.suggestions().size
   expect braced.helpful_bars().is_empty()
 
+  wobbles = count > if sketch.blocked.is_empty() { sketch.drift_count() } else { 0 }
   expect said.paragraphs.map(each => each.heading)
     == motion_headings(sketch, braced)
       + [if findings.clusters.is_empty() { "Rigid clusters: none" } else { "Rigid clusters:" }]
       + bar_headings(critical.size, spare_count)
+      + if wobbles and spare_count > 0 { [cutting_warning] } else { [] }
   check_motions(said.motions(), sketch)
   check_clusters(said, findings.clusters, sketch)
 }
@@ -365,15 +370,16 @@ test "trimming changes only the end of its section, which agrees with the model"
 ) {
   (bare, sketch) = sample.build(each(Placement.all))
   frame = if loads is some(given) { samples.loaded(bare, given.on(sketch)) } else { bare }
-  var sections: List<Text> =
-    text(frame, analysis.analyze(frame)).split_text("\n\n").map(it => "{it}")
+  plain = text(frame, analysis.analyze(frame))
+  var sections: List<Text> = plain.split_text("\n\n").map(it => "{it}")
   for edit section in sections {
     if not section.starts_with("Redundant bars (") { continue }
 
     lines = section.lines()
     end = lines.find_where(line => line.contains(" can go")) else panic("it says how many can go")
     count = lines[end].replace(", such as:", ".")
-    ending = "{count} To save the most length, take out:{trim_rows(sketch)}"
+    var ending: Text = "{count} To save the most length, take out:{trim_rows(sketch)}"
+    if plain.starts_with("Wobbles") { ending.add("\n{cutting_warning}") }
     section = "{lines[..end].join("\n")}\n{ending}{if loads is none { "\n" } else { "" }}"
   }
 
