@@ -27,6 +27,8 @@
 14. `--trim` ranks bars by their exact lengths, never by the rounded ones.
 15. `--trim` changes nothing but the end of the redundant bars' section: no other part of the
     report, nor the picture or the exit code. A run without it does none of its work.
+16. The redundant bars' section ends with a warning just when the frame wobbles and has such a bar,
+    with or without `--trim`.
 
 ## Other rules
 - A frame with no supports is judged by its shape, and is rigid if that can't change. A frame with

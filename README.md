@@ -64,12 +64,16 @@ Critical bars (losing any one would loosen the frame):
 Redundant bars (losing any one would not):
   B-C, F-G, B-F, C-G, F-C, B-G
 Only one of them can go.
+The frame wobbles, so losing any of these may still let it move further.
 ```
 
 A motion lists the velocity of each joint that moves, as exact fractions. Every possible motion is
 a mix of those shown. They're first-order motions: a frame such as examples/aligned.frame may only
 give a little before it binds. "Rigid" is about geometry alone, and says nothing of strength. A
 frame that's very nearly aligned is rigid here, and may be very soft when it's built.
+
+The last line is there whenever a frame wobbles and has a redundant bar. Such a bar may be all that
+makes the frame bind: cut a straight tie between two pins, and what only gave a little swings freely.
 
 A moving cluster with no bar isn't listed. Joints can move as one body with no bar between any two
 of them, as when three rollers are driven in step through another joint.
@@ -79,12 +83,13 @@ A frame that's both loose and irregular can take much longer, because its exact 
 uneven grid of 400 joints with no diagonals takes about 10 seconds, and its report is 37 MB.
 
 ## Taking out the longest bars
-With `--trim`, the redundant bars' section ends with the ones to take out, and their lengths. For
-examples/bridge.frame, that's:
+With `--trim`, the redundant bars' section gives the ones to take out, and their lengths. For
+examples/bridge.frame, it ends:
 
 ```text
 Only one of them can go. To save the most length, take out:
   F-C 5.000
+The frame wobbles, so losing any of these may still let it move further.
 ```
 
 If more can go, it begins "At most N can go together", and lists N bars, longest first. They're
@@ -184,7 +189,7 @@ that.
 **Where the proofs stop.** Every motion here is a first-order one: it says how a frame can start to
 move, and not how far. So if a frame already wobbles, taking out a redundant bar adds no motion, but
 may let it swing freely where it only gave a little. For example, either bar of a straight, two-bar
-tie between two pins is called redundant.
+tie between two pins is called redundant. That the report then warns of this is only tested.
 
 The proofs about the answer begin with the frame that has been read, and end before the answer is
 put into words or drawn. They don't show that a run finishes, or that it never panics. They rely on

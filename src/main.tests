@@ -322,6 +322,7 @@ test "loads that aren't carried are told by the motions that they drive" with sc
     Redundant bars (losing any one would not):
       A-B, B-C, C-D, D-E
     Only one of them can go.
+    The frame wobbles, so losing any of these may still let it move further.
 
     Loads aren't carried. They drive these motions:
       2, 3\n
@@ -632,7 +633,8 @@ test "--trim takes the earlier of two equal bars, even if the frame wobbles" wit
     Redundant bars (losing any one would not):
       A-B, B-C, C-D, D-A, B-D, A-C
     Only one of them can go. To save the most length, take out:
-      B-D 5.000\n
+      B-D 5.000
+    The frame wobbles, so losing any of these may still let it move further.\n
     """
   with_tool(() => {
     expect run_command("--trim", input: frame) == CommandResult { exit_code: 1, stdout: report }

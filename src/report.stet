@@ -24,7 +24,7 @@ pub fn text(frame: Frame, findings: Findings) -> Text {
   if not findings.is_rigid() { sections.push(remedy_section(frame, findings)) }
   sections.push(cluster_section(frame, findings.clusters))
   sections.push(critical_section(frame, findings.roles))
-  sections.push(redundant_section(frame, findings.roles, findings.trim))
+  sections.push(redundant_section(frame, findings))
   if findings.loading is some(loading) {
     sections.push(load_section(frame, loading, findings.is_rigid()))
   }
@@ -149,17 +149,29 @@ fn critical_section(frame: Frame, roles: [Role]) -> Text {
   "Critical bars (losing any one would loosen the frame):\n{list_lines("", critical)}"
 }
 
-fn redundant_section(frame: Frame, roles: [Role], trim: List<Size>?) -> Text {
-  redundant = bar_names(frame, roles, role => role is not :critical)
+fn redundant_section(frame: Frame, findings: Findings) -> Text {
+  redundant = bar_names(frame, findings.roles, role => role is not :critical)
   if redundant.is_empty() { return "Redundant bars: none\n" }
 
-  section = "Redundant bars (losing any one would not):\n{list_lines("", redundant)}"
-  if trim is some(bars) { return section + trim_lines(frame, bars) }
+  var section: Text = "Redundant bars (losing any one would not):\n{list_lines("", redundant)}"
+  section.add(match findings.trim {
+    some(bars) => trim_lines(frame, bars)
+    none => spare_lines(frame, findings.roles)
+  })
 
+  // A bar that stops no first-order motion may be all that keeps one from going far.
+  if not findings.is_rigid() {
+    section.add("The frame wobbles, so losing any of these may still let it move further.\n")
+  }
+
+  section
+}
+
+fn spare_lines(frame: Frame, roles: [Role]) -> Text {
   spare = bar_names(frame, roles, role => role is :spare)
-  if spare.size == 1 { return section + "Only one of them can go.\n" }
+  if spare.size == 1 { return "Only one of them can go.\n" }
 
-  section + "At most {spare.size} can go together, such as:\n{list_lines("", spare)}"
+  "At most {spare.size} can go together, such as:\n{list_lines("", spare)}"
 }
 
 fn trim_lines(frame: Frame, bars: [Size]) -> Text {

@@ -403,5 +403,5 @@ test "the bars to take out are padded to the widest name among them, as it's dis
     bar 橋 B\nbar B Top\nbar B unlisted
     """)
   expect text(frame, analysis.analyze(frame, should_trim: true))
-    .ends_with("take out:\n  橋-B  1.414\n  B-Top 1.000\n")
+    .ends_with("take out:\n  橋-B  1.414\n  B-Top 1.000\n{cutting_warning}\n")
 }
