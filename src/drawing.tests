@@ -627,3 +627,26 @@ test "only a bar that doesn't show gets a spot, at its middle and in its color" 
     == [("830.0", "169.0", "#b8322a")]
   expect Picture.of(picture_of(bridge_example.utf8_lossy())).panels[0].all("circle").is_empty()
 }
+
+fn last_panel(text: Str) -> Group {
+  Picture.of(picture_of(text)).panels.last() else panic("there's no panel")
+}
+
+test "the loads' panel numbers the motion that a load drives, and says what its arrow is" {
+  panel = last_panel(bridge_example.utf8_lossy() + "load C 0 -10")
+  expect panel.title() == "Loads aren't carried. They drive these motions: 1"
+  expect panel.texts().has("arrows are loads")
+}
+
+test "a cable's 24 driven motions take a second line" {
+  var text = "joint J0 0 0\npin J0\npin J26\n"
+  for joint in 1..=26 {
+    text.add("joint J{joint} {4 * joint} 0\nbar J{joint - 1} J{joint}\n")
+    if joint != 13 and joint != 26 { text.add("load J{joint} 0 -1\n") }
+  }
+
+  expect last_panel(text).title_lines().map(line => line.text) == [
+    "Loads aren't carried. They drive these motions: 2, 3, 4, 5, 6, 7, 8, 9, 10, 11,",
+    "12, 13, 14, 15, 16, 17, 18, 19, 20, 21, 22, 23, 24, 25",
+  ]
+}

@@ -73,6 +73,12 @@ pub fn Group.all(self, tag: Str) -> List<Mark> { @marks.filter(mark => mark.tag 
 
 pub fn Group.texts(self) -> List<Text> { @all("text").map(mark => mark.text) }
 
+pub fn Group.title_lines(self) -> List<Mark> {
+  @all("text").filter(mark => mark.attributes.has("font-weight"))
+}
+
+pub fn Group.title(self) -> Text { @title_lines().map(mark => mark.text).join(" ") }
+
 pub fn Group.links(self) -> List<Text> { @all("use").map(mark => mark.get("href")) }
 
 // The faint bars and the joints are drawn once, and the panels link to them.
