@@ -408,8 +408,8 @@ fn check_load_panel(frame: Frame, sketch: Sketch, loads: Row) {
   said = Reading.of(report.text(loaded, findings))
   var seen = Picture.of(svg(loaded, findings))
   var panel = seen.panels.pop() else panic("there's no panel")
-  expect panel.texts()[0]
-    == said.paragraphs.first_where(it => it.heading.starts_with("Loads"))?.heading
+  check_load_title(panel, said)
+  check_load_key(Group { marks: panel.marks.split_off(panel.marks.size - 4) })
 
   // All the rest is as it was without the loads, apart from the page's height in the first tag.
   unloaded = Picture.of(svg(frame, analysis.analyze(frame)))
@@ -419,7 +419,7 @@ fn check_load_panel(frame: Frame, sketch: Sketch, loads: Row) {
 
   scene = Scene { sketch, said, places: Layout.of(frame).joints }
   if sketch.forces(loads) is some(forces) {
-    // The bars' lines come first, and the key's four samples and labels last.
+    // The bars' lines come first, and the four samples and labels of their key last.
     start = panel.marks.find_where(mark => mark.tag == "line") else panic("there's no key")
     key = panel.marks.split_off(panel.marks.size - 4 * 3)
     end = start + sketch.bars.size
@@ -434,6 +434,58 @@ fn check_load_panel(frame: Frame, sketch: Sketch, loads: Row) {
     .filter(joint => model.velocity(loads, joint) != model.pair(0, 0))
   scene.check_load_arrows(panel, loads, pushed)
   check_joints_with_arrows(seen, panel, pushed)
+}
+
+// The title is all that the report says of the loads, short of the forces.
+fn check_load_title(panel: Group, said: Reading) {
+  section = said.paragraphs.first_where(it => it.heading.starts_with("Loads"))
+    else panic("the report has no section on loads")
+  expect panel.title() == ([section.heading] + section.lines).join(" ")
+
+  // Its lines fit the page even if they're all bold digits, and they don't lie on each other.
+  var baseline = 0.0
+  for line in panel.title_lines() {
+    size = line.number("font-size")
+    expect line.number("x") + 0.7 * size * F64(line.text.size) < width
+    expect line.number("y") > baseline + 1.2 * size
+    baseline = line.number("y")
+  }
+
+  // The frame's own margin begins below them.
+  expect drop_of(panel.all("g")[0]) >= baseline
+}
+
+// How far down the page a group is moved.
+fn drop_of(group: Mark) -> F64 {
+  group.get("transform").trim_prefix("translate(0 ").trim_suffix(")").to_float()
+    else panic("the group isn't moved straight down")
+}
+
+fn check_load_key(key: Group) {
+  expect key.texts() == ["arrows are loads"]
+  expect key.all("line").map(shaft => shaft.get("stroke")) == [arrow_color]
+  expect key.all("polygon").map(head => head.get("fill")) == [arrow_color]
+}
+
+test "a title of any length is whole, and the page grows to hold its panel" {
+  text = List
+    .filled_by(each(1, 11, 12, 13, 40, 130), at => {
+      "joint J{at} {at} 0\nroller J{at} 0 1\nload J{at} 0 -1\n"
+    })
+    .join("")
+  frame = parser.parse(text)
+  findings = analysis.analyze(frame)
+  picture = svg(frame, findings)
+  seen = Picture.of(picture)
+  panel = seen.panels[seen.panels.size - 1]
+  check_load_title(panel, Reading.of(report.text(frame, findings)))
+
+  // The key is below the frame's margin, and above the foot of the page.
+  label = panel.all("text").last() else panic("there's no key")
+  top = picture.split_text(`<g transform="translate(0 `).list().last_items(2)[0].cut(')').0
+  foot = seen.definitions.all("svg")[0].number("height") - (top.to_float() else panic("bad top"))
+  expect label.number("y") > Layout.of(frame).height
+  expect drop_of(panel.all("g")[0]) + label.number("y") + 5.0 < foot
 }
 
 fn Scene.check_forces(self, group: Group, forces: [Root?]) {
