@@ -71,9 +71,11 @@
 - Any `load` line brings the section and the panel on loads, even if the loads add up to 0.
 - A "Largest" line compares exact forces, and takes the first bar on a tie. It's left out if no bar
   shows that kind.
-- The loads' panel comes last, and its title is the section's first line. Its arrows show only
-  direction, so they're all one length, except that one at a support is long enough to show past it.
-  Names keep clear of them as in a motion. A total load of 0 has no arrow.
+- The loads' panel comes last. Its title is the section's first line, and then the numbers of any
+  motions that the loads drive, in lines of up to 80 characters.
+- Whether or not the loads are carried, a key below the frame says that the arrows are loads. They
+  show only direction, so they're all one length, except that one at a support is long enough to
+  show past it. Names keep clear of them as in a motion. A total load of 0 has no arrow.
 - If the loads are carried, bars in tension are blue, those in compression orange, those with no
   force thin and gray, and indeterminate ones dashed purple. A known force's width grows in step
   with it, up to the largest of either kind, so two forces that differ by little beside that one may

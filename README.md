@@ -154,6 +154,9 @@ to show between the dots, however short, gets a round spot of its color at its m
 spots and arrows may still cover a bar or its spot,** so go by the report where the picture is
 crowded. The other panels have no spots, and a short bar may be hidden there.
 
+The arrows in a motion's panel are velocities. Those in the loads' panel are loads, as its key says,
+and its title numbers any motions that they drive.
+
 ## How sure it is
 **Proved,** for every frame, of the answer that `analyze` in src/analysis.stet returns. The proofs
 are about exact numbers of any size, so they hold however nearly the joints line up.

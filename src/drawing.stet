@@ -2,6 +2,7 @@
 // one for each motion and one for any loads.
 import markup
 import unicode
+import unicode/wrapping
 import ./analysis { Findings, Role }
 import ./clusters { Cluster }
 import ./frame { Bar, Frame, Support }
@@ -13,7 +14,9 @@ import ./statics { Forces, Strain }
 
 const header_height = 64.0
 const title_height = 24.0
+const title_columns = 80.0  // This many bold digits fit across the page.
 const key_height = 24.0
+const load_key_spacing = 160.0
 const reach_past_support = 36.0  // A shorter arrow's head could be hidden under a support.
 const dash_length = 8.0
 const dash_gap = 5.0
@@ -93,13 +96,20 @@ pub fn svg(frame: Frame, findings: Findings) -> Text {
 fn Canvas.page(self, verdict: Str, panels: [Panel]) -> Html {
   var stacked = List<Html>(), top = header_height
   for panel in panels {
+    var title = List<Html>(), baseline = 0.0
+    for row in wrapping.at_spaces(panel.title, title_columns, text => F64(text.size)) {
+      baseline += title_height
+      title.push("""
+        <text x="24" y="{px(baseline)}" font-size="15" font-weight="bold">{row}</text>\n
+        """)
+    }
+
     stacked.push("""
       <g transform="translate(0 {px(top)})">
       <line x1="24" y1="0" x2="{px(width - 24.0)}" y2="0" stroke="#dde2e6"/>
-      <text x="24" y="{px(title_height)}" font-size="15" font-weight="bold">{panel.title}</text>
-      <g transform="translate(0 {px(title_height)})">{panel.content}</g></g>\n
+      {title}<g transform="translate(0 {px(baseline)})">{panel.content}</g></g>\n
       """)
-    top += title_height + @layout.height + panel.extra_height
+    top += baseline + @layout.height + panel.extra_height
   }
 
   faint_bars: List<Html> = @frame.bars.map(bar => @bar(bar, faint, 0.8))
@@ -123,7 +133,7 @@ fn Canvas.bars_by_role(self, findings: Findings) -> Html {
 
   for bar in findings.suggestions { bars.push(Stroke.suggested.paint(bar)) }
 
-  legend = key([:critical, :redundant, :suggested], Pixel { x: width - 400.0, y: 0.0 }, 130.0)
+  legend = key([:critical, :redundant, :suggested], Pixel { x: width - 400.0, y: -5.0 }, 130.0)
   "{@colored_frame(bars, [])}{legend}"
 }
 
@@ -178,19 +188,22 @@ fn Canvas.spot(self, painted: PaintedBar) -> Html {
   circle(middle, max(@pen(), 1.2), @rim(), painted.color, fill: painted.color)
 }
 
-// Returns a row of samples, `spacing` apart. `left` is where the labels' baseline starts.
+// Returns a row of samples, `spacing` apart. `left` is where the first one starts.
 fn key(strokes: [Stroke], left: Pixel, spacing: F64) -> List<Html> {
   var marks = List<Html>()
   for index, stroke in strokes {
-    start = Pixel { x: left.x + spacing * F64(index), y: left.y - 5.0 }
+    start = Pixel { x: left.x + spacing * F64(index), y: left.y }
     end = Pixel { x: start.x + 34.0, y: start.y }
     marks.push(line(start, end, stroke.color, 3.0 * stroke.weight, stroke.is_dashed))
-    marks.push(
-      "<text x='{px(end.x + 8.0)}' y='{left.y.round()}' font-size='13'>{stroke.label}</text>"
-    )
+    marks.push(key_label(end, stroke.label))
   }
 
   marks
+}
+
+// `end` is where the label's sample ends.
+fn key_label(end: Pixel, label: Str) -> Html {
+  "<text x='{px(end.x + 8.0)}' y='{(end.y + 5.0).round()}' font-size='13'>{label}</text>"
 }
 
 fn Canvas.clusters(self, findings: Findings) -> Html {
@@ -268,14 +281,20 @@ fn Canvas.load_panel(self, loading: Loading, is_rigid: Bool) -> Panel {
     }
   }
 
-  title = report.load_verdict(loading, is_rigid)
-  :carried(forces) = loading else return Panel { title, content: @faint_frame(arrows) }
-
   // The title may be too long to share its line, so the key goes below the frame.
-  strokes = Strain.all.map(strain => stroke_under(strain))
-  legend = key(strokes, Pixel { x: 24.0, y: @layout.height + key_height / 2.0 }, 160.0)
-  content: Html = "{@colored_frame(@bars_by_force(forces), arrows)}{legend}"
-  Panel { title, content, extra_height: key_height }
+  var left = Pixel { x: 24.0, y: @layout.height + key_height / 2.0 - 5.0 }
+  var marks = List<Html>()
+  if loading is :carried(forces) {
+    marks.push(@colored_frame(@bars_by_force(forces), arrows))
+    marks.append(key(Strain.all.map(strain => stroke_under(strain)), left, load_key_spacing))
+    left.x += load_key_spacing * F64(Strain.all.size)
+  } else {
+    marks.push(@faint_frame(arrows))
+  }
+
+  sample = @arrow(left, Pixel { x: 1.0, y: 0.0 }, 30.0)
+  content: Html = "{marks}{@arrow_mark(sample)}{key_label(sample.tip, "arrows are loads")}"
+  Panel { title: report.load_summary(loading, is_rigid), content, extra_height: key_height }
 }
 
 fn Canvas.bars_by_force(self, forces: Forces) -> List<PaintedBar> {

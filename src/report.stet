@@ -204,7 +204,15 @@ fn bar_names(frame: Frame, roles: [Role], is_wanted: fn(Role) -> Bool) -> List<T
   names
 }
 
-pub fn load_verdict(loading: Loading, is_rigid: Bool) -> Text {
+// Returns all that's said of the loads, short of the forces, in one line.
+pub fn load_summary(loading: Loading, is_rigid: Bool) -> Text {
+  start = load_verdict(loading, is_rigid)
+  if loading is :drives(motions) { "{start} {motion_numbers(motions).join(", ")}" } else { start }
+}
+
+fn motion_numbers(motions: [Size]) -> List<Text> { motions.map(index => "{index + 1}") }
+
+fn load_verdict(loading: Loading, is_rigid: Bool) -> Text {
   match loading {
     :carried(_) if is_rigid => "Loads are carried."
     :carried(_) => "Loads are carried, but the least change in them may move the frame."
@@ -216,7 +224,7 @@ pub fn load_verdict(loading: Loading, is_rigid: Bool) -> Text {
 fn load_section(frame: Frame, loading: Loading, is_rigid: Bool) -> Text {
   details = match loading {
     :carried(forces) => force_lists(frame, forces)
-    :drives(motions) => list_lines("", motions.map(index => "{index + 1}"))
+    :drives(motions) => list_lines("", motion_numbers(motions))
     :unbalanced => ""
   }
 
