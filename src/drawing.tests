@@ -258,9 +258,9 @@ test "every name is wholly on the page" (sample: Sample, length: NameLength) {
 
 // The room that a name may take up: its top left corner, and its bottom right one.
 fn bounds(name: Mark) -> (Pixel, Pixel) {
-  // W is the widest letter, and takes up to as much room as the font is high.
+  // W is the widest letter, and takes up to as much room as the font is high. Digits take less.
   height = name.number("font-size")
-  size = height * F64(name.text.size)
+  size = name.text.bytes.sum(byte => if byte.is_digit() { 9.0 / 13.0 * height } else { height })
   share_on_left = match name.get("text-anchor") {
     "start" => 0.0
     "middle" => 0.5
@@ -701,4 +701,47 @@ test "a cable's 24 driven motions take a second line" {
     "Loads aren't carried. They drive these motions: 2, 3, 4, 5, 6, 7, 8, 9, 10, 11,",
     "12, 13, 14, 15, 16, 17, 18, 19, 20, 21, 22, 23, 24, 25",
   ]
+}
+
+// Whether two names come within `gap` pixels of each other.
+fn are_within(first: Mark, second: Mark, gap: F64) -> Bool {
+  ((low, high), (other_low, other_high)) = (bounds(first), bounds(second))
+  max(low.x - other_high.x, other_low.x - high.x) < gap
+    and max(low.y - other_high.y, other_low.y - high.y) < gap
+}
+
+fn check_names_are_apart(names: [Mark]) {
+  for index, name in names {
+    expect not names[..index].any(earlier => are_within(earlier, name, 1.0))
+  }
+}
+
+// Returns the names in the first panel of a truss of 20 panels.
+fn truss_names(bottom: Str, top: Str) -> List<Mark> {
+  var text = ""
+  for i in 0..=20 {
+    text.add("joint {bottom}{i} {4000 * i} 0\njoint {top}{i} {4000 * i} 3000\n")
+    text.add("bar {bottom}{i} {top}{i}\n")
+    if i == 0 { continue }
+
+    text.add("bar {bottom}{i - 1} {bottom}{i}\nbar {top}{i - 1} {top}{i}\n")
+    text.add("bar {bottom}{i - 1} {top}{i}\n")
+  }
+
+  seen = Picture.of(picture_of(text))
+  seen.names(seen.panels[0])
+}
+
+test "a truss's long names aren't printed over each other" {
+  names = truss_names("Bottom", "Top")
+  check_names_are_apart(names)
+  expect names[..2].map(name => name.text) == ["Bottom0", "Top0"]
+}
+
+test "the same truss keeps all its short names, each below or above its chord" {
+  names = truss_names("L", "U")
+  check_names_are_apart(names)
+  expect names.size == 42
+  expect Set.of(names[2..40].map(name => "{name.text.first_bytes(1)} {name.get("y")}")).keys()
+    == ["L 118.0", "U 59.5"]
 }
