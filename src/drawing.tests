@@ -86,7 +86,8 @@ fn Scene.check_joints(self, group: Group) {
     expect circles.any(circle => @is_at(circle.pixel("cx", "cy"), joint))
   }
 
-  for joint, name in group.all("text") {
+  for name in group.all("text") {
+    joint = joint_of(name)
     expect name.text == "J{joint}" and distance(name.pixel("x", "y"), @places[joint]) < 20.0
   }
 
@@ -294,8 +295,8 @@ fn covers(name: Mark, shaft: Mark, head: Mark) -> Bool {
   false
 }
 
-// A motion's panel has the same joints, supports and names as the others. But a joint that
-// moves has its name clear of its arrow, still beside it, and no farther off the page.
+// A motion's panel has the same joints and supports as the others. A joint that moves has its name
+// clear of its arrow, still beside it, and no farther off the page.
 fn check_joints_in_motions(seen: Picture, said: Reading) {
   for index, motion in said.motions() {
     check_joints_with_arrows(
@@ -310,20 +311,56 @@ fn check_joints_with_arrows(seen: Picture, panel: Group, arrow_joints: [Int]) {
   dots = seen.joints.marks.filter(mark => mark.tag is "circle" | "polygon" | "line")
   expect seen.shown(panel).marks.filter(mark => dots.has(mark)) == dots
 
-  usual_names = seen.joints.all("text")
-  var names = seen.names(panel)
-  expect names.map(name => name.text) == usual_names.map(name => name.text)
-  if names.is_empty() { return }  // The bars are too short for names.
-
-  (shafts, heads) = (panel.all("line"), panel.all("polygon"))
-  for arrow, joint in arrow_joints {
-    name = replace(edit names[joint], usual_names[joint])
-    expect not covers(name, shafts[arrow], heads[arrow])
-    expect distance(name.pixel("x", "y"), shafts[arrow].pixel("x1", "y1")) < 23.0
-    expect off_page(name) < off_page(usual_names[joint]) + rounding
+  (usual_names, names) = (seen.joints.all("text"), seen.names(panel))
+  if usual_names.is_empty() {  // The bars are too short for names.
+    expect names.is_empty()
+    return
   }
 
-  expect names == usual_names
+  check_names_are_apart(names)
+  joints = names.map(name => joint_of(name))
+  expect joints == Set.of(joints).keys().sorted()
+
+  places = seen.definitions.inside("#dots").filter(mark => mark.tag == "circle")
+  (shafts, heads) = (panel.all("line"), panel.all("polygon"))
+  for joint, dot in places {
+    place = dot.pixel("cx", "cy")
+    earlier = names.filter(name => joint_of(name) < joint)
+    usual = usual_names.first_where(name => joint_of(name) == joint) else {
+      expect not joints.has(joint)
+      check_no_room(usual_names.filter(name => joint_of(name) < joint), joint, place)
+      continue
+    }
+
+    name = names.first_where(name => joint_of(name) == joint) else {
+      check_no_room(earlier, joint, place)
+      continue
+    }
+
+    if arrow_joints.find(joint) is some(arrow) {
+      expect not covers(name, shafts[arrow], heads[arrow])
+    } else {
+      expect name == usual or earlier.any(other => are_within(other, usual, 5.0))
+    }
+
+    expect distance(name.pixel("x", "y"), place) < 23.0
+    expect off_page(name) < off_page(usual) + rounding
+  }
+}
+
+// The generated names end with their joint's number.
+fn joint_of(name: Mark) -> Int {
+  name.text.trim_chars(ascii_set("JW")).to_int() else panic("no joint is named {name.text}")
+}
+
+// A name is only left out for earlier ones, so one of those must be where it could have gone. The
+// generated names differ only in their numbers, so they show how long it would have been.
+fn check_no_room(earlier: [Mark], joint: Int, place: Pixel) {
+  expect earlier.any(other => {
+    (low, high) = bounds(other)
+    reach = high.x - low.x + 20.0 + if joint > 9 { 9.0 } else { 0.0 }
+    low.x - reach < place.x < high.x + reach and low.y - 28.0 < place.y < high.y + 28.0
+  })
 }
 
 fn off_page(name: Mark) -> F64 {
@@ -335,12 +372,17 @@ fn off_page(name: Mark) -> F64 {
 fn check_long_names(text: Str, length: Int) {
   frame = parser.parse(text)
   said = Reading.of(report.text(frame, analysis.analyze(frame)))
-  check_joints_in_motions(Picture.of(picture_of(text.replace("J", "W".repeat(length + 1)))), said)
+  seen = Picture.of(picture_of(text.replace("J", "W".repeat(length + 1))))
+  check_joints_with_arrows(seen, seen.panels[0], [])
+  check_joints_in_motions(seen, said)
 }
 
 type ExtraLetters = Int where 0 <= it <= 80
 
-test "a name of any length is clear of its arrow" (sample: Sample, length: ExtraLetters) {
+test "a name of any length is clear of its arrow and of other names" (
+  sample: Sample,
+  length: ExtraLetters,
+) {
   check_long_names(sample.text(each(Placement.all)), length)
 }
 
@@ -744,4 +786,26 @@ test "the same truss keeps all its short names, each below or above its chord" {
   expect names.size == 42
   expect Set.of(names[2..40].map(name => "{name.text.first_bytes(1)} {name.get("y")}")).keys()
     == ["L 118.0", "U 59.5"]
+}
+
+test "a later name never costs an earlier one its place" (sample: Sample, length: ExtraLetters) {
+  text = sample.text(each(Placement.all))
+  last = sample.joint_count - 1
+  shown = [text, text.replace("J{last}", "{"W".repeat(length)}J{last}")].map(each_text => {
+    seen = Picture.of(picture_of(each_text))
+    seen.names(seen.panels[0]).filter(name => joint_of(name) < last)
+  })
+
+  expect shown[0] == shown[1]
+}
+
+test "of many joints at one place, the earliest keep their names in every panel" {
+  text = List.filled_by(12, joint => "joint J{joint} 0 0\n").join("") + "pin J11"
+  seen = Picture.of(picture_of(text))
+  for panel in seen.panels {
+    joints = seen.names(panel).map(name => joint_of(name))
+    expect 3 <= joints.size < 12 and joints == List.filled_by(joints.size, joint => Int(joint))
+  }
+
+  check_long_names(text, 0)
 }

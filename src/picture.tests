@@ -121,7 +121,7 @@ pub fn Picture.names(self, panel: Group) -> List<Mark> {
   @shown(panel).all("text").filter(mark => mark.attributes.has("text-anchor"))
 }
 
-fn Group.inside(self, link: Str) -> List<Mark> {
+pub fn Group.inside(self, link: Str) -> List<Mark> {
   start = @marks.find_where(mark => mark.attributes.get("id") is some(id) and "#{id}" == link)
     else panic("{link} leads nowhere")
   var depth = 0
