@@ -29,6 +29,7 @@
     report, nor the picture or the exit code. A run without it does none of its work.
 16. The redundant bars' section ends with a warning just when the frame wobbles and has such a bar,
     with or without `--trim`.
+17. No name in the picture lies on another, by README.md's estimate of their size.
 
 ## Other rules
 - A frame with no supports is judged by its shape, and is rigid if that can't change. A frame with
@@ -54,9 +55,12 @@
 - In the picture, arrows are to scale, except that none is shorter than its head. Names are left
   out when the bars are too short to leave room for them. A name goes on a side of its joint where
   it fits on the page, even if that's over a bar.
+- Names keep 4 pixels apart from side to side. One whose best side is taken by an earlier name moves
+  to another only if its middle is then nearest its own joint. Otherwise it's left out of every panel.
 - In a motion's panel, a name keeps clear of its own joint's arrow, even if that puts it over a bar.
-  Fitting on the page comes first. It leaves its usual side only for that arrow, and may still lie
-  on another joint's.
+  Fitting on the page comes first. It leaves its usual side only for that arrow or for an earlier
+  name that has moved, and may still lie on another joint's arrow. It's left out of that panel if
+  its arrow and the earlier names take every side that fits.
 - In the picture, critical bars are red, redundant ones blue, and suggested ones dashed green.
   Clusters that share a joint differ in color, unless the neighbors have used up all six. A joint
   with no bar in its cluster has a ring of the cluster's color.

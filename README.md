@@ -157,6 +157,11 @@ crowded. The other panels have no spots, and a short bar may be hidden there.
 The arrows in a motion's panel are velocities. Those in the loads' panel are loads, as its key says,
 and its title numbers any motions that they drive.
 
+No name lies on another: it's moved or left out, and where two can't both stay, the earlier in the
+input does. The viewer chooses the font, so **a name is taken to be 9 pixels wide for each digit and
+13 for each other letter,** or 26 for a double-width one such as 橋. It's 17 high, on a page that's
+900 wide. Names may still touch in a font that's wider than that.
+
 ## How sure it is
 **Proved,** for every frame, of the answer that `analyze` in src/analysis.stet returns. The proofs
 are about exact numbers of any size, so they hold however nearly the joints line up.
@@ -215,8 +220,8 @@ the forces that were found are checked to balance every joint. The run would pan
 - reading the input, adding up a joint's loads, and the exit codes
 - that `--svg` does replace what it may, and that it looks again before it saves
 - the report, which is read back and compared with a slow, plain model
-- the picture, whose source is read back and compared with the report or the model, and that no name
-  in it covers its own joint's arrow
+- the picture, whose source is read back and compared with the report or the model
+- that no name in it covers another name or its own joint's arrow
 - that no support or dot hides a bar's role or force
 
 The tests generate frames of up to 8 joints, and add a fixed set of up to 24. Their joints often

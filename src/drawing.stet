@@ -22,6 +22,8 @@ const dash_length = 8.0
 const dash_gap = 5.0
 const min_bar_for_names = 30.0
 const name_size = 13.0
+const digit_width = 9.0
+const name_spacing = 4.0  // Names that are any closer would read as one.
 const name_height = 17.0  // This has room for accents and tails.
 const name_gap = 15.0
 const ink = "#22303c"
@@ -60,7 +62,7 @@ table Anchor | share_on_left: F64 {
   end        | 1.0
 }
 
-// `names` has one for each joint, or is empty if there's no room for them.
+// `names` has those that there's room for, in their joints' order.
 type Canvas { frame: read Frame, layout: Layout, names: List<Name> }
 data Panel { title: Text, content: Html, extra_height: F64 = 0.0 }
 data PaintedBar { bar: Bar, color: Text, weight: F64, is_dashed: Bool = false }
@@ -69,10 +71,10 @@ data PaintedBar { bar: Bar, color: Text, weight: F64, is_dashed: Bool = false }
 data Arrow { joint: Pixel, forward: Pixel, neck: Pixel, tip: Pixel, barb: F64 }
 
 // `crowded` has the directions of the joint's bars and support.
-data Name { usual: Label, crowded: List<Pixel> }
+data Name { joint: Size, usual: Label, crowded: List<Pixel> }
 
 // A name at one place. `at` is halfway up its letters.
-data Label { text: Text, at: Pixel, anchor: Anchor }
+data Label { text: Text, at: Pixel, anchor: Anchor, area: Area }
 
 pub fn svg(frame: Frame, findings: Findings) -> Text {
   places = Layout.of(frame)
@@ -317,13 +319,22 @@ fn Canvas.bars_by_force(self, forces: Forces) -> List<PaintedBar> {
   @layered(bars)
 }
 
-// Draws the names, clear of their own arrows. Those have to be in their joints' order.
+// Draws the names. One moves if it's on its own arrow, or if an earlier one has moved onto it.
 fn Canvas.names_beside(self, arrows: [(Size, Arrow)]) -> Html {
   if @names.is_empty() { return "" }
 
-  var moved = List<(Size, Label)>()
-  for (joint, arrow) in arrows {
-    if @names[joint].usual.covers(arrow) { moved.push((joint, @names[joint].clear_of(arrow))) }
+  arrow_at = Map.of_pairs(arrows)
+  var areas: List<Area?> = @names.map(name => name.usual.area)
+  var moved = List<(Size, Label?)>()
+  for index, name in @names {
+    arrow = arrow_at.get(name.joint)
+    is_ousted = moved.any(((_, label)) => name.usual.crowds(label?.area))
+    if not is_ousted and not name.usual.covers(arrow) { continue }
+
+    areas[index] = none
+    label = name.moved(@layout.joints[name.joint], arrow, areas, index)
+    areas[index] = label?.area
+    moved.push((index, label))
   }
 
   names_with(moved, 0, @names.size)
@@ -371,17 +382,17 @@ fn Canvas.name_group(self, from: Int, to: Int) -> Html {
   "<g id='names-{from}-{to}'>{content}</g>"
 }
 
-// Shows one of those groups, with some of its names moved. Those have to be in the joints' order.
-fn names_with(moved: [(Size, Label)], from: Int, to: Int) -> Html {
+// Shows one of those groups, with some of its names moved or left out. Those have to be in order.
+fn names_with(moved: [(Size, Label?)], from: Int, to: Int) -> Html {
   if moved.is_empty() { return "<use href='#names-{from}-{to}'/>" }
-  if to - from == 1 { return moved[0].1.mark() }
+  if to - from == 1 { return moved[0].1?.mark() else "" }
 
   middle = (from + to) / 2
-  split = moved.partition_point(((joint, _)) => joint < middle)
+  split = moved.partition_point(((index, _)) => index < middle)
   "{names_with(moved[..split], from, middle)}{names_with(moved[split..], middle, to)}"
 }
 
-// Each name goes on the side of its joint that's clearest of bars and supports, if it fits there.
+// Gives each name the place that it has in a panel with no arrows, or else leaves it out of all.
 fn place_names(frame: Frame, places: Layout) -> List<Name> {
   if places.typical_bar < min_bar_for_names { return [] }
 
@@ -395,30 +406,42 @@ fn place_names(frame: Frame, places: Layout) -> List<Name> {
   for index, joint in frame.joints {
     if joint.support is some(support) { crowded[index].push(ground_line(support).turned()) }
     place = places.joints[index]
-    side = layout.clearest_heading(
-      crowded[index],
-      way => Label.beside(joint.name, place, way).overflow(),
-      _ => false,
-    )
-    names.push(Name { usual: Label.beside(joint.name, place, side), crowded: crowded[index] })
+    choices = layout
+      .clearest_headings(crowded[index], way => Label.beside(joint.name, place, way).overflow())
+      .map(way => Label.beside(joint.name, place, way))
+
+    // It's better left out than moved to where it would seem to be another joint's.
+    usual = choices.first_where(label => {
+      not names.any(earlier => label.crowds(earlier.usual.area))
+        and (label == choices[0] or label.is_nearest_to(place, places.joints))
+    }) else continue
+
+    names.push(Name { joint: index, usual, crowded: crowded[index] })
   }
 
   names
 }
 
-// Of the sides where the name fits best, one is above the joint and one is below it. An arrow can't
-// reach both, so there's always a clear one.
-fn Name.clear_of(self, arrow: Arrow) -> Label {
-  side = layout.clearest_heading(
-    @crowded,
-    way => Label.well_beside(@usual.text, arrow.joint, way).overflow(),
-    way => Label.well_beside(@usual.text, arrow.joint, way).covers(arrow),
-  )
-  Label.well_beside(@usual.text, arrow.joint, side)
+// Returns a place that's clear of the arrow and of the names before this one, whose `index` it is
+// in `areas`. If it has to oust a later name, it picks the latest.
+fn Name.moved(self, joint: Pixel, arrow: Arrow?, areas: [Area?], index: Size) -> Label? {
+  choices = layout
+    .clearest_headings(@crowded, way => Label.well_beside(@usual.text, joint, way).overflow())
+    .map(way => Label.well_beside(@usual.text, joint, way))
+    .filter(label => not label.covers(arrow) and label.clear_count(areas) > index)
+  choices.min_by(label => -label.clear_count(areas))
+}
+
+// How many of the areas it's clear of, before the first that it isn't.
+fn Label.clear_count(self, areas: [Area?]) -> Int {
+  areas.find_where(area => @crowds(area)) else areas.size
 }
 
 fn Label.beside(text: Str, joint: Pixel, side: Pixel) -> Label {
-  Label { text, at: joint.plus(side, name_gap), anchor: anchor_for(side) }
+  (at, anchor, length) = (joint.plus(side, name_gap), anchor_for(side), name_length(text))
+  center = Pixel { x: at.x + (0.5 - anchor.share_on_left) * length, y: at.y }
+  half = Pixel { x: length / 2.0, y: name_height / 2.0 }
+  Label { text, at, anchor, area: Area { center, half } }
 }
 
 // At a corner, this is a whole gap above or below the joint, to let a level arrow's head pass.
@@ -430,18 +453,30 @@ fn anchor_for(side: Pixel) -> Anchor {
   if side.x < -0.3 { :end } else if side.x > 0.3 { :start } else { :middle }
 }
 
-// The viewer chooses the font, so this takes each letter to be as wide as it's high.
-fn Label.length(self) -> F64 { name_size * F64(unicode.display_width(@text)) }
-
-fn Label.left(self) -> F64 { @at.x - @anchor.share_on_left * @length() }
+// The viewer chooses the font, so this takes each letter to be as wide as it's high. Digits are
+// narrower in any font.
+fn name_length(text: Str) -> F64 {
+  digits = text.bytes.count(byte => byte.is_digit())
+  name_size * F64(unicode.display_width(text) - digits) + digit_width * F64(digits)
+}
 
 // How far the name could run off the page.
-fn Label.overflow(self) -> F64 { max(-@left(), 0.0) + max(@left() + @length() - width, 0.0) }
+fn Label.overflow(self) -> F64 {
+  max(@area.half.x - @area.center.x, 0.0) + max(@area.center.x + @area.half.x - width, 0.0)
+}
 
-fn Label.covers(self, arrow: Arrow) -> Bool {
-  half = Pixel { x: @length() / 2.0, y: name_height / 2.0 }
-  area = Area { center: Pixel { x: @left() + half.x, y: @at.y }, half }
-  area.meets(arrow.joint, arrow.tip, arrow.barb)
+fn Label.covers(self, arrow: Arrow?) -> Bool {
+  arrow is some(own) and @area.meets(own.joint, own.tip, own.barb)
+}
+
+fn Label.crowds(self, other: Area?) -> Bool {
+  other is some(area) and @area.overlaps(area, name_spacing)
+}
+
+// Joints that are within a pixel of each other look to be at one place.
+fn Label.is_nearest_to(self, joint: Pixel, joints: [Pixel]) -> Bool {
+  own = @area.center.plus(joint, -1.0).length()
+  joints.all(other => @area.center.plus(other, -1.0).length() > own - 1.0)
 }
 
 fn Label.mark(self) -> Html {

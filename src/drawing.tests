@@ -417,16 +417,19 @@ test "in the bridge's motion, the letter D is clear of D's arrow" {
 }
 
 test "a motion's panel writes out only the names that it moves" {
-  // Each joint between the pins can go straight up, which is where its name usually is.
-  var text = "joint A 0 0\njoint B 63 0\npin A\npin B\n"
-  for joint in 1..=62 {
-    text.add("joint J{joint} {joint} 0\nbar A J{joint}\nbar B J{joint}\n")
+  // Each joint between two pins can go straight up, which is where its name usually is.
+  var text = ""
+  for row in 0..4 {
+    (left, right) = (16 * row, 16 * row + 15)
+    for joint in left..=right { text.add("joint J{joint} {joint - left} {2 * row}\n") }
+    for joint in left + 1..right { text.add("bar J{left} J{joint}\nbar J{right} J{joint}\n") }
+    text.add("pin J{left}\npin J{right}\n")
   }
 
   panels = Picture.of(picture_of(text)).panels[2..]
   frame = parser.parse(text)
   movers = analysis.analyze(frame).flexes.map(flex => frame.joints[flex.moving_joints()[0]].name)
-  expect movers.size == 62 and panels.map(panel => panel.texts()[1..].join(" ")) == movers
+  expect movers.size == 56 and panels.map(panel => panel.texts()[1..].join(" ")) == movers
 
   // Each links to the bars, supports and dots, and a group of names for each time that 64 is
   // halved.
@@ -758,8 +761,8 @@ fn check_names_are_apart(names: [Mark]) {
   }
 }
 
-// Returns the names in the first panel of a truss of 20 panels.
-fn truss_names(bottom: Str, top: Str) -> List<Mark> {
+// A truss of 20 panels, each of which is drawn 38 pixels long.
+fn named_truss(bottom: Str, top: Str) -> Text {
   var text = ""
   for i in 0..=20 {
     text.add("joint {bottom}{i} {4000 * i} 0\njoint {top}{i} {4000 * i} 3000\n")
@@ -770,22 +773,32 @@ fn truss_names(bottom: Str, top: Str) -> List<Mark> {
     text.add("bar {bottom}{i - 1} {top}{i}\n")
   }
 
-  seen = Picture.of(picture_of(text))
-  seen.names(seen.panels[0])
+  text
 }
 
-test "a truss's long names aren't printed over each other" {
-  names = truss_names("Bottom", "Top")
+test "a truss's long names aren't printed over each other, nor under another joint" {
+  names = Picture.of(picture_of(named_truss("Bottom", "Top"))).joints.all("text")
   check_names_are_apart(names)
-  expect names[..2].map(name => name.text) == ["Bottom0", "Top0"]
+  expect names.filter(name => name.text.starts_with("B")).map(name => (name.text, name.get("x")))
+    == [0, 3, 6, 9, 12, 15, 18].map(i => ("Bottom{i}", "{70 + 38 * i}.0"))[..]
 }
 
 test "the same truss keeps all its short names, each below or above its chord" {
-  names = truss_names("L", "U")
+  names = Picture.of(picture_of(named_truss("L", "U"))).joints.all("text")
   check_names_are_apart(names)
   expect names.size == 42
   expect Set.of(names[2..40].map(name => "{name.text.first_bytes(1)} {name.get("y")}")).keys()
     == ["L 118.0", "U 59.5"]
+}
+
+test "it keeps them all beside the arrows of its loads, too" {
+  var text = named_truss("L", "U") + "pin L0\nroller L20 1 0\n"
+  spacing = each(1, 2, 3, 10)
+  for i in 0..=20 by spacing { text.add("load L{i} 0 -1\n") }
+  seen = Picture.of(picture_of(text))
+  names = seen.names(seen.panels[2])
+  check_names_are_apart(names)
+  expect names.size == 42
 }
 
 test "a later name never costs an earlier one its place" (sample: Sample, length: ExtraLetters) {

@@ -37,19 +37,15 @@ pub fn heading(step: Point) -> Pixel {
 const compass_steps = [(-1, 1), (1, 1), (-1, -1), (1, -1), (0, 1), (0, -1), (-1, 0), (1, 0)]
 const compass: List<Pixel> = compass_steps.map(((x, y)) => heading(Point.of(x, y)))
 
-// Of the eight compass directions, takes those with the least `overflow`, then any of those that
-// aren't blocked, and returns the one that's farthest from all of `taken`.
-pub fn clearest_heading(
-  taken: [Pixel],
-  overflow: fn(Pixel) -> F64,
-  is_blocked: fn(Pixel) -> Bool,
-) -> Pixel {
-  compass.min_by(way => {
+// Of the eight compass directions, returns those with the least `overflow`, starting with the one
+// that's farthest from all of `taken`.
+pub fn clearest_headings(taken: [Pixel], overflow: fn(Pixel) -> F64) -> List<Pixel> {
+  least = compass.map(way => overflow(way)).min_by(it => it) else panic("the compass isn't empty")
+  compass.filter(way => overflow(way) == least).sorted_by(way => {
     var closeness = -1.0
     for other in taken { closeness = max(closeness, way.dot(other)) }
-
-    (overflow(way), is_blocked(way), closeness)
-  }) else panic("the compass isn't empty")
+    closeness
+  })
 }
 
 // An upright box, which reaches as far as `half` to each side of its center.
@@ -65,6 +61,12 @@ pub fn Area.meets(self, from: Pixel, to: Pixel, spare: F64) -> Bool {
   gap.x.abs() <= across + run.x.abs()
     and gap.y.abs() <= down + run.y.abs()
     and (gap.x * run.y - gap.y * run.x).abs() <= across * run.y.abs() + down * run.x.abs()
+}
+
+// Whether two boxes overlap, once one of them is `spare` wider on its left and on its right.
+pub fn Area.overlaps(self, other: Area, spare: F64) -> Bool {
+  gap = @center.plus(other.center, -1.0)
+  gap.x.abs() < @half.x + other.half.x + spare and gap.y.abs() < @half.y + other.half.y
 }
 
 pub data Layout {
