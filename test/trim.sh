@@ -42,3 +42,23 @@ awk 'BEGIN { for (i = 0; i < 999; i++) printf "  %-9s 5000.000\n", "L" i "-U" (i
 
 # Under a curved chord, the order of the bars' lengths runs along the truss.
 { truss 0 1; echo 'pin L0'; echo 'pin L999'; } | trims_soon 'a bowstring truss' 1000
+
+# Prints an uneven truss that's six panels deep, with a pin under every $1th post.
+viaduct() {
+  awk -v span="$1" '
+    function offset() { seed = (seed * 75 + 74) % 65537; return seed % 601 }
+    function bar(a, b, c, d) { print "bar n" a "_" b " n" c "_" d }
+    BEGIN {
+      for (i = 0; i < 285; i++) for (j = 0; j < 7; j++) {
+        print "joint n" i "_" j, i * 4000 + offset(), j * 3000 + offset()
+        if (i) bar(i - 1, j, i, j)
+        if (j) bar(i, j - 1, i, j)
+        if (i && j) { bar(i - 1, j - 1, i, j); bar(i, j - 1, i - 1, j) }
+        if (!j && i % span == 0) print "pin n" i "_0"
+      }
+    }'
+}
+
+# Each pier adds self-stresses that run through whole spans, in very long fractions.
+viaduct 25 | trims_soon 'a viaduct' 3140
+[ "$(cksum < taken)" = '2001611667 78500' ] || { echo 'a viaduct: the list has changed'; exit 1; }
