@@ -62,3 +62,7 @@ viaduct() {
 # Each pier adds self-stresses that run through whole spans, in very long fractions.
 viaduct 25 | trims_soon 'a viaduct' 3140
 [ "$(cksum < taken)" = '2001611667 78500' ] || { echo 'a viaduct: the list has changed'; exit 1; }
+
+# Nor does it matter how far apart the piers are, or that the very shortest bar is among the spares.
+{ viaduct 40; printf 'joint Q -500 0\npin Q\nbar Q n0_0\n'; } | trims_soon 'longer spans' 3133
+[ "$(tail -1 taken | tr -s ' ' | cut -d' ' -f2)" = Q-n0_0 ]
