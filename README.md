@@ -98,10 +98,13 @@ Lengths are in the coordinates' unit, and are rounded as forces are. Nothing els
 report, the picture or the exit code. The choice looks at length alone: what's left has no more
 motions, but may have larger forces. The forces shown are still those of the whole frame.
 
-On a cross-braced truss of 2,000 joints, `--trim` adds very little, and the run takes under a second
-if it's regular and a few seconds if it isn't. A cross-braced grid that's uneven and many panels
-deep takes much longer, because its exact fractions grow: about 10 seconds for 20 by 20 joints, 100
-for 200 by 10, and over 300 for 45 by 45. A regular grid of 45 by 45 takes about 4.
+On a cross-braced truss of 2,000 joints and up to six panels deep, the run takes seconds at most:
+a second or two if it's regular, and up to about 8 if it isn't. An uneven viaduct of 1,995 joints,
+six panels deep and with a pin under every 25th post, takes about 6, against 4 without `--trim`.
+
+**"Seconds at most" doesn't cover uneven grids over six panels deep,** because their exact fractions
+grow: about 2 seconds for 20 by 20 joints, 10 for 200 by 10, and over 400 for 45 by 45. A regular
+grid of 45 by 45 takes about 3.
 
 ## Loads and forces
 A frame with a `load` line gets one more section, last. examples/loaded.frame is the same bridge

@@ -1,11 +1,12 @@
 // Sets some of a space's unknowns to 0 in turn, and finds those that weren't always 0 already.
 //
-// The solver could do that. But its vectors are over a common denominator, so correcting one
-// rewrites all of it, and a self-stress that runs the length of a truss is corrected at every
-// panel. Here each entry is a fraction of its own, so a correction only touches the pivot's.
+// This is elimination, with a row for each solution in the space's basis. The solver could do it,
+// but it rewrites whole rows, and a self-stress that runs the length of a truss has thousands of
+// very long entries, few of which are ever looked at. So here the rows exist only in the proofs.
+// The code keeps the steps, and replays them on an unknown's entries when its turn comes.
 import ./fraction { Fraction }
 import ./mixing { combination }
-import ./solver { Solution, Space }
+import ./solver { Space }
 import ./vector { Values }
 
 part proofs/narrowing
@@ -30,188 +31,198 @@ pub spec fn leaders(space: Space, order: [Size]) -> [Size] {
 pub fn leading_unknowns(space: Space, order: [Size]) -> List<Size> {
   claim result == leaders(space, order)
 
-  var rows = rows_of(space), kept = List<Size>()
+  var elimination = Elimination.of(space), kept = List<Size>()
   for turn, unknown in order {
     // The rows stand for all the solutions that leave the kept unknowns at 0.
-    invariant kept == leaders(space, order[..turn]) and is_basis(rows, space, kept)
+    invariant kept == leaders(space, order[..turn]) and is_basis(elimination.rows, space, kept)
+    invariant elimination.first_rows == rows_of(space)
 
-    if narrow(edit rows, unknown, proof_only(space), proof_only(kept)) { kept.push(unknown) }
+    column = elimination.column(space, unknown)
+    pivot = find_pivot(space, column) else {
+      proof none_can_set(elimination.rows, space, kept, unknown)
+      continue
+    }
+
+    proof stays_basis(elimination.rows, space, kept, unknown, pivot)
+    elimination.narrow(unknown, column, pivot)
+    elimination.drop_finished_rows()
+    kept.push(unknown)
   }
 
   kept
 }
 
-fn rows_of(space: Space) -> List<Row> {
-  claim is_basis(result, space, [])
+// One unknown's entry in each row that's needed. It's 0 just when it's missing.
+type Column = Map<Size, Fraction>
 
-  space.basis.map(solution => Row.of(solution))
+// Of the rows that set the unknown, the shortest is best, since its entries spread to the others.
+// Only their first lengths are known.
+fn find_pivot(space: Space, column: Column) -> Size? {
+  claim if result is some(row) { column.has(row) } else { column.is_empty() }
+
+  column.keys().min_by(row => space.basis[row].vector.entries.size)
 }
 
-// Keeps only the solutions in which `unknown` is 0. Returns false if it was in all of them already.
-fn narrow(
-  edit rows: List<Row>,
-  unknown: Size,
-  space: ProofOnly<Space>,
-  zeroed: ProofOnly<List<Size>>,
-) -> Bool {
-  proved require is_basis(rows, space, zeroed)
-  claim result == can_set(space, zeroed, unknown)
-  claim is_basis(rows, space, if result { zeroed + [unknown] } else { zeroed })
-
-  position = find_pivot(rows, unknown) else {
-    proof none_can_set(rows, space, zeroed, unknown)
-    return false
+// The steps so far. A row is needed while it isn't 0, or if it was subtracted from one that's
+// needed.
+type Elimination {
+  steps: List<Step>,
+  is_needed: List<Bool>,
+  first_rows: ProofOnly<List<Row>>,
+  rows: ProofOnly<List<Row>>,
+}
+  claim are_chained(@first_rows, @steps, @rows)
+  claim @is_needed.size == @rows.size and @is_needed.size == @first_rows.size
+  claim every step in @steps { step.before.size == @rows.size }
+  claim every row in 0..@rows.size { @is_needed[row] or @rows[row].values.is_zero() }
+  claim every step in @steps { @rows[step.pivot].values.is_zero() and step.fits(@is_needed) }
+  claim every later in 0..@steps.size {
+    every earlier in 0..later { @steps[earlier].pivot != @steps[later].pivot }
   }
 
-  proof stays_complete(rows, space, zeroed, unknown, position)
-  pivot = rows.swap_remove(position)
-  for edit row in rows { row.clear(unknown, pivot) }
-  true
+fn Elimination.of(space: Space) -> Elimination {
+  claim result.first_rows == rows_of(space) and result.rows == rows_of(space)
+
+  Elimination {
+    steps: [],
+    is_needed: List.filled(space.basis.size, true),
+    first_rows: proof_only(rows_of(space)),
+    rows: proof_only(rows_of(space)),
+  }
 }
 
-// For the proofs: a solution in whole numbers, what a row has divided it by, and the unknown that
-// no other row sets.
-spec data Whole { values: Values, scale: Int, free_unknown: Size }
+fn Elimination.column(self, space: Space, unknown: Size) -> Column {
+  proved require @first_rows == rows_of(space)
+  claim is_column(result, @rows, unknown, @is_needed)
 
-// A solution. An unknown is 0 just when it has no entry.
-type Row { entries: Map<Size, Fraction>, whole: ProofOnly<Whole> }
-  claim @whole.scale != 0
-  claim every unknown: Size {
-    stands_for(@entries.get(unknown), @whole.values.at(unknown), @whole.scale)
+  var column = first_column(space, unknown, @is_needed)
+  for done, step in @steps {
+    invariant is_column(column, rows_after(@first_rows, @steps, done), unknown, @is_needed)
+
+    step.apply(edit column, @is_needed, proof_only(unknown))
   }
 
-spec fn stands_for(entry: Fraction?, top: Int, bottom: Int) -> Bool {
-  if entry is some(known) { top != 0 and known.equals(top, bottom) } else { top == 0 }
+  column
 }
 
-spec fn Row.at(self, unknown: Size) -> Int { @whole.values.at(unknown) }
+fn first_column(space: Space, unknown: Size, is_needed: [Bool]) -> Column {
+  proved require is_needed.size == space.basis.size
+  claim is_column(result, rows_of(space), unknown, is_needed)
 
-fn Row.of(solution: Solution) -> Row {
-  claim result.whole.values == solution.vector.values()
-  claim result.whole.free_unknown == solution.free_unknown
-
-  var entries = Map<Size, Fraction>()
-  for unknown, entry in solution.vector.entries {
-    invariant every each: Size {
-      stands_for(
-        entries.get(each),
-        if _rest.has(each) { 0 } else { solution.vector.value(each) },
-        1,
-      )
+  var column = Map<Size, Fraction>()
+  for row, solution in space.basis {
+    invariant every each, _ in column { each < row }
+    invariant every each in 0..row {
+      has_entry(column.get(each), rows_of(space)[each], unknown, is_needed[each])
     }
 
-    entries[unknown] = Fraction.whole(entry)
+    if is_needed[row] and solution.vector.entries.get(unknown) is some(entry) {
+      column[row] = Fraction.whole(entry)
+    }
   }
 
-  Row {
-    entries,
-    whole: proof_only(
-      Whole { values: solution.vector.values(), scale: 1, free_unknown: solution.free_unknown }
-    ),
+  column
+}
+
+// Keeps only the solutions in which `unknown` is 0.
+fn Elimination.narrow(edit self, unknown: Size, column: Column, pivot: Size) {
+  proved require is_column(column, @rows, unknown, @is_needed), column.has(pivot)
+  proved require every row in @rows { row.scale != 0 }
+  claim @rows == narrowed(old @rows, unknown, pivot) and @first_rows == old @first_rows
+
+  step = Step.of(column, pivot, proof_only(unknown), @rows)
+  @rows = proof_only(step.after())
+  @steps.push(step)
+}
+
+// Without this, one small solution that's left would keep all the long ones' steps going.
+fn Elimination.drop_finished_rows(edit self) {
+  claim @rows == old @rows and @first_rows == old @first_rows
+
+  for step in reverse @steps {
+    invariant every row in 0..@rows.size { @is_needed[row] or @rows[row].values.is_zero() }
+    invariant every each in @steps { each.fits(@is_needed) }
+
+    if @is_needed[step.pivot]
+        and not step.ratios.any((row, _) => row != step.pivot and @is_needed[row]) {
+      @is_needed[step.pivot] = false
+    }
   }
 }
 
-// Subtracts as much of `pivot` as leaves `unknown` at 0.
-fn Row.clear(edit self, unknown: Size, pivot: Row) {
-  proved require pivot.at(unknown) != 0
-  claim @whole.free_unknown == (old self).whole.free_unknown and @at(unknown) == 0
-  claim every other: Size {
-    if pivot.at(other) == 0 { (@at(other) == 0) == ((old self).at(other) == 0) }
+// Subtracts from each row its ratio times the pivot's row, which leaves `unknown` at 0 in them all.
+// The pivot's own row becomes 0 throughout.
+type Step {
+  pivot: Size,
+  ratios: Map<Size, Fraction>,
+  unknown: ProofOnly<Size>,
+  before: ProofOnly<List<Row>>,
+}
+  claim @pivot < @before.size and @before[@pivot].at(@unknown) != 0
+  claim every row in @before { row.scale != 0 }
+  claim every row, _ in @ratios { row < @before.size }
+  claim every row in 0..@before.size {
+    is_ratio(@ratios.get(row), @before[row], @before[@pivot], @unknown)
   }
 
-  claim every space: Space {
-    if space.has((old self).whole.values) and space.has(pivot.whole.values) {
-      space.has(@whole.values)
+fn Step.of(
+  column: Column,
+  pivot: Size,
+  unknown: ProofOnly<Size>,
+  before: ProofOnly<List<Row>>,
+) -> Step {
+  proved require column.has(pivot), every row, _ in column { row < before.size }
+  proved require every row in 0..before.size {
+    before[row].scale != 0 and has_entry(column.get(row), before[row], unknown, true)
+  }
+
+  claim result.pivot == pivot and result.unknown == unknown and result.before == before
+
+  lead = column.get(pivot) else panic("a pivot sets its unknown")
+  var ratios = Map<Size, Fraction>()
+  for row, entry in column {
+    invariant every each: Size {
+      ratios.has(each) == (column.has(each) and not _rest.has(each))
+    }
+
+    invariant every each, ratio in ratios { is_ratio(ratio, before[each], before[pivot], unknown) }
+
+    ratio = entry.divided_by(lead)
+    proof quotient_is_ratio(ratio, entry, lead, before[row], before[pivot], unknown)
+    ratios[row] = ratio
+  }
+
+  Step { pivot, ratios, unknown, before }
+}
+
+fn Step.apply(self, edit column: Column, is_needed: [Bool], of: ProofOnly<Size>) {
+  proved require is_column(column, @before, of, is_needed), @fits(is_needed)
+  claim is_column(column, @after(), of, is_needed)
+
+  prove every row in 0..@before.size {
+    if not (column.has(@pivot) and @ratios.has(row) and is_needed[row]) {
+      has_entry(column.get(row), @after()[row], of, is_needed[row])
     }
   } by {
-    if (old self).at(unknown) != 0 {
-      space.has_combination(
-        1,
-        @whole.values,
-        pivot.at(unknown),
-        (old self).whole.values,
-        (old self).at(unknown),
-        pivot.whole.values,
-      )
-    }
+    entry_stays(column.get(row), @before[row], @before[@pivot], @unknown, of, is_needed[row])
   }
 
-  own = @entries.get(unknown) else return
-  lead = pivot.entries.get(unknown) else panic("a pivot sets its unknown")
-  ratio = own.divided_by(lead)
-  spec before = @whole
-  spec after = Whole {
-    values: combination(
-      pivot.at(unknown),
-      before.values,
-      before.values.at(unknown),
-      pivot.whole.values,
-    ),
-    scale: before.scale * pivot.at(unknown),
-    free_unknown: before.free_unknown,
-  }
-
-  proof quotient_equals(
-    ratio,
-    own,
-    lead,
-    before.values.at(unknown),
-    before.scale,
-    pivot.at(unknown),
-    pivot.whole.scale,
-  )
-  prove every each: Size {
-    if not pivot.entries.has(each) {
-      stands_for(@entries.get(each), after.values.at(each), after.scale)
-    }
-  } by {
-    prove pivot.at(each) == 0
-    rescales(@entries.get(each), before.values.at(each), before.scale, pivot.at(unknown))
-  }
-
-  for other, entry in pivot.entries {
-    invariant every each: Size {
-      if _rest.has(each) {
-        stands_for(@entries.get(each), before.values.at(each), before.scale)
+  lead = column.get(@pivot) else return
+  for row, ratio in @ratios {
+    invariant every each, _ in column { each < @before.size }
+    invariant every each in 0..@before.size {
+      if _rest.has(each) and is_needed[each] {
+        has_entry(column.get(each), @before[each], of, true)
       } else {
-        stands_for(@entries.get(each), after.values.at(each), after.scale)
+        has_entry(column.get(each), @after()[each], of, is_needed[each])
       }
     }
 
-    had = @entries.get(other) else Fraction.zero()
-    rest = had.minus_product(ratio, entry)
-    proof rest_equals(
-      rest,
-      had,
-      ratio,
-      entry,
-      before.values.at(other),
-      before.scale,
-      before.values.at(unknown),
-      pivot.at(unknown),
-      pivot.at(other),
-      pivot.whole.scale,
-    )
-    prove rest.equals(after.values.at(other), after.scale)
-    prove (rest.top.value() == 0) == (after.values.at(other) == 0)
-    if rest.top.is_zero() { @entries.swap_remove(other) } else { @entries[other] = rest }
+    if not is_needed[row] { continue }
+
+    had = column.get(row) else Fraction.zero()
+    rest = had.minus_product(ratio, lead)
+    proof rest_is_entry(rest, had, ratio, lead, @before[row], @before[@pivot], @unknown, of)
+    if rest.top.is_zero() { column.swap_remove(row) } else { column[row] = rest }
   }
-
-  @whole = proof_only(after)
-}
-
-// Of the rows that set `unknown`, the shortest is best, since its entries spread to the others.
-fn find_pivot(rows: [Row], unknown: Size) -> Size? {
-  claim match result {
-    some(position) => position < rows.size and rows[position].at(unknown) != 0
-    none => every row in rows { row.at(unknown) == 0 }
-  }
-
-  var best: Size? = none
-  for position, row in rows {
-    if best is some(other) and rows[other].entries.size <= row.entries.size { continue }
-    if row.entries.has(unknown) { best = position }
-  }
-
-  best
 }
