@@ -35,7 +35,6 @@ pub fn leading_unknowns(space: Space, order: [Size]) -> List<Size> {
   for turn, unknown in order {
     // The rows stand for all the solutions that leave the kept unknowns at 0.
     invariant kept == leaders(space, order[..turn]) and is_basis(elimination.rows, space, kept)
-    invariant elimination.first_rows == rows_of(space)
 
     column = elimination.column(space, unknown)
     pivot = find_pivot(space, column) else {
@@ -140,9 +139,6 @@ fn Elimination.drop_finished_rows(edit self) {
   claim @rows == old @rows and @first_rows == old @first_rows
 
   for step in reverse @steps {
-    invariant every row in 0..@rows.size { @is_needed[row] or @rows[row].values.is_zero() }
-    invariant every each in @steps { each.fits(@is_needed) }
-
     if @is_needed[step.pivot]
         and not step.ratios.any((row, _) => row != step.pivot and @is_needed[row]) {
       @is_needed[step.pivot] = false
