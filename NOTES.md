@@ -1,10 +1,7 @@
 # Notes
 
 ## Open questions about the spec
-- Does "a cross-braced truss of 2,000 joints should take seconds at most" cover a grid that's both
-  uneven and many panels deep? It's taken to mean a truss that's up to about six panels deep, or a
-  regular grid. With `--trim`, an uneven grid of 200 by 10 joints takes about 100 seconds, as the
-  exact fractions grow.
+None.
 
 ## Rules that must always hold
 1. A motion that I'm shown stretches no bar, to first order, and respects every support.
@@ -15,8 +12,8 @@
 6. The joints of a rigid cluster move as one body, and no other joint moves with them. For the
    joints that are held still, that means that no other joint is still.
 7. The bars that are said to be able to go together can, without loosening the frame.
-8. The picture says the same as the report, as it's seen on screen. Where bars are colored by role or
-   force, no support or joint's dot hides one.
+8. The picture says the same as the report, as it's seen on screen. Where bars are colored by role
+   or force, no support or joint's dot hides one.
 9. `--svg` never changes a file that holds anything but a picture.
 10. A frame gets the same report, exit code and message whether its lines end with LF, CR LF or CR.
 11. Loads are called carried just when they can be balanced.
@@ -56,7 +53,8 @@
   out when the bars are too short to leave room for them. A name goes on a side of its joint where
   it fits on the page, even if that's over a bar.
 - Names keep 4 pixels apart from side to side. One whose best side is taken by an earlier name moves
-  to another only if its middle is then nearest its own joint. Otherwise it's left out of every panel.
+  to another only if its middle is then nearest its own joint. Otherwise it's left out of every
+  panel.
 - In a motion's panel, a name keeps clear of its own joint's arrow, even if that puts it over a bar.
   Fitting on the page comes first. It leaves its usual side only for that arrow or for an earlier
   name that has moved, and may still lie on another joint's arrow. It's left out of that panel if

@@ -16,10 +16,11 @@ it wobbles or its loads aren't carried, 2 for bad input and 3 if it can't write.
 reader goes away, as with `| head`, it may end quietly with 141.
 
 `--svg` replaces an existing ordinary file only if it's empty or begins with `<svg`, as every
-picture that wobble draws does. Any other file is left as it was, whatever its name, and the run
-prints no report and exits with 2. A link is judged by the file that it leads to. A file that can't
-be read to tell is left alone, with exit code 3. New files, pipes and devices such as /dev/null are
-simply written. A mistake in the frame is reported first.
+picture that wobble draws does. **So it also replaces a hand-made drawing that begins with `<svg`.**
+Any other file is left as it was, whatever its name, and the run prints no report and exits with 2.
+A link is judged by the file that it leads to. A file that can't be read to tell is left alone, with
+exit code 3. New files, pipes and devices such as /dev/null are simply written. A mistake in the
+frame is reported first.
 
 ## Describing a frame
 Write one statement on each line, in any order. `#` starts a comment. Numbers are whole and of any
@@ -73,7 +74,11 @@ give a little before it binds. "Rigid" is about geometry alone, and says nothing
 frame that's very nearly aligned is rigid here, and may be very soft when it's built.
 
 The last line is there whenever a frame wobbles and has a redundant bar. Such a bar may be all that
-makes the frame bind: cut a straight tie between two pins, and what only gave a little swings freely.
+makes the frame bind: cut a straight tie between two pins, and what only gave a little swings
+freely.
+
+**Suggestions, like `--trim`, go by length alone,** so the changed frame may have very large forces.
+Run it again with its loads.
 
 A moving cluster with no bar isn't listed. Joints can move as one body with no bar between any two
 of them, as when three rollers are driven in step through another joint.
@@ -81,6 +86,9 @@ of them, as when three rollers are driven in step through another joint.
 A few hundred joints usually take under a second, and an irregular truss of 5,000 takes about 20.
 A frame that's both loose and irregular can take much longer, because its exact fractions grow: an
 uneven grid of 400 joints with no diagonals takes about 10 seconds, and its report is 37 MB.
+
+**Uneven lattices, meshes and huge coordinates are slow even without `--trim`.** An uneven lattice
+of 2,000 joints, with diagonals across five panels, hadn't finished in two minutes.
 
 ## Taking out the longest bars
 With `--trim`, the redundant bars' section gives the ones to take out, and their lengths. For
@@ -96,7 +104,8 @@ If more can go, it begins "At most N can go together", and lists N bars, longest
 ranked by their exact lengths, and of two that are equal, the earlier in the input is preferred.
 Lengths are in the coordinates' unit, and are rounded as forces are. Nothing else changes in the
 report, the picture or the exit code. The choice looks at length alone: what's left has no more
-motions, but may have larger forces. The forces shown are still those of the whole frame.
+motions, but may have very large forces. The forces shown are still those of the whole frame, so run
+what's left again with its loads.
 
 On a cross-braced truss of 2,000 joints and up to six panels deep, the run takes seconds at most:
 a second or two if it's regular, and up to about 8 if it isn't. An uneven viaduct of 1,995 joints,

@@ -1,4 +1,6 @@
 # Reviews
+The bugs below have been fixed, and the owner has settled their questions. README.md says what
+holds.
 
 ## 2027-01-09, at 47be26a
 No wrong answer, panic or lost file was found. There's one bug, of speed.
