@@ -24,6 +24,13 @@ fn refused(message: Str) -> CommandResult {
   CommandResult { exit_code: 2, stderr: "wobble: {message}\n" }
 }
 
+// Gives the command a frame on standard input, and compares all that it prints.
+fn check_report(frame: Str, report: Str, exit_code: u8, args: Str = "") {
+  with_tool(() => {
+    expect run_command(args, input: frame) == CommandResult { exit_code, stdout: report }
+  })
+}
+
 test "reads a file or standard input" with scenarios {
   with_tool(() => {
     expected = run_command("triangle")
@@ -827,5 +834,209 @@ test "a frame that only turns as a whole gets the same warning, without --trim" 
     """
   with_tool(() => {
     expect run_command("", input: frame) == CommandResult { exit_code: 1, stdout: report }
+  })
+}
+
+test "a load may drive the whole frame's motion, and leave its change of shape alone"
+    with scenarios {
+  frame = """
+    joint A 0 0\njoint B 4 0\njoint C 4 3\njoint D 8 3\nbar A B\nbar B C\nbar C A\nbar C D
+    pin A\nload B 0 -10
+    """
+  report = """
+    Wobbles: it has 2 independent motions.
+    4 joints, 4 bars, 1 support
+
+    Motion 1 changes its shape:
+      D ↑ (0, 1)
+
+    Motion 2 moves the whole frame:
+      B ↑ (0, 1/2)
+      C ↖ (-3/8, 1/2)
+      D ↖ (-3/8, 1)
+
+    Suggested bars (each removes one motion):
+      bar B D
+    Only more support can remove 1 motion of the whole frame.
+
+    Rigid clusters:
+      held still: A
+      moving as one: A, B, C
+      bars on their own: C-D
+
+    Critical bars (losing any one would loosen the frame):
+      A-B, B-C, C-A, C-D
+
+    Redundant bars: none
+
+    Loads aren't carried. They drive these motions:
+      2\n
+    """
+  check_report(frame, report, exit_code: 1)
+}
+
+test "a frame with no supports carries loads that balance" with scenarios {
+  frame = """
+    joint A 0 0\njoint B 8 0\njoint C 4 3\nbar A B\nbar B C\nbar C A\nload C 0 -12\nload A 0 6
+    load B 0 6
+    """
+  report = """
+    Rigid: it keeps its shape, though it has no supports to keep it in place.
+    3 joints, 3 bars, 0 supports
+
+    Rigid clusters:
+      moving as one: A, B, C
+
+    Critical bars (losing any one would loosen the frame):
+      A-B, B-C, C-A
+
+    Redundant bars: none
+
+    Loads are carried.
+    Bar forces:
+      A-B tension 8.000
+      B-C compression 10.000
+      C-A compression 10.000
+    Largest known tension: 8.000 in A-B
+    Largest known compression: 10.000 in B-C
+    Support forces: none\n
+    """
+  check_report(frame, report, exit_code: 0)
+}
+
+test "loads that cancel on a lone joint still get their section" with scenarios {
+  frame = """
+    joint A 0 0\nload A 3 -4\nload A -3 4
+    """
+  report = """
+    Rigid: it keeps its shape, though it has no supports to keep it in place.
+    1 joint, 0 bars, 0 supports
+
+    Rigid clusters: none
+
+    Critical bars: none
+
+    Redundant bars: none
+
+    Loads are carried.
+    Bar forces: none
+    Support forces: none\n
+    """
+  check_report(frame, report, exit_code: 0, args: "-")
+}
+
+test "--trim pads a double-width name by the room that it takes" with scenarios {
+  frame = """
+    joint A 0 0\njoint 橋 1 0\njoint C 9 9\njoint D 0 9\npin A\npin 橋\nbar A 橋\nbar A D\nbar D C
+    bar 橋 D\nbar 橋 C\nbar A C
+    """
+  report = """
+    Rigid: no joint can move.
+    4 joints, 6 bars, 2 supports
+
+    Rigid clusters:
+      held still: A, 橋, C, D
+
+    Critical bars: none
+
+    Redundant bars (losing any one would not):
+      A-橋, A-D, D-C, 橋-D, 橋-C, A-C
+    At most 2 can go together. To save the most length, take out:
+      A-C  12.728
+      A-橋 1.000\n
+    """
+  check_report(frame, report, exit_code: 0, args: "--trim")
+}
+
+test "long names are padded in a motion, and wrapped in the lists" with scenarios {
+  frame = """
+    joint west_abutment 0 0\njoint west_quarter 4 3\njoint west_haunch 4 1
+    joint crown_hinge 8 4\njoint west_springing 0 2\njoint west_spandrel 8 6
+    joint east_abutment 16 0\njoint east_haunch 12 1\nbar west_abutment west_haunch
+    bar west_abutment west_springing\nbar west_springing west_haunch
+    bar west_springing west_quarter\nbar west_haunch west_quarter\nbar west_haunch crown_hinge
+    bar west_quarter crown_hinge\nbar west_quarter west_spandrel\nbar west_spandrel crown_hinge
+    bar crown_hinge east_haunch\nbar east_haunch east_abutment\nbar crown_hinge east_abutment
+    pin west_abutment\nroller east_abutment 1 0
+    """
+  report = """
+    Wobbles: it has 1 independent motion.
+    8 joints, 12 bars, 2 supports
+
+    Motion 1 changes its shape:
+      west_quarter   ↘ (3/8, -1/2)
+      west_haunch    ↘ (1/8, -1/2)
+      crown_hinge    ↘ (1/2, -1)
+      west_springing → (1/4, 0)
+      west_spandrel  ↘ (3/4, -1)
+      east_abutment  → (1, 0)
+      east_haunch    ↘ (7/8, -1/2)
+
+    Suggested bars (each removes one motion):
+      bar west_spandrel east_haunch
+
+    Rigid clusters:
+      held still: west_abutment
+      moving as one: west_abutment, west_quarter, west_haunch, crown_hinge,
+        west_springing, west_spandrel
+      moving as one: crown_hinge, east_abutment, east_haunch
+
+    Critical bars (losing any one would loosen the frame):
+      west_abutment-west_haunch, west_abutment-west_springing,
+      west_springing-west_haunch, west_springing-west_quarter,
+      west_haunch-west_quarter, west_haunch-crown_hinge, west_quarter-crown_hinge,
+      west_quarter-west_spandrel, west_spandrel-crown_hinge,
+      crown_hinge-east_haunch, east_haunch-east_abutment,
+      crown_hinge-east_abutment
+
+    Redundant bars: none\n
+    """
+  check_report(frame, report, exit_code: 1)
+}
+
+test "--svg fills an empty file, for joints that are very nearly in line" with scenarios {
+  frame = """
+    joint A 0 0\njoint B 300000000000000000000 700000000000000000001
+    joint C 600000000000000000000 1400000000000000000000\nbar A B\nbar B C\npin A\npin C
+    """
+  report = """
+    Rigid: no joint can move.
+    3 joints, 2 bars, 2 supports
+
+    Rigid clusters:
+      held still: A, B, C
+
+    Critical bars (losing any one would loosen the frame):
+      A-B, B-C
+
+    Redundant bars: none\n
+    """
+  with_tool(() => {
+    write_file("empty.svg", "")
+    expect run_command("--svg empty.svg", input: frame)
+      == CommandResult { exit_code: 0, stdout: report }
+    expect read_file("empty.svg") is some(picture)
+      and picture.starts_with("<svg ")
+      and picture.ends_with("</svg>\n")
+  })
+}
+
+test "a picture that can't be saved gives exit code 3, and no report" with scenarios {
+  beam = "joint A 0 0\njoint B 4 0\nbar A B\npin A\nroller B 1 0\n"
+  with_tool(() => {
+    expect run_command("--svg nowhere/out.svg", input: beam) == CommandResult {
+      exit_code: 3,
+      stderr: "wobble: \"nowhere/out.svg\": no such file or folder\n",
+    }
+  })
+}
+
+test "a joint's second support is refused, and the file that --svg names is kept" with scenarios {
+  beam = "joint A 0 0\njoint B 4 0\nbar A B\npin A\nroller A 1 0\n"
+  with_tool(() => {
+    write_file("notes.txt", "Check the bearings.\n")
+    expect run_command("--svg notes.txt", input: beam)
+      == refused("line 5: joint A already has a support")
+    expect read_file("notes.txt") == "Check the bearings.\n"
   })
 }
