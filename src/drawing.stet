@@ -156,11 +156,11 @@ fn Canvas.shows_between_dots(self, painted: PaintedBar) -> Bool {
   // Each stretch that doesn't show is a pair of distances from the bar's start.
   var blanks = List<(F64, F64)>()
   start = @layout.joints[painted.bar.from]
-  run = @layout.joints[painted.bar.to].plus(start, -1.0)
+  run = @layout.joints[painted.bar.to].minus(start)
   forward = Pixel { x: run.x / length, y: run.y / length }
   (radius, half_width) = (@joint_radius() + @rim() / 2.0, painted.weight * @pen() / 2.0)
   for joint in @layout.joints {
-    offset = joint.plus(start, -1.0)
+    offset = joint.minus(start)
     aside = max(offset.dot(forward.turned()).abs() - half_width, 0.0)
     if aside >= radius { continue }
 
@@ -186,7 +186,7 @@ fn Canvas.shows_between_dots(self, painted: PaintedBar) -> Bool {
 // Stands in for a bar that doesn't show.
 fn Canvas.spot(self, painted: PaintedBar) -> Html {
   (from, to) = (@layout.joints[painted.bar.from], @layout.joints[painted.bar.to])
-  middle = from.plus(to.plus(from, -1.0), 0.5)
+  middle = from.plus(to.minus(from), 0.5)
   circle(middle, max(@pen(), 1.2), @rim(), painted.color, fill: painted.color)
 }
 
@@ -475,8 +475,8 @@ fn Label.crowds(self, other: Area?) -> Bool {
 
 // Joints that are within a pixel of each other look to be at one place.
 fn Label.is_nearest_to(self, joint: Pixel, joints: [Pixel]) -> Bool {
-  own = @area.center.plus(joint, -1.0).length()
-  joints.all(other => @area.center.plus(other, -1.0).length() > own - 1.0)
+  own = @area.center.distance_to(joint)
+  joints.all(other => @area.center.distance_to(other) > own - 1.0)
 }
 
 fn Label.mark(self) -> Html {
@@ -526,7 +526,7 @@ fn Canvas.joint_radius(self) -> F64 { 1.5 * @pen() }
 fn Canvas.rim(self) -> F64 { 0.5 * @pen() }
 
 fn Canvas.length(self, bar: Bar) -> F64 {
-  @layout.joints[bar.to].plus(@layout.joints[bar.from], -1.0).length()
+  @layout.joints[bar.to].distance_to(@layout.joints[bar.from])
 }
 
 fn Stroke.paint(self, bar: Bar) -> PaintedBar {

@@ -66,7 +66,7 @@ fn check_picture(frame: Frame, sketch: Sketch) {
 // The picture's numbers are rounded to a tenth of a pixel.
 const rounding = 0.15
 
-fn distance(a: Pixel, b: Pixel) -> F64 { a.plus(b, -1.0).length() }
+fn distance(a: Pixel, b: Pixel) -> F64 { a.minus(b).length() }
 
 fn Scene.is_at(self, pixel: Pixel, joint: Int) -> Bool {
   distance(pixel, @places[joint]) < rounding
@@ -98,7 +98,7 @@ fn Scene.check_joints(self, group: Group) {
     corners = triangle.corners()
     expect @is_at(corners[0], supported[index])
     if @sketch.blocked.filter(blocked => blocked.0 == supported[index]) is [(_, blocked)] {
-      (base, normal) = (corners[2].plus(corners[1], -1.0), blocked.heading())
+      (base, normal) = (corners[2].minus(corners[1]), blocked.heading())
       expect (base.x * normal.0 - base.y * normal.1).abs() < rounding
     }
   }
@@ -166,7 +166,7 @@ fn check_none_is_hidden(lines: [Mark]) {
   for index, below in lines {
     above = lines[index + 1..].filter(mark => can_hide(mark, below))
     (start, end) = ends(below)
-    spots = [0.0, 0.25, 0.5, 0.75, 1.0].map(share => start.plus(end.plus(start, -1.0), share))
+    spots = [0.0, 0.25, 0.5, 0.75, 1.0].map(share => start.plus(end.minus(start), share))
     expect spots.any(spot => not above.any(mark => passes_through(mark, spot)))
   }
 }
@@ -287,7 +287,7 @@ fn covers(name: Mark, shaft: Mark, head: Mark) -> Bool {
   ]
   for (from, to) in edges {
     for step in 0..=64 {
-      spot = from.plus(to.plus(from, -1.0), F64(step) / 64.0)
+      spot = from.plus(to.minus(from), F64(step) / 64.0)
       if low.x <= spot.x <= high.x and low.y <= spot.y <= high.y { return true }
     }
   }
@@ -620,7 +620,7 @@ fn is_seen(seen: Picture, panel: Group, bar: Mark) -> Bool {
   })
 
   (start, end) = ends(bar)
-  (run, length) = (end.plus(start, -1.0), span(bar))
+  (run, length) = (end.minus(start), span(bar))
   way = if length == 0.0 {
     Pixel { x: 1.0, y: 0.0 }
   } else {

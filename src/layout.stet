@@ -15,6 +15,10 @@ pub fn Pixel.plus(self, step: Pixel, times: F64) -> Pixel {
   Pixel { x: @x + step.x * times, y: @y + step.y * times }
 }
 
+pub fn Pixel.minus(self, other: Pixel) -> Pixel { Pixel { x: @x - other.x, y: @y - other.y } }
+
+pub fn Pixel.distance_to(self, other: Pixel) -> F64 { @minus(other).length() }
+
 pub fn Pixel.dot(self, other: Pixel) -> F64 { @x * other.x + @y * other.y }
 
 pub fn Pixel.turned(self) -> Pixel { Pixel { x: -@y, y: @x } }
@@ -55,7 +59,7 @@ pub data Area { center: Pixel, half: Pixel }
 pub fn Area.meets(self, from: Pixel, to: Pixel, spare: F64) -> Bool {
   (across, down) = (@half.x + spare, @half.y + spare)
   run = Pixel { x: (to.x - from.x) / 2.0, y: (to.y - from.y) / 2.0 }
-  gap = @center.plus(from.plus(run, 1.0), -1.0)
+  gap = @center.minus(from.plus(run, 1.0))
 
   // If they're apart, they're so from left to right, from top to bottom, or square to the line.
   gap.x.abs() <= across + run.x.abs()
@@ -65,7 +69,7 @@ pub fn Area.meets(self, from: Pixel, to: Pixel, spare: F64) -> Bool {
 
 // Whether two boxes overlap, once one of them is `spare` wider on its left and on its right.
 pub fn Area.overlaps(self, other: Area, spare: F64) -> Bool {
-  gap = @center.plus(other.center, -1.0)
+  gap = @center.minus(other.center)
   gap.x.abs() < @half.x + other.half.x + spare and gap.y.abs() < @half.y + other.half.y
 }
 
@@ -94,7 +98,7 @@ pub fn Layout.of(frame: Frame) -> Layout {
   zoom = 1.0 / max(extent.x / (width - 2.0 * margin), extent.y / max_frame_height)
   origin = Pixel { x: (width - extent.x * zoom) / 2.0, y: margin }
   joints = frame.joints.map(joint => origin.plus(scaled(joint.at.minus(corner), unit), zoom))
-  lengths = frame.bars.map(bar => joints[bar.to].plus(joints[bar.from], -1.0).length())
+  lengths = frame.bars.map(bar => joints[bar.to].distance_to(joints[bar.from]))
   typical_bar = if lengths.is_empty() {
     width
   } else {

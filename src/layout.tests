@@ -25,7 +25,7 @@ test "the joints are drawn to one scale, with y pointing up" (sample: Sample) {
     if step.dot(step).compare(steps[longest].dot(steps[longest])) > 0 { longest = joint }
   }
 
-  span = places[longest].plus(places[0], -1.0).length()
+  span = places[longest].minus(places[0]).length()
   expect (span > 200.0) == (longest != 0)
   for joint, step in steps {
     var expected = places[0]
@@ -35,6 +35,6 @@ test "the joints are drawn to one scale, with y pointing up" (sample: Sample) {
       expected = expected.plus(Pixel { x, y: -y }, span * share)
     }
 
-    expect places[joint].plus(expected, -1.0).length() < 0.001
+    expect places[joint].minus(expected).length() < 0.001
   }
 }

@@ -31,7 +31,7 @@ pub fn Mark.color_at(self, spot: Pixel) -> Text? {
   }
 
   outside = if @tag == "circle" {
-    spot.plus(@pixel("cx", "cy"), -1.0).length() - @number("r")
+    spot.minus(@pixel("cx", "cy")).length() - @number("r")
   } else {
     corners = @corners()
     sides = [0, 1, 2].map(side => seen_from(corners[side], corners[(side + 1) % 3], spot).1)
@@ -44,7 +44,7 @@ pub fn Mark.color_at(self, spot: Pixel) -> Text? {
 
 // Returns how far `spot` is along a line and to its side, and then the line's length.
 fn seen_from(start: Pixel, end: Pixel, spot: Pixel) -> (F64, F64, F64) {
-  (run, gap) = (end.plus(start, -1.0), spot.plus(start, -1.0))
+  (run, gap) = (end.minus(start), spot.minus(start))
   length = run.length()
   if length == 0.0 { return (0.0, gap.length(), 0.0) }
 
