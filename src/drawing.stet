@@ -5,10 +5,12 @@ import unicode
 import unicode/wrapping
 import ./analysis { Findings, Role }
 import ./clusters { Cluster }
-import ./frame { Bar, Frame, Support }
-import ./layout { Area, Layout, Pixel, width }
+import ./frame { Bar, Frame }
+import ./drawing/layout { Area, Layout, Pixel, width }
 import ./loading { Loading }
-import ./motion { Motion }
+import ./drawing/arrows { Arrow, Arrows }
+import ./drawing/shapes { circle, dash_gap, dash_length, ink, line, px }
+import ./drawing/supports
 import ./report
 import ./statics { Forces, Strain }
 
@@ -17,18 +19,13 @@ const title_height = 24.0
 const title_columns = 80.0  // This many bold digits fit across the page.
 const key_height = 24.0
 const load_key_spacing = 160.0
-const reach_past_support = 36.0  // A shorter arrow's head could be hidden under a support.
-const dash_length = 8.0
-const dash_gap = 5.0
 const min_bar_for_names = 30.0
 const name_size = 13.0
 const digit_width = 9.0
 const name_spacing = 4.0  // Names that are any closer would read as one.
 const name_height = 17.0  // This has room for accents and tails.
 const name_gap = 15.0
-const ink = "#22303c"
 const faint = "#aab4bd"
-const arrow_color = "#d6341c"
 const cluster_colors = ["#0072b2", "#e69f00", "#009e73", "#cc79a7", "#56b4e9", "#d55e00"]
 
 // The largest known force adds this to its bar's weight, and the others add their share of it.
@@ -67,9 +64,6 @@ type Canvas { frame: read Frame, layout: Layout, names: List<Name> }
 data Panel { title: Text, content: Html, extra_height: F64 = 0.0 }
 data PaintedBar { bar: Bar, color: Text, weight: F64, is_dashed: Bool = false }
 
-// `barb` is how far the head sticks out on each side.
-data Arrow { joint: Pixel, forward: Pixel, neck: Pixel, tip: Pixel, barb: F64 }
-
 // `crowded` has the directions of the joint's bars and support.
 data Name { joint: Size, usual: Label, crowded: List<Pixel> }
 
@@ -84,7 +78,8 @@ pub fn svg(frame: Frame, findings: Findings) -> Text {
     Panel { title: "Rigid clusters (black is held still)", content: canvas.clusters(findings) },
   ]
   for wobble in report.wobbles(findings) {
-    panels.push(Panel { title: wobble.title, content: canvas.motion(wobble.motion) })
+    content = canvas.faint_frame(arrows.for_motion(wobble.motion, canvas.layout))
+    panels.push(Panel { title: wobble.title, content })
   }
 
   if findings.loading is some(loading) {
@@ -136,21 +131,21 @@ fn Canvas.bars_by_role(self, findings: Findings) -> Html {
   for bar in findings.suggestions { bars.push(Stroke.suggested.paint(bar)) }
 
   legend = key([:critical, :redundant, :suggested], Pixel { x: width - 400.0, y: -5.0 }, 130.0)
-  "{@colored_frame(bars, [])}{legend}"
+  "{@colored_frame(bars, Map())}{legend}"
 }
 
 // Draws bars whose colors tell their roles or forces, so that no support or dot hides one. Where
 // their spots crowd each other, a critical bar's or a large force's is on top.
-fn Canvas.colored_frame(self, bars: [PaintedBar], arrows: [(Size, Arrow)]) -> Html {
+fn Canvas.colored_frame(self, bars: [PaintedBar], shown: Arrows) -> Html {
   hidden = bars.filter(each => not @shows_between_dots(each)).sorted_by(each => each.weight)
   spots: List<Html> = hidden.map(each => @spot(each))
-  under_dots: Html = "<use href='#supports'/>{@lines(bars)}{@arrow_marks(arrows)}"
-  "{under_dots}<use href='#dots'/>{@names_beside(arrows)}{spots}"
+  under_dots: Html = "<use href='#supports'/>{@lines(bars)}{shown.map((_, arrow) => arrow.mark())}"
+  "{under_dots}<use href='#dots'/>{@names_beside(shown)}{spots}"
 }
 
 // Whether enough of a bar to notice is clear of every joint's dot, and isn't a gap between dashes.
 fn Canvas.shows_between_dots(self, painted: PaintedBar) -> Bool {
-  (length, enough) = (@length(painted.bar), max(2.0 * @pen(), 2.0))
+  (length, enough) = (@layout.length(painted.bar), max(2.0 * @layout.pen(), 2.0))
   if length < enough { return false }
 
   // Each stretch that doesn't show is a pair of distances from the bar's start.
@@ -158,7 +153,8 @@ fn Canvas.shows_between_dots(self, painted: PaintedBar) -> Bool {
   start = @layout.joints[painted.bar.from]
   run = @layout.joints[painted.bar.to].minus(start)
   forward = Pixel { x: run.x / length, y: run.y / length }
-  (radius, half_width) = (@joint_radius() + @rim() / 2.0, painted.weight * @pen() / 2.0)
+  (radius, half_width) =
+    (@layout.joint_radius() + @layout.rim() / 2.0, painted.weight * @layout.pen() / 2.0)
   for joint in @layout.joints {
     offset = joint.minus(start)
     aside = max(offset.dot(forward.turned()).abs() - half_width, 0.0)
@@ -187,7 +183,7 @@ fn Canvas.shows_between_dots(self, painted: PaintedBar) -> Bool {
 fn Canvas.spot(self, painted: PaintedBar) -> Html {
   (from, to) = (@layout.joints[painted.bar.from], @layout.joints[painted.bar.to])
   middle = from.plus(to.minus(from), 0.5)
-  circle(middle, max(@pen(), 1.2), @rim(), painted.color, fill: painted.color)
+  circle(middle, max(@layout.pen(), 1.2), @layout.rim(), painted.color, fill: painted.color)
 }
 
 // Returns a row of samples, `spacing` apart. `left` is where the first one starts.
@@ -232,7 +228,7 @@ fn Canvas.clusters(self, findings: Findings) -> Html {
 
 // Bars may run along each other, so the thicker and then the longer ones go underneath.
 fn Canvas.layered(self, take bars: List<PaintedBar>) -> List<PaintedBar> {
-  bars.sort_by(each => (-each.weight, -@length(each.bar).round()))
+  bars.sort_by(each => (-each.weight, -@layout.length(each.bar).round()))
   bars
 }
 
@@ -242,8 +238,8 @@ fn joints_without_bars(frame: Frame, cluster: Cluster) -> List<Size> {
 }
 
 fn Canvas.ring(self, joint: Size, color: Str, level: Int) -> Html {
-  radius = @joint_radius() + 1.2 * @pen() * F64(level)
-  circle(@layout.joints[joint], radius, @pen(), color, fill: "none")
+  radius = @layout.joint_radius() + 1.2 * @layout.pen() * F64(level)
+  circle(@layout.joints[joint], radius, @layout.pen(), color, fill: "none")
 }
 
 // Clusters take the colors in turn. But two of one color that share a joint would look like one
@@ -257,45 +253,27 @@ fn cluster_color(turn: Int, taken: [Text]) -> Str {
   cluster_colors[turn % cluster_colors.size]
 }
 
-fn Canvas.motion(self, motion: Motion) -> Html {
-  unit = motion.unit()
-  arrows = motion.moving_joints().map(joint => {
-    velocity = motion.velocity(joint)
-    forward = layout.heading(if unit.negative { velocity.reversed() } else { velocity })
-    length = @reach() * layout.scaled(velocity, unit).length()
-    (joint, @arrow(@layout.joints[joint], forward, length))
-  })
-
-  @faint_frame(arrows)
-}
-
-fn Canvas.faint_frame(self, arrows: [(Size, Arrow)]) -> Html {
+fn Canvas.faint_frame(self, shown: Arrows) -> Html {
   joints: Html = "<use href='#supports'/><use href='#dots'/>"
-  "<use href='#bars'/>{@arrow_marks(arrows)}{joints}{@names_beside(arrows)}"
+  "<use href='#bars'/>{shown.map((_, arrow) => arrow.mark())}{joints}{@names_beside(shown)}"
 }
 
 fn Canvas.load_panel(self, loading: Loading, is_rigid: Bool) -> Panel {
-  var arrows = List<(Size, Arrow)>()
-  for index, joint in @frame.joints {
-    if joint.load is some(load) and not load.is_zero() {
-      length = if joint.support is none { @reach() } else { max(@reach(), reach_past_support) }
-      arrows.push((index, @arrow(@layout.joints[index], layout.heading(load), length)))
-    }
-  }
+  loads = arrows.for_loads(@frame, @layout)
 
   // The title may be too long to share its line, so the key goes below the frame.
   var left = Pixel { x: 24.0, y: @layout.height + key_height / 2.0 - 5.0 }
   var marks = List<Html>()
   if loading is :carried(forces) {
-    marks.push(@colored_frame(@bars_by_force(forces), arrows))
+    marks.push(@colored_frame(@bars_by_force(forces), loads))
     marks.append(key(Strain.all.map(strain => stroke_under(strain)), left, load_key_spacing))
     left.x += load_key_spacing * F64(Strain.all.size)
   } else {
-    marks.push(@faint_frame(arrows))
+    marks.push(@faint_frame(loads))
   }
 
-  sample = @arrow(left, Pixel { x: 1.0, y: 0.0 }, 30.0)
-  content: Html = "{marks}{@arrow_mark(sample)}{key_label(sample.tip, "arrows are loads")}"
+  sample = Arrow.of(@layout, left, Pixel { x: 1.0, y: 0.0 }, 30.0)
+  content: Html = "{marks}{sample.mark()}{key_label(sample.tip, "arrows are loads")}"
   Panel { title: report.load_summary(loading, is_rigid), content, extra_height: key_height }
 }
 
@@ -311,7 +289,7 @@ fn Canvas.bars_by_force(self, forces: Forces) -> List<PaintedBar> {
     }
 
     // Widths are drawn to a tenth of a pixel, and bars that look as thick are layered by length.
-    tenth = 0.1 / @pen()
+    tenth = 0.1 / @layout.pen()
     weight = tenth * ((stroke.weight + force_weight * share) / tenth).round()
     bars.push(PaintedBar { ..stroke.paint(@frame.bars[index]), weight })
   }
@@ -320,14 +298,13 @@ fn Canvas.bars_by_force(self, forces: Forces) -> List<PaintedBar> {
 }
 
 // Draws the names. One moves if it's on its own arrow, or if an earlier one has moved onto it.
-fn Canvas.names_beside(self, arrows: [(Size, Arrow)]) -> Html {
+fn Canvas.names_beside(self, shown: Arrows) -> Html {
   if @names.is_empty() { return "" }
 
-  arrow_at = Map.of_pairs(arrows)
   var areas: List<Area?> = @names.map(name => name.usual.area)
   var moved = List<(Size, Label?)>()
   for index, name in @names {
-    arrow = arrow_at.get(name.joint)
+    arrow = shown.get(name.joint)
     is_ousted = moved.any(((_, label)) => name.usual.crowds(label?.area))
     if not is_ousted and not name.usual.covers(arrow) { continue }
 
@@ -340,33 +317,16 @@ fn Canvas.names_beside(self, arrows: [(Size, Arrow)]) -> Html {
   names_with(moved, 0, @names.size)
 }
 
-// It starts at the joint's rim, so that even the slowest joint shows which way it goes.
-fn Canvas.arrow(self, joint: Pixel, forward: Pixel, length: F64) -> Arrow {
-  head = 3.2 * @pen()
-  tip = joint.plus(forward, @joint_radius() + max(length, head))
-  Arrow { joint, forward, neck: tip.plus(forward, -head), tip, barb: 0.45 * head }
-}
-
-fn Canvas.arrow_marks(self, arrows: [(Size, Arrow)]) -> List<Html> {
-  arrows.map(((_, arrow)) => @arrow_mark(arrow))
-}
-
-fn Canvas.arrow_mark(self, arrow: Arrow) -> Html {
-  across = arrow.forward.turned()
-  barbs = [arrow.neck.plus(across, arrow.barb), arrow.neck.plus(across, -arrow.barb)]
-  "{line(arrow.joint, arrow.neck, arrow_color, 0.8 * @pen())}<polygon points='{points([arrow.tip] + barbs)}' fill='{arrow_color}'/>\n"
-}
-
 fn Canvas.joints(self) -> Html {
-  var supports = List<Html>(), dots = List<Html>()
+  var symbols = List<Html>(), dots = List<Html>()
   for index, joint in @frame.joints {
     at = @layout.joints[index]
-    if joint.support is some(support) { supports.push(support_mark(at, support)) }
-    dots.push(circle(at, @joint_radius(), @rim()))
+    if joint.support is some(support) { symbols.push(supports.mark(at, support)) }
+    dots.push(circle(at, @layout.joint_radius(), @layout.rim()))
   }
 
   names: Html = if @names.is_empty() { "" } else { @name_group(0, @names.size) }
-  "<g id='supports'>{supports}</g><g id='dots'>{dots}</g>{names}"
+  "<g id='supports'>{symbols}</g><g id='dots'>{dots}</g>{names}"
 }
 
 // The names are grouped in halves, quarters and so on. So a panel that moves a few of them can link
@@ -404,7 +364,10 @@ fn place_names(frame: Frame, places: Layout) -> List<Name> {
 
   var names = List<Name>()
   for index, joint in frame.joints {
-    if joint.support is some(support) { crowded[index].push(ground_line(support).turned()) }
+    if joint.support is some(support) {
+      crowded[index].push(supports.ground_line(support).turned())
+    }
+
     place = places.joints[index]
     choices = layout
       .clearest_headings(crowded[index], way => Label.beside(joint.name, place, way).overflow())
@@ -466,7 +429,7 @@ fn Label.overflow(self) -> F64 {
 }
 
 fn Label.covers(self, arrow: Arrow?) -> Bool {
-  arrow is some(own) and @area.meets(own.joint, own.tip, own.barb)
+  arrow is some(own) and @area.meets(own.start, own.tip, own.barb)
 }
 
 fn Label.crowds(self, other: Area?) -> Bool {
@@ -485,50 +448,6 @@ fn Label.mark(self) -> Html {
     """
 }
 
-// Returns the direction of the ground that a support stands on, from left to right.
-fn ground_line(support: Support) -> Pixel {
-  match support {
-    :pin => Pixel { x: 1.0, y: 0.0 }
-    :roller(track) => layout.heading(if track.x.negative { track.reversed() } else { track })
-  }
-}
-
-// A triangle stands on the ground for a pin, and on two wheels for a roller.
-fn support_mark(joint: Pixel, support: Support) -> Html {
-  along = ground_line(support)
-  down = along.turned()
-  base = joint.plus(down, 17.0)
-  corners = [joint, base.plus(along, -10.0), base.plus(along, 10.0)]
-  var marks: List<Html> = [
-    "<polygon points='{points(corners)}' fill='#dde2e6' stroke='{ink}' stroke-width='1.2'/>",
-  ]
-  var ground = base
-  if support is :roller(_) {
-    for side in [-6.0, 6.0] {
-      marks.push(circle(base.plus(down, 3.5).plus(along, side), 3.0, 1.2))
-    }
-
-    ground = base.plus(down, 7.5)
-  }
-
-  "{marks}{line(ground.plus(along, -16.0), ground.plus(along, 16.0), ink, 2.0)}"
-}
-
-// The usual width of a line, which is finer in a crowded picture.
-fn Canvas.pen(self) -> F64 { (@layout.typical_bar / 20.0).clamp(0.6, 3.0) }
-
-// The usual length of an arrow.
-fn Canvas.reach(self) -> F64 { (0.4 * @layout.typical_bar).clamp(12.0, 56.0) }
-
-fn Canvas.joint_radius(self) -> F64 { 1.5 * @pen() }
-
-// The width of the line around a joint's dot.
-fn Canvas.rim(self) -> F64 { 0.5 * @pen() }
-
-fn Canvas.length(self, bar: Bar) -> F64 {
-  @layout.joints[bar.to].distance_to(@layout.joints[bar.from])
-}
-
 fn Stroke.paint(self, bar: Bar) -> PaintedBar {
   PaintedBar { bar, color: @color, weight: @weight, is_dashed: @is_dashed }
 }
@@ -538,24 +457,5 @@ fn Canvas.lines(self, bars: [PaintedBar]) -> List<Html> {
 }
 
 fn Canvas.bar(self, bar: Bar, color: Str, weight: F64, is_dashed: Bool = false) -> Html {
-  line(@layout.joints[bar.from], @layout.joints[bar.to], color, weight * @pen(), is_dashed)
+  line(@layout.joints[bar.from], @layout.joints[bar.to], color, weight * @layout.pen(), is_dashed)
 }
-
-fn line(from: Pixel, to: Pixel, color: Str, thickness: F64, is_dashed: Bool = false) -> Html {
-  dashes: Text = if is_dashed { "{dash_length} {dash_gap}" } else { "none" }
-  "<line x1='{px(from.x)}' y1='{px(from.y)}' x2='{px(to.x)}' y2='{px(to.y)}' stroke='{color}' stroke-width='{px(thickness)}' stroke-dasharray='{dashes}'/>\n"
-}
-
-fn circle(
-  center: Pixel,
-  radius: F64,
-  thickness: F64,
-  color: Str = ink,
-  fill: Str = "white",
-) -> Html {
-  "<circle cx='{px(center.x)}' cy='{px(center.y)}' r='{px(radius)}' fill='{fill}' stroke='{color}' stroke-width='{px(thickness)}'/>\n"
-}
-
-fn points(corners: [Pixel]) -> Text { corners.map(at => "{px(at.x)},{px(at.y)}").join(" ") }
-
-fn px(length: F64) -> Text { length.to_fixed(1) }

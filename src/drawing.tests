@@ -1,7 +1,8 @@
 import ./analysis
+import ./drawing/arrows { arrow_color }
 import ./model { Root, Row, Sketch }
 import ./parser
-import ./picture { Group, Mark, Picture }
+import ./drawing/picture { Group, Mark, Picture }
 import ./reading { Reading, Shown }
 import ./samples { Loads, Placement, Sample }
 

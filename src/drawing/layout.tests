@@ -1,6 +1,6 @@
-import ./model
-import ./parser
-import ./samples { Placement, Sample }
+import ../model
+import ../parser
+import ../samples { Placement, Sample }
 
 test "every joint is inside the margins" (sample: Sample) {
   layout = Layout.of(sample.build(each(Placement.all)).0)

@@ -1,6 +1,6 @@
 // Fits a frame onto a picture. This and the drawing are the only code that rounds anything.
 import big { Integer }
-import ./frame { Frame, Point }
+import ../frame { Bar, Frame, Point }
 
 pub const width = 900.0
 const margin = 70.0
@@ -107,6 +107,19 @@ pub fn Layout.of(frame: Frame) -> Layout {
 
   Layout { height: extent.y * zoom + 2.0 * margin, joints, typical_bar }
 }
+
+// The usual width of a line, which is finer in a crowded picture.
+pub fn Layout.pen(self) -> F64 { (@typical_bar / 20.0).clamp(0.6, 3.0) }
+
+// The usual length of an arrow.
+pub fn Layout.reach(self) -> F64 { (0.4 * @typical_bar).clamp(12.0, 56.0) }
+
+pub fn Layout.joint_radius(self) -> F64 { 1.5 * @pen() }
+
+// The width of the line around a joint's dot.
+pub fn Layout.rim(self) -> F64 { 0.5 * @pen() }
+
+pub fn Layout.length(self, bar: Bar) -> F64 { @joints[bar.to].distance_to(@joints[bar.from]) }
 
 fn extremes(numbers: [Integer]) -> (Integer, Integer) {
   var lowest = numbers[0], highest = numbers[0]
