@@ -1,14 +1,14 @@
 // Draws the findings as an SVG picture, with one panel for the bars, one for the rigid clusters,
 // one for each motion and one for any loads.
 import markup
-import unicode
 import unicode/wrapping
 import ./analysis { Findings, Role }
 import ./clusters { Cluster }
 import ./frame { Bar, Frame }
-import ./drawing/layout { Area, Layout, Pixel, width }
+import ./drawing/layout { Layout, Pixel, width }
 import ./loading { Loading }
 import ./drawing/arrows { Arrow, Arrows }
+import ./drawing/names { Names }
 import ./drawing/shapes { circle, dash_gap, dash_length, ink, line, px }
 import ./drawing/supports
 import ./report
@@ -19,12 +19,6 @@ const title_height = 24.0
 const title_columns = 80.0  // This many bold digits fit across the page.
 const key_height = 24.0
 const load_key_spacing = 160.0
-const min_bar_for_names = 30.0
-const name_size = 13.0
-const digit_width = 9.0
-const name_spacing = 4.0  // Names that are any closer would read as one.
-const name_height = 17.0  // This has room for accents and tails.
-const name_gap = 15.0
 const faint = "#aab4bd"
 const cluster_colors = ["#0072b2", "#e69f00", "#009e73", "#cc79a7", "#56b4e9", "#d55e00"]
 
@@ -53,26 +47,13 @@ table stroke_under(strain: Strain) -> Stroke {
   :indeterminate => :indeterminate
 }
 
-table Anchor | share_on_left: F64 {
-  start      | 0.0
-  middle     | 0.5
-  end        | 1.0
-}
-
-// `names` has those that there's room for, in their joints' order.
-type Canvas { frame: read Frame, layout: Layout, names: List<Name> }
+type Canvas { frame: read Frame, layout: Layout, names: Names }
 data Panel { title: Text, content: Html, extra_height: F64 = 0.0 }
 data PaintedBar { bar: Bar, color: Text, weight: F64, is_dashed: Bool = false }
 
-// `crowded` has the directions of the joint's bars and support.
-data Name { joint: Size, usual: Label, crowded: List<Pixel> }
-
-// A name at one place. `at` is halfway up its letters.
-data Label { text: Text, at: Pixel, anchor: Anchor, area: Area }
-
 pub fn svg(frame: Frame, findings: Findings) -> Text {
   places = Layout.of(frame)
-  canvas = Canvas { frame, names: place_names(frame, places), layout: places }
+  canvas = Canvas { frame, names: Names.place(frame, places), layout: places }
   var panels: List<Panel> = [
     Panel { title: "Bars", content: canvas.bars_by_role(findings) },
     Panel { title: "Rigid clusters (black is held still)", content: canvas.clusters(findings) },
@@ -140,7 +121,7 @@ fn Canvas.colored_frame(self, bars: [PaintedBar], shown: Arrows) -> Html {
   hidden = bars.filter(each => not @shows_between_dots(each)).sorted_by(each => each.weight)
   spots: List<Html> = hidden.map(each => @spot(each))
   under_dots: Html = "<use href='#supports'/>{@lines(bars)}{shown.map((_, arrow) => arrow.mark())}"
-  "{under_dots}<use href='#dots'/>{@names_beside(shown)}{spots}"
+  "{under_dots}<use href='#dots'/>{@names.beside(shown)}{spots}"
 }
 
 // Whether enough of a bar to notice is clear of every joint's dot, and isn't a gap between dashes.
@@ -255,7 +236,7 @@ fn cluster_color(turn: Int, taken: [Text]) -> Str {
 
 fn Canvas.faint_frame(self, shown: Arrows) -> Html {
   joints: Html = "<use href='#supports'/><use href='#dots'/>"
-  "<use href='#bars'/>{shown.map((_, arrow) => arrow.mark())}{joints}{@names_beside(shown)}"
+  "<use href='#bars'/>{shown.map((_, arrow) => arrow.mark())}{joints}{@names.beside(shown)}"
 }
 
 fn Canvas.load_panel(self, loading: Loading, is_rigid: Bool) -> Panel {
@@ -297,26 +278,6 @@ fn Canvas.bars_by_force(self, forces: Forces) -> List<PaintedBar> {
   @layered(bars)
 }
 
-// Draws the names. One moves if it's on its own arrow, or if an earlier one has moved onto it.
-fn Canvas.names_beside(self, shown: Arrows) -> Html {
-  if @names.is_empty() { return "" }
-
-  var areas: List<Area?> = @names.map(name => name.usual.area)
-  var moved = List<(Size, Label?)>()
-  for index, name in @names {
-    arrow = shown.get(name.joint)
-    is_ousted = moved.any(((_, label)) => name.usual.crowds(label?.area))
-    if not is_ousted and not name.usual.covers(arrow) { continue }
-
-    areas[index] = none
-    label = name.moved(@layout.joints[name.joint], arrow, areas, index)
-    areas[index] = label?.area
-    moved.push((index, label))
-  }
-
-  names_with(moved, 0, @names.size)
-}
-
 fn Canvas.joints(self) -> Html {
   var symbols = List<Html>(), dots = List<Html>()
   for index, joint in @frame.joints {
@@ -325,127 +286,7 @@ fn Canvas.joints(self) -> Html {
     dots.push(circle(at, @layout.joint_radius(), @layout.rim()))
   }
 
-  names: Html = if @names.is_empty() { "" } else { @name_group(0, @names.size) }
-  "<g id='supports'>{symbols}</g><g id='dots'>{dots}</g>{names}"
-}
-
-// The names are grouped in halves, quarters and so on. So a panel that moves a few of them can link
-// to all the rest in a few steps, and a picture doesn't grow as its joints times its motions.
-fn Canvas.name_group(self, from: Int, to: Int) -> Html {
-  middle = (from + to) / 2
-  content: Html = if to - from == 1 {
-    @names[from].usual.mark()
-  } else {
-    "{@name_group(from, middle)}{@name_group(middle, to)}"
-  }
-
-  "<g id='names-{from}-{to}'>{content}</g>"
-}
-
-// Shows one of those groups, with some of its names moved or left out. Those have to be in order.
-fn names_with(moved: [(Size, Label?)], from: Int, to: Int) -> Html {
-  if moved.is_empty() { return "<use href='#names-{from}-{to}'/>" }
-  if to - from == 1 { return moved[0].1?.mark() else "" }
-
-  middle = (from + to) / 2
-  split = moved.partition_point(((index, _)) => index < middle)
-  "{names_with(moved[..split], from, middle)}{names_with(moved[split..], middle, to)}"
-}
-
-// Gives each name the place that it has in a panel with no arrows, or else leaves it out of all.
-fn place_names(frame: Frame, places: Layout) -> List<Name> {
-  if places.typical_bar < min_bar_for_names { return [] }
-
-  var crowded = List.filled(frame.joints.size, List<Pixel>())
-  for bar in frame.bars {
-    crowded[bar.from].push(layout.heading(frame.step(bar.from, bar.to)))
-    crowded[bar.to].push(layout.heading(frame.step(bar.to, bar.from)))
-  }
-
-  var names = List<Name>()
-  for index, joint in frame.joints {
-    if joint.support is some(support) {
-      crowded[index].push(supports.ground_line(support).turned())
-    }
-
-    place = places.joints[index]
-    choices = layout
-      .clearest_headings(crowded[index], way => Label.beside(joint.name, place, way).overflow())
-      .map(way => Label.beside(joint.name, place, way))
-
-    // It's better left out than moved to where it would seem to be another joint's.
-    usual = choices.first_where(label => {
-      not names.any(earlier => label.crowds(earlier.usual.area))
-        and (label == choices[0] or label.is_nearest_to(place, places.joints))
-    }) else continue
-
-    names.push(Name { joint: index, usual, crowded: crowded[index] })
-  }
-
-  names
-}
-
-// Returns a place that's clear of the arrow and of the names before this one, whose `index` it is
-// in `areas`. If it has to oust a later name, it picks the latest.
-fn Name.moved(self, joint: Pixel, arrow: Arrow?, areas: [Area?], index: Size) -> Label? {
-  choices = layout
-    .clearest_headings(@crowded, way => Label.well_beside(@usual.text, joint, way).overflow())
-    .map(way => Label.well_beside(@usual.text, joint, way))
-    .filter(label => not label.covers(arrow) and label.clear_count(areas) > index)
-  choices.min_by(label => -label.clear_count(areas))
-}
-
-// How many of the areas it's clear of, before the first that it isn't.
-fn Label.clear_count(self, areas: [Area?]) -> Int {
-  areas.find_where(area => @crowds(area)) else areas.size
-}
-
-fn Label.beside(text: Str, joint: Pixel, side: Pixel) -> Label {
-  (at, anchor, length) = (joint.plus(side, name_gap), anchor_for(side), name_length(text))
-  center = Pixel { x: at.x + (0.5 - anchor.share_on_left) * length, y: at.y }
-  half = Pixel { x: length / 2.0, y: name_height / 2.0 }
-  Label { text, at, anchor, area: Area { center, half } }
-}
-
-// At a corner, this is a whole gap above or below the joint, to let a level arrow's head pass.
-fn Label.well_beside(text: Str, joint: Pixel, side: Pixel) -> Label {
-  Label.beside(text, joint, Pixel { x: side.x, y: side.y.round() })
-}
-
-fn anchor_for(side: Pixel) -> Anchor {
-  if side.x < -0.3 { :end } else if side.x > 0.3 { :start } else { :middle }
-}
-
-// The viewer chooses the font, so this takes each letter to be as wide as it's high. Digits are
-// narrower in any font.
-fn name_length(text: Str) -> F64 {
-  digits = text.bytes.count(byte => byte.is_digit())
-  name_size * F64(unicode.display_width(text) - digits) + digit_width * F64(digits)
-}
-
-// How far the name could run off the page.
-fn Label.overflow(self) -> F64 {
-  max(@area.half.x - @area.center.x, 0.0) + max(@area.center.x + @area.half.x - width, 0.0)
-}
-
-fn Label.covers(self, arrow: Arrow?) -> Bool {
-  arrow is some(own) and @area.meets(own.start, own.tip, own.barb)
-}
-
-fn Label.crowds(self, other: Area?) -> Bool {
-  other is some(area) and @area.overlaps(area, name_spacing)
-}
-
-// Joints that are within a pixel of each other look to be at one place.
-fn Label.is_nearest_to(self, joint: Pixel, joints: [Pixel]) -> Bool {
-  own = @area.center.distance_to(joint)
-  joints.all(other => @area.center.distance_to(other) > own - 1.0)
-}
-
-fn Label.mark(self) -> Html {
-  """
-    <text x="{px(@at.x)}" y="{px(@at.y + 4.5)}" font-size="{name_size}" text-anchor="{@anchor.name}">{@text}</text>\n
-    """
+  "<g id='supports'>{symbols}</g><g id='dots'>{dots}</g>{@names.definitions()}"
 }
 
 fn Stroke.paint(self, bar: Bar) -> PaintedBar {
