@@ -5,12 +5,12 @@ import unicode/wrapping
 import ./analysis { Findings, Role }
 import ./clusters { Cluster }
 import ./frame { Bar, Frame }
-import ./drawing/layout { Layout, Pixel, width }
+import ./drawing/layout { Pixel, width }
 import ./loading { Loading }
-import ./drawing/arrows { Arrow, Arrows }
-import ./drawing/names { Names }
-import ./drawing/shapes { circle, dash_gap, dash_length, ink, line, px }
-import ./drawing/supports
+import ./drawing/arrows { Arrow }
+import ./drawing/bars { PaintedBar }
+import ./drawing/canvas { Canvas, Marks }
+import ./drawing/shapes { circle, ink, line, px }
 import ./report
 import ./statics { Forces, Strain }
 
@@ -19,7 +19,6 @@ const title_height = 24.0
 const title_columns = 80.0  // This many bold digits fit across the page.
 const key_height = 24.0
 const load_key_spacing = 160.0
-const faint = "#aab4bd"
 const cluster_colors = ["#0072b2", "#e69f00", "#009e73", "#cc79a7", "#56b4e9", "#d55e00"]
 
 // The largest known force adds this to its bar's weight, and the others add their share of it.
@@ -47,31 +46,31 @@ table stroke_under(strain: Strain) -> Stroke {
   :indeterminate => :indeterminate
 }
 
-type Canvas { frame: read Frame, layout: Layout, names: Names }
 data Panel { title: Text, content: Html, extra_height: F64 = 0.0 }
-data PaintedBar { bar: Bar, color: Text, weight: F64, is_dashed: Bool = false }
 
 pub fn svg(frame: Frame, findings: Findings) -> Text {
-  places = Layout.of(frame)
-  canvas = Canvas { frame, names: Names.place(frame, places), layout: places }
+  canvas = Canvas.of(frame)
   var panels: List<Panel> = [
-    Panel { title: "Bars", content: canvas.bars_by_role(findings) },
-    Panel { title: "Rigid clusters (black is held still)", content: canvas.clusters(findings) },
+    Panel { title: "Bars", content: bars_by_role(canvas, findings) },
+    Panel {
+      title: "Rigid clusters (black is held still)",
+      content: cluster_marks(canvas, findings),
+    },
   ]
   for wobble in report.wobbles(findings) {
-    content = canvas.faint_frame(arrows.for_motion(wobble.motion, canvas.layout))
+    moving = Marks { arrows: arrows.for_motion(wobble.motion, canvas.layout) }
+    content: Html = "{canvas.paint(:faint, moving)}"
     panels.push(Panel { title: wobble.title, content })
   }
 
   if findings.loading is some(loading) {
-    panels.push(canvas.load_panel(loading, findings.is_rigid()))
+    panels.push(load_panel(canvas, loading, findings.is_rigid()))
   }
 
-  canvas.page(report.verdict(findings), panels).xml()
+  page(canvas, report.verdict(findings), panels).xml()
 }
 
-// The faint bars and the joints are defined once, since there may be a great many panels.
-fn Canvas.page(self, verdict: Str, panels: [Panel]) -> Html {
+fn page(canvas: Canvas, verdict: Str, panels: [Panel]) -> Html {
   var stacked = List<Html>(), top = header_height
   for panel in panels {
     var title = List<Html>(), baseline = 0.0
@@ -87,84 +86,31 @@ fn Canvas.page(self, verdict: Str, panels: [Panel]) -> Html {
       <line x1="24" y1="0" x2="{px(width - 24.0)}" y2="0" stroke="#dde2e6"/>
       {title}<g transform="translate(0 {px(baseline)})">{panel.content}</g></g>\n
       """)
-    top += baseline + @layout.height + panel.extra_height
+    top += baseline + canvas.layout.height + panel.extra_height
   }
 
-  faint_bars: List<Html> = @frame.bars.map(bar => @bar(bar, faint, 0.8))
   """
     <svg xmlns="http://www.w3.org/2000/svg" width="{px(width)}" height="{px(top)}" viewBox="0 0 {px(width)} {px(top)}" font-family="sans-serif" fill="{ink}">
-    <defs><g id="bars">{faint_bars}</g><g id="joints">{@joints()}</g></defs>
+    {canvas.definitions()}
     <rect width="{px(width)}" height="{px(top)}" fill="white"/>
     <text x="24" y="40" font-size="18" font-weight="bold">{verdict}</text>
     {stacked}</svg>\n
     """
 }
 
-fn Canvas.bars_by_role(self, findings: Findings) -> Html {
+fn bars_by_role(canvas: Canvas, findings: Findings) -> Html {
   // Bars may run along each other, so the thicker kind goes underneath.
-  var bars = List<PaintedBar>()
+  var painted = List<PaintedBar>()
   for stroke in [Stroke.critical, Stroke.redundant] {
-    for index, bar in @frame.bars {
-      if stroke_for(findings.roles[index]) == stroke { bars.push(stroke.paint(bar)) }
+    for index, bar in canvas.frame.bars {
+      if stroke_for(findings.roles[index]) == stroke { painted.push(stroke.paint(bar)) }
     }
   }
 
-  for bar in findings.suggestions { bars.push(Stroke.suggested.paint(bar)) }
+  for bar in findings.suggestions { painted.push(Stroke.suggested.paint(bar)) }
 
   legend = key([:critical, :redundant, :suggested], Pixel { x: width - 400.0, y: -5.0 }, 130.0)
-  "{@colored_frame(bars, Map())}{legend}"
-}
-
-// Draws bars whose colors tell their roles or forces, so that no support or dot hides one. Where
-// their spots crowd each other, a critical bar's or a large force's is on top.
-fn Canvas.colored_frame(self, bars: [PaintedBar], shown: Arrows) -> Html {
-  hidden = bars.filter(each => not @shows_between_dots(each)).sorted_by(each => each.weight)
-  spots: List<Html> = hidden.map(each => @spot(each))
-  under_dots: Html = "<use href='#supports'/>{@lines(bars)}{shown.map((_, arrow) => arrow.mark())}"
-  "{under_dots}<use href='#dots'/>{@names.beside(shown)}{spots}"
-}
-
-// Whether enough of a bar to notice is clear of every joint's dot, and isn't a gap between dashes.
-fn Canvas.shows_between_dots(self, painted: PaintedBar) -> Bool {
-  (length, enough) = (@layout.length(painted.bar), max(2.0 * @layout.pen(), 2.0))
-  if length < enough { return false }
-
-  // Each stretch that doesn't show is a pair of distances from the bar's start.
-  var blanks = List<(F64, F64)>()
-  start = @layout.joints[painted.bar.from]
-  run = @layout.joints[painted.bar.to].minus(start)
-  forward = Pixel { x: run.x / length, y: run.y / length }
-  (radius, half_width) =
-    (@layout.joint_radius() + @layout.rim() / 2.0, painted.weight * @layout.pen() / 2.0)
-  for joint in @layout.joints {
-    offset = joint.minus(start)
-    aside = max(offset.dot(forward.turned()).abs() - half_width, 0.0)
-    if aside >= radius { continue }
-
-    (along, reach) = (offset.dot(forward), (radius * radius - aside * aside).sqrt())
-    if along - reach < length { blanks.push((along - reach, along + reach)) }
-  }
-
-  var gap = dash_length
-  while painted.is_dashed and gap < length {
-    blanks.push((gap, gap + dash_gap))
-    gap += dash_gap + dash_length
-  }
-
-  var clear_from = 0.0
-  for (from, to) in blanks.sorted_by(blank => blank.0) {
-    if from - clear_from >= enough { return true }
-    clear_from = max(clear_from, to)
-  }
-
-  false  // The bar ends under its own joint's dot.
-}
-
-// Stands in for a bar that doesn't show.
-fn Canvas.spot(self, painted: PaintedBar) -> Html {
-  (from, to) = (@layout.joints[painted.bar.from], @layout.joints[painted.bar.to])
-  middle = from.plus(to.minus(from), 0.5)
-  circle(middle, max(@layout.pen(), 1.2), @layout.rim(), painted.color, fill: painted.color)
+  "{canvas.paint(:colored, Marks { bars: painted })}{legend}"
 }
 
 // Returns a row of samples, `spacing` apart. `left` is where the first one starts.
@@ -185,9 +131,9 @@ fn key_label(end: Pixel, label: Str) -> Html {
   "<text x='{px(end.x + 8.0)}' y='{(end.y + 5.0).round()}' font-size='13'>{label}</text>"
 }
 
-fn Canvas.clusters(self, findings: Findings) -> Html {
-  var bars = List<PaintedBar>(), rings = List<Html>()
-  var colors_at = List.filled(@frame.joints.size, List<Text>())
+fn cluster_marks(canvas: Canvas, findings: Findings) -> Html {
+  var painted = List<PaintedBar>(), rings = List<Html>()
+  var colors_at = List.filled(canvas.frame.joints.size, List<Text>())
   for index, cluster in findings.clusters {
     taken = cluster.joints.flat_map(joint => colors_at[joint])
     color = if cluster.is_still { ink } else { cluster_color(index, taken) }
@@ -195,22 +141,16 @@ fn Canvas.clusters(self, findings: Findings) -> Html {
 
     weight = if cluster.is_lone_bar() { 0.6 } else { 1.6 }
     for bar in cluster.bars {
-      bars.push(PaintedBar { bar: @frame.bars[bar], color, weight })
+      painted.push(PaintedBar { bar: canvas.frame.bars[bar], color, weight })
     }
 
     // No bar shows that these belong. A joint's rings are nested, since it may need several.
-    for joint in joints_without_bars(@frame, cluster) {
-      rings.push(@ring(joint, color, colors_at[joint].size))
+    for joint in joints_without_bars(canvas.frame, cluster) {
+      rings.push(ring(canvas, joint, color, colors_at[joint].size))
     }
   }
 
-  "{@lines(@layered(bars))}{rings}<use href='#joints'/>"
-}
-
-// Bars may run along each other, so the thicker and then the longer ones go underneath.
-fn Canvas.layered(self, take bars: List<PaintedBar>) -> List<PaintedBar> {
-  bars.sort_by(each => (-each.weight, -@layout.length(each.bar).round()))
-  bars
+  "{canvas.paint(:clustered, Marks { bars: bars.layered(painted, canvas.layout), rings })}"
 }
 
 fn joints_without_bars(frame: Frame, cluster: Cluster) -> List<Size> {
@@ -218,9 +158,9 @@ fn joints_without_bars(frame: Frame, cluster: Cluster) -> List<Size> {
   cluster.joints.filter(joint => not ends.has(joint))
 }
 
-fn Canvas.ring(self, joint: Size, color: Str, level: Int) -> Html {
-  radius = @layout.joint_radius() + 1.2 * @layout.pen() * F64(level)
-  circle(@layout.joints[joint], radius, @layout.pen(), color, fill: "none")
+fn ring(canvas: Canvas, joint: Size, color: Str, level: Int) -> Html {
+  radius = canvas.layout.joint_radius() + 1.2 * canvas.layout.pen() * F64(level)
+  circle(canvas.layout.joints[joint], radius, canvas.layout.pen(), color, fill: "none")
 }
 
 // Clusters take the colors in turn. But two of one color that share a joint would look like one
@@ -234,33 +174,32 @@ fn cluster_color(turn: Int, taken: [Text]) -> Str {
   cluster_colors[turn % cluster_colors.size]
 }
 
-fn Canvas.faint_frame(self, shown: Arrows) -> Html {
-  joints: Html = "<use href='#supports'/><use href='#dots'/>"
-  "<use href='#bars'/>{shown.map((_, arrow) => arrow.mark())}{joints}{@names.beside(shown)}"
-}
-
-fn Canvas.load_panel(self, loading: Loading, is_rigid: Bool) -> Panel {
-  loads = arrows.for_loads(@frame, @layout)
+fn load_panel(canvas: Canvas, loading: Loading, is_rigid: Bool) -> Panel {
+  loads = arrows.for_loads(canvas.frame, canvas.layout)
 
   // The title may be too long to share its line, so the key goes below the frame.
-  var left = Pixel { x: 24.0, y: @layout.height + key_height / 2.0 - 5.0 }
+  var left = Pixel { x: 24.0, y: canvas.layout.height + key_height / 2.0 - 5.0 }
   var marks = List<Html>()
   if loading is :carried(forces) {
-    marks.push(@colored_frame(@bars_by_force(forces), loads))
+    marks.append(canvas.paint(:colored, Marks {
+      bars: bars_by_force(canvas, forces),
+      arrows: loads,
+    }))
+
     marks.append(key(Strain.all.map(strain => stroke_under(strain)), left, load_key_spacing))
     left.x += load_key_spacing * F64(Strain.all.size)
   } else {
-    marks.push(@faint_frame(loads))
+    marks.append(canvas.paint(:faint, Marks { arrows: loads }))
   }
 
-  sample = Arrow.of(@layout, left, Pixel { x: 1.0, y: 0.0 }, 30.0)
+  sample = Arrow.of(canvas.layout, left, Pixel { x: 1.0, y: 0.0 }, 30.0)
   content: Html = "{marks}{sample.mark()}{key_label(sample.tip, "arrows are loads")}"
   Panel { title: report.load_summary(loading, is_rigid), content, extra_height: key_height }
 }
 
-fn Canvas.bars_by_force(self, forces: Forces) -> List<PaintedBar> {
+fn bars_by_force(canvas: Canvas, forces: Forces) -> List<PaintedBar> {
   largest = forces.largest(force => force.sign() != 0)
-  var bars = List<PaintedBar>()
+  var painted = List<PaintedBar>()
   for index, force in forces.bars {
     stroke = stroke_under(Strain.of(force))
     share = if force is some(known) and largest is some((_, most)) {
@@ -270,33 +209,14 @@ fn Canvas.bars_by_force(self, forces: Forces) -> List<PaintedBar> {
     }
 
     // Widths are drawn to a tenth of a pixel, and bars that look as thick are layered by length.
-    tenth = 0.1 / @layout.pen()
+    tenth = 0.1 / canvas.layout.pen()
     weight = tenth * ((stroke.weight + force_weight * share) / tenth).round()
-    bars.push(PaintedBar { ..stroke.paint(@frame.bars[index]), weight })
+    painted.push(PaintedBar { ..stroke.paint(canvas.frame.bars[index]), weight })
   }
 
-  @layered(bars)
-}
-
-fn Canvas.joints(self) -> Html {
-  var symbols = List<Html>(), dots = List<Html>()
-  for index, joint in @frame.joints {
-    at = @layout.joints[index]
-    if joint.support is some(support) { symbols.push(supports.mark(at, support)) }
-    dots.push(circle(at, @layout.joint_radius(), @layout.rim()))
-  }
-
-  "<g id='supports'>{symbols}</g><g id='dots'>{dots}</g>{@names.definitions()}"
+  bars.layered(painted, canvas.layout)
 }
 
 fn Stroke.paint(self, bar: Bar) -> PaintedBar {
   PaintedBar { bar, color: @color, weight: @weight, is_dashed: @is_dashed }
-}
-
-fn Canvas.lines(self, bars: [PaintedBar]) -> List<Html> {
-  bars.map(each => @bar(each.bar, each.color, each.weight, each.is_dashed))
-}
-
-fn Canvas.bar(self, bar: Bar, color: Str, weight: F64, is_dashed: Bool = false) -> Html {
-  line(@layout.joints[bar.from], @layout.joints[bar.to], color, weight * @layout.pen(), is_dashed)
 }

@@ -1,4 +1,5 @@
 import ./analysis
+import ./drawing/layout { Layout }
 import ./drawing/arrows { arrow_color }
 import ./model { Root, Row, Sketch }
 import ./parser
