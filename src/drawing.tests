@@ -1,5 +1,7 @@
 import ./analysis
-import ./drawing/layout { Layout }
+import ./drawing/keys { Stroke }
+import ./drawing/layout { Layout, Pixel }
+import ./drawing/panels { cluster_colors }
 import ./drawing/arrows { arrow_color }
 import ./model { Root, Row, Sketch }
 import ./parser
@@ -428,14 +430,14 @@ test "a motion's panel writes out only the names that it moves" {
     text.add("pin J{left}\npin J{right}\n")
   }
 
-  panels = Picture.of(picture_of(text)).panels[2..]
+  motions = Picture.of(picture_of(text)).panels[2..]
   frame = parser.parse(text)
   movers = analysis.analyze(frame).flexes.map(flex => frame.joints[flex.moving_joints()[0]].name)
-  expect movers.size == 56 and panels.map(panel => panel.texts()[1..].join(" ")) == movers
+  expect movers.size == 56 and motions.map(panel => panel.texts()[1..].join(" ")) == movers
 
   // Each links to the bars, supports and dots, and a group of names for each time that 64 is
   // halved.
-  expect panels.all(panel => panel.links().size == 3 + 6)
+  expect motions.all(panel => panel.links().size == 3 + 6)
 }
 
 test "loads add a last panel, which agrees with the model" (sample: Sample, loads: Loads) {
