@@ -1,18 +1,13 @@
 import ./analysis
-import ./drawing/keys { Stroke }
+import ./drawing/arrows { arrow_color }
 import ./drawing/layout { Layout, Pixel }
 import ./drawing/panels { cluster_colors }
-import ./drawing/arrows { arrow_color }
+import ./drawing/picture { Group, Mark, Picture }
+import ./drawing/scene { Scene, bridge, check_none_is_hidden, drawn, picture_of, rounding }
 import ./model { Root, Row, Sketch }
 import ./parser
-import ./drawing/picture { Group, Mark, Picture }
 import ./reading { Reading, Shown }
 import ./samples { Loads, Placement, Sample }
-
-fn picture_of(text: Str) -> Text {
-  frame = parser.parse(text)
-  svg(frame, analysis.analyze(frame))
-}
 
 test "any frame can be drawn, with an arrow for each joint that moves" (sample: Sample) {
   (frame, _) = sample.build(each(Placement.all))
@@ -43,9 +38,6 @@ test "the picture says what the report says on larger frames" {
   check_picture(frame, sketch)
 }
 
-// `places` has each joint's position, which layout.tests compares with the frame.
-data Scene { sketch: Sketch, said: Reading, places: List<Pixel> }
-
 fn check_picture(frame: Frame, sketch: Sketch) {
   findings = analysis.analyze(frame)
   said = Reading.of(report.text(frame, findings))
@@ -67,19 +59,6 @@ fn check_picture(frame: Frame, sketch: Sketch) {
   for index, motion in said.motions() { scene.check_arrows(seen.panels[index + 2], motion, rim) }
 }
 
-// The picture's numbers are rounded to a tenth of a pixel.
-const rounding = 0.15
-
-fn distance(a: Pixel, b: Pixel) -> F64 { a.minus(b).length() }
-
-fn Scene.is_at(self, pixel: Pixel, joint: Int) -> Bool {
-  distance(pixel, @places[joint]) < rounding
-}
-
-fn Scene.joins(self, mark: Mark, bar: (Int, Int)) -> Bool {
-  @is_at(mark.pixel("x1", "y1"), bar.0) and @is_at(mark.pixel("x2", "y2"), bar.1)
-}
-
 fn Scene.draws(self, lines: [Mark], bars: [(Int, Int)]) -> Bool {
   lines.size == bars.size and every index in 0..bars.size { @joins(lines[index], bars[index]) }
 }
@@ -92,7 +71,7 @@ fn Scene.check_joints(self, group: Group) {
 
   for name in group.all("text") {
     joint = joint_of(name)
-    expect name.text == "J{joint}" and distance(name.pixel("x", "y"), @places[joint]) < 20.0
+    expect name.text == "J{joint}" and name.pixel("x", "y").distance_to(@places[joint]) < 20.0
   }
 
   // A support's triangle has its tip at the joint, and only a roller's has wheels.
@@ -115,28 +94,26 @@ fn Scene.check_bars(self, panel: Group) {
   lines = panel.all("line")
   (bars, key) = (lines[..lines.size - 3], lines[lines.size - 3..])
   expect panel.texts()[1..] == ["critical", "redundant", "suggested"]
-  expect key.map(mark => look(mark)) == ["#b8322a none", "#3f7fb5 none", "#13934f 8 5"]
+  expect key.map(mark => mark.look()) == ["#b8322a none", "#3f7fb5 none", "#13934f 8 5"]
 
   listed = [@said.bars_under("Critical"), @said.bars_under("Redundant"), @said.suggestions()]
   for index, sample in key {
-    expect @draws(bars.filter(mark => look(mark) == look(sample)), listed[index])
+    expect @draws(bars.filter(mark => mark.look() == sample.look()), listed[index])
   }
 
   expect bars.size == listed.sum(list => list.size)
 }
 
-fn look(mark: Mark) -> Text { "{mark.get("stroke")} {mark.get("stroke-dasharray")}" }
-
 // Each cluster is drawn in a single color. Bars in the same place are in the report's order.
 fn Scene.check_clusters(self, panel: Group) {
   still = @said.clusters("held still")
   lone: List<List<Int>> = @said.lone_bars().map(((a, b)) => [a, b])
-  var lines = panel.all("line"), earlier = List<(List<Int>, Text)>(), drawn = 0
+  var lines = panel.all("line"), earlier = List<(List<Int>, Text)>(), bar_count = 0
   var rings = panel.all("circle")
   for index, joints in still + @said.clusters("moving as one") + lone {
     bars = @sketch.bars.filter(((a, b)) => joints.has(a) and joints.has(b))
     marks = bars.map(bar => @take_line(edit lines, bar))
-    drawn += bars.size
+    bar_count += bars.size
     expect marks.all(mark => mark.get("stroke") == marks[0].get("stroke"))
     expect marks.all(mark => (mark.get("stroke") == "#22303c") == (index < still.size))
 
@@ -158,37 +135,12 @@ fn Scene.check_clusters(self, panel: Group) {
     earlier.push((joints, color))
   }
 
-  expect lines.is_empty() and rings.is_empty() and drawn == @sketch.bars.size
+  expect lines.is_empty() and rings.is_empty() and bar_count == @sketch.bars.size
 }
 
 fn Scene.take_line(self, edit lines: List<Mark>, bar: (Int, Int)) -> Mark {
   lines.remove(lines.find_where(mark => @joins(mark, bar)) else panic("{bar} isn't drawn"))
 }
-
-// Where bars run along each other, larger ones are never painted over all of a smaller one.
-fn check_none_is_hidden(lines: [Mark]) {
-  for index, below in lines {
-    above = lines[index + 1..].filter(mark => can_hide(mark, below))
-    (start, end) = ends(below)
-    spots = [0.0, 0.25, 0.5, 0.75, 1.0].map(share => start.plus(end.minus(start), share))
-    expect spots.any(spot => not above.any(mark => passes_through(mark, spot)))
-  }
-}
-
-fn can_hide(above: Mark, below: Mark) -> Bool {
-  extra_width = above.number("stroke-width") - below.number("stroke-width")
-  is_larger = extra_width > 0.0 or (extra_width == 0.0 and span(above) > span(below) + 2.0)
-  is_larger and above.get("stroke-dasharray") == "none" and look(above) != look(below)
-}
-
-fn passes_through(mark: Mark, spot: Pixel) -> Bool {
-  (start, end) = ends(mark)
-  distance(start, spot) + distance(spot, end) < span(mark) + 0.001
-}
-
-fn ends(mark: Mark) -> (Pixel, Pixel) { (mark.pixel("x1", "y1"), mark.pixel("x2", "y2")) }
-
-fn span(mark: Mark) -> F64 { distance(ends(mark).0, ends(mark).1) }
 
 // Each arrow starts at its joint and goes the way of the printed velocity. Past the joint's rim,
 // they're all to one scale, except that none is shorter than its head.
@@ -197,10 +149,10 @@ fn Scene.check_arrows(self, panel: Group, motion: Shown, rim: F64) {
   expect panel.links().has("#bars")
   expect shafts.size == motion.velocities.size and heads.size == shafts.size
 
-  head = distance(heads[0][0], shafts[0].pixel("x2", "y2"))
+  head = heads[0][0].distance_to(shafts[0].pixel("x2", "y2"))
   var reach = 0.0, fastest = 0.0
   for index, velocity in motion.velocities {
-    reach = max(reach, distance(heads[index][0], @places[velocity.joint]) - rim)
+    reach = max(reach, heads[index][0].distance_to(@places[velocity.joint]) - rim)
     fastest = max(fastest, velocity.speed())
   }
 
@@ -209,7 +161,7 @@ fn Scene.check_arrows(self, panel: Group, motion: Shown, rim: F64) {
     (x, y) = velocity.heading()
     length = rim + max(reach * velocity.speed() / fastest, head)
     tip = @places[velocity.joint].plus(Pixel { x, y: -y }, length)
-    expect distance(heads[index][0], tip) < 3.0 * rounding
+    expect heads[index][0].distance_to(tip) < 3.0 * rounding
   }
 }
 
@@ -220,7 +172,7 @@ test "in a chain of seven hinged triangles, the two that share the first hinge d
     text.add("bar H{link} H{link + 1}\nbar H{link} T{link}\nbar T{link} H{link + 1}\n")
   }
 
-  lines = Picture.of(picture_of(text)).panels[1].all("line")
+  lines = drawn(text).panels[1].all("line")
   bases = lines.filter(mark => mark.get("y1") == mark.get("y2")).sorted_by(it => it.number("x1"))
   expect lines.size == 21 and bases[0].get("stroke") != bases[1].get("stroke")
 }
@@ -228,26 +180,26 @@ test "in a chain of seven hinged triangles, the two that share the first hinge d
 const in_line = "joint A 0 0\njoint B 4 0\njoint C 8 0\n"
 
 test "a redundant bar is drawn over the critical one that runs along it" {
-  lines = Picture.of(picture_of(in_line + "bar A B\nbar A C\npin A\npin B")).panels[0].all("line")
+  lines = drawn(in_line + "bar A B\nbar A C\npin A\npin B").panels[0].all("line")
   expect lines[..2].map(mark => mark.get("stroke")) == ["#b8322a", "#3f7fb5"]
 }
 
 test "a flat triangle's longest bar doesn't cover the others, as if they were one body" {
-  lines = Picture.of(picture_of(in_line + "bar A B\nbar B C\nbar A C")).panels[1].all("line")
+  lines = drawn(in_line + "bar A B\nbar B C\nbar A C").panels[1].all("line")
   expect lines.map(mark => (mark.get("x1"), mark.get("x2")))
     == [("70.0", "830.0"), ("70.0", "450.0"), ("450.0", "830.0")]
 }
 
 test "a joint that's held still is marked in black, even if none of its bars is" {
   // B can move up and down, but C can't slide.
-  panel = Picture.of(picture_of(in_line + "bar A B\nbar B C\npin A\nroller C 1 0")).panels[1]
+  panel = drawn(in_line + "bar A B\nbar B C\npin A\nroller C 1 0").panels[1]
   expect panel.all("circle").map(mark => "{mark.get("cx")} {mark.get("stroke")}")
     == ["70.0 #22303c", "830.0 #22303c"]
 }
 
 test "a long name at either end of a bridge is written toward the middle" {
   bridge = "joint west_abutment 0 0\njoint east_abutment 9 0\nbar west_abutment east_abutment"
-  names = Picture.of(picture_of(bridge)).joints.all("text")
+  names = drawn(bridge).joints.all("text")
   expect names.map(name => name.get("text-anchor")) == ["start", "end"]
 }
 
@@ -255,7 +207,7 @@ type NameLength = Int where 1 <= it <= 30
 
 test "every name is wholly on the page" (sample: Sample, length: NameLength) {
   text = sample.text(each(Placement.all)).replace("J", "W".repeat(length))
-  for name in Picture.of(picture_of(text)).joints.all("text") {
+  for name in drawn(text).joints.all("text") {
     (low, high) = bounds(name)
     expect low.x > -rounding and high.x < width + rounding
   }
@@ -284,7 +236,7 @@ fn covers(name: Mark, shaft: Mark, head: Mark) -> Bool {
   (low, high) = bounds(name)
   corners = head.corners()
   edges = [
-    ends(shaft),
+    shaft.ends(),
     (corners[0], corners[1]),
     (corners[1], corners[2]),
     (corners[2], corners[0]),
@@ -347,7 +299,7 @@ fn check_joints_with_arrows(seen: Picture, panel: Group, arrow_joints: [Int]) {
       expect name == usual or earlier.any(other => are_within(other, usual, 5.0))
     }
 
-    expect distance(name.pixel("x", "y"), place) < 23.0
+    expect name.pixel("x", "y").distance_to(place) < 23.0
     expect off_page(name) < off_page(usual) + rounding
   }
 }
@@ -376,7 +328,7 @@ fn off_page(name: Mark) -> F64 {
 fn check_long_names(text: Str, length: Int) {
   frame = parser.parse(text)
   said = Reading.of(report.text(frame, analysis.analyze(frame)))
-  seen = Picture.of(picture_of(text.replace("J", "W".repeat(length + 1))))
+  seen = drawn(text.replace("J", "W".repeat(length + 1)))
   check_joints_with_arrows(seen, seen.panels[0], [])
   check_joints_in_motions(seen, said)
 }
@@ -408,10 +360,8 @@ test "a name is clear of its arrow at any slope, at either edge and in the middl
   }
 }
 
-const bridge_example: [u8] = embed "../examples/bridge.frame"
-
 test "in the bridge's motion, the letter D is clear of D's arrow" {
-  seen = Picture.of(picture_of(bridge_example.utf8_lossy()))
+  seen = drawn(bridge())
   panel = seen.panels[2]
   name = seen.shown(panel).all("text")[3]
   expect name.text == "D"
@@ -430,7 +380,7 @@ test "a motion's panel writes out only the names that it moves" {
     text.add("pin J{left}\npin J{right}\n")
   }
 
-  motions = Picture.of(picture_of(text)).panels[2..]
+  motions = drawn(text).panels[2..]
   frame = parser.parse(text)
   movers = analysis.analyze(frame).flexes.map(flex => frame.joints[flex.moving_joints()[0]].name)
   expect movers.size == 56 and motions.map(panel => panel.texts()[1..].join(" ")) == movers
@@ -526,7 +476,7 @@ test "a title of any length is whole, and the page grows to hold its panel" {
   findings = analysis.analyze(frame)
   picture = svg(frame, findings)
   seen = Picture.of(picture)
-  panel = seen.panels[seen.panels.size - 1]
+  panel = seen.last_panel()
   check_load_title(panel, Reading.of(report.text(frame, findings)))
 
   // The key is below the frame's margin, and above the foot of the page.
@@ -539,7 +489,7 @@ test "a title of any length is whole, and the page grows to hold its panel" {
 
 fn Scene.check_forces(self, group: Group, forces: [Root?]) {
   var lines = group.all("line")
-  samples = lines.split_off(forces.size).map(mark => look(mark))
+  samples = lines.split_off(forces.size).map(mark => mark.look())
   expect group.texts() == ["tension", "compression", "no force", "indeterminate"]
   expect samples == ["#0072b2 none", "#e69f00 none", "#aab4bd none", "#8a4fbf 8 5"]
   check_none_is_hidden(lines)
@@ -551,7 +501,7 @@ fn Scene.check_forces(self, group: Group, forces: [Root?]) {
   var known = List<(Root, F64)>()
   for index in order {
     sample = samples[place_in_key(forces[index]?.sign)]
-    at = lines.find_where(mark => @joins(mark, @sketch.bars[index]) and look(mark) == sample)
+    at = lines.find_where(mark => @joins(mark, @sketch.bars[index]) and mark.look() == sample)
     mark = lines.remove(at else panic("bar {index} isn't drawn as {sample}"))
     if forces[index] is some(root) { known.push((root, mark.number("stroke-width"))) }
   }
@@ -588,20 +538,20 @@ fn Scene.check_load_arrows(self, panel: Group, loads: Row, pushed: [Int]) {
   expect shafts.size == pushed.size and tips.size == pushed.size
   for index, joint in pushed {
     (x, y) = model.velocity(loads, joint).heading()
-    length = distance(tips[index], @places[joint])
+    length = tips[index].distance_to(@places[joint])
     expect length > 12.0 and @is_at(shafts[index].pixel("x1", "y1"), joint)
-    expect distance(tips[index], @places[joint].plus(Pixel { x, y: -y }, length)) < 3.0 * rounding
+    expect tips[index].distance_to(@places[joint].plus(Pixel { x, y: -y }, length)) < 3.0 * rounding
 
     // A support may be drawn over the arrow, and reaches up to 30 pixels from its joint.
-    if @sketch.blocked.any(blocked => blocked.0 == joint) { expect span(shafts[index]) > 30.0 }
+    if @sketch.blocked.any(blocked => blocked.0 == joint) { expect shafts[index].span() > 30.0 }
   }
 }
 
 test "a load on a support shows past it, even in a crowded picture" {
   crowded = "joint A 0 0\njoint B 1 0\njoint C 900 0\nbar A B\npin A\nload A 0 -1\nload B 1 0"
-  panel = Picture.of(picture_of(crowded)).panels.last() else panic("there's no panel")
+  panel = drawn(crowded).last_panel()
   shafts = panel.all("line").filter(mark => mark.get("stroke") == arrow_color)
-  expect shafts[..2].map(shaft => span(shaft).round()) == [35.0, 11.0]
+  expect shafts[..2].map(shaft => shaft.span().round()) == [35.0, 11.0]
 }
 
 test "forces too large or too small for a float are drawn to scale" {
@@ -609,132 +559,12 @@ test "forces too large or too small for a float are drawn to scale" {
     "joint A 0 0\njoint B 0 -1\njoint C 0 -2\njoint D 0 1\npin A\nbar A B\nbar B C\nbar A D\n"
   zeros = "0".repeat(400)
   picture = picture_of(hangers + "load B 0 -1{zeros}\nload C 0 -1{zeros}\nload D 0 -1")
-  panel = Picture.of(picture).panels.last() else panic("there's no panel")
+  panel = Picture.of(picture).last_panel()
   expect panel.all("line")[..3].map(mark => mark.get("stroke-width")) == ["8.4", "5.4", "2.4"]
 }
 
-// Whether a bar's color shows for a pixel and a half, somewhere along it, once the supports and the
-// joints' dots have been painted too. Other bars, their marks and arrows are allowed to cover it.
-fn is_seen(seen: Picture, panel: Group, bar: Mark) -> Bool {
-  color = bar.get("stroke")
-  layers = seen.shown(panel).marks.filter(mark => {
-    mark == bar
-      or (mark.tag == "circle" and mark.get("fill") == color)
-      or (mark.tag is "circle" | "polygon" | "line" and seen.joints.marks.has(mark))
-  })
-
-  (start, end) = ends(bar)
-  (run, length) = (end.minus(start), span(bar))
-  way = if length == 0.0 {
-    Pixel { x: 1.0, y: 0.0 }
-  } else {
-    Pixel { x: run.x / length, y: run.y / length }
-  }
-
-  // This looks from the middle outward, a tenth of a pixel at a time.
-  for step in 0..=(5.0 * length).to_int_clamped(0, 9999) {
-    for side in [0.1, -0.1] {
-      spot = start.plus(run, 0.5).plus(way, side * F64(step))
-      if [0.0, -0.75, 0.75].all(off => top_color(layers, spot.plus(way, off)) == color) {
-        return true
-      }
-    }
-  }
-
-  false
-}
-
-fn top_color(layers: [Mark], spot: Pixel) -> Text? {
-  layers.last_where(mark => mark.color_at(spot) is not none)?.color_at(spot)
-}
-
-// The panel's first line of this color is the bar, since the key comes later.
-fn shows_color(text: Str, panel: Int, color: Str) -> Bool {
-  seen = Picture.of(picture_of(text))
-  bar = seen.panels[panel].all("line").first_where(mark => mark.get("stroke") == color)
-    else panic("no bar is {color}")
-  is_seen(seen, seen.panels[panel], bar)
-}
-
-const braced_span = """
-  joint A 0 0\njoint B 24000 0\njoint C 24000 3000\njoint D 0 3000\npin A\npin P
-  bar A B\nbar B C\nbar C D\nbar D A\nbar A C\nbar B D\n
-  """
-
-test "the short link that a span hangs by is seen to be critical, and in tension" {
-  hung = braced_span + "joint P 24000 3500\nbar P C\nload B 0 -100"
-  expect shows_color(hung, 0, "#b8322a")
-  expect shows_color(hung, 2, "#0072b2")
-}
-
-test "a short suggested bar under a pin is seen" {
-  expect shows_color(braced_span + "joint P 24000 3500", 0, "#13934f")
-}
-
-test "a rocker that's shorter than its two dots is seen to be critical" {
-  expect shows_color(braced_span + "joint P 24000 -250\nbar P B", 0, "#b8322a")
-}
-
-// A step of the sample's grid is drawn 760 / (reach + 3) pixels long, or 0 if `reach` is none.
-type Reach = Int where 5 <= it <= 300
-
-test "no support or dot hides a bar's role or force, at any scale" (
-  sample: Sample,
-  loads: Loads,
-  reach: Reach?,
-) {
-  far: Text = if reach is some(steps) { "{steps}" } else { "9".repeat(400) }
-  var text = sample.text(:tiny) + "joint West -{far} 0\njoint East 3 4\npin West\npin East\n"
-
-  // If most of the bars are long, the dots are large.
-  text.add("bar West East\n".repeat(each(0, sample.bars.size + 1)))
-  frame = parser.parse(text)
-  pushes = loads.on(sample.build(:tiny).1) + model.row_of([model.pair(0, 0), model.pair(0, 0)])
-  check_bars_are_seen(samples.loaded(frame, pushes))
-}
-
-test "a bar is seen even if it passes under a row of other joints' dots" {
-  var text = "joint A 0 0\njoint B 40 0\njoint C 760 0\nbar A B\nbar B C\npin A\nload A 0 0\n"
-  y = each(0, 3)
-  for x in 1..40 by 3 { text.add("joint J{x} {x} {y}\npin J{x}\n") }
-  check_bars_are_seen(parser.parse(text))
-}
-
-test "a dashed bar of any length is seen, wherever its gaps fall" {
-  // The hanger is suggested if it's missing, and its force is indeterminate if it's doubled.
-  hanger = "bar P B\n".repeat(each(0, 2))
-  for length in 1..40 {
-    text = "joint A 0 0\njoint B 760 0\njoint P 760 {length}\npin A\npin P\nload B 0 -1\n"
-    check_bars_are_seen(parser.parse(text + "bar A B\n".repeat(3) + hanger))
-  }
-}
-
-// Looks at every line that has a color of the keys, in the bars' panel and in the loads'.
-fn check_bars_are_seen(frame: Frame) {
-  findings = analysis.analyze(frame)
-  seen = Picture.of(svg(frame, findings))
-  for panel in [seen.panels[0], seen.panels[seen.panels.size - 1]] {
-    for bar in panel.all("line") {
-      if Stroke.all.any(stroke => stroke.color == bar.get("stroke")) {
-        expect is_seen(seen, panel, bar)
-      }
-    }
-  }
-}
-
-test "only a bar that doesn't show gets a spot, at its middle and in its color" {
-  panel = Picture.of(picture_of(braced_span + "joint P 24000 -250\nbar P B")).panels[0]
-  expect panel.all("circle").map(spot => (spot.get("cx"), spot.get("cy"), spot.get("fill")))
-    == [("830.0", "169.0", "#b8322a")]
-  expect Picture.of(picture_of(bridge_example.utf8_lossy())).panels[0].all("circle").is_empty()
-}
-
-fn last_panel(text: Str) -> Group {
-  Picture.of(picture_of(text)).panels.last() else panic("there's no panel")
-}
-
 test "the loads' panel numbers the motion that a load drives, and says what its arrow is" {
-  panel = last_panel(bridge_example.utf8_lossy() + "load C 0 -10")
+  panel = drawn(bridge() + "load C 0 -10").last_panel()
   expect panel.title() == "Loads aren't carried. They drive these motions: 1"
   expect panel.texts().has("arrows are loads")
 }
@@ -746,7 +576,7 @@ test "a cable's 24 driven motions take a second line" {
     if joint != 13 and joint != 26 { text.add("load J{joint} 0 -1\n") }
   }
 
-  expect last_panel(text).title_lines().map(line => line.text) == [
+  expect drawn(text).last_panel().title_lines().map(line => line.text) == [
     "Loads aren't carried. They drive these motions: 2, 3, 4, 5, 6, 7, 8, 9, 10, 11,",
     "12, 13, 14, 15, 16, 17, 18, 19, 20, 21, 22, 23, 24, 25",
   ]
@@ -781,14 +611,14 @@ fn named_truss(bottom: Str, top: Str) -> Text {
 }
 
 test "a truss's long names aren't printed over each other, nor under another joint" {
-  names = Picture.of(picture_of(named_truss("Bottom", "Top"))).joints.all("text")
+  names = drawn(named_truss("Bottom", "Top")).joints.all("text")
   check_names_are_apart(names)
   expect names.filter(name => name.text.starts_with("B")).map(name => (name.text, name.get("x")))
     == [0, 3, 6, 9, 12, 15, 18].map(i => ("Bottom{i}", "{70 + 38 * i}.0"))[..]
 }
 
 test "the same truss keeps all its short names, each below or above its chord" {
-  names = Picture.of(picture_of(named_truss("L", "U"))).joints.all("text")
+  names = drawn(named_truss("L", "U")).joints.all("text")
   check_names_are_apart(names)
   expect names.size == 42
   expect Set.of(names[2..40].map(name => "{name.text.first_bytes(1)} {name.get("y")}")).keys()
@@ -799,7 +629,7 @@ test "it keeps them all beside the arrows of its loads, too" {
   var text = named_truss("L", "U") + "pin L0\nroller L20 1 0\n"
   spacing = each(1, 2, 3, 10)
   for i in 0..=20 by spacing { text.add("load L{i} 0 -1\n") }
-  seen = Picture.of(picture_of(text))
+  seen = drawn(text)
   names = seen.names(seen.panels[2])
   check_names_are_apart(names)
   expect names.size == 42
@@ -809,7 +639,7 @@ test "a later name never costs an earlier one its place" (sample: Sample, length
   text = sample.text(each(Placement.all))
   last = sample.joint_count - 1
   shown = [text, text.replace("J{last}", "{"W".repeat(length)}J{last}")].map(each_text => {
-    seen = Picture.of(picture_of(each_text))
+    seen = drawn(each_text)
     seen.names(seen.panels[0]).filter(name => joint_of(name) < last)
   })
 
@@ -818,7 +648,7 @@ test "a later name never costs an earlier one its place" (sample: Sample, length
 
 test "of many joints at one place, the earliest keep their names in every panel" {
   text = List.filled_by(12, joint => "joint J{joint} 0 0\n").join("") + "pin J11"
-  seen = Picture.of(picture_of(text))
+  seen = drawn(text)
   for panel in seen.panels {
     joints = seen.names(panel).map(name => joint_of(name))
     expect 3 <= joints.size < 12 and joints == List.filled_by(joints.size, joint => Int(joint))

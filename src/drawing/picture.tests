@@ -20,6 +20,13 @@ fn pixel_of(x: Str, y: Str) -> Pixel {
 
 pub fn Mark.number(self, name: Str) -> F64 { @get(name).to_float() else panic("bad {name}") }
 
+pub fn Mark.ends(self) -> (Pixel, Pixel) { (@pixel("x1", "y1"), @pixel("x2", "y2")) }
+
+pub fn Mark.span(self) -> F64 { @ends().0.distance_to(@ends().1) }
+
+// A line's color and dashes.
+pub fn Mark.look(self) -> Text { "{@get("stroke")} {@get("stroke-dasharray")}" }
+
 // Returns the color that a line, a circle or a triangle paints at `spot`, if it paints there.
 pub fn Mark.color_at(self, spot: Pixel) -> Text? {
   half = if @attributes.has("stroke") { @number("stroke-width") / 2.0 } else { 0.0 }
@@ -105,6 +112,8 @@ pub fn Picture.of(svg: Str) -> Picture {
     panels: parts[1..].map(part => Group.of(part)),
   }
 }
+
+pub fn Picture.last_panel(self) -> Group { @panels.last() else panic("there's no panel") }
 
 // Returns a panel's marks after its title, with each link replaced by the marks that it leads to.
 pub fn Picture.shown(self, panel: Group) -> Group {
