@@ -5,7 +5,7 @@ import ../model { Sketch }
 import ../parser
 import ../reading { Reading }
 import ./layout { Pixel }
-import ./picture { Mark, Picture }
+import ./picture { Group, Mark, Picture }
 
 pub fn picture_of(text: Str) -> Text {
   frame = parser.parse(text)
@@ -30,6 +30,12 @@ pub fn Scene.is_at(self, pixel: Pixel, joint: Int) -> Bool {
 
 pub fn Scene.joins(self, mark: Mark, bar: (Int, Int)) -> Bool {
   @is_at(mark.pixel("x1", "y1"), bar.0) and @is_at(mark.pixel("x2", "y2"), bar.1)
+}
+
+// The panel shows each support and each joint's dot, once and in order.
+pub fn check_same_joints(seen: Picture, panel: Group) {
+  shapes = seen.joints.marks.filter(mark => mark.tag is "circle" | "polygon" | "line")
+  expect seen.shown(panel).marks.filter(mark => shapes.has(mark)) == shapes
 }
 
 // Where bars run along each other, larger ones are never painted over all of a smaller one.
