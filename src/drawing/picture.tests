@@ -88,6 +88,41 @@ pub fn Group.title(self) -> Text { @title_lines().map(mark => mark.text).join(" 
 
 pub fn Group.links(self) -> List<Text> { @all("use").map(mark => mark.get("href")) }
 
+// One of a key's labels, with how its sample's line looks and the color of any arrowhead on that.
+pub data KeyEntry { label: Text, look: Text, head: Text? = none }
+
+// Takes a panel's key out of it. That runs from the line before its first label to the panel's end.
+pub fn Group.take_key(edit self) -> List<KeyEntry> {
+  first_label = @marks.find_where(mark => mark.is_key_label()) else panic("there's no key")
+  start = @marks[..first_label].find_last_where(mark => mark.tag == "line")
+    else panic("the key has no sample")
+  var entries = List<KeyEntry>(), sample = List<Mark>()
+  for mark in @marks.split_off(start) {
+    if mark.is_key_label() {
+      entries.push(KeyEntry.of(mark.text, sample))
+      sample.clear()
+    } else if mark.tag != "/text" {
+      sample.push(mark)
+    }
+  }
+
+  expect sample.is_empty()
+  entries
+}
+
+fn KeyEntry.of(label: Str, sample: [Mark]) -> KeyEntry {
+  match sample.map(mark => mark.tag).join(" ") {
+    "line" => KeyEntry { label, look: sample[0].look() }
+    "line polygon" => KeyEntry { label, look: sample[0].look(), head: sample[1].get("fill") }
+    else => panic("the sample for {label} isn't a line or an arrow")
+  }
+}
+
+// A title is bold, and a joint's name has an anchor.
+fn Mark.is_key_label(self) -> Bool {
+  @tag == "text" and not @attributes.has("font-weight") and not @attributes.has("text-anchor")
+}
+
 // The faint bars and the joints are drawn once, and the panels link to them.
 pub data Picture {
   definitions: Group,
