@@ -8,7 +8,7 @@ import ./loading { Loading }
 import ./mixing { are_independent, is_mix_of }
 import ./motion { Motion, is_allowed, is_motion, stretch }
 import ./ordering
-import ./redundancy
+import ./redundancy { can_lose, is_critical }
 import ./solver { Space, satisfies }
 import ./splitting { cover, only_share_zero }
 import ./trimming
@@ -43,17 +43,18 @@ pub fn Findings.is_rigid(self) -> Bool { @wobble_count() == 0 }
 
 pub fn Findings.gives_way(self) -> Bool { @loading is some(:drives(_) | :unbalanced) }
 
-// Taking out all the spare bars at once gives the frame no new motion.
-spec fn can_lose_spares(frame: Frame, roles: [Role]) -> Bool {
-  roles.size == frame.bars.size and every velocities: Values {
-    if velocities.is_zero_from(2 * frame.joints.size)
-        and motion.respects_supports(frame, velocities)
-        and every index, bar in frame.bars {
-          roles[index] is :spare or stretch(frame, bar, velocities) == 0
-        } {
-      is_motion(frame, velocities)
-    }
+// Lists the bars that are marked as spare.
+spec fn spare_bars(roles: [Role]) -> [Size] {
+  opaque
+
+  claim every index: Size {
+    result.has(index) == (index < roles.size and roles[index] is :spare)
   }
+
+  if roles.size == 0 { return [] }
+
+  last = roles.size - 1
+  if roles[last] is :spare { spare_bars(roles[..last]) + [last] } else { spare_bars(roles[..last]) }
 }
 
 pub fn analyze(frame: Frame, should_trim: Bool = false) -> Findings {
@@ -80,20 +81,18 @@ pub fn analyze(frame: Frame, should_trim: Bool = false) -> Findings {
 
   claim bracing.each_removes_a_motion(frame, result.suggestions)
   claim clusters.are_right(frame, result.clusters)
-  claim can_lose_spares(frame, result.roles)
+  claim result.roles.size == frame.bars.size and can_lose(frame, spare_bars(result.roles))
 
   // The longest bars are picked, if they're asked for. Each is redundant, and they can all go.
   claim (result.trim is not none) == should_trim
   claim if result.trim is some(bars) {
     trimming.are_longest(frame, bars)
-      and trimming.can_lose(frame, bars)
-      and every bar in bars { not redundancy.is_critical(frame, bar) }
+      and can_lose(frame, bars)
+      and every bar in bars { not is_critical(frame, bar) }
   }
 
   // A bar is called critical just when losing it would loosen the frame.
-  claim every index, role in result.roles {
-    (role is :critical) == redundancy.is_critical(frame, index)
-  }
+  claim every index, role in result.roles { (role is :critical) == is_critical(frame, index) }
 
   // A supported frame that's called rigid can't move at all.
   claim if frame.joints.any(joint => joint.support is not none) and result.is_rigid() {
@@ -163,7 +162,7 @@ pub fn analyze(frame: Frame, should_trim: Bool = false) -> Findings {
 fn allowed_motions(frame: Frame, joint_order: [Size], edit roles: [Role]) -> Space {
   proved require roles.size == frame.bars.size, every role in roles { role is not :spare }
   claim result.unknown_count == 2 * frame.joints.size
-  claim can_lose_spares(frame, roles)
+  claim can_lose(frame, spare_bars(roles))
   claim every index, role in roles { role is :spare or role == (old roles)[index] }
   claim every velocities: Values {
     satisfies(velocities, result.equations) == is_allowed(frame, velocities)

@@ -4,25 +4,18 @@
 // load. A bar's equation follows from the others just when some self-stress puts a force in it.
 import ./frame { Frame }
 import ./mixing { combination, unit }
-import ./motion { respects_supports, stretch }
+import ./motion { is_motion, respects_supports, stretch }
 import ./narrowing { can_set, is_left }
 import ./solver { Equation, Space, Term, satisfies, totals_combine }
 import ./vector { Values }
 
 part proofs/redundancy
 
-// Without this bar the frame has a motion that it didn't have before, since it stretches the bar.
-pub spec fn is_critical(frame: Frame, lost: Size) -> Bool {
-  lost < frame.bars.size and any velocities: Values {
-    velocities.is_zero_from(2 * frame.joints.size)
-      and respects_supports(frame, velocities)
-      and every index, bar in frame.bars {
-        (stretch(frame, bar, velocities) != 0) == (index == lost)
-      }
-  }
-}
+// Losing this bar would loosen the frame.
+pub spec fn is_critical(frame: Frame, lost: Size) -> Bool { is_critical_without(frame, [], lost) }
 
-// The same, once the bars in `gone` have been taken out.
+// Once the bars in `gone` have been taken out, losing this one too would give the frame a new
+// motion: one that stretches it, and no other bar that's left.
 pub spec fn is_critical_without(frame: Frame, gone: [Size], lost: Size) -> Bool {
   lost < frame.bars.size and any velocities: Values {
     velocities.is_zero_from(2 * frame.joints.size)
@@ -30,6 +23,19 @@ pub spec fn is_critical_without(frame: Frame, gone: [Size], lost: Size) -> Bool 
       and every index, bar in frame.bars {
         gone.has(index) or (stretch(frame, bar, velocities) != 0) == (index == lost)
       }
+  }
+}
+
+// Taking out all these bars at once gives the frame no new motion.
+pub spec fn can_lose(frame: Frame, bars: [Size]) -> Bool {
+  every velocities: Values {
+    if velocities.is_zero_from(2 * frame.joints.size)
+        and respects_supports(frame, velocities)
+        and every index, bar in frame.bars {
+          bars.has(index) or stretch(frame, bar, velocities) == 0
+        } {
+      is_motion(frame, velocities)
+    }
   }
 }
 

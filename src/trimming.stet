@@ -4,10 +4,8 @@
 // Solving the frame again with its bars in order of length would tell that too, but on a truss with
 // a curved chord that order works from one end to the other, which is very slow.
 import ./frame { Frame }
-import ./motion { is_motion, respects_supports, stretch }
 import ./narrowing { leaders }
-import ./redundancy { Stresses, is_critical, is_critical_without }
-import ./vector { Values }
+import ./redundancy { Stresses, can_lose, is_critical, is_critical_without }
 
 part proofs/trimming
 
@@ -33,33 +31,13 @@ spec fn are_ranked(frame: Frame, bars: [Size]) -> Bool {
 
 // Losing this bar would loosen the frame, once those of `bars` that are preferred to it have gone.
 spec fn must_stay(frame: Frame, bars: [Size], bar: Size) -> Bool {
-  any velocities: Values {
-    velocities.is_zero_from(2 * frame.joints.size)
-      and respects_supports(frame, velocities)
-      and every index, each in frame.bars {
-        (bars.has(index) and is_preferred(frame, index, bar))
-          or (stretch(frame, each, velocities) != 0) == (index == bar)
-      }
-  }
+  is_critical_without(frame, bars.filter(other => is_preferred(frame, other, bar)), bar)
 }
 
 // The bars are in order of preference, and none is passed over that could have gone.
 pub spec fn are_longest(frame: Frame, bars: [Size]) -> Bool {
   are_ranked(frame, bars)
     and every bar in 0..frame.bars.size { bars.has(bar) or must_stay(frame, bars, bar) }
-}
-
-// Taking out all these bars at once gives the frame no new motion.
-pub spec fn can_lose(frame: Frame, bars: [Size]) -> Bool {
-  every velocities: Values {
-    if velocities.is_zero_from(2 * frame.joints.size)
-        and respects_supports(frame, velocities)
-        and every index, bar in frame.bars {
-          bars.has(index) or stretch(frame, bar, velocities) == 0
-        } {
-      is_motion(frame, velocities)
-    }
-  }
 }
 
 // Goes from the longest bar down, and takes each that can go along with those already taken.
