@@ -169,24 +169,21 @@ fn redundant_section(frame: Frame, findings: Findings) -> Text {
 
 fn spare_lines(frame: Frame, roles: [Role]) -> Text {
   spare = bar_names(frame, roles, role => role is :spare)
-  if spare.size == 1 { return "Only one of them can go.\n" }
-
-  "At most {spare.size} can go together, such as:\n{list_lines("", spare)}"
+  count = how_many_can_go(spare.size)
+  if spare.size == 1 { "{count}.\n" } else { "{count}, such as:\n{list_lines("", spare)}" }
 }
 
 fn trim_lines(frame: Frame, bars: [Size]) -> Text {
-  count: Text = if bars.size == 1 {
-    "Only one of them can go."
-  } else {
-    "At most {bars.size} can go together."
-  }
-
   rows = bars.map(index => Row {
     name: frame.bar_name(frame.bars[index]),
     value: length_text(frame, frame.bars[index]),
   })
 
-  "{count} To save the most length, take out:\n{padded_lines(rows)}"
+  "{how_many_can_go(bars.size)}. To save the most length, take out:\n{padded_lines(rows)}"
+}
+
+fn how_many_can_go(count: Int) -> Text {
+  if count == 1 { "Only one of them can go" } else { "At most {count} can go together" }
 }
 
 // A length is a square root, and is rounded just as a force is.
