@@ -57,16 +57,14 @@ spec fn spare_bars(roles: [Role]) -> [Size] {
   if roles[last] is :spare { spare_bars(roles[..last]) + [last] } else { spare_bars(roles[..last]) }
 }
 
+// Its claims are on the motions, the verdict, the clusters, the bars and the loads, in that order.
 pub fn analyze(frame: Frame, should_trim: Bool = false) -> Findings {
   // No reported motion stretches a bar or goes against a support.
   claim every flex in result.flexes { is_allowed(frame, flex.vector.values()) }
   claim every drift in result.drifts { is_allowed(frame, drift.vector.values()) }
 
-  // Each one really moves something.
-  claim every flex in result.flexes { not flex.vector.values().is_zero() }
-  claim every drift in result.drifts { not drift.vector.values().is_zero() }
-
-  // No motion is missed, and none is counted twice.
+  // No motion is missed, and none is counted twice. So each moves some joint, as
+  // `mixing.none_is_zero` proves.
   claim motion.are_all_motions(frame, result.flexes + result.drifts)
   claim are_independent(motion.parts_of(result.flexes + result.drifts))
 
@@ -78,21 +76,6 @@ pub fn analyze(frame: Frame, should_trim: Bool = false) -> Findings {
       is_mix_of(velocities, motion.parts_of(result.drifts))
     }
   }
-
-  claim bracing.each_removes_a_motion(frame, result.suggestions)
-  claim clusters.are_right(frame, result.clusters)
-  claim result.roles.size == frame.bars.size and can_lose(frame, spare_bars(result.roles))
-
-  // The longest bars are picked, if they're asked for. Each is redundant, and they can all go.
-  claim (result.trim is not none) == should_trim
-  claim if result.trim is some(bars) {
-    trimming.are_longest(frame, bars)
-      and can_lose(frame, bars)
-      and every bar in bars { not is_critical(frame, bar) }
-  }
-
-  // A bar is called critical just when losing it would loosen the frame.
-  claim every index, role in result.roles { (role is :critical) == is_critical(frame, index) }
 
   // A supported frame that's called rigid can't move at all.
   claim if frame.joints.any(joint => joint.support is not none) and result.is_rigid() {
@@ -108,8 +91,6 @@ pub fn analyze(frame: Frame, should_trim: Bool = false) -> Findings {
     any velocities: Values { is_motion(frame, velocities) and not velocities.is_zero() }
   }
 
-  claim result.is_supported == frame.joints.any(joint => joint.support is not none)
-
   // A frame with no supports is called rigid just when it can't change its shape.
   claim if frame.joints.all(joint => joint.support is none) {
     result.is_rigid() == every velocities: Values {
@@ -118,9 +99,30 @@ pub fn analyze(frame: Frame, should_trim: Bool = false) -> Findings {
   }
 
   // All the motions count against a supported frame, and only the changes of shape against another.
+  claim result.is_supported == frame.joints.any(joint => joint.support is not none)
   claim result.wobble_count()
     == result.flexes.size
       + if frame.joints.all(joint => joint.support is none) { 0 } else { result.drifts.size }
+
+  // Each cluster is a whole rigid body, or is all the joints that can't move.
+  claim clusters.are_right(frame, result.clusters)
+
+  // Each suggested bar removes a motion.
+  claim bracing.each_removes_a_motion(frame, result.suggestions)
+
+  // A bar is called critical just when losing it would loosen the frame.
+  claim every index, role in result.roles { (role is :critical) == is_critical(frame, index) }
+
+  // Every bar has a role, and the spare ones can all go at once.
+  claim result.roles.size == frame.bars.size and can_lose(frame, spare_bars(result.roles))
+
+  // The longest bars are picked, if they're asked for. Each is redundant, and they can all go.
+  claim (result.trim is not none) == should_trim
+  claim if result.trim is some(bars) {
+    trimming.are_longest(frame, bars)
+      and can_lose(frame, bars)
+      and every bar in bars { not is_critical(frame, bar) }
+  }
 
   // Loads are called carried just when they can be balanced, and no force is guessed or held back.
   claim (result.loading is none) == frame.joints.all(joint => joint.load is none)
@@ -140,8 +142,12 @@ pub fn analyze(frame: Frame, should_trim: Bool = false) -> Findings {
   prove motion.parts_of(motions_of(flexes) + motions_of(drifts)) == flexes.parts() + drifts.parts()
   proof splitting.bases_join(flexes, drifts, allowed)
   (flex_motions, drift_motions) = (motions_of(flexes), motions_of(drifts))
+
+  // If the frame wobbles, its first flex or its first drift shows that it can move.
   prove if flex_motions.size > 0 { is_motion(frame, flex_motions[0].vector.values()) }
   prove if drift_motions.size > 0 { is_motion(frame, drift_motions[0].vector.values()) }
+  prove if flex_motions.size > 0 { not flex_motions[0].vector.values().is_zero() }
+  prove if drift_motions.size > 0 { not drift_motions[0].vector.values().is_zero() }
   Findings {
     loading: if frame.is_loaded() {
       loading.judge(frame, joint_order, flex_motions, drift_motions)

@@ -77,3 +77,29 @@ pub proof fn mix_is_zero_at(values: Values, parts: [Values], index: Size) {
   require is_mix_of(values, parts), every each in parts { each.at(index) == 0 }
   claim values.at(index) == 0
 }
+
+// A part that was 0 could be taken by itself to make 0.
+pub proof fn none_is_zero(parts: [Values], one: Size) {
+  require are_independent(parts), one < parts.size
+  claim not parts[one].is_zero()
+
+  weights = range_list(0, parts.size).map(at => if at == one { 1 } else { 0 })
+  if parts[one].is_zero() {
+    prove every index: Size { mixed(parts, weights, index) == 0 } by {
+      nothing_counts(parts, weights, index)
+    }
+
+    prove Recipe { scale: 1, weights }.makes(Values { numbers: [] }, parts)
+    prove weights[one] == 1
+  }
+}
+
+proof fn nothing_counts(parts: [Values], weights: [Int], index: Size) {
+  require weights.size == parts.size
+  require every i in 0..parts.size { weights[i] == 0 or parts[i].at(index) == 0 }
+  claim mixed(parts, weights, index) == 0
+
+  if parts.size > 0 {
+    nothing_counts(parts[..parts.size - 1], weights[..parts.size - 1], index)
+  }
+}
