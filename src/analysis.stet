@@ -1,10 +1,10 @@
 // Works out all that the program has to say about a frame.
-import ./balance
+import ./balance_spec
 import ./body { keeps_shape }
 import ./bracing
 import ./clusters { Cluster }
 import ./frame { Bar, Frame }
-import ./loading { Loading }
+import ./load_verdict { LoadVerdict }
 import ./mixing { are_independent, is_mix_of }
 import ./motion { Motion, is_allowed, is_motion, stretch }
 import ./ordering
@@ -29,7 +29,7 @@ pub data Findings {
   roles: List<Role>,  // There's one for each bar.
   suggestions: List<Bar>,  // Each of these removes one more flex.
   trim: List<Size>?,  // The longest bars that can go together. It's none unless it was asked for.
-  loading: Loading?,  // It's none if the frame was given no loads.
+  load_verdict: LoadVerdict?,  // It's none if the frame was given no loads.
 }
 
 // The drifts that count as wobbling. A frame with no supports isn't meant to stay put.
@@ -41,7 +41,7 @@ pub fn Findings.wobble_count(self) -> Int { @flexes.size + @unwanted_drifts().si
 
 pub fn Findings.is_rigid(self) -> Bool { @wobble_count() == 0 }
 
-pub fn Findings.gives_way(self) -> Bool { @loading is some(:drives(_) | :unbalanced) }
+pub fn Findings.gives_way(self) -> Bool { @load_verdict is some(:drives(_) | :unbalanced) }
 
 // Lists the bars that are marked as spare.
 spec fn spare_bars(roles: [Role]) -> [Size] {
@@ -125,9 +125,14 @@ pub fn analyze(frame: Frame, should_trim: Bool = false) -> Findings {
   }
 
   // Loads are called carried just when they can be balanced, and no force is guessed or held back.
-  claim (result.loading is none) == frame.joints.all(joint => joint.load is none)
-  claim if result.loading is some(found) { (found is :carried(_)) == balance.can_balance(frame) }
-  claim if result.loading is some(found) { found.is_right(frame, result.flexes, result.drifts) }
+  claim (result.load_verdict is none) == frame.joints.all(joint => joint.load is none)
+  claim if result.load_verdict is some(found) {
+    (found is :carried(_)) == balance_spec.can_balance(frame)
+  }
+
+  claim if result.load_verdict is some(found) {
+    found.is_right(frame, result.flexes, result.drifts)
+  }
 
   joint_order = ordering.joint_order(frame)
   stresses = redundancy.Stresses.of(frame, joint_order)
@@ -149,8 +154,8 @@ pub fn analyze(frame: Frame, should_trim: Bool = false) -> Findings {
   prove if flex_motions.size > 0 { not flex_motions[0].vector.values().is_zero() }
   prove if drift_motions.size > 0 { not drift_motions[0].vector.values().is_zero() }
   Findings {
-    loading: if frame.is_loaded() {
-      loading.judge(frame, joint_order, flex_motions, drift_motions)
+    load_verdict: if frame.is_loaded() {
+      load_verdict.judge(frame, joint_order, flex_motions, drift_motions)
     } else {
       none
     },

@@ -7,9 +7,9 @@ import ./clusters { Cluster }
 import ./force { Force }
 import ./fraction { Fraction }
 import ./frame { Bar, Frame, Point }
-import ./loading { Loading }
+import ./load_verdict { LoadVerdict }
 import ./motion { Motion }
-import ./statics { Forces, Strain }
+import ./fixed_forces { Forces, Strain }
 import ./vector
 
 const list_width = 76.0
@@ -25,8 +25,8 @@ pub fn text(frame: Frame, findings: Findings) -> Text {
   sections.push(cluster_section(frame, findings.clusters))
   sections.push(critical_section(frame, findings.roles))
   sections.push(redundant_section(frame, findings))
-  if findings.loading is some(loading) {
-    sections.push(load_section(frame, loading, findings.is_rigid()))
+  if findings.load_verdict is some(judged) {
+    sections.push(load_section(frame, judged, findings.is_rigid()))
   }
 
   sections.join("\n")
@@ -202,15 +202,15 @@ fn bar_names(frame: Frame, roles: [Role], is_wanted: fn(Role) -> Bool) -> List<T
 }
 
 // Returns all that's said of the loads, short of the forces, in one line.
-pub fn load_summary(loading: Loading, is_rigid: Bool) -> Text {
-  start = load_verdict(loading, is_rigid)
-  if loading is :drives(motions) { "{start} {motion_numbers(motions).join(", ")}" } else { start }
+pub fn load_summary(judged: LoadVerdict, is_rigid: Bool) -> Text {
+  start = load_heading(judged, is_rigid)
+  if judged is :drives(motions) { "{start} {motion_numbers(motions).join(", ")}" } else { start }
 }
 
 fn motion_numbers(motions: [Size]) -> List<Text> { motions.map(index => "{index + 1}") }
 
-fn load_verdict(loading: Loading, is_rigid: Bool) -> Text {
-  match loading {
+fn load_heading(judged: LoadVerdict, is_rigid: Bool) -> Text {
+  match judged {
     :carried(_) if is_rigid => "Loads are carried."
     :carried(_) => "Loads are carried, but the least change in them may move the frame."
     :drives(_) => "Loads aren't carried. They drive these motions:"
@@ -218,14 +218,14 @@ fn load_verdict(loading: Loading, is_rigid: Bool) -> Text {
   }
 }
 
-fn load_section(frame: Frame, loading: Loading, is_rigid: Bool) -> Text {
-  details = match loading {
+fn load_section(frame: Frame, judged: LoadVerdict, is_rigid: Bool) -> Text {
+  details = match judged {
     :carried(forces) => force_lists(frame, forces)
     :drives(motions) => list_lines("", motion_numbers(motions))
     :unbalanced => ""
   }
 
-  "{load_verdict(loading, is_rigid)}\n{details}"
+  "{load_heading(judged, is_rigid)}\n{details}"
 }
 
 fn force_lists(frame: Frame, forces: Forces) -> Text {

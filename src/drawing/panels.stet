@@ -4,9 +4,9 @@ import markup
 import ../analysis { Findings, Role }
 import ../clusters { Cluster }
 import ../frame { Frame }
-import ../loading { Loading }
+import ../load_verdict { LoadVerdict }
 import ../report { Wobble }
-import ../statics { Forces, Strain }
+import ../fixed_forces { Forces, Strain }
 import ./arrows
 import ./bars { PaintedBar }
 import ./canvas { Canvas, Marks }
@@ -26,8 +26,8 @@ pub data Panel { title: Text, content: List<Html>, extra_height: F64 = 0.0 }
 pub fn all(canvas: Canvas, findings: Findings) -> List<Panel> {
   var panels: List<Panel> = [role_panel(canvas, findings), cluster_panel(canvas, findings.clusters)]
   for wobble in report.wobbles(findings) { panels.push(motion_panel(canvas, wobble)) }
-  if findings.loading is some(loading) {
-    panels.push(load_panel(canvas, loading, findings.is_rigid()))
+  if findings.load_verdict is some(judged) {
+    panels.push(load_panel(canvas, judged, findings.is_rigid()))
   }
 
   panels
@@ -104,17 +104,17 @@ fn motion_panel(canvas: Canvas, wobble: Wobble) -> Panel {
   Panel { title: wobble.title, content: canvas.paint(:faint, marks) }
 }
 
-fn load_panel(canvas: Canvas, loading: Loading, is_rigid: Bool) -> Panel {
+fn load_panel(canvas: Canvas, judged: LoadVerdict, is_rigid: Bool) -> Panel {
   loads = arrows.for_loads(canvas.frame, canvas.layout)
-  drawn = if loading is :carried(forces) {
+  drawn = if judged is :carried(forces) {
     canvas.paint(:colored, Marks { bars: bars_by_force(canvas, forces), arrows: loads })
   } else {
     canvas.paint(:faint, Marks { arrows: loads })
   }
 
   Panel {
-    title: report.load_summary(loading, is_rigid),
-    content: drawn + load_key(canvas, has_forces: loading is :carried(_)).marks,
+    title: report.load_summary(judged, is_rigid),
+    content: drawn + load_key(canvas, has_forces: judged is :carried(_)).marks,
     extra_height: key_height,
   }
 }

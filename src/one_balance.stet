@@ -1,4 +1,5 @@
-// Finds one set of bar forces that balances a frame's loads, if no motion is driven.
+// Finds one set of bar forces that balances a frame's loads, if they drive no motion. There may be
+// others, and fixed_forces.stet works out what they all have in common.
 //
 // It adds the bars one at a time, and keeps for each a motion that it was the first to stop. That
 // motion stretches no earlier bar, and the forces do no work in it overall. So once the later bars'

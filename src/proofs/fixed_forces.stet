@@ -1,4 +1,4 @@
-part of statics
+part of fixed_forces
 
 // Adding a self-stress to a balance gives another, in which the amount differs.
 proof fn stress_changes(stresses: Space, example: Values, amount: Equation, stress: Values) {

@@ -4,8 +4,8 @@
 // equations, and then a scale for the loads, which is the others' common denominator. Any two
 // balances differ by a self-stress, so a force is fixed just when no self-stress changes it.
 import big { Integer }
-import ./balance { Amount, can_balance, can_give, is_balance, is_held, needed }
-import ./balancing
+import ./balance_spec { Amount, can_balance, can_give, is_balance, is_held, needed }
+import ./one_balance
 import ./force { Force }
 import ./fraction { Fraction }
 import ./frame { Frame, Support }
@@ -15,7 +15,7 @@ import ./redundancy
 import ./solver { Equation, Space, Term, satisfies, totals_combine }
 import ./vector { Values, Vector }
 
-part proofs/statics
+part proofs/fixed_forces
 
 // A force is none if balance doesn't fix it. A bar's is positive in tension.
 pub data Forces { bars: List<Force?>, supports: List<Reaction> }
@@ -109,8 +109,8 @@ fn support_needs(frame: Frame) -> List<Equation> {
         == needed(frame, values, unknown)
     }
   } by {
-    balance.pulls_are_work(frame, equations, frame.bars.size, values, unknown)
-    balance.load_is_work(frame, frame.joints.size, unknown)
+    balance_spec.pulls_are_work(frame, equations, frame.bars.size, values, unknown)
+    balance_spec.load_is_work(frame, frame.joints.size, unknown)
   }
 
   redundancy.balance_equations(motion.unknown_count(frame), equations)
@@ -163,7 +163,7 @@ fn Balances.of(frame: Frame, joint_order: [Size], needs: [Equation]) -> Balances
     conditions.append(joint_conditions(support, needs[2 * joint], needs[2 * joint + 1]))
   }
 
-  (tensions, scale) = fraction.over_one_denominator(balancing.tensions(frame, joint_order))
+  (tensions, scale) = fraction.over_one_denominator(one_balance.tensions(frame, joint_order))
   example = Vector.of(tensions + [scale])
   if not conditions.all(condition => condition.holds_for(example)) {
     panic("loads that drive no motion can be balanced")

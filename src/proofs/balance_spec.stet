@@ -1,4 +1,4 @@
-part of balance
+part of balance_spec
 
 // This is the principle of virtual work: loads that can be balanced do no work in any motion.
 pub proof fn balanced_loads_do_no_work(frame: Frame, velocities: Values) {

@@ -10,7 +10,7 @@ import ./redundancy
 import ./solver { Equation }
 import ./vector { Values }
 
-part proofs/balance
+part proofs/balance_spec
 
 pub spec fn scale(frame: Frame, forces: Values) -> Int { forces.at(frame.bars.size) }
 
