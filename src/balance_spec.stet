@@ -3,10 +3,10 @@
 // A set of forces has a number for each bar, and then a scale. A bar's tension is its length times
 // its number over the scale. As in a motion, an unknown is a joint and an axis: 2j for x, and 2j +
 // 1 for y.
+import ./balance_equations
 import ./frame { Bar, Frame, Point, Support }
 import ./mixing { unit }
 import ./motion { is_allowed, keeps_lengths, load_work, respects_supports, stretch }
-import ./redundancy
 import ./solver { Equation }
 import ./vector { Values }
 

@@ -4,14 +4,14 @@
 // equations, and then a scale for the loads, which is the others' common denominator. Any two
 // balances differ by a self-stress, so a force is fixed just when no self-stress changes it.
 import big { Integer }
+import ./balance_equations
 import ./balance_spec { Amount, can_balance, can_give, is_balance, is_held, needed }
-import ./one_balance
 import ./force { Force }
 import ./fraction { Fraction }
 import ./frame { Frame, Support }
 import ./mixing { combination, unit }
 import ./motion
-import ./redundancy
+import ./one_balance
 import ./solver { Equation, Space, Term, satisfies, totals_combine }
 import ./vector { Values, Vector }
 
@@ -105,7 +105,7 @@ fn support_needs(frame: Frame) -> List<Equation> {
   equations = frame.bars.map(bar => motion.bar_equation(frame, bar)) + [motion.load_equation(frame)]
   prove every unknown in 0..2 * frame.joints.size {
     every values: Values {
-      redundancy.work(equations, equations.size, values, unit(unknown))
+      balance_equations.work(equations, equations.size, values, unit(unknown))
         == needed(frame, values, unknown)
     }
   } by {
@@ -113,7 +113,7 @@ fn support_needs(frame: Frame) -> List<Equation> {
     balance_spec.load_is_work(frame, frame.joints.size, unknown)
   }
 
-  redundancy.balance_equations(motion.unknown_count(frame), equations)
+  balance_equations.of(motion.unknown_count(frame), equations)
 }
 
 // Says that a joint needs no force but what its support can give.

@@ -3,9 +3,9 @@
 // Bars and supports do no work in a motion that the frame allows. So they can balance the loads
 // just when the loads do none either.
 import ./balance_spec { can_balance }
+import ./fixed_forces { Forces }
 import ./frame { Frame }
 import ./motion { Motion, is_allowed, load_work }
-import ./fixed_forces { Forces }
 
 pub type LoadVerdict =
   | carried(Forces)     // The bars and supports can balance the loads.

@@ -2,6 +2,7 @@
 //
 // A *self-stress* is a set of forces in the bars and supports that balances at every joint, with no
 // load. A bar's equation follows from the others just when some self-stress puts a force in it.
+import ./balance_equations { work }
 import ./frame { Frame }
 import ./mixing { combination, unit }
 import ./motion { is_motion, respects_supports, stretch }
@@ -89,7 +90,7 @@ fn self_stresses(frame: Frame, equations: [Equation], joint_order: [Size]) -> Sp
     result.has(forces) == is_stress(equations, 2 * frame.joints.size, forces)
   }
 
-  balances = balance_equations(motion.unknown_count(frame), equations)
+  balances = balance_equations.of(motion.unknown_count(frame), equations)
   var stresses = Space.unconstrained(equations.size)
   for turn, joint in joint_order {
     invariant every done in joint_order[..turn] { done < frame.joints.size }
@@ -135,52 +136,4 @@ fn ever_set(space: Space, count: Size) -> List<Bool> {
   }
 
   is_set
-}
-
-// Transposes the equations. The new unknowns are a force for each bar or support, and each new
-// equation says that those forces balance at one joint, along one axis.
-pub fn balance_equations(unknown_count: Size, equations: [Equation]) -> List<Equation> {
-  claim result.size == unknown_count
-  claim every unknown in 0..unknown_count {
-    every forces: Values {
-      result[unknown].total(forces) == work(equations, equations.size, forces, unit(unknown))
-    }
-  }
-
-  var balances = List.filled(unknown_count, Equation { terms: [] })
-  for index, equation in equations {
-    invariant every unknown in 0..unknown_count {
-      every forces: Values {
-        balances[unknown].total(forces) == work(equations, index, forces, unit(unknown))
-      }
-    }
-
-    add_force(edit balances, index, equation)
-  }
-
-  balances
-}
-
-// Adds what the force with this index does at each of its equation's unknowns.
-fn add_force(edit balances: [Equation], index: Size, equation: Equation) {
-  claim every unknown in 0..balances.size {
-    every forces: Values {
-      balances[unknown].total(forces)
-        == (old balances)[unknown].total(forces) + forces.at(index) * equation.total(unit(unknown))
-    }
-  }
-
-  for at, term in equation.terms {
-    invariant every unknown in 0..balances.size {
-      every forces: Values {
-        balances[unknown].total(forces)
-          == (old balances)[unknown].total(forces)
-            + forces.at(index) * equation.terms[..at].sum(
-              done => done.coefficient.value() * unit(unknown).at(done.unknown)
-            )
-      }
-    }
-
-    balances[term.unknown].terms.push(Term { unknown: index, coefficient: term.coefficient })
-  }
 }

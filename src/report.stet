@@ -4,12 +4,12 @@ import unicode
 import unicode/wrapping
 import ./analysis { Findings, Role }
 import ./clusters { Cluster }
+import ./fixed_forces { Forces, Strain }
 import ./force { Force }
 import ./fraction { Fraction }
 import ./frame { Bar, Frame, Point }
 import ./load_verdict { LoadVerdict }
 import ./motion { Motion }
-import ./fixed_forces { Forces, Strain }
 import ./vector
 
 const list_width = 76.0

@@ -3,10 +3,10 @@
 import markup
 import ../analysis { Findings, Role }
 import ../clusters { Cluster }
+import ../fixed_forces { Forces, Strain }
 import ../frame { Frame }
 import ../load_verdict { LoadVerdict }
 import ../report { Wobble }
-import ../fixed_forces { Forces, Strain }
 import ./arrows
 import ./bars { PaintedBar }
 import ./canvas { Canvas, Marks }

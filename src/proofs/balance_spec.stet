@@ -126,7 +126,7 @@ pub proof fn pulls_are_work(
     equations[index].total(unit(unknown)) == stretch(frame, bar, unit(unknown))
   }
 
-  claim redundancy.work(equations, count, forces, unit(unknown))
+  claim balance_equations.work(equations, count, forces, unit(unknown))
     == -pulls(frame, count, forces, unknown)
 
   if count > 0 { pulls_are_work(frame, equations, count - 1, forces, unknown) }

@@ -1,14 +1,5 @@
 part of redundancy
 
-// The sum of the first `count` equations' totals, each times its force.
-pub spec fn work(equations: [Equation], count: Int, forces: Values, velocities: Values) -> Int {
-  require 0 <= count <= equations.size
-
-  if count == 0 { return 0 }
-  work(equations, count - 1, forces, velocities)
-    + forces.at(count - 1) * equations[count - 1].total(velocities)
-}
-
 // The forces balance if they do no work when any one unknown changes alone.
 spec fn is_stress(equations: [Equation], unknown_count: Size, forces: Values) -> Bool {
   forces.is_zero_from(equations.size) and every unknown in 0..unknown_count {
