@@ -48,7 +48,7 @@ fn check_clusters(frame: Frame, sketch: Sketch) {
   motions = all_motions(frame, findings)
   joints = List.filled_by(frame.joints.size, joint => Size(joint))
   for index, (a, b) in sketch.bars {
-    body = joints.filter(joint => motions.all(motion => sketch.is_carried(motion, a, b, joint)))
+    body = joints.filter(joint => motions.all(motion => sketch.is_welded(motion, a, b, joint)))
     homes = findings.clusters.filter(cluster => cluster.bars.has(index))
     expect homes.map(cluster => cluster.joints) == [body]
   }

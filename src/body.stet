@@ -6,7 +6,8 @@ import ./vector { Values }
 // A slide, and a turn about the origin. Their rates are fractions, whose denominator is `scale`.
 pub spec data Body { scale: Int, slide_x: Int, slide_y: Int, spin: Int }
 
-pub spec fn Body.carries(self, frame: Frame, joint: Int, velocities: Values) -> Bool {
+// The joint has the velocity that this slide and turn give it.
+pub spec fn Body.includes(self, frame: Frame, joint: Int, velocities: Values) -> Bool {
   if not 0 <= joint < frame.joints.size { return false }
 
   at = frame.joints[joint].at
@@ -17,14 +18,14 @@ pub spec fn Body.carries(self, frame: Frame, joint: Int, velocities: Values) -> 
 
 pub spec fn move_as_one(frame: Frame, joints: [Size], velocities: Values) -> Bool {
   any body: Body {
-    every joint in joints { body.carries(frame, joint, velocities) }
+    every joint in joints { body.includes(frame, joint, velocities) }
   }
 }
 
 // The whole frame moves as one body.
 pub spec fn keeps_shape(frame: Frame, velocities: Values) -> Bool {
   any body: Body {
-    every joint in 0..frame.joints.size { body.carries(frame, joint, velocities) }
+    every joint in 0..frame.joints.size { body.includes(frame, joint, velocities) }
   }
 }
 
@@ -91,12 +92,12 @@ pub spec fn Body.of(frame: Frame, bar: Bar, velocities: Values) -> Body {
   }
 }
 
-// If a bar keeps its length and a triangle on it keeps its shape, the bar's body carries its tip.
-pub proof fn carried_by_bar(frame: Frame, bar: Bar, joint: Size, velocities: Values) {
+// If a bar keeps its length and a triangle on it keeps its shape, its tip moves with the bar.
+pub proof fn welded_to_bar(frame: Frame, bar: Bar, joint: Size, velocities: Values) {
   require frame.has_ends(bar), joint < frame.joints.size
   require frame.joints[bar.from].at != frame.joints[bar.to].at
   require stretch(frame, bar, velocities) == 0, keeps_triangle(frame, bar, joint, velocities)
-  claim Body.of(frame, bar, velocities).carries(frame, joint, velocities)
+  claim Body.of(frame, bar, velocities).includes(frame, joint, velocities)
 
   frame.joints[bar.from].at.x.equals_by_value(frame.joints[bar.to].at.x)
   frame.joints[bar.from].at.y.equals_by_value(frame.joints[bar.to].at.y)
@@ -138,7 +139,7 @@ pub proof fn one_body_is_rigid(
   claim stretch(frame, bar, velocities) == 0 and keeps_triangle(frame, bar, joint, velocities)
 
   prove every body: Body {
-    if every member in joints { body.carries(frame, member, velocities) } {
+    if every member in joints { body.includes(frame, member, velocities) } {
       stretch(frame, bar, velocities) == 0 and keeps_triangle(frame, bar, joint, velocities)
     }
   } by {
@@ -147,8 +148,8 @@ pub proof fn one_body_is_rigid(
 }
 
 proof fn Body.is_rigid(self, frame: Frame, bar: Bar, joint: Size, velocities: Values) {
-  require @carries(frame, bar.from, velocities), @carries(frame, bar.to, velocities)
-  require @carries(frame, joint, velocities)
+  require @includes(frame, bar.from, velocities), @includes(frame, bar.to, velocities)
+  require @includes(frame, joint, velocities)
   claim stretch(frame, bar, velocities) == 0 and keeps_triangle(frame, bar, joint, velocities)
 
   (side_x, side_y) = offset(frame, bar.from, bar.to)
@@ -189,15 +190,15 @@ pub proof fn spine_decides_shape(frame: Frame, spine: Bar, velocities: Values) {
   if stretch(frame, spine, velocities) == 0
       and every joint in 0..frame.joints.size { keeps_triangle(frame, spine, joint, velocities) } {
     prove every joint in 0..frame.joints.size {
-      Body.of(frame, spine, velocities).carries(frame, joint, velocities)
+      Body.of(frame, spine, velocities).includes(frame, joint, velocities)
     } by {
-      carried_by_bar(frame, spine, joint, velocities)
+      welded_to_bar(frame, spine, joint, velocities)
     }
   }
 
   prove every body: Body {
     every joint in 0..frame.joints.size {
-      if every member in 0..frame.joints.size { body.carries(frame, member, velocities) } {
+      if every member in 0..frame.joints.size { body.includes(frame, member, velocities) } {
         stretch(frame, spine, velocities) == 0 and keeps_triangle(frame, spine, joint, velocities)
       }
     }
@@ -218,12 +219,12 @@ pub proof fn heap_keeps_shape(frame: Frame, velocities: Values) {
 
   slide = Body { scale: 1, slide_x: velocities.at(0), slide_y: velocities.at(1), spin: 0 }
   prove every joint in 0..frame.joints.size {
-    slide.carries(frame, joint, velocities) == moves_like_first(joint, velocities)
+    slide.includes(frame, joint, velocities) == moves_like_first(joint, velocities)
   }
 
   prove every body: Body {
     every joint in 0..frame.joints.size {
-      if body.carries(frame, 0, velocities) and body.carries(frame, joint, velocities) {
+      if body.includes(frame, 0, velocities) and body.includes(frame, joint, velocities) {
         moves_like_first(joint, velocities)
       }
     }

@@ -162,7 +162,7 @@ fn body_around(frame: Frame, motions: [Motion], movers: [List<Size>], seed: Size
     joint => moves_with(frame, motions, movers, frame.bars[seed], joint),
   )
   cluster = cluster_of(frame, false, is_member)
-  proof carried_joints_are_body(frame, seed, cluster.joints)
+  proof welded_joints_are_body(frame, seed, cluster.joints)
   cluster
 }
 
@@ -200,9 +200,9 @@ fn moves_with(
 ) -> Bool {
   require frame.has_ends(bar), joint < frame.joints.size
   proved require are_all_motions(frame, motions), are_movers(movers, frame, motions)
-  claim result == is_carried(frame, bar, joint)
+  claim result == is_welded(frame, bar, joint)
 
-  equations = motion.carried_equations(frame, bar, joint)
+  equations = motion.welded_equations(frame, bar, joint)
   proof motions_decide(frame, motions, equations)
   if not all_satisfy(motions, movers[joint], equations) { return false }
   if not all_satisfy(motions, movers[bar.from], equations) { return false }

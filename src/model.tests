@@ -151,7 +151,7 @@ pub fn Sketch.drift_count(self) -> Int {
 }
 
 // Whether a joint has the velocity that it would have if it were welded to the bar from a to b.
-pub fn Sketch.is_carried(self, motion: [Integer], a: Int, b: Int, joint: Int) -> Bool {
+pub fn Sketch.is_welded(self, motion: [Integer], a: Int, b: Int, joint: Int) -> Bool {
   (bar, arm) = (@joints[b].minus(@joints[a]), @joints[joint].minus(@joints[a]))
 
   // The bar turns at the rate spin / square.

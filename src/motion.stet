@@ -202,7 +202,7 @@ pub fn load_equation(frame: Frame) -> Equation {
 }
 
 // Says that a joint moves as if it were welded to a bar, given that the bar keeps its length.
-pub fn carried_equations(frame: Frame, bar: Bar, joint: Size) -> List<Equation> {
+pub fn welded_equations(frame: Frame, bar: Bar, joint: Size) -> List<Equation> {
   require frame.has_ends(bar), joint < frame.joints.size
   claim every velocities: Values {
     satisfies(velocities, result) == keeps_triangle(frame, bar, joint, velocities)
@@ -256,7 +256,7 @@ pub fn one_body_equations(frame: Frame) -> List<Equation> {
   spine_equations(frame, Bar { from: 0, to: other })
 }
 
-// Says that the spine keeps its length, and carries all the joints.
+// Says that the spine keeps its length, and that every joint moves as if it were welded to it.
 fn spine_equations(frame: Frame, spine: Bar) -> List<Equation> {
   proved require frame.has_ends(spine), frame.joints[spine.from].at != frame.joints[spine.to].at
   claim every velocities: Values {
@@ -273,7 +273,7 @@ fn spine_equations(frame: Frame, spine: Bar) -> List<Equation> {
           and every done in 0..joint { keeps_triangle(frame, spine, done, velocities) })
     }
 
-    equations.append(carried_equations(frame, spine, joint))
+    equations.append(welded_equations(frame, spine, joint))
   }
 
   equations

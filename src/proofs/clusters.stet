@@ -51,35 +51,35 @@ proof fn motions_decide(frame: Frame, motions: [Motion], equations: [Equation]) 
 }
 
 // The joint always moves as if it were welded to the bar.
-spec fn is_carried(frame: Frame, bar: Bar, joint: Size) -> Bool {
+spec fn is_welded(frame: Frame, bar: Bar, joint: Size) -> Bool {
   frame.has_ends(bar) and joint < frame.joints.size and every velocities: Values {
     if is_motion(frame, velocities) { keeps_triangle(frame, bar, joint, velocities) }
   }
 }
 
-proof fn carried_joints_are_body(frame: Frame, seed: Size, joints: [Size]) {
+proof fn welded_joints_are_body(frame: Frame, seed: Size, joints: [Size]) {
   require seed < frame.bars.size
   require every joint: Size {
-    joints.has(joint) == is_carried(frame, frame.bars[seed], joint)
+    joints.has(joint) == is_welded(frame, frame.bars[seed], joint)
   }
 
   claim joints.has(frame.bars[seed].from) and joints.has(frame.bars[seed].to)
   claim is_whole_body(frame, joints)
 
   bar = frame.bars[seed]
-  prove is_carried(frame, bar, bar.from) and is_carried(frame, bar, bar.to)
+  prove is_welded(frame, bar, bar.from) and is_welded(frame, bar, bar.to)
   prove every velocities: Values {
     if is_motion(frame, velocities) { move_as_one(frame, joints, velocities) }
   } by {
     prove every joint in joints {
-      Body.of(frame, bar, velocities).carries(frame, joint, velocities)
+      Body.of(frame, bar, velocities).includes(frame, joint, velocities)
     } by {
-      body.carried_by_bar(frame, bar, joint, velocities)
+      body.welded_to_bar(frame, bar, joint, velocities)
     }
   }
 
   prove every other in 0..frame.joints.size {
-    if is_rigid(frame, joints + [other]) { is_carried(frame, bar, other) }
+    if is_rigid(frame, joints + [other]) { is_welded(frame, bar, other) }
   } by {
     prove every velocities: Values {
       if is_motion(frame, velocities) { keeps_triangle(frame, bar, other, velocities) }
