@@ -1,6 +1,7 @@
-// An exact force, and how it's rounded for the report.
+// An exact force, and how the report writes it.
 import big { Integer }
 import ./fraction { Fraction }
+import ./rounding
 
 // It's `ratio` times the square root of `square`, since a bar's length is seldom a fraction.
 pub data Force { ratio: Fraction, square: Integer } where square.sign() > 0
@@ -27,12 +28,7 @@ fn Force.squared_times(self, factor: Integer) -> Integer {
 
 // Returns its size to three decimals, with halves rounded up.
 pub fn Force.size_text(self) -> Text {
-  // Rounding down, before and after the root, gives the whole number of half thousandths in it.
-  scaled = @squared_times(Integer.from_int(2000)).div_rem_floor(@ratio.bottom.pow(2))
-    else panic("a denominator isn't 0")
-  halves = scaled.quotient.magnitude.sqrt().to_integer()
-  digits = halves.add_int(1).shr(1).decimal().pad_start(4, '0')
-  "{digits[..digits.size - 3]}.{digits[digits.size - 3..]}"
+  rounding.root_text(@ratio.top.pow(2).mul(@square), @ratio.bottom.pow(2))
 }
 
 // Only a force of exactly 0 is "0", and a tiny one keeps its sign.

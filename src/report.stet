@@ -6,10 +6,10 @@ import ./analysis { Findings, Role }
 import ./clusters { Cluster }
 import ./fixed_forces { Forces, Strain }
 import ./force { Force }
-import ./fraction { Fraction }
 import ./frame { Bar, Frame, Point }
 import ./load_verdict { LoadVerdict }
 import ./motion { Motion }
+import ./rounding
 import ./vector
 
 const list_width = 76.0
@@ -186,10 +186,8 @@ fn how_many_can_go(count: Int) -> Text {
   if count == 1 { "Only one of them can go" } else { "At most {count} can go together" }
 }
 
-// A length is a square root, and is rounded just as a force is.
 fn length_text(frame: Frame, bar: Bar) -> Text {
-  square = frame.step(bar.from, bar.to).squared_length()
-  Force { ratio: Fraction.whole(Integer.from_int(1)), square }.size_text()
+  rounding.root_text(frame.step(bar.from, bar.to).squared_length(), Integer.from_int(1))
 }
 
 fn bar_names(frame: Frame, roles: [Role], is_wanted: fn(Role) -> Bool) -> List<Text> {
