@@ -61,11 +61,7 @@ pub spec fn Forces.are_right(self, frame: Frame) -> Bool {
 }
 
 spec fn is_bar_force(frame: Frame, index: Int, force: Force?) -> Bool {
-  if not 0 <= index < frame.bars.size { return false }
-
-  (from, to) = (frame.joints[frame.bars[index].from].at, frame.joints[frame.bars[index].to].at)
-  (run, rise) = (to.x.value() - from.x.value(), to.y.value() - from.y.value())
-  tells(frame, :in_bar(index), run * run + rise * rise, force)
+  0 <= index < frame.bars.size and tells(frame, :in_bar(index), frame.squared_length(index), force)
 }
 
 spec fn Reaction.is_right(self, frame: Frame) -> Bool {

@@ -52,3 +52,12 @@ pub fn Frame.bar_name(self, bar: Bar) -> Text { "{@joints[bar.from].name}-{@join
 
 // Returns the step from one joint to another.
 pub fn Frame.step(self, from: Size, to: Size) -> Point { @joints[to].at.minus(@joints[from].at) }
+
+// What claims mean by the squared length of the bar with this index. It's 0 if there's no such bar.
+pub spec fn Frame.squared_length(self, index: Int) -> Int {
+  if not 0 <= index < @bars.size { return 0 }
+
+  (from, to) = (@joints[@bars[index].from].at, @joints[@bars[index].to].at)
+  (run, rise) = (to.x.value() - from.x.value(), to.y.value() - from.y.value())
+  run * run + rise * rise
+}

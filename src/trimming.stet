@@ -9,18 +9,10 @@ import ./redundancy { Stresses, can_lose, is_critical, is_critical_without }
 
 part proofs/trimming
 
-spec fn squared_length(frame: Frame, index: Size) -> Int {
-  if index >= frame.bars.size { return 0 }
-
-  (from, to) = (frame.joints[frame.bars[index].from].at, frame.joints[frame.bars[index].to].at)
-  (run, rise) = (to.x.value() - from.x.value(), to.y.value() - from.y.value())
-  run * run + rise * rise
-}
-
 // A longer bar is preferred, or the earlier of two that are exactly as long.
 spec fn is_preferred(frame: Frame, bar: Size, other: Size) -> Bool {
-  squared_length(frame, bar) > squared_length(frame, other)
-    or (squared_length(frame, bar) == squared_length(frame, other) and bar < other)
+  frame.squared_length(bar) > frame.squared_length(other)
+    or (frame.squared_length(bar) == frame.squared_length(other) and bar < other)
 }
 
 spec fn are_ranked(frame: Frame, bars: [Size]) -> Bool {
@@ -57,7 +49,7 @@ fn longest_first(frame: Frame) -> List<Size> {
   claim are_ranked(frame, result) and every bar in 0..frame.bars.size { result.has(bar) }
 
   squares = frame.bars.map(bar => frame.step(bar.from, bar.to).squared_length())
-  prove every bar in 0..frame.bars.size { squares[bar].value() == squared_length(frame, bar) }
+  prove every bar in 0..frame.bars.size { squares[bar].value() == frame.squared_length(bar) }
   var bars = List.filled_by(frame.bars.size, index => Size(index))
   bars.sort_with((a, b) => (squares[b].compare(squares[a]), a) < (0, b))
   bars
