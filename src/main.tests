@@ -5,15 +5,19 @@ import server/scenarios {
 }
 import ./samples { Sample }
 
-const triangle = """
-  joint A 0 0
-  joint B 4 0
-  joint C 2 3
-  bar A B
-  bar B C
-  bar C A
-  pin A
-  roller B 1 0
+const bare_triangle = "joint A 0 0\njoint B 4 0\njoint C 2 3\nbar A B\nbar B C\nbar C A\n"
+const triangle: Text = bare_triangle + "pin A\nroller B 1 0"
+const triangle_report = """
+  Rigid: no joint can move.
+  3 joints, 3 bars, 2 supports
+
+  Rigid clusters:
+    held still: A, B, C
+
+  Critical bars (losing any one would loosen the frame):
+    A-B, B-C, C-A
+
+  Redundant bars: none\n
   """
 
 fn with_tool(scene: fn()) {
@@ -50,9 +54,8 @@ test "a frame that wobbles exits with 1" with scenarios {
 test "a frame that keeps its shape exits with 0 if it has no supports, and 1 if it has too few"
     with scenarios {
   with_tool(() => {
-    on_one_pin = triangle.replace("roller B 1 0", "")
-    expect run_command("", input: on_one_pin).exit_code == 1
-    expect run_command("", input: on_one_pin.replace("pin A", "")).exit_code == 0
+    expect run_command("", input: bare_triangle + "pin A").exit_code == 1
+    expect run_command("", input: bare_triangle).exit_code == 0
   })
 }
 
@@ -86,51 +89,33 @@ test "bad input exits with 2" with scenarios {
 }
 
 test "a lone CR ends a comment, so the statements after it count" with scenarios {
-  with_tool(() => {
-    expect run_command("", input: "{triangle}\n# the hanger\rjoint D 2 5\rbar C D\r")
-      == CommandResult {
-        exit_code: 1,
-        stdout: """
-          Wobbles: it has 1 independent motion.
-          4 joints, 4 bars, 2 supports
+  frame = "{triangle}\n# the hanger\rjoint D 2 5\rbar C D\r"
+  report = """
+    Wobbles: it has 1 independent motion.
+    4 joints, 4 bars, 2 supports
 
-          Motion 1 changes its shape:
-            D → (1, 0)
+    Motion 1 changes its shape:
+      D → (1, 0)
 
-          Suggested bars (each removes one motion):
-            bar A D
+    Suggested bars (each removes one motion):
+      bar A D
 
-          Rigid clusters:
-            held still: A, B, C
-            bars on their own: C-D
+    Rigid clusters:
+      held still: A, B, C
+      bars on their own: C-D
 
-          Critical bars (losing any one would loosen the frame):
-            A-B, B-C, C-A, C-D
+    Critical bars (losing any one would loosen the frame):
+      A-B, B-C, C-A, C-D
 
-          Redundant bars: none\n
-          """,
-      }
-  })
+    Redundant bars: none\n
+    """
+  check_report(frame, report, exit_code: 1)
 }
 
 test "a file whose lines all end with CR is read" with scenarios {
   with_tool(() => {
     write_file("old.frame", "# a triangle\n{triangle}\n".replace("\n", "\r"))
-    expect run_command("old.frame") == CommandResult {
-      exit_code: 0,
-      stdout: """
-        Rigid: no joint can move.
-        3 joints, 3 bars, 2 supports
-
-        Rigid clusters:
-          held still: A, B, C
-
-        Critical bars (losing any one would loosen the frame):
-          A-B, B-C, C-A
-
-        Redundant bars: none\n
-        """,
-    }
+    expect run_command("old.frame") == CommandResult { exit_code: 0, stdout: triangle_report }
   })
 }
 
@@ -334,16 +319,11 @@ test "loads that aren't carried are told by the motions that they drive" with sc
     Loads aren't carried. They drive these motions:
       2, 3\n
     """
-  with_tool(() => {
-    expect run_command("", input: frame) == CommandResult { exit_code: 1, stdout: report }
-  })
+  check_report(frame, report, exit_code: 1)
 }
 
 test "a rigid frame exits with 1 if its loads would turn it" with scenarios {
-  frame = """
-    joint A 0 0\njoint B 4 0\njoint C 2 3
-    bar A B\nbar B C\nbar C A\nload A 0 5\nload B 0 -5
-    """
+  frame = bare_triangle + "load A 0 5\nload B 0 -5"
   report = """
     Rigid: it keeps its shape, though it has no supports to keep it in place.
     3 joints, 3 bars, 0 supports
@@ -358,9 +338,7 @@ test "a rigid frame exits with 1 if its loads would turn it" with scenarios {
 
     Loads aren't carried: they don't balance, and there are no supports.\n
     """
-  with_tool(() => {
-    expect run_command("", input: frame) == CommandResult { exit_code: 1, stdout: report }
-  })
+  check_report(frame, report, exit_code: 1)
 }
 
 test "a load with a number missing is refused" with scenarios {
@@ -371,23 +349,7 @@ test "a load with a number missing is refused" with scenarios {
 }
 
 test "a loaded triangle gets its forces" with scenarios {
-  frame = """
-    joint A 0 0\njoint B 4 0\njoint C 2 3
-    bar A B\nbar B C\nbar C A\npin A\nroller B 1 0
-    load C 0 -10
-    """
-  report = """
-    Rigid: no joint can move.
-    3 joints, 3 bars, 2 supports
-
-    Rigid clusters:
-      held still: A, B, C
-
-    Critical bars (losing any one would loosen the frame):
-      A-B, B-C, C-A
-
-    Redundant bars: none
-
+  forces = """
     Loads are carried.
     Bar forces:
       A-B tension 3.333
@@ -399,9 +361,7 @@ test "a loaded triangle gets its forces" with scenarios {
       A (0, 5.000)
       B (0, 5.000)\n
     """
-  with_tool(() => {
-    expect run_command("", input: frame) == CommandResult { exit_code: 0, stdout: report }
-  })
+  check_report("{triangle}\nload C 0 -10", "{triangle_report}\n{forces}", exit_code: 0)
 }
 
 test "a bridge's loads add up, and may come first or be on a support" with scenarios {
@@ -489,17 +449,11 @@ test "what balance doesn't fix is never guessed" with scenarios {
       A (?, -30.000)
       B (?, 60.000)\n
     """
-  with_tool(() => {
-    expect run_command("", input: frame) == CommandResult { exit_code: 0, stdout: report }
-  })
+  check_report(frame, report, exit_code: 0)
 }
 
 test "a frame that wobbles may carry its loads, and still exits with 1" with scenarios {
-  frame = """
-    joint A 0 0\njoint B 4 0\njoint C 2 3
-    bar A B\nbar B C\nbar C A\njoint D 2 -5
-    bar C D\npin A\nroller B 2 1\nload D 0 -12
-    """
+  frame = bare_triangle + "joint D 2 -5\nbar C D\npin A\nroller B 2 1\nload D 0 -12"
   report = """
     Wobbles: it has 1 independent motion.
     4 joints, 4 bars, 2 supports
@@ -531,9 +485,7 @@ test "a frame that wobbles may carry its loads, and still exits with 1" with sce
       A (3.000, 6.000)
       B (-3.000, 6.000)\n
     """
-  with_tool(() => {
-    expect run_command("", input: frame) == CommandResult { exit_code: 1, stdout: report }
-  })
+  check_report(frame, report, exit_code: 1)
 }
 
 test "a nearly straight rafter has huge forces, and a tiny force keeps its sign" with scenarios {
@@ -571,9 +523,7 @@ test "a nearly straight rafter has huge forces, and a tiny force keeps its sign"
       R (-1.000, 0.000)
       S (0, -0.000)\n
     """
-  with_tool(() => {
-    expect run_command("", input: frame) == CommandResult { exit_code: 0, stdout: report }
-  })
+  check_report(frame, report, exit_code: 0)
 }
 
 test "--trim offers a truss's long struts in place of two diagonals" with scenarios {
@@ -643,9 +593,7 @@ test "--trim takes the earlier of two equal bars, even if the frame wobbles" wit
       B-D 5.000
     The frame wobbles, so losing any of these may still let it move further.\n
     """
-  with_tool(() => {
-    expect run_command("--trim", input: frame) == CommandResult { exit_code: 1, stdout: report }
-  })
+  check_report(frame, report, exit_code: 1, args: "--trim")
 }
 
 test "--trim lines up its lengths, and works with loads and --svg" with scenarios {
@@ -681,10 +629,7 @@ test "--trim lines up its lengths, and works with loads and --svg" with scenario
       B   (?, ?)
       Far (?, ?)\n
     """
-  with_tool(() => {
-    expect run_command("--trim --svg out.svg", input: frame)
-      == CommandResult { exit_code: 0, stdout: report }
-  })
+  check_report(frame, report, exit_code: 0, args: "--trim --svg out.svg")
 }
 
 test "--trim ranks by exact lengths, though they're rounded to the same" with scenarios {
@@ -707,9 +652,7 @@ test "--trim ranks by exact lengths, though they're rounded to the same" with sc
       A-C 100000000000000000000.000
       A-B 100000000000000000000.000\n
     """
-  with_tool(() => {
-    expect run_command("--trim", input: frame) == CommandResult { exit_code: 0, stdout: report }
-  })
+  check_report(frame, report, exit_code: 0, args: "--trim")
 }
 
 test "--trim takes the first of a bar that's given twice, with no supports" with scenarios {
@@ -731,30 +674,11 @@ test "--trim takes the first of a bar that's given twice, with no supports" with
     Only one of them can go. To save the most length, take out:
       B-A 2.236\n
     """
-  with_tool(() => {
-    expect run_command("--trim", input: frame) == CommandResult { exit_code: 0, stdout: report }
-  })
+  check_report(frame, report, exit_code: 0, args: "--trim")
 }
 
 test "--trim adds nothing if no bar is redundant" with scenarios {
-  frame = """
-    joint A 0 0\njoint B 4 0\njoint C 2 3\nbar A B\nbar B C\nbar C A\npin A\nroller B 1 0
-    """
-  report = """
-    Rigid: no joint can move.
-    3 joints, 3 bars, 2 supports
-
-    Rigid clusters:
-      held still: A, B, C
-
-    Critical bars (losing any one would loosen the frame):
-      A-B, B-C, C-A
-
-    Redundant bars: none\n
-    """
-  with_tool(() => {
-    expect run_command("--trim", input: frame) == CommandResult { exit_code: 0, stdout: report }
-  })
+  check_report(triangle, triangle_report, exit_code: 0, args: "--trim")
 }
 
 test "--trim leaves the picture and the exit code as they are" (sample: Sample, is_loaded: Bool)
@@ -799,9 +723,7 @@ test "a straight tie's report warns that cutting it may let it move further" wit
       A-C 5.000
     The frame wobbles, so losing any of these may still let it move further.\n
     """
-  with_tool(() => {
-    expect run_command("--trim", input: frame) == CommandResult { exit_code: 1, stdout: report }
-  })
+  check_report(frame, report, exit_code: 1, args: "--trim")
 }
 
 test "a frame that only turns as a whole gets the same warning, without --trim" with scenarios {
@@ -832,9 +754,7 @@ test "a frame that only turns as a whole gets the same warning, without --trim" 
       B-D, B-A
     The frame wobbles, so losing any of these may still let it move further.\n
     """
-  with_tool(() => {
-    expect run_command("", input: frame) == CommandResult { exit_code: 1, stdout: report }
-  })
+  check_report(frame, report, exit_code: 1)
 }
 
 test "a load may drive the whole frame's motion, and leave its change of shape alone"
