@@ -1,42 +1,31 @@
 #!/bin/sh
 # Runs the built program, $PROGRAM, on large frames whose answers are known.
 set -eu
+. "$(dirname "$0")/helpers.sh"
 
-# Prints a lattice of $1 by $2 joints, with $3 diagonals in each panel, on a pin and a roller. Each
-# joint is up to $4 off its place, which makes the exact numbers very long.
-lattice() {
-  awk -v width="$1" -v height="$2" -v diagonals="$3" -v play="$4" '
-    function offset() { seed = (seed * 75 + 74) % 65537; return seed % (play + 1) }
-    function bar(a, b, c, d) { print "bar n" a "_" b " n" c "_" d }
-    BEGIN {
-      for (i = 0; i < width; i++) for (j = 0; j < height; j++) {
-        print "joint n" i "_" j, i * 4000 + offset(), j * 3000 + offset()
-        if (i > 0) bar(i - 1, j, i, j)
-        if (j > 0) bar(i, j - 1, i, j)
-        if (i > 0 && j > 0 && diagonals > 0) bar(i - 1, j - 1, i, j)
-        if (i > 0 && j > 0 && diagonals > 1) bar(i, j - 1, i - 1, j)
-      }
-      print "pin n0_0"
-      print "roller n" (width - 1) "_0 1 0"
-    }'
+# Prints the lattice that $1 to $4 describe, on a pin and a roller.
+span() {
+  lattice "$@"
+  echo 'pin n0_0'
+  echo "roller n$(($1 - 1))_0 1 0"
 }
 
 expect_line() {
   grep -qxF -- "$1" out || { echo "expected '$1', but got: $(head -3 out)"; exit 1; }
 }
 
-lattice 1000 2 1 600 | "$PROGRAM" > out
+span 1000 2 1 600 | "$PROGRAM" > out
 expect_line 'Redundant bars: none'
 
-lattice 500 2 2 600 | "$PROGRAM" > out
+span 500 2 2 600 | "$PROGRAM" > out
 expect_line 'Critical bars: none'
 expect_line 'At most 499 can go together, such as:'
 
-lattice 20 20 1 600 | "$PROGRAM" > out
+span 20 20 1 600 | "$PROGRAM" > out
 expect_line 'At most 324 can go together, such as:'
 
 # A frame that's saved under the picture's name while a long run is at work is kept too.
-lattice 1000 2 1 600 > truss
+span 1000 2 1 600 > truss
 "$PROGRAM" truss --svg late > out 2>&1 &
 sleep 0.5
 cp truss late
@@ -44,7 +33,7 @@ wait
 cmp truss late
 
 # A square grid needs one brace fewer than it has rows and columns of panels.
-lattice 30 30 0 0 > grid
+span 30 30 0 0 > grid
 code=0
 "$PROGRAM" grid > out || code=$?
 [ "$code" = 1 ]
@@ -53,12 +42,8 @@ grep '^  bar ' out >> grid
 "$PROGRAM" grid > out
 expect_line 'Redundant bars: none'
 
-# Expects the frame on standard input to wobble, within 20 seconds of processor time.
-wobbles_soon() {
-  code=0
-  (ulimit -t 20 && exec "$PROGRAM") > out || code=$?
-  [ "$code" = 1 ] || { echo "$1: expected exit code 1 in time, but got $code"; exit 1; }
-}
+# Expects the frame on standard input to wobble.
+wobbles_soon() { run_soon "$1" 20 1; }
 
 side=1$(printf '%030000d' 0)
 printf 'joint A 0 0\njoint B %s 0\njoint C 0 %s\nbar A B\nbar A C\n' "$side" "$side" > hinge
@@ -96,23 +81,23 @@ load_deck() {
   awk -v width="$1" 'BEGIN { for (i = 0; i < width; i++) print "load n" i "_0 0 -10" }'
 }
 
-# Expects the frame on standard input to carry its loads, within 20 seconds of processor time.
+# Expects the frame on standard input to carry its loads.
 carries_soon() {
-  (ulimit -t 20 && exec "$PROGRAM" --svg loaded.svg) > out || { echo "$1: exit code $?"; exit 1; }
+  run_soon "$1" 20 0 --svg loaded.svg
   expect_line 'Loads are carried.'
 }
 
 # The moment at the middle is 10 * 4000 * 499 * 500 / 2, and the truss is 3000 deep.
-lattice 1000 2 1 0 | load_deck 1000 > loaded
+span 1000 2 1 0 | load_deck 1000 > loaded
 carries_soon 'a loaded truss' < loaded
 expect_line 'Largest known tension: 1663333.333 in n498_0-n499_0'
 expect_line '  n0_0   (0, 5000.000)'
 
-lattice 1000 2 1 600 | load_deck 1000 > loaded
+span 1000 2 1 600 | load_deck 1000 > loaded
 carries_soon 'an uneven loaded truss' < loaded
 [ "$(grep -c indeterminate out)" = 0 ]
 
-lattice 1000 2 2 600 | load_deck 1000 > loaded
+span 1000 2 2 600 | load_deck 1000 > loaded
 carries_soon 'an uneven loaded truss with crossed diagonals' < loaded
 [ "$(grep -c indeterminate out)" = 4996 ]
 grep -q '^  n0_0   (0, [0-9]*\.[0-9]*)$' out

@@ -1,6 +1,7 @@
 #!/bin/sh
 # Runs the built program, $PROGRAM, with --trim on cross-braced trusses of 2,000 joints.
 set -eu
+. "$(dirname "$0")/helpers.sh"
 
 # Prints the truss, with no supports. Each joint is up to $1 off its place, and the top chord bows
 # upward if $2 is 1.
@@ -23,7 +24,7 @@ truss() {
 # seconds of processor time. What's left must be rigid, with no bar to spare.
 trims_soon() {
   cat > braced
-  (ulimit -t 30 && exec "$PROGRAM" --trim braced) > out || { echo "$1: exit code $?"; exit 1; }
+  run_soon "$1" 30 0 --trim braced
   sed "1,/^At most $2 can go together. To save the most length, take out:\$/d" out > taken
   [ "$(wc -l < taken)" -eq "$2" ] || { echo "$1: expected $2 bars to go"; exit 1; }
   LC_ALL=C sort -c -s -k2,2nr taken
@@ -45,18 +46,8 @@ awk 'BEGIN { for (i = 0; i < 999; i++) printf "  %-9s 5000.000\n", "L" i "-U" (i
 
 # Prints an uneven truss that's six panels deep, with a pin under every $1th post.
 viaduct() {
-  awk -v span="$1" '
-    function offset() { seed = (seed * 75 + 74) % 65537; return seed % 601 }
-    function bar(a, b, c, d) { print "bar n" a "_" b " n" c "_" d }
-    BEGIN {
-      for (i = 0; i < 285; i++) for (j = 0; j < 7; j++) {
-        print "joint n" i "_" j, i * 4000 + offset(), j * 3000 + offset()
-        if (i) bar(i - 1, j, i, j)
-        if (j) bar(i, j - 1, i, j)
-        if (i && j) { bar(i - 1, j - 1, i, j); bar(i, j - 1, i - 1, j) }
-        if (!j && i % span == 0) print "pin n" i "_0"
-      }
-    }'
+  lattice 285 7 2 600
+  awk -v span="$1" 'BEGIN { for (i = 0; i < 285; i += span) print "pin n" i "_0" }'
 }
 
 # Each pier adds self-stresses that run through whole spans, in very long fractions.
