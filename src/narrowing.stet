@@ -16,10 +16,12 @@ pub spec fn can_set(space: Space, zeroed: [Size], unknown: Size) -> Bool {
   any values: Values { is_left(space, zeroed, values) and values.at(unknown) != 0 }
 }
 
+// It's a solution, and it leaves all the `zeroed` unknowns at 0.
 pub spec fn is_left(space: Space, zeroed: [Size], values: Values) -> Bool {
   space.has(values) and every unknown in zeroed { values.at(unknown) == 0 }
 }
 
+// The unknowns that `leading_unknowns` has to keep.
 pub spec fn leaders(space: Space, order: [Size]) -> [Size] {
   last = order.last() else return []
   kept = leaders(space, order[..order.size - 1])
@@ -51,19 +53,21 @@ pub fn leading_unknowns(space: Space, order: [Size]) -> List<Size> {
   kept
 }
 
-// One unknown's entry in each row that's needed. It's 0 just when it's missing.
+// One unknown's entries, by row. A row is missing if its entry is 0, or if it isn't needed.
 type Column = Map<Size, Fraction>
 
-// Of the rows that set the unknown, the shortest is best, since its entries spread to the others.
-// Only their first lengths are known.
+// Chooses a row that sets the unknown. The one with the fewest entries is best, since they spread
+// to the others. The code doesn't keep the rows, so it counts the entries that each began with.
 fn find_pivot(space: Space, column: Column) -> Size? {
   claim if result is some(row) { column.has(row) } else { column.is_empty() }
 
   column.keys().min_by(row => space.basis[row].vector.entries.size)
 }
 
-// The steps so far. A row is needed while it isn't 0, or if it was subtracted from one that's
-// needed.
+// The steps so far. `is_needed` says which rows' entries are worth working out when the steps are
+// replayed. A row that hasn't been a pivot is needed, since it may be the next one. A pivot's row
+// ends up as 0, but its entry is subtracted from other rows on the way. So it's needed for as long
+// as any of those is.
 type Elimination {
   steps: List<Step>,
   is_needed: List<Bool>,
@@ -90,6 +94,7 @@ fn Elimination.of(space: Space) -> Elimination {
   }
 }
 
+// Works out an unknown's entries in the rows as they are now, by replaying every step.
 fn Elimination.column(self, space: Space, unknown: Size) -> Column {
   proved require @first_rows == rows_of(space)
   claim is_column(result, @rows, unknown, @is_needed)
@@ -104,6 +109,7 @@ fn Elimination.column(self, space: Space, unknown: Size) -> Column {
   column
 }
 
+// Returns an unknown's entries before any step.
 fn first_column(space: Space, unknown: Size, is_needed: [Bool]) -> Column {
   proved require is_needed.size == space.basis.size
   claim is_column(result, rows_of(space), unknown, is_needed)
@@ -134,7 +140,8 @@ fn Elimination.narrow(edit self, unknown: Size, column: Column, pivot: Size) {
   @steps.push(step)
 }
 
-// Without this, one small solution that's left would keep all the long ones' steps going.
+// Stops working out the entries of each past pivot that no needed row depends on. Otherwise every
+// step would be replayed in full on every later unknown, however few rows were left.
 fn Elimination.drop_finished_rows(edit self) {
   claim @rows == old @rows and @first_rows == old @first_rows
 
@@ -191,16 +198,24 @@ fn Step.of(
   Step { pivot, ratios, unknown, before }
 }
 
-fn Step.apply(self, edit column: Column, is_needed: [Bool], of: ProofOnly<Size>) {
-  proved require is_column(column, @before, of, is_needed), @fits(is_needed)
-  claim is_column(column, @after(), of, is_needed)
+// Replays this step on the entries of `column_unknown`, which comes later in the order.
+fn Step.apply(self, edit column: Column, is_needed: [Bool], column_unknown: ProofOnly<Size>) {
+  proved require is_column(column, @before, column_unknown, is_needed), @fits(is_needed)
+  claim is_column(column, @after(), column_unknown, is_needed)
 
   prove every row in 0..@before.size {
     if not (column.has(@pivot) and @ratios.has(row) and is_needed[row]) {
-      has_entry(column.get(row), @after()[row], of, is_needed[row])
+      has_entry(column.get(row), @after()[row], column_unknown, is_needed[row])
     }
   } by {
-    entry_stays(column.get(row), @before[row], @before[@pivot], @unknown, of, is_needed[row])
+    entry_stays(
+      column.get(row),
+      @before[row],
+      @before[@pivot],
+      @unknown,
+      column_unknown,
+      is_needed[row],
+    )
   }
 
   lead = column.get(@pivot) else return
@@ -208,9 +223,9 @@ fn Step.apply(self, edit column: Column, is_needed: [Bool], of: ProofOnly<Size>)
     invariant every each, _ in column { each < @before.size }
     invariant every each in 0..@before.size {
       if _rest.has(each) and is_needed[each] {
-        has_entry(column.get(each), @before[each], of, true)
+        has_entry(column.get(each), @before[each], column_unknown, true)
       } else {
-        has_entry(column.get(each), @after()[each], of, is_needed[each])
+        has_entry(column.get(each), @after()[each], column_unknown, is_needed[each])
       }
     }
 
@@ -218,7 +233,16 @@ fn Step.apply(self, edit column: Column, is_needed: [Bool], of: ProofOnly<Size>)
 
     had = column.get(row) else Fraction.zero()
     rest = had.minus_product(ratio, lead)
-    proof rest_is_entry(rest, had, ratio, lead, @before[row], @before[@pivot], @unknown, of)
+    proof rest_is_entry(
+      rest,
+      had,
+      ratio,
+      lead,
+      @before[row],
+      @before[@pivot],
+      @unknown,
+      column_unknown,
+    )
     if rest.top.is_zero() { column.swap_remove(row) } else { column[row] = rest }
   }
 }

@@ -1,7 +1,7 @@
 part of narrowing
 
-// A solution in whole numbers, what the code's entries have been divided by, and the unknown that
-// no other row sets.
+// `values` is a solution in whole numbers, and the code's entries are those divided by `scale`. No
+// other row sets `free_unknown`.
 spec data Row { values: Values, scale: Int, free_unknown: Size }
 
 spec fn Row.at(self, unknown: Size) -> Int { @values.at(unknown) }
@@ -168,7 +168,7 @@ proof fn clears_in_turn(
   }
 }
 
-// a/s over b/t is a t / (b s).
+// Dividing a row's entry by the pivot's gives the row's ratio, as a/s over b/t is a t / (b s).
 proof fn quotient_is_ratio(
   ratio: Fraction,
   own: Fraction,
@@ -190,16 +190,17 @@ proof fn entry_stays(
   row: Row,
   pivot: Row,
   unknown: Size,
-  of: Size,
+  column_unknown: Size,
   is_needed: Bool,
 ) {
-  require has_entry(entry, row, of, is_needed), pivot.at(unknown) != 0
-  require not is_needed or row.at(unknown) == 0 or pivot.at(of) == 0
-  claim has_entry(entry, row.cleared(unknown, pivot), of, is_needed)
+  require has_entry(entry, row, column_unknown, is_needed), pivot.at(unknown) != 0
+  require not is_needed or row.at(unknown) == 0 or pivot.at(column_unknown) == 0
+  claim has_entry(entry, row.cleared(unknown, pivot), column_unknown, is_needed)
 
-  rescales(entry, row.at(of), row.scale, pivot.at(unknown))
+  rescales(entry, row.at(column_unknown), row.scale, pivot.at(unknown))
 }
 
+// Subtracting the ratio times the pivot's entry gives the entry of the row once it's cleared.
 proof fn rest_is_entry(
   rest: Fraction,
   had: Fraction,
@@ -208,9 +209,10 @@ proof fn rest_is_entry(
   row: Row,
   pivot: Row,
   unknown: Size,
-  of: Size,
+  column_unknown: Size,
 ) {
-  require had.equals(row.at(of), row.scale), lead.equals(pivot.at(of), pivot.scale)
+  require had.equals(row.at(column_unknown), row.scale),
+    lead.equals(pivot.at(column_unknown), pivot.scale)
   require is_ratio(ratio, row, pivot, unknown)
   require row.scale != 0, pivot.scale != 0, pivot.at(unknown) != 0
   require rest.top.value() * had.bottom.value() * ratio.bottom.value() * lead.bottom.value()
@@ -221,15 +223,16 @@ proof fn rest_is_entry(
   claim has_entry(
     if rest.top.value() == 0 { none } else { rest },
     row.cleared(unknown, pivot),
-    of,
+    column_unknown,
     true,
   )
 
-  (x, a, b, y) = (row.at(of), row.at(unknown), pivot.at(unknown), pivot.at(of))
+  (x, a, b, y) =
+    (row.at(column_unknown), row.at(unknown), pivot.at(unknown), pivot.at(column_unknown))
   rest_equals(rest, had, ratio, lead, x, row.scale, a, b, y, pivot.scale)
 }
 
-// x/s less a t / (b s) times y/t is (b x - a y) / (s b).
+// The algebra of one subtraction: x/s less a t / (b s) times y/t is (b x - a y) / (s b).
 proof fn rest_equals(
   rest: Fraction,
   had: Fraction,
