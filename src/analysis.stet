@@ -41,7 +41,10 @@ pub fn Findings.wobble_count(self) -> Int { @flexes.size + @unwanted_drifts().si
 
 pub fn Findings.is_rigid(self) -> Bool { @wobble_count() == 0 }
 
-pub fn Findings.gives_way(self) -> Bool { @load_verdict is some(:drives(_) | :unbalanced) }
+// The frame was given loads, and its bars and supports can't balance them.
+pub fn Findings.has_uncarried_loads(self) -> Bool {
+  @load_verdict is some(:drives(_) | :unbalanced)
+}
 
 // Lists the bars that are marked as spare.
 spec fn spare_bars(roles: [Role]) -> [Size] {
@@ -211,6 +214,7 @@ fn motions_of(space: Space) -> List<Motion> {
   space.basis.map(solution => Motion { vector: solution.vector })
 }
 
+// Keeps the allowed motions that move the whole frame as one body.
 fn drifts_of(frame: Frame, take allowed: Space) -> Space {
   claim result.is_within(old allowed) and result.unknown_count == (old allowed).unknown_count
   claim every velocities: Values {

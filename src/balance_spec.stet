@@ -76,10 +76,10 @@ pub spec fn can_balance(frame: Frame) -> Bool {
   any forces: Values { is_balance(frame, forces) }
 }
 
-// These are the forces that the report gives.
+// Names one of the forces that the report gives: a bar's, or a support's along one axis.
 pub spec type Amount = in_bar(Int) | in_support(unknown: Int)
 
-// It's times the scale, and a bar's is over its length.
+// Returns that force times the scale. A bar's is also divided by the bar's length.
 pub spec fn Amount.under(self, frame: Frame, forces: Values) -> Int {
   match self {
     :in_bar(index) => forces.at(index)
@@ -91,7 +91,7 @@ pub spec fn Amount.under(self, frame: Frame, forces: Values) -> Int {
   }
 }
 
-// It's top / bottom in every balance.
+// The force is top / bottom in every balance, or for a bar, that times its length.
 pub spec fn Amount.is_always(self, frame: Frame, top: Int, bottom: Int) -> Bool {
   bottom != 0 and every forces: Values {
     if is_balance(frame, forces) { @under(frame, forces) * bottom == top * scale(frame, forces) }

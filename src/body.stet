@@ -179,8 +179,8 @@ proof fn turning_keeps_shape(
   claim tip_x * side_y + tip_y * side_x == end_x * arm_y + end_y * arm_x
 }
 
-// A frame keeps its shape just when some line across it keeps its length, and each triangle on that
-// line keeps its shape.
+// Take any two joints at different places as a spine. The frame keeps its shape just when the spine
+// keeps its length, and each triangle on it keeps its shape.
 pub proof fn spine_decides_shape(frame: Frame, spine: Bar, velocities: Values) {
   require frame.has_ends(spine), frame.joints[spine.from].at != frame.joints[spine.to].at
   claim keeps_shape(frame, velocities)

@@ -68,6 +68,7 @@ spec fn Reaction.is_right(self, frame: Frame) -> Bool {
   tells(frame, :in_support(2 * @joint), 1, @x) and tells(frame, :in_support(2 * @joint + 1), 1, @y)
 }
 
+// `force` is the amount times the root of `square` in every balance, or is none if that varies.
 spec fn tells(frame: Frame, amount: Amount, square: Int, force: Force?) -> Bool {
   opaque
 
@@ -76,7 +77,7 @@ spec fn tells(frame: Frame, amount: Amount, square: Int, force: Force?) -> Bool 
     and amount.is_always(frame, known.ratio.top.value(), known.ratio.bottom.value())
 }
 
-// The loads mustn't drive any motion.
+// Returns the force in each bar and support. The loads mustn't drive any motion.
 pub fn forces(frame: Frame, joint_order: [Size]) -> Forces {
   proved require every joint in 0..frame.joints.size { joint_order.has(joint) }
   claim can_balance(frame) and result.are_right(frame)
@@ -165,7 +166,7 @@ fn Balances.of(frame: Frame, joint_order: [Size], needs: [Equation]) -> Balances
     panic("loads that drive no motion can be balanced")
   }
 
-  // This leaves out the last unknown, and so the loads.
+  // Leaving out the last unknown, which scales the loads, gives the self-stresses.
   Balances { example, stresses: solver.solve(frame.bars.size, conditions) }
 }
 
@@ -175,6 +176,7 @@ spec fn agree(stresses: Space, amount: Equation, one: Values, other: Values) -> 
     == amount.total(other) * one.at(stresses.unknown_count)
 }
 
+// What `fixed_force` has to return.
 spec fn Balances.give(self, amount: Equation, square: Int, force: Force?) -> Bool {
   example = @example.values()
   is_fixed = every values: Values {

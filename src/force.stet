@@ -21,7 +21,8 @@ pub fn Force.share_of(self, largest: Force) -> F64 {
   square.sqrt()
 }
 
-// Returns the square of the force times `factor` and its own denominator, which is a whole number.
+// Multiplies the force by its own denominator and by `factor`, and squares that. The result is a
+// whole number, so two forces can be compared exactly.
 fn Force.squared_times(self, factor: Integer) -> Integer {
   @ratio.top.mul(factor).pow(2).mul(@square)
 }

@@ -79,7 +79,7 @@ fn run(options: Options) -> u8 {
   findings = analysis.analyze(frame, should_trim: options.trim)
   if options.svg is some(output) { save_picture(output.path(), drawing.svg(frame, findings)) }
   print(report.text(frame, findings))
-  if findings.is_rigid() and not findings.gives_way() { 0 } else { 1 }
+  if findings.is_rigid() and not findings.has_uncarried_loads() { 0 } else { 1 }
 }
 
 fn report_error(exit_code: u8, message: Str) -> u8 {

@@ -175,7 +175,7 @@ pub fn Root.is_larger(self, other: Root) -> Bool {
   @top.mul(other.bottom).compare(other.top.mul(@bottom)) > 0
 }
 
-// Finds the most thousandths that are no more than half of one too many, a binary digit at a time.
+// Rounds to the nearest thousandth, with halves going up. It finds one binary digit at a time.
 pub fn Root.rounded(self) -> Text {
   var count = Integer.from_int(0)
   for bit in reverse 0

@@ -256,7 +256,8 @@ pub fn one_body_equations(frame: Frame) -> List<Equation> {
   spine_equations(frame, Bar { from: 0, to: other })
 }
 
-// Says that the spine keeps its length, and that every joint moves as if it were welded to it.
+// A spine is any two joints at different places, whether or not a bar joins them. This says that it
+// keeps its length, and that every joint moves as if it were welded to it.
 fn spine_equations(frame: Frame, spine: Bar) -> List<Equation> {
   proved require frame.has_ends(spine), frame.joints[spine.from].at != frame.joints[spine.to].at
   claim every velocities: Values {

@@ -1,4 +1,5 @@
-// Chooses the order in which a frame's equations are solved, which only affects the time it takes.
+// Chooses the order in which a frame's equations are solved. Any order gives a right answer, but it
+// decides the time that takes, and which motions and spare bars are shown where there's a choice.
 //
 // Working from one end of a long truss to the other makes every step rewrite all that came before,
 // in ever longer numbers. So this uses *nested dissection*: cut the frame in two, solve each half

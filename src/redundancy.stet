@@ -40,7 +40,8 @@ pub spec fn can_lose(frame: Frame, bars: [Size]) -> Bool {
   }
 }
 
-// The self-stresses, whose first unknowns are the bars' forces, and the equations that they're of.
+// All of a frame's self-stresses. The unknowns are a force for each of `equations`: first the
+// bars', and then the supports'.
 pub type Stresses { pub readonly space: Space, equations: ProofOnly<List<Equation>> }
 
 pub spec fn Stresses.are_of(self, frame: Frame) -> Bool {

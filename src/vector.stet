@@ -128,6 +128,7 @@ pub fn lowest_terms(numerator: Integer, denominator: Integer) -> (Integer, Integ
   (divide_exactly(numerator, divisor), divide_exactly(denominator, divisor))
 }
 
+// `divisor` has to be a factor of `number`.
 pub fn divide_exactly(number: Integer, divisor: Integer) -> Integer {
   claim result.value() * divisor.value() == number.value()
 

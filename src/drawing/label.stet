@@ -28,8 +28,8 @@ pub fn Label.beside(text: Str, joint: Pixel, side: Pixel) -> Label {
   Label { text, at, anchor, area: Area { center, half } }
 }
 
-// The same, but at a corner it's a whole gap above or below the joint, so that a level
-// arrow's head can pass.
+// The same, but at a corner it's a whole gap above or below the joint, so that a level arrow's
+// head can pass.
 pub fn Label.well_beside(text: Str, joint: Pixel, side: Pixel) -> Label {
   Label.beside(text, joint, Pixel { x: side.x, y: side.y.round() })
 }
@@ -63,7 +63,7 @@ pub fn Label.clear_count(self, areas: [Area?]) -> Int {
   areas.find_where(area => @crowds(area)) else areas.size
 }
 
-// Joints that are within a pixel of each other look to be at one place.
+// Whether no other joint is clearly nearer the name's middle. A pixel's difference doesn't show.
 pub fn Label.is_nearest_to(self, joint: Pixel, joints: [Pixel]) -> Bool {
   own = @area.center.distance_to(joint)
   joints.all(other => @area.center.distance_to(other) > own - 1.0)

@@ -1,4 +1,5 @@
-// Fits a frame onto a picture. This and the drawing are the only code that rounds anything.
+// Fits a frame onto a picture, and sizes its marks. The frame's exact numbers become floats here,
+// and nothing in the report depends on those.
 import big { Integer }
 import ../frame { Bar, Frame, Point }
 
@@ -61,7 +62,8 @@ pub fn Area.meets(self, from: Pixel, to: Pixel, spare: F64) -> Bool {
   run = Pixel { x: (to.x - from.x) / 2.0, y: (to.y - from.y) / 2.0 }
   gap = @center.minus(from.plus(run, 1.0))
 
-  // If they're apart, they're so from left to right, from top to bottom, or square to the line.
+  // They miss each other just when there's a gap between them in one of three directions: across,
+  // down, or square to the line.
   gap.x.abs() <= across + run.x.abs()
     and gap.y.abs() <= down + run.y.abs()
     and (gap.x * run.y - gap.y * run.x).abs() <= across * run.y.abs() + down * run.x.abs()
