@@ -64,6 +64,7 @@ const readme: [u8] = embed "../README.md"
 
 test "the examples do what they and README.md say" with scenarios {
   with_tool(() => {
+    expect readme.contains(concat(["```text\n", bridge, "```\n"]))
     expect readme.contains("```text\n{run_command("", input: bridge).stdout}```\n")
     expect run_command("", input: concat([bridge, "bar C H"])).exit_code == 0
     (_, some(forces)) = run_command("", input: loaded).stdout.cut_text("Redundant bars: none\n\n")
