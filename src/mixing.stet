@@ -85,21 +85,6 @@ pub proof fn none_is_zero(parts: [Values], one: Size) {
 
   weights = range_list(0, parts.size).map(at => if at == one { 1 } else { 0 })
   if parts[one].is_zero() {
-    prove every index: Size { mixed(parts, weights, index) == 0 } by {
-      nothing_counts(parts, weights, index)
-    }
-
     prove Recipe { scale: 1, weights }.makes(Values { numbers: [] }, parts)
-    prove weights[one] == 1
-  }
-}
-
-proof fn nothing_counts(parts: [Values], weights: [Int], index: Size) {
-  require weights.size == parts.size
-  require every i in 0..parts.size { weights[i] == 0 or parts[i].at(index) == 0 }
-  claim mixed(parts, weights, index) == 0
-
-  if parts.size > 0 {
-    nothing_counts(parts[..parts.size - 1], weights[..parts.size - 1], index)
   }
 }
